@@ -1,0 +1,89 @@
+// The driver's record of the chip, and the only code that writes to it. The record saves reading
+// over the slow link, and lets each write be checked before it's sent.
+
+import ../protocol { Node, max_nodes }
+import ./layout { Layout, discover, greet }
+import ./link { ChipError, ask, ask_for_set, send }
+import ./registers { Registers, Write, encode, feeds_after }
+import ./safety { Separations, is_safe, keeps_separate, makes_no_click, makes_no_leak }
+import ./sets { has, members, only }
+
+pub type Chip {
+  pub readonly layout: Layout,
+  pub readonly registers: Registers = Registers {},
+  pub readonly separate: Separations = [0; max_nodes],
+
+  // This is false while `registers` may differ from the chip's own, as after a write that failed.
+  pub readonly is_in_step: Bool = false,
+}
+
+pub fn Chip.open() -> Chip {
+  var chip = Chip { layout: discover() }
+  chip.read_back()
+  chip
+}
+
+// Reads every setting from the chip.
+pub fn Chip.read_back(edit self) {
+  claim @is_in_step == succeeds and @separate == old @separate
+
+  @is_in_step = false
+  if greet() != @layout.nodes.size { fail ChipError.wrong_chip }
+
+  var registers = Registers {}
+  for node in members(@layout.all) {
+    inputs = @layout.inputs[node]
+    feeds = ask_for_set(:feeds, node, inputs)
+    [notch, power, _, _] = ask(:level, node).le_bytes()
+    is_stuck = has(@layout.selectors, node) and feeds.count_ones() != 1
+    if is_stuck or feeds & ~inputs != 0 or notch > @layout.ranges[node] or power > 1 {
+      fail ChipError.bad_node(node)
+    }
+
+    registers.feeds[node] = feeds
+    registers.notches[node] = notch
+    if power == 1 { registers.powered |= only(node) }
+  }
+
+  @registers = registers
+  @is_in_step = true
+}
+
+// Sends one write. One that isn't safe is a bug in the caller, so it panics and sends nothing.
+pub fn Chip.write(edit self, write: Write) {
+  require @is_in_step
+
+  claim before send(word) {
+    word == encode(write)
+      and makes_no_leak(old @registers.feeds, old @separate, write)
+      and makes_no_click(old @registers.feeds, old @layout.outputs, write)
+  }
+
+  claim @is_in_step == succeeds and @separate == old @separate
+  claim if succeeds { @registers.feeds == feeds_after(old @registers.feeds, write) }
+  claim if keeps_separate(old @registers.feeds, old @separate) {
+    keeps_separate(@registers.feeds, @separate)
+  }
+
+  if not is_safe(@registers.feeds, @layout.outputs, @separate, write) {
+    panic("the driver planned a write that would leak or click")
+  }
+
+  @is_in_step = false
+  _ = send(encode(write))
+  @registers.apply(write)
+  @is_in_step = true
+}
+
+// Has every later write checked against this pair. The caller has already parted them.
+pub fn Chip.keep_separate(edit self, source: Node, output: Node) {
+  claim has_bit(@separate[output], source) and keeps_separate(@registers.feeds, @separate)
+  claim every node: Node { old @separate[node] & ~@separate[node] == 0 }
+
+  @separate[output] |= only(source)
+  if not safety.is_separated(@registers.feeds, @separate) {
+    panic("a pair was declared separate while it was joined")
+  }
+}
+
+pub fn Chip.allow(edit self, source: Node, output: Node) { @separate[output] &= ~only(source) }
