@@ -1,0 +1,30 @@
+// The routes that are wanted at one moment, as tables for the search and the amplifiers.
+
+import ../protocol { Node, max_nodes }
+import ./sets { only }
+
+// The attenuation is how far below full volume the route plays, in dB.
+pub data Route { source: Node, output: Node, attenuation: u16 = 0 }
+
+pub type Demand {
+  // The sources that each output wants, and the outputs that want each source.
+  pub readonly sources_of: [u64; max_nodes] = [0; max_nodes],
+  pub readonly outputs_of: [u64; max_nodes] = [0; max_nodes],
+  attenuations: [[u16; max_nodes]; max_nodes] = [[0; max_nodes]; max_nodes],
+}
+
+// No two of the routes may have both ends in common.
+pub fn Demand.new(routes: [Route]) -> Demand {
+  var demand = Demand {}
+  for route in routes {
+    demand.sources_of[route.output] |= only(route.source)
+    demand.outputs_of[route.source] |= only(route.output)
+    demand.attenuations[route.source][route.output] = route.attenuation
+  }
+
+  demand
+}
+
+pub fn Demand.attenuation(self, source: Node, output: Node) -> Int {
+  Int(@attenuations[source][output])
+}
