@@ -50,7 +50,7 @@ pub fn Simulator.plug(edit self, socket: Node, resistance: Resistance) {
   require socket < @parts.size and @parts[socket].kind is :earphone
 
   @plugs[socket] = resistance
-  _ = @changed.push_unique(socket)
+  @changed.push_unique(socket)
 }
 
 pub fn Simulator.unplug(edit self, socket: Node) { @plug(socket, nothing_plugged) }
@@ -138,7 +138,7 @@ fn Simulator.write(edit self, verb: Int, node: Node, argument: Node) {
   edit setting = @settings[node]
   match verb {
     8 if is_wire and not is_selector => setting.feeds.retain(input => input != argument)
-    9 if is_wire and not is_selector => _ = setting.feeds.push_unique(argument)
+    9 if is_wire and not is_selector => setting.feeds.push_unique(argument)
     10 if is_wire and is_selector => setting.feeds = [argument]
     11 if argument <= 1 => setting.is_powered = argument == 1
     12 if argument <= part.range => setting.attenuation = argument

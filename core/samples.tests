@@ -39,7 +39,7 @@ pub fn random_parts(
       parts.push(source(range))
     } else if node < sources + inner {
       var inputs = List<Node>()
-      for _ in 0..3 { _ = inputs.push_unique(rng.below(node)) }
+      for _ in 0..3 { inputs.push_unique(rng.below(node)) }
       inputs.sort()
       parts.push(if rng.below(2) == 0 { mixer(inputs, range) } else { selector(inputs, range) })
     } else {

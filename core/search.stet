@@ -1,0 +1,228 @@
+// Finds paths for a set of routes, by backtracking within a budget.
+//
+// A routing is valid if each output gets just the sources that it wants, each by one path and at
+// its own volume. The routes are placed one at a time, each by walking back from its output. Part
+// of a valid routing never breaks those rules, so a branch is dropped as soon as it does, and no
+// routing is missed unless the budget runs out.
+
+import ../protocol { Node, max_nodes }
+import ./demand { Demand, Route }
+import ./flow { Flow }
+import ./layout { Layout }
+import ./routing { Routing }
+import ./sets { below, has, lowest, members, only }
+import ./volume { can_balance, spread }
+
+pub type Obstacle = no_path | too_loud | conflict | gave_up
+
+pub data Unplaced { route: Route, obstacle: Obstacle }
+
+// Returns a routing for all of the routes, whose ends have to be different pairs of a source and an
+// output. Those that `current` already plays are placed first, and try their present paths first,
+// so they move only if nothing else works. A conflict names the first route that can't be added to
+// the ones before it.
+pub fn find(layout: Layout, routes: [Route], current: Routing, max_steps: Size) -> Routing
+    fails Unplaced {
+  ordered = routes.sorted_by(route => not current.plays(route))
+  demand = Demand(routes)
+  var search = Search {
+    layout,
+    demand,
+    routes: ordered,
+    previous: current.flow,
+    steps_left: max_steps,
+  }
+
+  for route in ordered {
+    survey = search.survey(route)
+    if not has(survey.reachable, route.output) { fail Unplaced { route, obstacle: :no_path } }
+    if survey.ranges[route.output] < route.attenuation {
+      fail Unplaced { route, obstacle: :too_loud }
+    }
+  }
+
+  if search.run() is some(obstacle) { fail Unplaced { route: ordered[search.furthest], obstacle } }
+
+  var steady: u64 = 0
+  for route in routes {
+    path = search.flow.path(route.source, route.output)
+    if current.plays(route) and path == current.flow.path(route.source, route.output) {
+      steady |= path
+    }
+  }
+
+  Routing {
+    flow: search.flow,
+    notches: spread(layout, search.flow, demand, steady, current.notches),
+  }
+}
+
+type Search {
+  layout: read Layout,
+  demand: read Demand,
+  routes: [Route],
+  previous: read Flow,
+  steps_left: Size,
+  flow: Flow = Flow.new(),
+
+  // The position of the last route that the search has got to. All before it once fitted together.
+  furthest: Size = 0,
+
+  // The routes that have run out of room. After each choice the search checks that they still have
+  // some, so it doesn't try every arrangement of the routes in between before it undoes a bad one.
+  squeezed: List<Size> = [],
+
+  // The number of times that a route has been placed.
+  placements: Int = 0,
+}
+
+type Interruption = start_over | out_of_steps
+
+// How one route could reach each node, beside the routes that are placed. It may be too hopeful,
+// since it looks at each node alone.
+data Survey {
+  reachable: u64,
+
+  // The most attenuation, and the fewest new wires, from the source through each reachable node.
+  ranges: [u16; max_nodes] = [0; max_nodes],
+  new_wires: [u8; max_nodes] = [0; max_nodes],
+}
+
+// A trial only asks whether a route has room. It leaves the flow as it was.
+data Walk { at: Size, route: Route, survey: Survey, is_trial: Bool }
+
+// Returns none if it has placed every route.
+fn Search.run(edit self) -> Obstacle? {
+  loop {
+    @flow = Flow.new()
+    is_done = @place_from(0) catch e {
+      if e is :start_over { continue }
+      return :gave_up
+    }
+
+    return if is_done { none } else { :conflict }
+  }
+}
+
+fn Search.spend_step(edit self) fails Interruption {
+  if @steps_left == 0 { fail Interruption.out_of_steps }
+  @steps_left -= 1
+}
+
+// Places the routes from this position on. If it returns false, the flow is as it was.
+fn Search.place_from(edit self, start: Size) -> Bool fails Interruption {
+  var at = start
+  while at < @routes.size and @is_placed(at) { at += 1 }
+  if at == @routes.size { return true }
+
+  @furthest = max(@furthest, at)
+  for i in 0..@squeezed.size {
+    later = @squeezed[i]
+    if later > at and not @is_placed(later) and not @walk(later, is_trial: true) { return false }
+  }
+
+  placements = @placements
+  if @walk(at, is_trial: false) { return true }
+  if @placements == placements and not @squeezed.has(at) {
+    @squeezed.push(at)
+    fail Interruption.start_over
+  }
+
+  false
+}
+
+// Sharing a mixer can join a later route's ends along with an earlier one's.
+fn Search.is_placed(self, at: Size) -> Bool { @flow.joins(@routes[at].source, @routes[at].output) }
+
+fn Search.walk(edit self, at: Size, is_trial: Bool = false) -> Bool fails Interruption {
+  @spend_step()
+  route = @routes[at]
+  survey = @survey(route)
+  has(survey.reachable, route.output)
+    and @extend(Walk { at, route, survey, is_trial }, route.output, Int(route.attenuation))
+}
+
+// Tries each way to get the source to `node`, which already reaches the output. The amplifiers up
+// to and including the node's have to be able to take `needed` dB.
+fn Search.extend(edit self, walk: Walk, node: Node, needed: Int) -> Bool fails Interruption {
+  if walk.survey.ranges[node] < needed { return false }
+  if @flow.joins(walk.route.source, node) {
+    if not can_balance(@layout, @flow, @demand) { return false }
+    if walk.is_trial { return true }
+    @placements += 1
+    return @place_from(walk.at + 1)
+  }
+
+  var untried = @choices(node) & walk.survey.reachable
+  while untried != 0 {
+    @spend_step()
+    input = @best_input(walk, node, untried)
+    untried &= ~only(input)
+    is_new = not has(@flow.feeds[node], input)
+    if is_new and not @may_connect(input, node) { continue }
+
+    if is_new { @flow.toggle(input, node) }
+    is_done = @extend(walk, input, needed - @layout.ranges[node])
+    if is_new and (walk.is_trial or not is_done) { @flow.toggle(input, node) }
+    if is_done { return true }
+  }
+
+  false
+}
+
+// A selector that's in use has no choice left.
+fn Search.choices(self, node: Node) -> u64 {
+  is_taken = has(@layout.selectors, node) and @flow.feeds[node] != 0
+  if is_taken { @flow.feeds[node] } else { @layout.inputs[node] }
+}
+
+// The input that carries the source now costs no writes. After that, shorter paths cost fewer.
+fn Search.best_input(self, walk: Walk, node: Node, inputs: u64) -> Node {
+  present = inputs & @previous.feeds[node] & @previous.down[walk.route.source]
+  if present != 0 { return lowest(present) }
+
+  var best = lowest(inputs)
+  for input in members(inputs) {
+    if walk.survey.new_wires[input] < walk.survey.new_wires[best] { best = input }
+  }
+
+  best
+}
+
+// Every output after the wire has to want every source before it, and not have it already.
+fn Search.may_connect(self, input: Node, node: Node) -> Bool {
+  before = @flow.up[input]
+  members(@flow.down[node] & @layout.outputs).all(
+    output => before & (@flow.up[output] | (@layout.sources & ~@demand.sources_of[output])) == 0
+  )
+}
+
+fn Search.survey(self, route: Route) -> Survey {
+  carrying = @flow.down[route.source]
+  closed_outputs = @layout.outputs & (carrying | ~@demand.outputs_of[route.source])
+  unwanted_sources = @layout.sources & ~@demand.sources_of[route.output]
+
+  var survey = Survey { reachable: only(route.source) }
+  survey.ranges[route.source] = @layout.ranges[route.source]
+  for node in members(
+    (below(route.output) & ~@layout.outputs & ~@layout.sources) | only(route.output)
+  ) {
+    is_carrying = has(carrying, node)
+    inputs = survey.reachable
+      & if is_carrying { @flow.feeds[node] & carrying } else { @choices(node) }
+    if inputs == 0 or @flow.up[node] & unwanted_sources != 0 { continue }
+    if not is_carrying and @flow.down[node] & closed_outputs != 0 { continue }
+
+    var range: u16 = 0, new_wires: u8 = max_nodes
+    for input in members(inputs) {
+      range = max(range, survey.ranges[input])
+      new_wires = min(new_wires, survey.new_wires[input] + u8(not has(@flow.feeds[node], input)))
+    }
+
+    survey.reachable |= only(node)
+    survey.ranges[node] = range + @layout.ranges[node]
+    survey.new_wires[node] = new_wires
+  }
+
+  survey
+}

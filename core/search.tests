@@ -1,0 +1,101 @@
+import ../simulator { Part }
+import ./samples { layout_of, mixer, output, selector, source }
+
+fn route(from: Node, to: Node, attenuation: u16 = 0) -> Route {
+  Route { source: from, output: to, attenuation }
+}
+
+fn find_in(parts: [Part], routes: [Route], current: Routing = Routing {}) -> Routing {
+  find(layout_of(parts), routes, current, 10_000)
+}
+
+fn path_of(found: Routing, from: Node, to: Node) -> List<Node> {
+  members(found.flow.path(from, to)).list()
+}
+
+// Source 0 can reach output 6 through either of selectors 2 and 3. Source 1 can only use 2.
+fn detour() -> List<Part> {
+  [source(), source(), selector([0, 1]), selector([0]), selector([2, 3]), output(2), output(4)]
+}
+
+test "an earlier route goes the other way round to make room for a later one" {
+  alone = find_in(detour(), [route(0, 6)])
+  expect path_of(alone, 0, 6) == [0, 2, 4, 6]
+
+  both = find_in(detour(), [route(0, 6), route(1, 5)], alone)
+  expect path_of(both, 0, 6) == [0, 3, 4, 6] and path_of(both, 1, 5) == [1, 2, 5]
+
+  // It has no reason to move back.
+  expect path_of(find_in(detour(), [route(0, 6)], both), 0, 6) == [0, 3, 4, 6]
+}
+
+test "a mixer is shared only by outputs that want all of its sources" {
+  chip = [source(), source(), mixer([0, 1]), output(2), output(2)]
+  expect find_in(chip, [route(0, 3), route(1, 3), route(0, 4), route(1, 4)]) succeeds
+  expect find_in(chip, [route(0, 3), route(1, 4)]) fails Unplaced {
+    route: Route { source: 1, output: 4, .. },
+    obstacle: :conflict,
+  }
+
+  expect find_in(chip, [route(0, 3), route(1, 3), route(0, 4)]) fails Unplaced {
+    route: Route { source: 0, output: 4, .. },
+    obstacle: :conflict,
+  }
+}
+
+test "a conflict names the new route, even if it's listed first" {
+  chip = [source(), source(), selector([0, 1]), output(2)]
+  expect find_in(chip, [route(1, 3), route(0, 3)], find_in(chip, [route(0, 3)])) fails Unplaced {
+    route: Route { source: 1, .. },
+    obstacle: :conflict,
+  }
+}
+
+test "a route takes a longer path if only that one has the amplifiers" {
+  chip = [source(), mixer([0], 30), selector([0, 1]), output(2)]
+  expect path_of(find_in(chip, [route(0, 3)]), 0, 3) == [0, 2, 3]
+  expect path_of(find_in(chip, [route(0, 3, 30)]), 0, 3) == [0, 1, 2, 3]
+  expect find_in(chip, [route(0, 3, 31)]) fails Unplaced { obstacle: :too_loud, .. }
+}
+
+test "ends that no wires join have no path" {
+  chip = [source(), output(0), source()]
+  expect find_in(chip, [route(2, 1)]) fails Unplaced { obstacle: :no_path, .. }
+}
+
+// Any source can reach any output, through any of the buses.
+fn crossbar(ends: Size, buses: Size) -> (List<Part>, List<Route>) {
+  parts = List.filled(ends, source())
+    + List.filled(buses, selector(List.filled_by(ends, i => i)))
+    + List.filled(ends, selector(List.filled_by(buses, i => ends + i)))
+    + List.filled_by(ends, i => output(ends + buses + i))
+  (parts, List.filled_by(ends, i => route(i, 2 * ends + buses + i)))
+}
+
+test "one route too many is a conflict on a small chip, and uses up the budget on a large one" {
+  (ends, expected) = each((4, Obstacle.conflict), (16, Obstacle.gave_up))
+  (parts, routes) = crossbar(ends, ends - 1)
+  expect find_in(parts, routes[..ends - 1]) succeeds
+  expect find_in(parts, routes) fails Unplaced { route: named, obstacle }
+    and named == routes[ends - 1]
+    and obstacle == expected
+}
+
+test "the budget counts each route and each wire that's tried" {
+  chip = layout_of([source(), mixer([0]), output(1)])
+  expect find(chip, [route(0, 2)], Routing {}, 3) succeeds
+  expect find(chip, [route(0, 2)], Routing {}, 2) fails Unplaced { obstacle: :gave_up, .. }
+}
+
+test "a bad first choice is undone without trying every arrangement of the routes in between" {
+  var parts = detour(), routes: List<Route> = [route(0, 6)]
+  parts.push(source())
+  for _ in 0..18 {
+    at = parts.size
+    parts.extend([mixer([7]), selector([7, at]), output(at + 1)])
+    routes.push(route(7, at + 2))
+  }
+
+  routes.push(route(1, 5))
+  expect find(layout_of(parts), routes, Routing {}, 300) succeeds
+}
