@@ -4,6 +4,7 @@
 pub module
 
 import ./core/chip { Chip }
+import ./core/headsets
 import ./core/layout
 import ./core/link
 import ./core/registers
@@ -12,10 +13,15 @@ import ./core/routing { Routing }
 import ./core/safety
 import ./core/search
 import ./core/sequence { writes_between }
+import ./core/sets { members }
+import ./core/sockets { Sockets }
 import ./protocol { Link, Node }
 
 pub type ChipError = link.ChipError
+pub type Headset = headsets.Headset
 pub type NodeInfo = layout.NodeInfo
+pub type Ohms = headsets.Ohms
+pub type Plug = headsets.Plug
 pub type Reason = requests.Reason
 pub type Request = requests.Request
 pub type Unmet = requests.Unmet
@@ -26,6 +32,9 @@ claim never uses Link except [link.send]
 claim never uses link.send except [link.ask, Chip.write]
 
 pub data Options {
+  // The models to recognize. Nothing is routed to or from any other plug.
+  headsets: List<Headset> = headsets.common_headsets,
+
   // The most routes and wires that one search may try.
   max_steps: Size = 50_000,
 }
@@ -45,6 +54,7 @@ SeparationError is Shown {
 pub unique type Driver {
   chip: Chip,
   options: Options,
+  sockets: Sockets = Sockets {},
 
   // The requests that were last accepted.
   pub readonly standing: List<Request> = [],
@@ -54,12 +64,16 @@ pub unique type Driver {
 // Discovers the chip, and silences whatever it was playing.
 pub fn Driver.open(take options: Options = Options {}) -> Driver fails ChipError uses Link {
   var driver = Driver { chip: Chip.open(), options }
+  driver.measure(driver.chip.layout.sockets)
   _ = driver.settle()
   driver
 }
 
 // A node's number is its position here.
 pub fn Driver.nodes(self) -> [NodeInfo] { @chip.layout.nodes }
+
+// What was in a headset socket when it was last measured. A socket goes by its earphone node.
+pub fn Driver.plug(self, socket: Node) -> Plug { @sockets.plug(socket) }
 
 // Replaces all of the standing requests with these, and returns the writes that it took. If they
 // can't all be met, it fails with Unmet, and the old ones stand and go on playing.
@@ -70,12 +84,18 @@ pub fn Driver.request(edit self, wanted: [Request]) -> ignorable List<Write> fai
   claim @chip.separate == old @chip.separate
 
   check_all(wanted, @chip.layout, @chip.separate)
-  @routing = search.find(@chip.layout, routes_for(wanted), @routing, @options.max_steps) catch e {
-    fail explain(e, wanted)
-  }
+  @reroute(wanted)
+}
 
-  @standing = copy wanted
-  @settle()
+// Call this when the chip raises its interrupt. It identifies what has been plugged in or pulled
+// out, routes the standing requests to suit, and returns the writes that it took. If they can't all
+// be met, it fails with Unmet. The routes of a headset that has gone then end, and the rest play
+// on.
+pub fn Driver.handle_interrupt(edit self) -> ignorable List<Write> fails ChipError | Unmet
+    uses Link {
+  claim @standing == old @standing and @chip.separate == old @chip.separate
+
+  @reroute(copy @standing)
 }
 
 // Declares that a source must never reach an output, until `allow` lifts that. It fails if a
@@ -98,6 +118,28 @@ pub fn Driver.keep_separate(edit self, source: Node, output: Node) fails Separat
 
 // Lets a later request join a pair that was declared separate.
 pub fn Driver.allow(edit self, source: Node, output: Node) { @chip.allow(source, output) }
+
+fn Driver.reroute(edit self, wanted: [Request]) -> List<Write> {
+  // An interrupt may be on its way, and nothing should be unmuted for a headset that has gone.
+  @measure(link.ask_for_set(:changes, 0, @chip.layout.sockets) & @chip.layout.sockets)
+
+  routes = routes_for(wanted, @chip.layout, @sockets)
+  @routing = search.find(@chip.layout, routes, @routing, @options.max_steps) catch e {
+    _ = @settle()
+    fail explain(e, wanted)
+  }
+
+  @standing = copy wanted
+  @settle()
+}
+
+// A route was made for the headset that was there, so it ends when that headset does.
+fn Driver.measure(edit self, sockets: u64) {
+  for socket in members(sockets) {
+    changed = @sockets.measure(@chip.layout, @options.headsets, socket)
+    @routing.drop_ends(@chip.layout, changed)
+  }
+}
 
 // Brings the chip to the routing.
 fn Driver.settle(edit self) -> List<Write> {

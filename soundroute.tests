@@ -1,5 +1,8 @@
 import ./simulator { Signal }
-import ./station { caller, desk_microphone, program, speaker, studio, to_caller }
+import ./station {
+  caller, desk_microphone, program, speaker, studio, to_caller, earphone_a, earphone_b,
+  microphone_a, microphone_b,
+}
 
 with Link = station.chip()
 
@@ -50,6 +53,8 @@ test "a request that can't be met is named, and the chip stays as it was" {
   (bad, expected): (Request, Reason) = each(
     (wish(studio, caller), :wrong_ends),
     (wish(caller, 63), :wrong_ends),
+    (Request { ..wish(program, speaker), fallback_for: studio }, :not_a_socket),
+    (Request { ..wish(program, speaker), fallback_for: 63 }, :not_a_socket),
     (wish(program, studio, 9), :duplicate),
     (wish(caller, studio), :declared_separate),
     (wish(desk_microphone, speaker), :no_path),
@@ -93,4 +98,94 @@ test "a caller goes on the air only while that's allowed" {
 test "a declaration with its ends swapped is refused, since it would protect nothing" {
   var driver = Driver.open()
   expect driver.keep_separate(studio, caller) fails SeparationError.wrong_ends
+}
+
+// The screener talks to the caller on a headset, or else on the desk's speaker and microphone.
+fn with_headset() -> List<Request> {
+  [
+    wish(program, studio, 6),
+    wish(caller, earphone_a, 6),
+    wish(microphone_a, to_caller),
+    Request { ..wish(caller, speaker, 18), fallback_for: earphone_a },
+    Request { ..wish(desk_microphone, to_caller), fallback_for: microphone_a },
+  ]
+}
+
+test "a call moves to a headset and back, and the studio's nodes get no writes" {
+  var driver = Driver.open()
+  driver.request(with_headset())
+  expect driver.plug(earphone_a) is :empty
+
+  Link.plug(earphone_a, station.office_headset)
+  expect driver.handle_interrupt() == [
+    :mute(speaker, 10),
+    :mute(to_caller, 9),
+    :select(5, microphone_a),
+    :power_on(microphone_a),
+    :power_on(11),
+    :power_on(earphone_a),
+    :attenuate(earphone_a, 10),
+    :attenuate(caller, 5),
+    :unmute(to_caller, 9),
+    :unmute(earphone_a, 11),
+    :power_off(desk_microphone),
+    :power_off(10),
+    :power_off(speaker),
+  ]
+  expect driver.plug(earphone_a) is :headset(found) and found.name == "office headset"
+  expect Link.signals(earphone_a) == [signal(caller, 15)] and Link.signals(speaker).is_empty()
+  expect Link.signals(to_caller) == [signal(microphone_a)]
+  expect driver.handle_interrupt().is_empty()
+
+  Link.unplug(earphone_a)
+  driver.handle_interrupt()
+  expect Link.signals(speaker) == [signal(caller, 18)] and Link.signals(earphone_a).is_empty()
+  expect Link.signals(to_caller) == [signal(desk_microphone)]
+}
+
+test "headphones that were in before the driver opened use the desk's microphone" {
+  Link.plug(earphone_a, station.studio_headphones)
+  _ = Driver.open()
+  var driver = Driver.open()
+  driver.request(with_headset())
+  expect Link.signals(earphone_a) == [signal(caller, 6)]
+  expect Link.signals(to_caller) == [signal(desk_microphone)]
+}
+
+test "a cable in a headset's place gets nothing, and the call doesn't go to the speaker" {
+  Link.plug(earphone_a, station.earbuds)
+  var driver = Driver.open()
+  driver.request(with_headset())
+  Link.plug(earphone_a, station.line_cable)
+
+  // A request notices the swap too, if it comes before the interrupt is handled.
+  if each(true, false) { driver.handle_interrupt() } else { driver.request(with_headset()) }
+  expect driver.plug(earphone_a) == :unknown(station.line_cable)
+  expect [earphone_a, speaker, to_caller].all(output => Link.signals(output).is_empty())
+  expect Link.signals(studio) == [signal(program, 6)]
+}
+
+test "a second headset that doesn't fit is named, and is routed once there's room" {
+  var driver = Driver.open()
+  second = wish(microphone_b, to_caller)
+  Link.plug(earphone_a, station.earbuds)
+  driver.request([second, wish(microphone_a, to_caller)])
+  before = Chip.open().registers
+
+  Link.plug(earphone_b, station.earbuds)
+  expect driver.handle_interrupt() fails Unmet { request, reason: :conflict } and request == second
+  expect Chip.open().registers == before
+
+  Link.unplug(earphone_a)
+  driver.handle_interrupt()
+  expect Link.signals(to_caller) == [signal(microphone_b)]
+}
+
+test "earbuds that can't be turned down enough don't get the last headset's volume" {
+  var driver = Driver.open()
+  Link.plug(earphone_a, station.studio_headphones)
+  driver.request([wish(program, studio), wish(program, earphone_a, 50)])
+  Link.plug(earphone_a, station.earbuds)
+  expect driver.handle_interrupt() fails Unmet { request, .. } and request.output == earphone_a
+  expect Link.signals(earphone_a).is_empty() and Link.signals(studio) == [signal(program)]
 }

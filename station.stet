@@ -2,7 +2,7 @@
 
 pub module
 
-import ./protocol { Node }
+import ./protocol { Node, Resistance }
 import ./simulator { Part, Simulator }
 
 pub const caller: Node = 0
@@ -15,6 +15,12 @@ pub const to_caller: Node = 14
 pub const speaker: Node = 15
 pub const earphone_a: Node = 16
 pub const earphone_b: Node = 17
+
+// Things to plug in.
+pub const earbuds: Resistance = Resistance { earphone: 16, microphone: 2200 }
+pub const office_headset: Resistance = Resistance { earphone: 32, microphone: 2200 }
+pub const studio_headphones: Resistance = Resistance { earphone: 250, microphone: 0 }
+pub const line_cable: Resistance = Resistance { earphone: 10_000, microphone: 0 }
 
 // It has two mixers for five outputs, so routes compete for them.
 pub fn chip() -> Simulator {

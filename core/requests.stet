@@ -6,7 +6,9 @@ import ./layout { Layout }
 import ./safety { Separations }
 import ./search { Unplaced }
 import ./sets { has, only }
+import ./sockets { Sockets }
 
+// A request with an end on a headset socket waits until a known headset is plugged in there.
 pub data Request {
   name: Text,
   source: Node,
@@ -14,10 +16,14 @@ pub data Request {
 
   // How far below full volume it plays, in dB.
   attenuation: u8 = 0,
+
+  // An earphone or a microphone node. The request plays only while nothing is plugged into that.
+  fallback_for: Node? = none,
 }
 
 pub table Reason    | words: Str {
   wrong_ends        | "it doesn't run from one of the chip's sources to one of its outputs"
+  not_a_socket      | "it's a fallback for a node that isn't an earphone or a microphone"
   duplicate         | "an earlier request has the same ends"
   declared_separate | "its ends are declared separate"
   no_path           | "no wires lead from its source to its output"
@@ -46,18 +52,34 @@ pub fn check_all(requests: [Request], layout: Layout, separate: Separations) fai
   for request in requests {
     Request { source, output, .. } = request
     if not are_ends(layout, source, output) { fail Unmet { request, reason: :wrong_ends } }
+    if request.fallback_for is some(node) and layout.nodes.get(node)?.socket is none {
+      fail Unmet { request, reason: :not_a_socket }
+    }
+
     if has(seen[output], source) { fail Unmet { request, reason: :duplicate } }
     if has(separate[output], source) { fail Unmet { request, reason: :declared_separate } }
     seen[output] |= only(source)
   }
 }
 
-pub fn routes_for(requests: [Request]) -> List<Route> {
-  requests.map(request => Route {
-    source: request.source,
-    output: request.output,
-    attenuation: request.attenuation,
-  })
+// Returns the routes that the requests call for, given what's plugged in.
+pub fn routes_for(requests: [Request], layout: Layout, sockets: Sockets) -> List<Route> {
+  claim every route in result {
+    sockets.contact(layout, route.source) is :ready(_)
+      and sockets.contact(layout, route.output) is :ready(extra)
+      and route.attenuation >= extra
+  }
+
+  var routes = List<Route>()
+  for request in requests {
+    Request { source, output, attenuation, fallback_for, .. } = request
+    if fallback_for is some(node) and sockets.contact(layout, node) is not :vacant { continue }
+    if sockets.contact(layout, source) is not :ready(_) { continue }
+    :ready(extra) = sockets.contact(layout, output) else continue
+    routes.push(Route { source, output, attenuation: u16(attenuation) + u16(extra) })
+  }
+
+  routes
 }
 
 pub fn request_between(requests: [Request], source: Node, output: Node) -> Request? {

@@ -1,0 +1,42 @@
+// What's plugged into each headset socket.
+
+import ../protocol { Node, Resistance }
+import ./headsets { Headset, Plug, identify }
+import ./layout { Layout }
+import ./link { ask }
+import ./sets { only }
+
+// What a source or an output has on it. One that's wired in for good is always ready, and a ready
+// one says how many more dB it needs to be turned down.
+pub type Contact = vacant | unidentified | ready(u8)
+
+pub data Sockets { plugs: Map<Node, Plug> = Map() }
+
+pub fn Sockets.plug(self, socket: Node) -> Plug { @plugs.get(socket) else :empty }
+
+// Measures a socket. If it now has something else in it, this returns the socket's nodes, and
+// otherwise an empty set.
+pub fn Sockets.measure(edit self, layout: Layout, headsets: [Headset], socket: Node) -> u64 {
+  answer = ask(:measure, socket)
+  plug =
+    identify(headsets, Resistance { earphone: u16(answer & 0xffff), microphone: u16(answer >> 16) })
+  if plug == @plug(socket) { return 0 }
+
+  @plugs[socket] = plug
+  var contacts: u64 = 0
+  for node, info in layout.nodes {
+    if info.socket == socket { contacts |= only(node) }
+  }
+
+  contacts
+}
+
+pub fn Sockets.contact(self, layout: Layout, node: Node) -> Contact {
+  socket = layout.nodes[node].socket else return :ready(0)
+  match @plug(socket) {
+    :empty => :vacant
+    :unknown(_) => :unidentified
+    :headset(headset) if node == socket => :ready(headset.attenuation)
+    :headset(headset) => if headset.microphone is none { :vacant } else { :ready(0) }
+  }
+}
