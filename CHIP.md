@@ -51,8 +51,8 @@ An open contact measures 65,535 ohms. The chip waits for a plug to settle before
 change, and raises an interrupt when it does.
 
 After a reset, every input is muted, every selector is on its lowest input, and every node is off
-and at full volume. The chip then refuses every command until it gets a hello, so that a driver
-can't go on from settings that are gone.
+and at full volume. The chip then raises an interrupt, and refuses every command until it gets a
+hello, so that a driver can't go on from settings that are gone.
 
 ## The link
 The link carries one command at a time, and an answer comes within 100 ms or never. A command or its

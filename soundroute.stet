@@ -50,6 +50,9 @@ SeparationError is Shown {
   }
 }
 
+// A call that fails with a ChipError leaves the chip partway through a change, where separate pairs
+// are still apart. Its requests may or may not have been accepted, so make the call again.
+//
 // It can't be copied, since a copy's record of the chip would go stale.
 pub unique type Driver {
   chip: Chip,
@@ -59,7 +62,12 @@ pub unique type Driver {
   // The requests that were last accepted.
   pub readonly standing: List<Request> = [],
   routing: Routing = Routing {},
+
+  // This is false from when a call first talks to the chip until the chip has the routing. So after
+  // a ChipError, the next call reads the chip again and finishes the change.
+  is_settled: Bool = false,
 }
+  claim if @is_settled { safety.keeps_separate(@chip.registers.feeds, @chip.separate) }
 
 // Discovers the chip, and silences whatever it was playing.
 pub fn Driver.open(take options: Options = Options {}) -> Driver fails ChipError uses Link {
@@ -100,7 +108,8 @@ pub fn Driver.handle_interrupt(edit self) -> ignorable List<Write> fails ChipErr
 
 // Declares that a source must never reach an output, until `allow` lifts that. It fails if a
 // standing request joins them, so withdraw that first.
-pub fn Driver.keep_separate(edit self, source: Node, output: Node) fails SeparationError {
+pub fn Driver.keep_separate(edit self, source: Node, output: Node) fails SeparationError | ChipError
+    uses Link {
   claim if succeeds {
     has_bit(@chip.separate[output], source)
       and safety.keeps_separate(@chip.registers.feeds, @chip.separate)
@@ -113,6 +122,12 @@ pub fn Driver.keep_separate(edit self, source: Node, output: Node) fails Separat
     fail SeparationError.still_requested(request)
   }
 
+  // A request that joined them may have been withdrawn by a call that failed partway.
+  if not @is_settled {
+    @catch_up()
+    _ = @settle()
+  }
+
   @chip.keep_separate(source, output)
 }
 
@@ -120,9 +135,7 @@ pub fn Driver.keep_separate(edit self, source: Node, output: Node) fails Separat
 pub fn Driver.allow(edit self, source: Node, output: Node) { @chip.allow(source, output) }
 
 fn Driver.reroute(edit self, wanted: [Request]) -> List<Write> {
-  // An interrupt may be on its way, and nothing should be unmuted for a headset that has gone.
-  @measure(link.ask_for_set(:changes, 0, @chip.layout.sockets) & @chip.layout.sockets)
-
+  @catch_up()
   routes = routes_for(wanted, @chip.layout, @sockets)
   @routing = search.find(@chip.layout, routes, @routing, @options.max_steps) catch e {
     _ = @settle()
@@ -131,6 +144,24 @@ fn Driver.reroute(edit self, wanted: [Request]) -> List<Write> {
 
   @standing = copy wanted
   @settle()
+}
+
+// Finds out what has happened to the chip since the last call. Each change starts with this, since
+// an interrupt may be on its way, and nothing should be unmuted for a headset that has gone.
+fn Driver.catch_up(edit self) {
+  sockets = @chip.layout.sockets
+  if replace(edit @is_settled, false) and changed_sockets(sockets) is some(changed) {
+    return @measure(changed)
+  }
+
+  @chip.read_back()
+  @measure(sockets)
+}
+
+// Returns none if the chip has been reset. It asks even a chip that has no sockets, to learn that.
+fn changed_sockets(sockets: u64) -> u64? {
+  changed = link.ask_for_set(:changes, 0, max(sockets, 1)) catch :was_reset { return none }
+  changed & sockets
 }
 
 // A route was made for the headset that was there, so it ends when that headset does.
@@ -143,7 +174,14 @@ fn Driver.measure(edit self, sockets: u64) {
 
 // Brings the chip to the routing.
 fn Driver.settle(edit self) -> List<Write> {
+  require not @is_settled
+
   writes = writes_between(@chip.layout, @chip.registers, @routing.registers())
   for write in writes { @chip.write(write) }
+  if not safety.is_separated(@chip.registers.feeds, @chip.separate) {
+    panic("the driver left a separate pair joined")
+  }
+
+  @is_settled = true
   writes
 }

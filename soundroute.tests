@@ -189,3 +189,24 @@ test "earbuds that can't be turned down enough don't get the last headset's volu
   expect driver.handle_interrupt() fails Unmet { request, .. } and request.output == earphone_a
   expect Link.signals(earphone_a).is_empty() and Link.signals(studio) == [signal(program)]
 }
+
+test "the routes come back after the chip is reset" {
+  var driver = Driver.open()
+  driver.request(screening())
+  before = Chip.open().registers
+  Link.reset()
+  driver.handle_interrupt()
+  expect Chip.open().registers == before
+}
+
+test "a declaration first finishes a withdrawal that the link cut short" {
+  var driver = Driver.open()
+  driver.request([wish(caller, studio)])
+  Link.exchange.answer_next(:answer(0))
+  for _ in 0..3 { Link.exchange.answer_next(:lost) }
+  expect driver.request([]) fails ChipError.no_answer
+  expect Link.signals(studio) == [signal(caller)]
+
+  driver.keep_separate(caller, studio)
+  expect Link.signals(studio).is_empty()
+}
