@@ -60,12 +60,21 @@ const nothing_plugged = Resistance { earphone: open_circuit, microphone: open_ci
 // Lists the unmuted paths that reach a node, in the order of their sources.
 pub fn Simulator.signals(self, node: Node) -> List<Signal> {
   require node < @parts.size
+  decreases node
 
   setting = @settings[node]
   arriving = if @parts[node].kind.role is :source {
     [Signal { source: node, attenuation: 0 }]
   } else {
-    setting.feeds.flat_map(input => @signals(input))
+    var signals = List<Signal>()
+    for input in setting.feeds {
+      if input >= node { panic("the wire from {input} to {node} runs backward") }
+
+      // allow(deep-input): each call is for a lower node, and there are at most 64.
+      signals.append(@signals(input))
+    }
+
+    signals
   }
 
   leaving = arriving.map(signal => Signal {

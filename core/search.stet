@@ -23,6 +23,8 @@ pub data Unplaced { route: Route, obstacle: Obstacle }
 // the ones before it.
 pub fn find(layout: Layout, routes: [Route], current: Routing, max_steps: Size) -> Routing
     fails Unplaced {
+  claim terminates
+
   ordered = routes.sorted_by(route => not current.plays(route))
   demand = Demand(routes)
   var search = Search {
@@ -94,6 +96,8 @@ data Walk { at: Size, route: Route, survey: Survey, is_trial: Bool }
 // Returns none if it has placed every route.
 fn Search.run(edit self) -> Obstacle? {
   loop {
+    decreases @steps_left
+
     @flow = Flow.new()
     is_done = @place_from(0) catch e {
       if e is :start_over { continue }
@@ -111,6 +115,10 @@ fn Search.spend_step(edit self) fails Interruption {
 
 // Places the routes from this position on. If it returns false, the flow is as it was.
 fn Search.place_from(edit self, start: Size) -> Bool fails Interruption {
+  claim @steps_left <= old @steps_left
+  claim if fails Interruption.start_over { @steps_left < old @steps_left }
+  decreases (@steps_left, 1)
+
   var at = start
   while at < @routes.size and @is_placed(at) { at += 1 }
   if at == @routes.size { return true }
@@ -118,6 +126,8 @@ fn Search.place_from(edit self, start: Size) -> Bool fails Interruption {
   @furthest = max(@furthest, at)
   for i in 0..@squeezed.size {
     later = @squeezed[i]
+
+    // allow(deep-input): each call is for a later route or a lower node, and a chip limits both.
     if later > at and not @is_placed(later) and not @walk(later, is_trial: true) { return false }
   }
 
@@ -135,6 +145,9 @@ fn Search.place_from(edit self, start: Size) -> Bool fails Interruption {
 fn Search.is_placed(self, at: Size) -> Bool { @flow.joins(@routes[at].source, @routes[at].output) }
 
 fn Search.walk(edit self, at: Size, is_trial: Bool = false) -> Bool fails Interruption {
+  claim @steps_left < old @steps_left or (@steps_left == 0 and fails Interruption.out_of_steps)
+  decreases (@steps_left, 0)
+
   @spend_step()
   route = @routes[at]
   survey = @survey(route)
@@ -145,6 +158,10 @@ fn Search.walk(edit self, at: Size, is_trial: Bool = false) -> Bool fails Interr
 // Tries each way to get the source to `node`, which already reaches the output. The amplifiers up
 // to and including the node's have to be able to take `needed` dB.
 fn Search.extend(edit self, walk: Walk, node: Node, needed: Int) -> Bool fails Interruption {
+  claim @steps_left <= old @steps_left
+  claim terminates
+  decreases (@steps_left, 2)
+
   if walk.survey.ranges[node] < needed { return false }
   if @flow.joins(walk.route.source, node) {
     if not can_balance(@layout, @flow, @demand) { return false }

@@ -107,9 +107,10 @@ fn Drops.entry(self, node: Node) -> Span {
   entry
 }
 
-// Narrows the spans until they agree with each other. Returns false if one becomes empty.
+// Narrows the spans until they agree with each other. Returns false if they can't.
 fn Drops.narrow(edit self) -> Bool {
-  loop {
+  // As in the Bellman-Ford algorithm, spans that can agree do so within one round for each node.
+  for _ in 0..=@used.count_ones() {
     var has_changed = false
     for node in members(@used) {
       entry = @entry(node)
@@ -127,6 +128,8 @@ fn Drops.narrow(edit self) -> Bool {
 
     if not has_changed { return true }
   }
+
+  false
 }
 
 // Sets a node's amplifier as near to `wish` as the other routes allow, and returns its notch. One
