@@ -69,7 +69,7 @@ test "a request that can't be met is named, and the chip stays as it was" {
 }
 
 test "a search that runs out of steps says so" {
-  var driver = Driver.open(Options { max_steps: 4 })
+  var driver = Driver.open(Options { max_steps: 8 })
   _ = driver.request(screening()) catch e {
     expect "{e}" == "can't route \"0 to 15\": the search used up its steps"
     return

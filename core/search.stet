@@ -13,29 +13,29 @@ import ./routing { Routing }
 import ./sets { below, has, lowest, members, only }
 import ./volume { can_balance, spread }
 
+const other_orders = 16
+
 pub type Obstacle = no_path | too_loud | conflict | gave_up
 
 pub data Unplaced { route: Route, obstacle: Obstacle }
 
 // Returns a routing for all of the routes, whose ends have to be different pairs of a source and an
 // output. Those that `current` already plays are placed first, and try their present paths first,
-// so they move only if nothing else works. A conflict names the first route that can't be added to
-// the ones before it.
+// so they move only if nothing else works. A conflict names a route that can't be added to
+// the ones that were placed before it.
 pub fn find(layout: Layout, routes: [Route], current: Routing, max_steps: Size) -> Routing
     fails Unplaced {
   claim terminates
 
-  ordered = routes.sorted_by(route => not current.plays(route))
   demand = Demand(routes)
   var search = Search {
     layout,
     demand,
-    routes: ordered,
+    routes: routes.sorted_by(route => not current.plays(route)),
     previous: current.flow,
-    steps_left: max_steps,
   }
 
-  for route in ordered {
+  for route in search.routes {
     survey = search.survey(route)
     if not has(survey.reachable, route.output) { fail Unplaced { route, obstacle: :no_path } }
     if survey.ranges[route.output] < route.attenuation {
@@ -43,7 +43,8 @@ pub fn find(layout: Layout, routes: [Route], current: Routing, max_steps: Size) 
     }
   }
 
-  if search.run() is some(obstacle) { fail Unplaced { route: ordered[search.furthest], obstacle } }
+  playing = routes.count(route => current.plays(route))
+  if search.solve(playing, max_steps) is some(unplaced) { fail unplaced }
 
   var steady: u64 = 0
   for route in routes {
@@ -62,9 +63,9 @@ pub fn find(layout: Layout, routes: [Route], current: Routing, max_steps: Size) 
 type Search {
   layout: read Layout,
   demand: read Demand,
-  routes: [Route],
+  routes: List<Route>,
   previous: read Flow,
-  steps_left: Size,
+  steps_left: Size = 0,
   flow: Flow = Flow.new(),
 
   // The position of the last route that the search has got to. All before it once fitted together.
@@ -93,8 +94,27 @@ data Survey {
 // A trial only asks whether a route has room. It leaves the flow as it was.
 data Walk { at: Size, route: Route, survey: Survey, is_trial: Bool }
 
+// Half of the budget goes to the routes in the order given. A search that needs more has usually
+// boxed a route in with choices made long before. So the rest goes to short searches, each of which
+// moves the route that was stuck ahead of all but the first `playing` routes.
+fn Search.solve(edit self, playing: Size, max_steps: Size) -> Unplaced? {
+  var obstacle = try @run(max_steps.ceil_div(2))
+  first_stuck = @routes[@furthest]
+  for _ in 0..other_orders {
+    if obstacle is :conflict or @furthest <= playing { break }
+    stuck = @routes.remove(@furthest)
+    @routes.insert(playing, stuck)
+    obstacle = try @run(max_steps / 2 / other_orders)
+  }
+
+  Unplaced { route: if obstacle is :conflict { @routes[@furthest] } else { first_stuck }, obstacle }
+}
+
 // Returns none if it has placed every route.
-fn Search.run(edit self) -> Obstacle? {
+fn Search.run(edit self, max_steps: Size) -> Obstacle? {
+  @steps_left = max_steps
+  @furthest = 0
+  @squeezed.clear()
   loop {
     decreases @steps_left
 

@@ -81,21 +81,37 @@ test "one route too many is a conflict on a small chip, and uses up the budget o
     and obstacle == expected
 }
 
-test "the budget counts each route and each wire that's tried" {
+test "each route and each wire that's tried is a step, and one order gets half of the steps" {
   chip = layout_of([source(), mixer([0]), output(1)])
-  expect find(chip, [route(0, 2)], Routing {}, 3) succeeds
-  expect find(chip, [route(0, 2)], Routing {}, 2) fails Unplaced { obstacle: :gave_up, .. }
+  expect find(chip, [route(0, 2)], Routing {}, 6) succeeds
+  expect find(chip, [route(0, 2)], Routing {}, 4) fails Unplaced { obstacle: :gave_up, .. }
+}
+
+// Adds a source and as many routes from it as there's room for. Each can go two ways.
+fn add_bystanders(edit parts: List<Part>, edit routes: List<Route>) {
+  from = parts.size
+  parts.push(source())
+  while parts.size + 3 <= max_nodes {
+    at = parts.size
+    parts.extend([mixer([from]), selector([from, at]), output(at + 1)])
+    routes.push(route(from, at + 2))
+  }
 }
 
 test "a bad first choice is undone without trying every arrangement of the routes in between" {
   var parts = detour(), routes: List<Route> = [route(0, 6)]
-  parts.push(source())
-  for _ in 0..18 {
-    at = parts.size
-    parts.extend([mixer([7]), selector([7, at]), output(at + 1)])
-    routes.push(route(7, at + 2))
-  }
-
+  add_bystanders(edit parts, edit routes)
+  playing = find_in(parts, routes)
   routes.push(route(1, 5))
-  expect find(layout_of(parts), routes, Routing {}, 300) succeeds
+  expect find(layout_of(parts), routes, playing, 600) succeeds
+}
+
+test "a first choice that leaves room for either of two later routes, but not both, is undone" {
+  var parts = List.filled(3, source()), routes: List<Route> = [route(0, 9)]
+  parts.extend([selector([0, 1, 2]), selector([1, 2]), selector([0])])
+  parts.extend([selector([3, 5]), selector([3, 4]), selector([3, 4])])
+  parts.extend([output(6), output(7), output(8)])
+  add_bystanders(edit parts, edit routes)
+  routes.extend([route(1, 10), route(2, 11)])
+  expect path_of(find_in(parts, routes), 0, 9) == [0, 5, 6, 9]
 }
