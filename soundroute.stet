@@ -80,8 +80,9 @@ pub fn Driver.open(take options: Options = Options {}) -> Driver fails ChipError
 // A node's number is its position here.
 pub fn Driver.nodes(self) -> [NodeInfo] { @chip.layout.nodes }
 
-// What was in a headset socket when it was last measured. A socket goes by its earphone node.
-pub fn Driver.plug(self, socket: Node) -> Plug { @sockets.plug(socket) }
+// What was in the socket of an earphone or a microphone node when it was last measured. It's none
+// for any other node.
+pub fn Driver.plug(self, node: Node) -> Plug? { @sockets.plug(try @nodes().get(node)?.socket) }
 
 // Replaces all of the standing requests with these, and returns the writes that it took. If they
 // can't all be met, it fails with Unmet, and the old ones stand and go on playing.

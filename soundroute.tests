@@ -114,7 +114,7 @@ fn with_headset() -> List<Request> {
 test "a call moves to a headset and back, and the studio's nodes get no writes" {
   var driver = Driver.open()
   driver.request(with_headset())
-  expect driver.plug(earphone_a) is :empty
+  expect driver.plug(earphone_a) == :empty and driver.plug(studio) is none
 
   Link.plug(earphone_a, station.office_headset)
   expect driver.handle_interrupt() == [
@@ -132,7 +132,7 @@ test "a call moves to a headset and back, and the studio's nodes get no writes" 
     :power_off(10),
     :power_off(speaker),
   ]
-  expect driver.plug(earphone_a) is :headset(found) and found.name == "office headset"
+  expect driver.plug(microphone_a) is some(:headset(found)) and found.name == "office headset"
   expect Link.signals(earphone_a) == [signal(caller, 15)] and Link.signals(speaker).is_empty()
   expect Link.signals(to_caller) == [signal(microphone_a)]
   expect driver.handle_interrupt().is_empty()
