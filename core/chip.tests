@@ -51,3 +51,9 @@ test "settings that the chip can't have are refused" with Link = small_chip() {
   for answer in answers { Link.exchange.answer_next(:answer(answer)) }
   expect chip.read_back() fails ChipError.bad_node(named) and named == node
 }
+
+test "a chip whose number of nodes has changed is refused" with Link = small_chip() {
+  var chip = Chip.open()
+  Link.exchange.answer_next(:answer(0x5c06))
+  expect chip.read_back() fails ChipError.wrong_chip
+}

@@ -97,3 +97,9 @@ test "between any two states, nothing is heard that isn't as loud in one of them
     }
   }
 }
+
+test "an output that was left unmuted without power is muted while it wakes" {
+  to = using([(4, 0), (5, 4)])
+  from = Registers { ..to, powered: to.powered & ~only(5) }
+  expect writes_between(shared_mixer(), from, to) == [:mute(5, 4), :power_on(5), :unmute(5, 4)]
+}
