@@ -115,3 +115,24 @@ test "a first choice that leaves room for either of two later routes, but not bo
   routes.extend([route(1, 10), route(2, 11)])
   expect path_of(find_in(parts, routes), 0, 9) == [0, 5, 6, 9]
 }
+
+test "trying other orders doesn't let a new route take a playing one's path" {
+  // This is the last test's chip, but source 2 could also go by selector 4, which source 3 is
+  // using.
+  var parts = List.filled(4, source()), routes: List<Route> = [route(3, 16), route(0, 13)]
+  parts.extend([selector([2, 3]), selector([3])])
+  parts.extend([selector([0, 1, 2]), selector([1, 2]), selector([0])])
+  parts.extend([selector([6, 8]), selector([6, 7]), selector([4, 6, 7]), selector([4, 5])])
+  parts.extend([output(9), output(10), output(11), output(12)])
+  add_bystanders(edit parts, edit routes)
+  routes.extend([route(1, 14), route(2, 15)])
+  playing = find_in(parts, routes[..1])
+  expect path_of(find_in(parts, routes, playing), 3, 16) == [3, 4, 12, 16]
+}
+
+test "a new route leaves the amplifiers of a playing one alone" {
+  chip = [source(20), output(0, 20), output(0, 60)]
+  playing = find_in(chip, [route(0, 2, 16)])
+  expect playing.notches[..3] == [4, 0, 12]
+  expect find_in(chip, [route(0, 1, 16), route(0, 2, 16)], playing).notches[..3] == [4, 12, 12]
+}
