@@ -7,6 +7,9 @@
 - **Does "the existing routing stays" cover a headset that has just been pulled out or swapped?**
   It doesn't. Its own routes end with it, because they could send a private call, at the wrong
   volume, into whatever was plugged in next. Every other route stays.
+- **What if a pair is declared separate while a standing request joins it?** The declaration is
+  refused and names the request, even one that's waiting for a headset. It's not in force until
+  the request is withdrawn and the declaration is made again.
 
 ## Rules that must always hold
 1. A source and an output that I declared separate are never joined by an unmuted path, even midway
@@ -17,5 +20,20 @@
 4. Each output carries just the sources that I asked for, at the volume that I asked for, and a
    change never passes through anything louder than where it starts or ends.
 5. Plugging in a headset doesn't interrupt other routes, unless they have to move to make room.
-6. Nothing is played into a plug that wasn't identified as a headset.
+6. Nothing is routed to or from a plug that wasn't identified as a headset.
 7. The search for routes always stops within its budget.
+
+## Other rules
+- The chip can't mute a socket by itself. Between a swap and the call that handles its interrupt,
+  the new plug gets what the old one did.
+- A change is all or nothing. While one standing request is unmet, each interrupt reports it again,
+  and starts no other route, until there's room or the request is withdrawn.
+- A fallback doesn't play while an unidentified plug is in its socket, so a private call doesn't go
+  to the speaker. Headphones without a microphone leave the microphone's fallback playing.
+- Two requests can't have the same source and output, even if only one would play at a time.
+- A route that's playing may dip for a few writes, if a new route needs volume moved off an
+  amplifier that they share. A route that has to move is silent while its new path is set up.
+- Nodes that no route uses are muted and turned off.
+- A lost command is sent up to three times in all.
+- A step of the search's budget is one route or one wire that's tried. Half of the steps go to the
+  requests in their given order, and the rest to other orders of the new ones.
