@@ -49,6 +49,9 @@ pub fn send(word: u16) -> u32 {
 }
 
 pub fn ask(question: Question, node: Node = 0, argument: Node = 0) -> u32 {
+  // Verbs from 8 up are writes, which mustn't get past their check by this way.
+  claim before send(word) { word >> 12 < 8 }
+
   send(command(question.verb, node, argument))
 }
 
