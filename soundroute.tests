@@ -1,4 +1,4 @@
-import ./simulator { Signal }
+import ./simulator { Part, Signal, Simulator }
 import ./station {
   caller, desk_microphone, program, speaker, studio, to_caller, earphone_a, earphone_b,
   microphone_a, microphone_b,
@@ -209,4 +209,50 @@ test "a declaration first finishes a withdrawal that the link cut short" {
 
   driver.keep_separate(caller, studio)
   expect Link.signals(studio).is_empty()
+}
+
+test "a program's own models take the place of the common ones" {
+  monitor = Headset { name: "monitor", earphone: Ohms { low: 9000, high: 11_000 }, attenuation: 7 }
+  Link.plug(earphone_a, station.line_cable)
+  var driver = Driver.open(Options { headsets: [monitor] })
+  driver.request([wish(caller, earphone_a)])
+  expect driver.plug(earphone_a) == :headset(monitor)
+  expect Link.signals(earphone_a) == [signal(caller, 7)]
+
+  Link.plug(earphone_a, station.earbuds)
+  driver.handle_interrupt()
+  expect driver.plug(earphone_a) == :unknown(station.earbuds)
+  expect Link.signals(earphone_a).is_empty()
+}
+
+// Node 0 feeds 63 outputs, of which one is a headset socket.
+fn chip_with_socket(socket: Node) -> Simulator {
+  var parts = List.filled(64, Part { kind: :line_out, inputs: [0], range: 20 })
+  parts[0] = Part { kind: :playback }
+  parts[socket].kind = :earphone
+  Simulator.new(parts)
+}
+
+test "a plug and a swap are noticed in either half of a large chip" {
+  socket: Node = each(1, 31, 32, 63)
+  var large = chip_with_socket(socket)
+  var driver = with Link = edit large { Driver.open() }
+  with Link = edit large { driver.request([wish(0, socket)]) }
+
+  large.plug(socket, station.earbuds)
+  with Link = edit large { driver.handle_interrupt() }
+  expect large.signals(socket) == [signal(0, 18)]
+
+  large.plug(socket, station.line_cable)
+  with Link = edit large { driver.handle_interrupt() }
+  expect large.signals(socket).is_empty()
+}
+
+test "a chip with no sockets is restored after a reset too"
+    with Link = Simulator.new([Part { kind: :playback }, Part { kind: :line_out, inputs: [0] }]) {
+  var driver = Driver.open()
+  driver.request([wish(0, 1)])
+  Link.reset()
+  driver.handle_interrupt()
+  expect Link.signals(1) == [signal(0)]
 }

@@ -1,6 +1,7 @@
+import random
 import ../protocol { Link }
 import ../simulator { Signal, Simulator }
-import ./samples { mixer, output, selector, source }
+import ./samples { mixer, output, random_parts, selector, source }
 
 fn small_chip() -> Simulator {
   Simulator.new([source(20), source(), selector([0, 1]), mixer([0, 2]), output(3, 40)])
@@ -56,4 +57,34 @@ test "a chip whose number of nodes has changed is refused" with Link = small_chi
   var chip = Chip.open()
   Link.exchange.answer_next(:answer(0x5c06))
   expect chip.read_back() fails ChipError.wrong_chip
+}
+
+test "any settings of the largest chip are read back exactly" (seed: u64) {
+  var rng = random.new(seed), left = Registers {}
+  parts = random_parts(edit rng, 12, 40, 12, 63)
+
+  // The unmutes go last, so that nothing clicks.
+  var writes = List<Write>(), unmutes = List<Write>()
+  for node, part in parts {
+    writes.push(:attenuate(node, u8(rng.below(Int(part.range) + 1))))
+    if rng.below(2) == 0 { writes.push(:power_on(node)) }
+    if part.kind is :selector {
+      writes.push(:select(node, try rng.choice(part.inputs)))
+      continue
+    }
+
+    for input in part.inputs {
+      if rng.below(2) == 0 { unmutes.push(:unmute(node, input)) }
+    }
+  }
+
+  with Link = Simulator.new(parts) {
+    _ = greet()
+    for write in writes + unmutes {
+      _ = send(encode(write))
+      left.apply(write)
+    }
+
+    expect Chip.open().registers == left
+  }
 }
