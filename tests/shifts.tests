@@ -3,28 +3,38 @@
 
 import random
 import soundroute { ChipError, Driver, Request, Unmet }
-import soundroute/protocol { Link, Node, Resistance, open_circuit }
+import soundroute/protocol { Link, Node, Resistance }
 import soundroute/simulator { Signal, Simulator }
-import soundroute/station
-
-const sources: List<Node> = [0, 1, 2, 3, 4]
-const outputs: List<Node> = [13, 14, 15, 16, 17]
-const nothing = Resistance { earphone: open_circuit, microphone: open_circuit }
+import ./desks { Desk, Plugs, Sound, any_plug, pick }
 
 type Fault = lost_commands | lost_answers | reset
 
 // The chip on a link that can be told to fail from a given command on.
 type Bench {
-  chip: Simulator = station.chip(),
+  desk: Desk,
+  chip: Simulator,
+  plugs: Plugs = Map(),
   separate: List<(Node, Node)> = [],
   fault: (Int, Fault)? = none,
+  commands: Int = 0,
 
   // What each output got after each command, since this was last cleared.
-  history: List<List<List<Signal>>> = [],
+  history: List<Sound> = [],
+}
+
+fn Bench.random(edit rng: random.Rng) -> Bench {
+  desk = Desk.random(edit rng)
+  Bench { chip: Simulator.new(desk.parts), desk }
+}
+
+fn open(edit bench: Bench) -> Driver {
+  options = copy bench.desk.options
+  with Link = edit bench { Driver.open(options) }
 }
 
 Bench is Link {
   fn exchange(edit self, command: u16) -> Link.exchange {
+    @commands += 1
     var fault: Fault? = none
     if @fault is some((countdown, kind)) {
       @fault = (countdown - 1, kind)
@@ -39,7 +49,12 @@ Bench is Link {
   }
 }
 
-fn Bench.sound(self) -> List<List<Signal>> { outputs.map(output => @chip.signals(output)) }
+fn Bench.plug(edit self, socket: Node, plug: Resistance) {
+  @plugs[socket] = plug
+  @chip.plug(socket, plug)
+}
+
+fn Bench.sound(self) -> Sound { @desk.outputs().map(output => @chip.signals(output)) }
 
 fn Bench.watch(edit self) {
   for (source, output) in @separate {
@@ -51,43 +66,13 @@ fn Bench.watch(edit self) {
   @history.push(@sound())
 }
 
-// What the outputs should get, worked out from the requests and the plugs alone.
-fn expected_sound(requests: [Request], plugs: Map<Node, Resistance>) -> List<List<Signal>> {
-  outputs.map(output => requests.sorted_by(request => request.source).filter_map(request => {
-    if request.output != output { return none }
-    if request.fallback_for is some(node) and not is_vacant(node, plugs) { return none }
-    if request.source is 3 | 4 {
-      plug = plugs.get(request.source + 13) else nothing
-      if plug != station.earbuds and plug != station.office_headset { return none }
-    }
-
-    extra = if output < 16 { 0 } else { try extra_for(plugs.get(output) else nothing) }
-    Signal { source: request.source, attenuation: Int(request.attenuation) + extra }
-  }))
-}
-
-fn extra_for(plug: Resistance) -> Int? {
-  if plug == station.earbuds { return 18 }
-  if plug == station.office_headset { return 9 }
-  if plug == station.studio_headphones { 0 } else { none }
-}
-
-fn is_vacant(node: Node, plugs: Map<Node, Resistance>) -> Bool {
-  if node >= 16 { return (plugs.get(node) else nothing) == nothing }
-  [nothing, station.studio_headphones].has(plugs.get(node + 13) else nothing)
-}
-
-fn pick<T: Owned + Copy>(edit rng: random.Rng, choices: [T]) -> T {
-  choices[rng.below(choices.size)]
-}
-
 // Adds, changes or withdraws one request.
-fn edited(edit rng: random.Rng, requests: [Request]) -> List<Request> {
-  (source, output) = (pick(edit rng, sources), pick(edit rng, outputs))
+fn edited(edit rng: random.Rng, desk: Desk, requests: [Request]) -> List<Request> {
+  (source, output) = desk.random_ends(edit rng)
   others = requests.filter(request => request.source != source or request.output != output)
   if rng.below(4) == 0 { return copy others[min(1, others.size)..] }
 
-  fallback_for = pick<Node?>(edit rng, [none, none, none, 3, 16, 17])
+  fallback_for: Node? = if rng.below(2) == 0 { none } else { pick(edit rng, desk.contacts()) }
   others
     + [Request { name: "any", source, output, attenuation: u8(6 * rng.below(4)), fallback_for }]
 }
@@ -110,26 +95,10 @@ fn attempt(edit driver: Driver, requests: List<Request>?) -> Outcome {
 }
 
 // Makes one random move, and returns what a call of the driver should ask for, if that changes.
-fn make_move(
-  edit rng: random.Rng,
-  edit bench: Bench,
-  edit plugs: Map<Node, Resistance>,
-  edit driver: Driver,
-) -> List<Request>? {
-  (source, output) = (pick(edit rng, sources), pick(edit rng, outputs))
+fn make_move(edit rng: random.Rng, edit bench: Bench, edit driver: Driver) -> List<Request>? {
+  (source, output) = bench.desk.random_ends(edit rng)
   match rng.below(8) {
-    0 | 1 => {
-      socket: Node = 16 + rng.below(2)
-      plug = pick(edit rng, [
-        nothing,
-        station.earbuds,
-        station.office_headset,
-        station.studio_headphones,
-        station.line_cable,
-      ])
-      plugs[socket] = plug
-      bench.chip.plug(socket, plug)
-    }
+    0 | 1 => bench.plug(pick(edit rng, bench.desk.sockets()), pick(edit rng, any_plug))
     2 => {
       with Link = edit bench { driver.keep_separate(source, output) } catch _ { return none }
       bench.separate.push((source, output))
@@ -139,7 +108,7 @@ fn make_move(
       driver.allow(source, output)
       bench.separate.retain(pair => pair != (source, output))
     }
-    else => return edited(edit rng, driver.standing)
+    else => return edited(edit rng, bench.desk, driver.standing)
   }
 
   none
@@ -151,11 +120,11 @@ fn is_no_louder(signal: Signal, others: [Signal]) -> Bool {
 
 test "through any shift, the outputs get what was asked for and nothing else" (seed: u64) {
   set_time_limit(120s)
-  var rng = random.new(seed), bench = Bench {}, plugs = Map<Node, Resistance>()
-  var driver = with Link = edit bench { Driver.open() }
+  var rng = random.new(seed), bench = Bench.random(edit rng), driver = open(edit bench)
+  desk = copy bench.desk
   for _ in 0..60 {
-    old_plugs = copy plugs
-    wanted = make_move(edit rng, edit bench, edit plugs, edit driver)
+    old_plugs = copy bench.plugs
+    wanted = make_move(edit rng, edit bench, edit driver)
     before = bench.sound()
     asked = wanted else driver.standing
     bench.history.clear()
@@ -163,15 +132,19 @@ test "through any shift, the outputs get what was asked for and nothing else" (s
     after = bench.sound()
 
     if outcome == :done {
-      expect after == expected_sound(asked, plugs)
+      expect after == desk.expected_sound(asked, bench.plugs)
     } else {
       // All that an unmet request may do is to end the routes of a headset that has gone.
       expect outcome == :unmet
-      gone = [Node(16), 17].filter(socket => plugs.get(socket) != old_plugs.get(socket))
+      gone = desk.contacts().filter(
+        node => desk.socket_of(node) is some(socket)
+          and bench.plugs.get(socket) != old_plugs.get(socket)
+      )
+
       if gone.is_empty() { expect bench.history.is_empty() }
-      for i, output in outputs {
+      for i, output in desk.outputs() {
         expect after[i]
-          == before[i].filter(signal => not gone.has(output) and not gone.has(signal.source + 13))
+          == before[i].filter(signal => not gone.has(output) and not gone.has(signal.source))
       }
     }
 
@@ -187,19 +160,24 @@ test "through any shift, the outputs get what was asked for and nothing else" (s
 
 test "wherever the link or the chip fails, nothing leaks and a later call recovers" (seed: u64) {
   set_time_limit(120s)
-  var rng = random.new(seed), bench = Bench {}, plugs = Map<Node, Resistance>()
-  var driver = with Link = edit bench { Driver.open() }
+  var rng = random.new(seed), bench = Bench.random(edit rng), driver = open(edit bench)
+
+  // A call that has to read the chip again sends this many commands before its first write.
+  bench.chip.reset()
+  bench.commands = 0
+  with Link = edit bench { driver.handle_interrupt() }
+  reading = bench.commands
+
   for _ in 0..60 {
-    // A call that has to read the chip again sends about 35 commands before its first write.
-    countdown = pick(edit rng, [0, 33]) + rng.below(10)
+    countdown = pick(edit rng, [0, reading - 3]) + rng.below(10)
     bench.fault = (countdown, pick(edit rng, Fault.all))
-    wanted = make_move(edit rng, edit bench, edit plugs, edit driver)
+    wanted = make_move(edit rng, edit bench, edit driver)
     if rng.below(3) == 0 { bench.fault = none }
 
     outcome = with Link = edit bench { attempt(edit driver, wanted) }
     if bench.fault is none { expect outcome != :chip_failed }
     if outcome == :done {
-      expect bench.sound() == expected_sound(driver.standing, plugs)
+      expect bench.sound() == bench.desk.expected_sound(driver.standing, bench.plugs)
     }
   }
 }
