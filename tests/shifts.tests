@@ -9,6 +9,9 @@ import ./desks { Desk, Plugs, Sound, any_plug, pick }
 
 type Fault = lost_commands | lost_answers | reset
 
+// A plug that goes in after this many more commands.
+data Swap { countdown: Int, socket: Node, plug: Resistance }
+
 // The chip on a link that can be told to fail from a given command on.
 type Bench {
   desk: Desk,
@@ -16,6 +19,7 @@ type Bench {
   plugs: Plugs = Map(),
   separate: List<(Node, Node)> = [],
   fault: (Int, Fault)? = none,
+  swap: Swap? = none,
   commands: Int = 0,
 
   // What each output got after each command, since this was last cleared.
@@ -35,6 +39,14 @@ fn open(edit bench: Bench) -> Driver {
 Bench is Link {
   fn exchange(edit self, command: u16) -> Link.exchange {
     @commands += 1
+    if @swap.take() is some(next) {
+      if next.countdown == 0 {
+        @plug(next.socket, next.plug)
+      } else {
+        @swap = Swap { ..next, countdown: next.countdown - 1 }
+      }
+    }
+
     var fault: Fault? = none
     if @fault is some((countdown, kind)) {
       @fault = (countdown - 1, kind)
@@ -118,6 +130,17 @@ fn is_no_louder(signal: Signal, others: [Signal]) -> Bool {
   others.any(other => other.source == signal.source and other.attenuation <= signal.attenuation)
 }
 
+// Everything that plays is a standing request between known headsets, at the volume for them.
+fn Bench.plays_only(self, standing: [Request]) -> Bool {
+  @desk.outputs().all(
+    output => @chip.signals(output).all(
+      signal => standing.any(
+        request => request.output == output and @desk.signal_for(request, @plugs) == signal
+      )
+    )
+  )
+}
+
 test "through any shift, the outputs get what was asked for and nothing else" (seed: u64) {
   set_time_limit(120s)
   var rng = random.new(seed), bench = Bench.random(edit rng), driver = open(edit bench)
@@ -176,8 +199,71 @@ test "wherever the link or the chip fails, nothing leaks and a later call recove
 
     outcome = with Link = edit bench { attempt(edit driver, wanted) }
     if bench.fault is none { expect outcome != :chip_failed }
+    if outcome == :unmet and wanted is none { expect bench.plays_only(driver.standing) }
     if outcome == :done {
       expect bench.sound() == bench.desk.expected_sound(driver.standing, bench.plugs)
     }
   }
+}
+
+test "a plug that's swapped partway through a call is put right by its interrupt" (seed: u64) {
+  set_time_limit(120s)
+  var rng = random.new(seed), bench = Bench.random(edit rng), driver = open(edit bench)
+  desk = copy bench.desk
+  for _ in 0..60 {
+    wanted = make_move(edit rng, edit bench, edit driver)
+    asked = wanted else driver.standing
+    var allowed: List<Sound> = [bench.sound(), desk.expected_sound(asked, bench.plugs)]
+
+    // A call starts with its questions about the sockets, so half of the swaps come among those.
+    bench.swap = Swap {
+      countdown: rng.below(pick(edit rng, [4, 16])),
+      socket: pick(edit rng, desk.sockets()),
+      plug: pick(edit rng, any_plug),
+    }
+
+    bench.history.clear()
+    disturbed = with Link = edit bench { attempt(edit driver, wanted) }
+    expect disturbed != :chip_failed
+    bench.swap = none
+
+    // The call may have seen either plug, but it plays nothing that neither calls for.
+    allowed.push(desk.expected_sound(asked, bench.plugs))
+    for sound in bench.history {
+      for i, signals in sound {
+        expect signals.all(signal => allowed.any(each => is_no_louder(signal, each[i])))
+      }
+    }
+
+    outcome = with Link = edit bench { attempt(edit driver, none) }
+    if outcome == :done {
+      expect bench.sound() == desk.expected_sound(driver.standing, bench.plugs)
+    } else {
+      expect outcome == :unmet and bench.plays_only(driver.standing)
+    }
+  }
+}
+
+test "whatever a chip was left playing, opening it only takes sound away" (seed: u64) {
+  set_time_limit(120s)
+  var rng = random.new(seed), bench = Bench.random(edit rng)
+
+  // In signal order, each node is set before anything after it is unmuted, so nothing clicks.
+  _ = bench.chip.run(0)
+  for node, part in bench.desk.parts {
+    _ = bench.chip.run(u16(0o13_00_00 + 64 * node + rng.below(2)))
+    verb = if part.kind is :selector { 0o12_00_00 } else { 0o11_00_00 }
+    for input in part.inputs {
+      if rng.below(3) > 0 { _ = bench.chip.run(u16(verb + 64 * node + input)) }
+    }
+  }
+
+  var earlier = bench.sound()
+  _ = open(edit bench)
+  for sound in bench.history {
+    for i, signals in sound { expect signals.all(signal => earlier[i].has(signal)) }
+    earlier = sound
+  }
+
+  expect bench.sound().all(signals => signals.is_empty()) and bench.chip.powered_count() == 0
 }
