@@ -45,6 +45,7 @@ pub fn find(layout: Layout, routes: [Route], current: Routing, max_steps: Size) 
 
   playing = routes.count(route => current.plays(route))
   if search.solve(playing, max_steps) is some(unplaced) { fail unplaced }
+  search.spare_bystanders(playing, max_steps)
 
   var steady: u64 = 0
   for route in routes {
@@ -65,8 +66,11 @@ type Search {
   demand: read Demand,
   routes: List<Route>,
   previous: read Flow,
-  steps_left: Size = 0,
   flow: Flow = Flow.new(),
+
+  // The steps that this run may still take, and those that all of the runs have taken.
+  steps_left: Size = 0,
+  steps_taken: Int = 0,
 
   // The position of the last route that the search has got to. All before it once fitted together.
   furthest: Size = 0,
@@ -110,6 +114,28 @@ fn Search.solve(edit self, playing: Size, max_steps: Size) -> Unplaced? {
   Unplaced { route: if obstacle is :conflict { @routes[@furthest] } else { first_stuck }, obstacle }
 }
 
+// Of the first `playing` routes, the first that was moved had to be, but it may have taken a later
+// one's path when it had others to choose from. So it goes behind the rest, and the search runs
+// again. If that uses up the budget, the last answer stands.
+fn Search.spare_bystanders(edit self, playing: Size, max_steps: Size) {
+  for last in reverse 0..playing {
+    first = @routes[..last].find_where(route => @has_moved(route)) else return
+    if not @routes[first + 1..last + 1].any(route => @has_moved(route)) { return }
+
+    moved = @routes.remove(first)
+    @routes.insert(last, moved)
+    found = copy @flow
+    if @run(max_steps - @steps_taken) is not none {
+      @flow = found
+      return
+    }
+  }
+}
+
+fn Search.has_moved(self, route: Route) -> Bool {
+  @flow.path(route.source, route.output) != @previous.path(route.source, route.output)
+}
+
 // Returns none if it has placed every route.
 fn Search.run(edit self, max_steps: Size) -> Obstacle? {
   @steps_left = max_steps
@@ -131,6 +157,7 @@ fn Search.run(edit self, max_steps: Size) -> Obstacle? {
 fn Search.spend_step(edit self) fails Interruption {
   if @steps_left == 0 { fail Interruption.out_of_steps }
   @steps_left -= 1
+  @steps_taken += 1
 }
 
 // Places the routes from this position on. If it returns false, the flow is as it was.

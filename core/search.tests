@@ -136,3 +136,42 @@ test "a new route leaves the amplifiers of a playing one alone" {
   expect playing.notches[..3] == [4, 0, 12]
   expect find_in(chip, [route(0, 1, 16), route(0, 2, 16)], playing).notches[..3] == [4, 12, 12]
 }
+
+// Each route needs one of buses 3 to 6. Source 2 can only have bus 3, which source 0 is on. Source
+// 0's next choice is bus 4, which source 1 is on, but it could have bus 6 instead.
+fn domino() -> List<Part> {
+  List.filled(3, source())
+    + List.filled(4, selector([0, 1, 2]))
+    + [selector([3, 4, 6]), selector([4, 5]), output(7), output(8), output(3)]
+}
+
+test "a route that has to move doesn't push out another that could stay" {
+  playing = find_in(domino(), [route(0, 9), route(1, 10)])
+  expect path_of(playing, 0, 9) == [0, 3, 7, 9] and path_of(playing, 1, 10) == [1, 4, 8, 10]
+
+  found = find_in(domino(), [route(0, 9), route(1, 10), route(2, 11)], playing)
+  expect path_of(found, 0, 9) == [0, 6, 7, 9] and path_of(found, 1, 10) == [1, 4, 8, 10]
+}
+
+test "a routing isn't lost if the steps run out while the search looks for a quieter one" {
+  // Source 1 has to move too, but source 0 first tries a chain of mixers that leads to bus 3 again.
+  var parts = copy domino()[..7]
+  parts.extend([mixer([3]), mixer([3, 7]), mixer([3, 7, 8]), mixer([3, 7, 8, 9])])
+  parts.extend([selector([3, 4, 10]), selector([4, 5]), output(11), output(12), output(3)])
+  chip = layout_of(parts)
+  routes = [route(0, 13), route(1, 14), route(2, 15)]
+  playing = find_in(parts, routes[..2])
+
+  var was_found = false
+  for max_steps in 0..200 {
+    found = find(chip, routes, playing, max_steps) catch e {
+      expect e.obstacle == :gave_up and not was_found
+      continue
+    }
+
+    was_found = true
+    expect routes.all(each => found.plays(each))
+  }
+
+  expect was_found
+}

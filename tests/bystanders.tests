@@ -1,0 +1,121 @@
+// Plugs headsets in and out where routes compete for a few buses, and listens to the other routes
+// after every command. Whether a route had to move is decided by trying every choice of buses.
+
+import random
+import soundroute { Driver, Request, Unmet }
+import soundroute/protocol { Link, Node }
+import soundroute/simulator { Part, Simulator }
+import soundroute/station { earbuds, office_headset, studio_headphones }
+import ./desks { pick }
+
+// Seat n hears source n through one of its buses, a selector of its own, and its earphone.
+const seats = 6
+const buses = 6
+
+fn selector_of(seat: Int) -> Node { seats + buses + seat }
+fn earphone_of(seat: Int) -> Node { selector_of(seat) + seats }
+
+// For each seat, the buses that it may use. A seat that has no headset has none.
+type Choices = List<List<Node>>
+
+fn chip_for(choices: Choices) -> Simulator {
+  sources = List<Node>.filled_by(seats, seat => seat)
+  Simulator.new(
+    List.filled(seats, Part { kind: :playback, range: 12 })
+      + List.filled(buses, Part { kind: :selector, inputs: sources, range: 12 })
+      + choices.map(inputs => Part { kind: :selector, inputs })
+      + sources.map(seat => Part { kind: :earphone, inputs: [selector_of(seat)], range: 12 })
+  )
+}
+
+// Whether each seat that has a choice can get a bus to itself.
+fn can_fit(choices: [List<Node>], taken: [Node] = []) -> Bool {
+  first = choices.first() else return true
+  if first.is_empty() { return can_fit(choices[1..], taken) }
+  first.any(bus => not taken.has(bus) and can_fit(choices[1..], taken + [bus]))
+}
+
+type Listener { chip: Simulator, silenced: Set<Int> = Set() }
+
+Listener is Link {
+  fn exchange(edit self, command: u16) -> Link.exchange {
+    answer = @chip.run(command) else return :refused
+    for seat in 0..seats {
+      if not @is_playing(seat) { @silenced.add(seat) }
+    }
+
+    :answer(answer)
+  }
+}
+
+fn Listener.is_playing(self, seat: Int) -> Bool {
+  @chip.signals(earphone_of(seat)).any(signal => signal.source == seat and signal.is_powered)
+}
+
+// The bus that each playing seat is on, as its only choice.
+fn Listener.buses_in_use(edit self) -> Choices {
+  var in_use = Choices()
+  for seat in 0..seats {
+    feeds = @chip.run(u16(0o03_00_00 + 64 * selector_of(seat))) else panic("the chip was greeted")
+    in_use.push(if @is_playing(seat) { [feeds.trailing_zeros()] } else { [] })
+  }
+
+  in_use
+}
+
+test "a plug silences another route only if that route has to move" (seed: u64) {
+  set_time_limit(120s)
+  var rng = random.new(seed), wired = Choices(), requests = List<Request>()
+  for seat in 0..seats {
+    var inputs = List<Node>()
+    for _ in 0..=rng.below(3) { inputs.push_unique(seats + rng.below(buses)) }
+    wired.push(inputs)
+    requests.push(Request { name: "seat {seat}", source: seat, output: earphone_of(seat) })
+  }
+
+  var listener = Listener { chip: chip_for(wired) }
+  var driver = with Link = edit listener { Driver.open() }
+  with Link = edit listener { driver.request(requests) }
+  for _ in 0..40 {
+    seat = rng.below(seats)
+    before = listener.buses_in_use()
+    is_plugged = rng.below(3) > 0
+    if is_plugged {
+      listener.chip.plug(
+        earphone_of(seat),
+        pick(edit rng, [earbuds, office_headset, studio_headphones]),
+      )
+    } else {
+      listener.chip.unplug(earphone_of(seat))
+    }
+
+    listener.silenced.clear()
+    var is_met = true
+    _ = with Link = edit listener { driver.handle_interrupt() } catch Unmet(unmet) {
+      expect unmet.request == requests[seat] and unmet.reason == :conflict
+      is_met = false
+    }
+
+    others = List
+      .filled_by(seats, other => other)
+      .filter(other => other != seat and not before[other].is_empty())
+    silenced = others.filter(other => listener.silenced.has(other))
+    var choices = copy before
+    choices[seat] = if is_plugged { wired[seat] } else { [] }
+    if not is_met {
+      for other in others { choices[other] = wired[other] }
+      expect silenced.is_empty() and not can_fit(choices)
+      listener.chip.unplug(earphone_of(seat))
+      continue
+    }
+
+    // No route that was silenced could have stayed beside those that played on.
+    expect listener.is_playing(seat) == is_plugged
+    for other in silenced { choices[other] = wired[other] }
+    for other in silenced {
+      var staying = copy choices
+      staying[other] = before[other]
+      expect not can_fit(staying)
+    }
+  }
+}
