@@ -47,12 +47,19 @@ pub const common_headsets: List<Headset> = [
 fn Ohms.has(self, ohms: u16) -> Bool { @low <= ohms <= @high }
 
 pub fn Headset.matches(self, resistance: Resistance) -> Bool {
+  claim result
+    == (@earphone.low <= resistance.earphone <= @earphone.high and match @microphone {
+      some(ohms) => ohms.low <= resistance.microphone <= ohms.high
+      none => resistance.microphone <= 100
+    })
+
   @earphone.has(resistance.earphone) and (@microphone else shorted).has(resistance.microphone)
 }
 
 // If several models match, it picks the one that's played most quietly.
 pub fn identify(headsets: [Headset], resistance: Resistance) -> Plug {
   claim (result is :headset(_)) == headsets.any(headset => headset.matches(resistance))
+  claim (result is :empty) == (resistance.earphone == 0xffff and resistance.microphone == 0xffff)
   claim if result is :headset(found) {
     found.matches(resistance) and headsets.has(found) and every other in headsets {
       if other.matches(resistance) { other.attenuation <= found.attenuation }

@@ -62,8 +62,28 @@ pub fn check_all(requests: [Request], layout: Layout, separate: Separations) fai
   }
 }
 
+// Both of the request's ends are ready, and if it's a fallback, nothing is plugged in in its place.
+spec fn is_due(request: Request, layout: Layout, sockets: Sockets) -> Bool {
+  (if request.fallback_for is some(node) { sockets.contact(layout, node) is :vacant })
+    and sockets.contact(layout, request.source) is :ready(_)
+    and sockets.contact(layout, request.output) is :ready(_)
+}
+
+// The route has the request's ends, and is turned down by just what that and its output ask for.
+spec fn is_route_for(route: Route, request: Request, layout: Layout, sockets: Sockets) -> Bool {
+  route.source == request.source
+    and route.output == request.output
+    and sockets.contact(layout, request.output) is :ready(extra)
+    and route.attenuation == request.attenuation + extra
+}
+
 // Returns the routes that the requests call for, given what's plugged in.
 pub fn routes_for(requests: [Request], layout: Layout, sockets: Sockets) -> List<Route> {
+  spec due = requests.filter(request => is_due(request, layout, sockets))
+
+  claim result.size == due.size
+    and every i, route in result { is_route_for(route, due[i], layout, sockets) }
+
   claim every route in result {
     sockets.contact(layout, route.source) is :ready(_)
       and sockets.contact(layout, route.output) is :ready(extra)

@@ -32,6 +32,21 @@ pub fn Sockets.measure(edit self, layout: Layout, headsets: [Headset], socket: N
 }
 
 pub fn Sockets.contact(self, layout: Layout, node: Node) -> Contact {
+  claim if layout.nodes[node].socket is none { result == :ready(0) }
+  claim if layout.nodes[node].socket is some(socket) {
+    match result {
+      :ready(extra) => @plug(socket) is :headset(headset)
+        and if node == socket {
+          extra == headset.attenuation
+        } else {
+          extra == 0 and headset.microphone is not none
+        }
+      :vacant => @plug(socket) is :empty
+        or (node != socket and @plug(socket) is :headset(headset) and headset.microphone is none)
+      :unidentified => @plug(socket) is :unknown(_)
+    }
+  }
+
   socket = layout.nodes[node].socket else return :ready(0)
   match @plug(socket) {
     :empty => :vacant
