@@ -19,6 +19,10 @@ pub type Obstacle = no_path | too_loud | conflict | gave_up
 
 pub data Unplaced { route: Route, obstacle: Obstacle }
 
+// The routes and wires that a call has tried. This counts the work itself, and not the steps that
+// were charged for it.
+spec fn tries() -> Int { Search.survey.calls.size + Search.best_input.calls.size }
+
 // Returns a routing for all of the routes, whose ends have to be different pairs of a source and an
 // output. Those that `current` already plays are placed first, and try their present paths first,
 // so they move only if nothing else works. A conflict names a route that can't be added to
@@ -26,6 +30,9 @@ pub data Unplaced { route: Route, obstacle: Obstacle }
 pub fn find(layout: Layout, routes: [Route], current: Routing, max_steps: Size) -> Routing
     fails Unplaced {
   claim terminates
+
+  // Each route is looked at once before the search starts.
+  claim tries() <= routes.size + max_steps
 
   demand = Demand(routes)
   var search = Search {
@@ -35,7 +42,9 @@ pub fn find(layout: Layout, routes: [Route], current: Routing, max_steps: Size) 
     previous: current.flow,
   }
 
-  for route in search.routes {
+  for at, route in search.routes {
+    invariant tries() == at
+
     survey = search.survey(route)
     if not has(survey.reachable, route.output) { fail Unplaced { route, obstacle: :no_path } }
     if survey.ranges[route.output] < route.attenuation {
@@ -102,9 +111,16 @@ data Walk { at: Size, route: Route, survey: Survey, is_trial: Bool }
 // boxed a route in with choices made long before. So the rest goes to short searches, each of which
 // moves the route that was stuck ahead of all but the first `playing` routes.
 fn Search.solve(edit self, playing: Size, max_steps: Size) -> Unplaced? {
+  claim tries() <= max_steps
+  claim tries() == @steps_taken - old @steps_taken
+  claim @steps_taken <= old @steps_taken + max_steps
+
   var obstacle = try @run(max_steps.ceil_div(2))
   first_stuck = @routes[@furthest]
-  for _ in 0..other_orders {
+  for round in 0..other_orders {
+    invariant tries() == @steps_taken - old @steps_taken
+    invariant tries() <= max_steps.ceil_div(2) + round * (max_steps / 2 / other_orders)
+
     if obstacle is :conflict or @furthest <= playing { break }
     stuck = @routes.remove(@furthest)
     @routes.insert(playing, stuck)
@@ -118,7 +134,12 @@ fn Search.solve(edit self, playing: Size, max_steps: Size) -> Unplaced? {
 // one's path when it had others to choose from. So it goes behind the rest, and the search runs
 // again. If that uses up the budget, the last answer stands.
 fn Search.spare_bystanders(edit self, playing: Size, max_steps: Size) {
+  proved require @steps_taken <= max_steps
+  claim tries() <= max_steps - old @steps_taken
+
   for last in reverse 0..playing {
+    invariant tries() == @steps_taken - old @steps_taken and @steps_taken <= max_steps
+
     first = @routes[..last].find_where(route => @has_moved(route)) else return
     if not @routes[first + 1..last + 1].any(route => @has_moved(route)) { return }
 
@@ -138,6 +159,9 @@ fn Search.has_moved(self, route: Route) -> Bool {
 
 // Returns none if it has placed every route.
 fn Search.run(edit self, max_steps: Size) -> Obstacle? {
+  claim tries() <= max_steps
+  claim tries() == @steps_taken - old @steps_taken
+
   @steps_left = max_steps
   @furthest = 0
   @squeezed.clear()
@@ -164,6 +188,8 @@ fn Search.spend_step(edit self) fails Interruption {
 fn Search.place_from(edit self, start: Size) -> Bool fails Interruption {
   claim @steps_left <= old @steps_left
   claim if fails Interruption.start_over { @steps_left < old @steps_left }
+  claim tries() <= old @steps_left
+  claim tries() == old @steps_left - @steps_left and tries() == @steps_taken - old @steps_taken
   decreases (@steps_left, 1)
 
   var at = start
@@ -193,6 +219,8 @@ fn Search.is_placed(self, at: Size) -> Bool { @flow.joins(@routes[at].source, @r
 
 fn Search.walk(edit self, at: Size, is_trial: Bool = false) -> Bool fails Interruption {
   claim @steps_left < old @steps_left or (@steps_left == 0 and fails Interruption.out_of_steps)
+  claim tries() <= old @steps_left
+  claim tries() == old @steps_left - @steps_left and tries() == @steps_taken - old @steps_taken
   decreases (@steps_left, 0)
 
   @spend_step()
@@ -207,6 +235,8 @@ fn Search.walk(edit self, at: Size, is_trial: Bool = false) -> Bool fails Interr
 fn Search.extend(edit self, walk: Walk, node: Node, needed: Int) -> Bool fails Interruption {
   claim @steps_left <= old @steps_left
   claim terminates
+  claim tries() <= old @steps_left
+  claim tries() == old @steps_left - @steps_left and tries() == @steps_taken - old @steps_taken
   decreases (@steps_left, 2)
 
   if walk.survey.ranges[node] < needed { return false }
