@@ -2,21 +2,32 @@
 
 import ../protocol { Kind, Node, Notch, max_nodes }
 import ./link { ChipError, ask, ask_for_set }
-import ./sets { below, has, members, only }
+import ./sets { below, has, is_subset, members, only }
 
 // What the chip says of one node. Only a microphone or an earphone has a socket.
 pub data NodeInfo { kind: Kind, inputs: List<Node>, range: Notch, socket: Node? }
 
 // The chip's nodes, with their wires and kinds as sets for the search to use.
-pub data Layout {
-  nodes: List<NodeInfo> = [],
-  inputs: [u64; max_nodes] = [0; max_nodes],
-  ranges: [Notch; max_nodes] = [0; max_nodes],
-  all: u64 = 0,
-  sources: u64 = 0,
-  outputs: u64 = 0,
-  selectors: u64 = 0,
-  sockets: u64 = 0,
+pub type Layout {
+  pub readonly nodes: List<NodeInfo> = [],
+  pub readonly inputs: [u64; max_nodes] = [0; max_nodes],
+  pub readonly ranges: [Notch; max_nodes] = [0; max_nodes],
+  pub readonly all: u64 = 0,
+  pub readonly sources: u64 = 0,
+  pub readonly outputs: u64 = 0,
+  pub readonly selectors: u64 = 0,
+  pub readonly sockets: u64 = 0,
+}
+  // Whatever the chip answers, a node has one kind, and each wire runs forward into a node that
+  // isn't a source.
+  claim is_subset(@sources | @outputs | @selectors, @all)
+  claim @sources & @outputs == 0 and (@sources | @outputs) & @selectors == 0
+  claim every node: Node { is_subset(@inputs[node], below(node)) }
+  claim every node: Node { has_bit(@all & ~@sources, node) or @inputs[node] == 0 }
+
+// Each of these feeds is one of the chip's wires.
+pub spec fn Layout.has_wires(self, feeds: [u64; max_nodes]) -> Bool {
+  every node: Node { is_subset(feeds[node], @inputs[node]) }
 }
 
 // Greets the chip, which ends the refusals that follow a reset, and returns its number of nodes.
@@ -30,7 +41,11 @@ pub fn greet() -> Size {
 // could join anything.
 pub fn discover() -> Layout {
   var layout = Layout {}
-  for node in 0..greet() { layout.add(node, describe(node)) }
+  for node in 0..greet() {
+    invariant node == max_nodes or is_subset(layout.all, below(node))
+
+    layout.add(node, describe(node))
+  }
 
   var taken: u64 = 0
   for node, info in layout.nodes {
@@ -59,8 +74,11 @@ fn describe(node: Node) -> NodeInfo {
 }
 
 fn Layout.add(edit self, node: Node, take info: NodeInfo) {
+  proved require is_subset(@all, below(node))
+  claim is_subset(@all, old @all | only(node))
+
   has_right_count = match info.kind.role {
-    :source => true
+    :source => info.inputs.is_empty()
     :inner => info.inputs.size >= 1
     :output => info.inputs.size == 1
   }
@@ -69,7 +87,14 @@ fn Layout.add(edit self, node: Node, take info: NodeInfo) {
     fail ChipError.bad_node(node)
   }
 
-  for input in info.inputs { @inputs[node] |= only(input) }
+  var inputs: u64 = 0
+  for at, input in info.inputs {
+    invariant is_subset(inputs, @all) and (at > 0 or inputs == 0)
+
+    inputs |= only(input)
+  }
+
+  @inputs[node] = inputs
   @ranges[node] = info.range
   @all |= only(node)
   if info.kind.role is :source { @sources |= only(node) }

@@ -3,7 +3,7 @@
 
 import ../protocol { Node, max_nodes }
 import ./registers { Feeds, Write, feeds_after }
-import ./sets { has, only }
+import ./sets { has, is_subset, only }
 
 // For each output, the set of sources that mustn't reach it.
 pub type Separations = [u64; max_nodes]
@@ -48,6 +48,20 @@ pub spec fn makes_no_click(feeds: Feeds, outputs: u64, write: Write) -> Bool {
   }
 }
 
+// The set has all that feeds its members, so no sound gets into it from outside.
+pub spec fn is_closed(feeds: Feeds, set: u64) -> Bool {
+  every node: Node {
+    if has_bit(set, node) { is_subset(feeds[node], set) }
+  }
+}
+
+// No node outside the set can be heard.
+pub spec fn holds_all_sound(feeds: Feeds, outputs: u64, set: u64) -> Bool {
+  is_closed(feeds, set) and every node: Node {
+    if has_bit(outputs, node) and feeds[node] != 0 { has_bit(set, node) }
+  }
+}
+
 pub fn is_safe(feeds: Feeds, outputs: u64, separate: Separations, write: Write) -> Bool {
   claim if result { makes_no_leak(feeds, separate, write) }
   claim if result { makes_no_click(feeds, outputs, write) }
@@ -64,8 +78,10 @@ pub fn is_safe(feeds: Feeds, outputs: u64, separate: Separations, write: Write) 
 
 pub fn is_separated(feeds: Feeds, separate: Separations) -> Bool {
   claim if result { keeps_separate(feeds, separate) }
+  claim result == every output: Node { upstream(feeds, only(output)) & separate[output] == 0 }
 
   for output in 0..max_nodes {
+    invariant every done in 0..output { upstream(feeds, only(done)) & separate[done] == 0 }
     invariant every path: List<Node> {
       if joins_separate_pair(feeds, separate, path) { path[path.size - 1] >= output }
     }
@@ -84,10 +100,19 @@ pub fn audible(feeds: Feeds, outputs: u64) -> u64 {
     has_bit(result, node) or is_muted_downstream(feeds, outputs, node)
   }
 
+  claim holds_all_sound(feeds, outputs, result)
+  claim every set: u64 {
+    if holds_all_sound(feeds, outputs, set) { is_subset(result, set) }
+  }
+
   var unmuted: u64 = 0
   for node in 0..max_nodes {
     invariant every done in 0..node {
       if has_bit(outputs, done) and feeds[done] != 0 { has_bit(unmuted, done) }
+    }
+
+    invariant every set: u64 {
+      if holds_all_sound(feeds, outputs, set) { is_subset(unmuted, set) }
     }
 
     if has(outputs, node) and feeds[node] != 0 { unmuted |= only(node) }
@@ -104,14 +129,31 @@ pub fn upstream(feeds: Feeds, ends: u64) -> u64 {
     }
   }
 
+  // It has no others, so the checks refuse no write needlessly.
+  claim is_subset(ends, result) and is_closed(feeds, result)
+  claim every set: u64 {
+    if is_subset(ends, set) and is_closed(feeds, set) { is_subset(result, set) }
+  }
+
+  claim terminates
+  claim never panics
+
   var reached = ends
   loop {
+    decreases ~reached
     invariant ends & ~reached == 0
+    invariant every set: u64 {
+      if is_subset(ends, set) and is_closed(feeds, set) { is_subset(reached, set) }
+    }
 
     // With nodes in signal order, the first pass finds them all and the second confirms it.
     before = reached
     for node in reverse 0..max_nodes {
       invariant before & ~reached == 0
+      invariant every set: u64 {
+        if is_subset(ends, set) and is_closed(feeds, set) { is_subset(reached, set) }
+      }
+
       invariant every done in node..max_nodes {
         if has_bit(before, done) { feeds[done] & ~reached == 0 }
       }

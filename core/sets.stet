@@ -15,10 +15,20 @@ pub fn lowest(set: u64) -> Node {
   set.trailing_zeros()
 }
 
-pub type Members { rest: u64 }
+pub spec fn is_subset(part: u64, whole: u64) -> Bool { part & ~whole == 0 }
+
+pub spec fn has_at_most_one(set: u64) -> Bool { set & (set -% 1) == 0 }
+
+pub type Members { pub readonly rest: u64 }
 
 pub Members is Iterator {
   fn next(edit self) -> Node? {
+    claim if result is some(node) {
+      has_bit(old @rest, node) and old @rest & below(node) == 0 and @rest == old @rest & ~only(node)
+    } else {
+      old @rest == 0 and @rest == 0
+    }
+
     if @rest == 0 { return none }
     node = lowest(@rest)
     @rest &= @rest - 1
