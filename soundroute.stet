@@ -5,10 +5,10 @@ pub module
 
 import ./core/chip { Chip }
 import ./core/headsets
-import ./core/layout
+import ./core/layout { are_ends }
 import ./core/link
 import ./core/registers
-import ./core/requests { are_ends, check_all, explain, request_between, routes_for }
+import ./core/requests { are_allowed, check_all, explain, request_between, routes_for }
 import ./core/routing { Routing }
 import ./core/safety
 import ./core/search
@@ -67,6 +67,7 @@ pub unique type Driver {
   // a ChipError, the next call reads the chip again and finishes the change.
   is_settled: Bool = false,
 }
+  claim are_allowed(@standing, @chip.layout, @chip.separate)
   claim if @is_settled { safety.keeps_separate(@chip.registers.feeds, @chip.separate) }
 
 // Discovers the chip, and silences whatever it was playing.
@@ -136,6 +137,8 @@ pub fn Driver.keep_separate(edit self, source: Node, output: Node) fails Separat
 pub fn Driver.allow(edit self, source: Node, output: Node) { @chip.allow(source, output) }
 
 fn Driver.reroute(edit self, wanted: [Request]) -> List<Write> {
+  proved require are_allowed(wanted, @chip.layout, @chip.separate)
+
   @catch_up()
   routes = routes_for(wanted, @chip.layout, @sockets)
   @routing = search.find(@chip.layout, routes, @routing, @options.max_steps) catch e {

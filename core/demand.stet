@@ -13,10 +13,25 @@ pub type Demand {
   attenuations: [[u16; max_nodes]; max_nodes] = [[0; max_nodes]; max_nodes],
 }
 
+// An output only wants a source that one of these routes brings it.
+pub spec fn Demand.is_from(self, routes: [Route]) -> Bool {
+  every source: Node {
+    every output: Node {
+      if has_bit(@sources_of[output], source) {
+        any route in routes { route.source == source and route.output == output }
+      }
+    }
+  }
+}
+
 // No two of the routes may have both ends in common.
 pub fn Demand.new(routes: [Route]) -> Demand {
+  claim result.is_from(routes)
+
   var demand = Demand {}
   for route in routes {
+    invariant demand.is_from(routes)
+
     demand.sources_of[route.output] |= only(route.source)
     demand.outputs_of[route.source] |= only(route.output)
     demand.attenuations[route.source][route.output] = route.attenuation

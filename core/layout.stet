@@ -30,6 +30,10 @@ pub spec fn Layout.has_wires(self, feeds: [u64; max_nodes]) -> Bool {
   every node: Node { is_subset(feeds[node], @inputs[node]) }
 }
 
+pub fn are_ends(layout: Layout, source: Node, output: Node) -> Bool {
+  has(layout.sources, source) and has(layout.outputs, output)
+}
+
 // Greets the chip, which ends the refusals that follow a reset, and returns its number of nodes.
 pub fn greet() -> Size {
   count = Int(ask(:hello)) - 0x5c00

@@ -2,7 +2,7 @@
 
 import ../protocol { Node, max_nodes }
 import ./demand { Route }
-import ./layout { Layout }
+import ./layout { Layout, are_ends }
 import ./safety { Separations }
 import ./search { Unplaced }
 import ./sets { has, only }
@@ -38,15 +38,21 @@ Unmet is Shown {
   fn text(self) -> Text { "can't route \"{@request.name}\": {@reason.words}" }
 }
 
-pub fn are_ends(layout: Layout, source: Node, output: Node) -> Bool {
-  has(layout.sources, source) and has(layout.outputs, output)
+// Each request runs from a source to an output that isn't declared separate from it.
+pub spec fn are_allowed(requests: [Request], layout: Layout, separate: Separations) -> Bool {
+  every request in requests {
+    are_ends(layout, request.source, request.output)
+      and not has_bit(separate[request.output], request.source)
+  }
+}
+
+pub spec fn is_requested(requests: [Request], source: Node, output: Node) -> Bool {
+  any request in requests { request.source == source and request.output == output }
 }
 
 // Refuses a request that no routing could meet.
 pub fn check_all(requests: [Request], layout: Layout, separate: Separations) fails Unmet {
-  claim if succeeds {
-    every request in requests { not has_bit(separate[request.output], request.source) }
-  }
+  claim if succeeds { are_allowed(requests, layout, separate) }
 
   var seen = [u64(0); max_nodes]
   for request in requests {
@@ -89,6 +95,8 @@ pub fn routes_for(requests: [Request], layout: Layout, sockets: Sockets) -> List
       and sockets.contact(layout, route.output) is :ready(extra)
       and route.attenuation >= extra
   }
+
+  claim every route in result { is_requested(requests, route.source, route.output) }
 
   var routes = List<Route>()
   for request in requests {

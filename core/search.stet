@@ -7,11 +7,12 @@
 
 import ../protocol { Node, max_nodes }
 import ./demand { Demand, Route }
-import ./flow { Flow }
-import ./layout { Layout }
+import ./flow { Flow, second_toggle_undoes }
+import ./layout { Layout, are_ends }
 import ./routing { Routing }
-import ./sets { below, has, lowest, members, only }
+import ./sets { below, has, is_subset, lowest, members, only }
 import ./volume { can_balance, spread }
+import ./wiring { carries, is_complete, is_fed, is_on_course, is_welcome, reaches_an_output }
 
 const other_orders = 16
 
@@ -29,6 +30,21 @@ spec fn tries() -> Int { Search.survey.calls.size + Search.best_input.calls.size
 // the ones that were placed before it.
 pub fn find(layout: Layout, routes: [Route], current: Routing, max_steps: Size) -> Routing
     fails Unplaced {
+  proved require every route in routes { are_ends(layout, route.source, route.output) }
+
+  claim if succeeds { is_complete(layout, result.flow.feeds) }
+
+  // No output gets a source that it has no route from.
+  claim if succeeds {
+    every source: Node {
+      every output: Node {
+        if carries(layout, result.flow.feeds, source, output) {
+          any route in routes { route.source == source and route.output == output }
+        }
+      }
+    }
+  }
+
   claim terminates
 
   // Each route is looked at once before the search starts.
@@ -42,6 +58,7 @@ pub fn find(layout: Layout, routes: [Route], current: Routing, max_steps: Size) 
     previous: current.flow,
   }
 
+  proof wiring.silence_is_on_course(layout, demand, search.flow)
   for at, route in search.routes {
     invariant tries() == at
 
@@ -55,6 +72,7 @@ pub fn find(layout: Layout, routes: [Route], current: Routing, max_steps: Size) 
   playing = routes.count(route => current.plays(route))
   if search.solve(playing, max_steps) is some(unplaced) { fail unplaced }
   search.spare_bystanders(playing, max_steps)
+  proof wiring.carries_only_the_demand(layout, demand, search.flow)
 
   var steady: u64 = 0
   for route in routes {
@@ -91,6 +109,11 @@ type Search {
   // The number of times that a route has been placed.
   placements: Int = 0,
 }
+  claim is_on_course(@layout, @demand, @flow)
+  claim every route in @routes { are_ends(@layout, route.source, route.output) }
+
+// No route is half placed.
+spec fn Search.is_whole(self) -> Bool { is_fed(@layout, @flow.feeds, 0) }
 
 type Interruption = start_over | out_of_steps
 
@@ -111,6 +134,7 @@ data Walk { at: Size, route: Route, survey: Survey, is_trial: Bool }
 // boxed a route in with choices made long before. So the rest goes to short searches, each of which
 // moves the route that was stuck ahead of all but the first `playing` routes.
 fn Search.solve(edit self, playing: Size, max_steps: Size) -> Unplaced? {
+  claim if result is none { @is_whole() }
   claim tries() <= max_steps
   claim tries() == @steps_taken - old @steps_taken
   claim @steps_taken <= old @steps_taken + max_steps
@@ -134,10 +158,13 @@ fn Search.solve(edit self, playing: Size, max_steps: Size) -> Unplaced? {
 // one's path when it had others to choose from. So it goes behind the rest, and the search runs
 // again. If that uses up the budget, the last answer stands.
 fn Search.spare_bystanders(edit self, playing: Size, max_steps: Size) {
-  proved require @steps_taken <= max_steps
+  proved require @steps_taken <= max_steps and @is_whole()
+  claim @is_whole()
+  claim terminates
   claim tries() <= max_steps - old @steps_taken
 
   for last in reverse 0..playing {
+    invariant @is_whole()
     invariant tries() == @steps_taken - old @steps_taken and @steps_taken <= max_steps
 
     first = @routes[..last].find_where(route => @has_moved(route)) else return
@@ -159,16 +186,20 @@ fn Search.has_moved(self, route: Route) -> Bool {
 
 // Returns none if it has placed every route.
 fn Search.run(edit self, max_steps: Size) -> Obstacle? {
+  claim if result is none { @is_whole() }
   claim tries() <= max_steps
   claim tries() == @steps_taken - old @steps_taken
+  claim @steps_taken <= old @steps_taken + max_steps
 
   @steps_left = max_steps
   @furthest = 0
   @squeezed.clear()
   loop {
     decreases @steps_left
+    invariant @steps_taken + @steps_left == old @steps_taken + max_steps
 
     @flow = Flow.new()
+    proof wiring.silence_is_on_course(@layout, @demand, @flow)
     is_done = @place_from(0) catch e {
       if e is :start_over { continue }
       return :gave_up
@@ -186,10 +217,15 @@ fn Search.spend_step(edit self) fails Interruption {
 
 // Places the routes from this position on. If it returns false, the flow is as it was.
 fn Search.place_from(edit self, start: Size) -> Bool fails Interruption {
+  proved require @is_whole()
+  claim if succeeds {
+    if result { @is_whole() } else { identical(@flow, old @flow) }
+  }
+
   claim @steps_left <= old @steps_left
   claim if fails Interruption.start_over { @steps_left < old @steps_left }
   claim tries() <= old @steps_left
-  claim tries() == old @steps_left - @steps_left and tries() == @steps_taken - old @steps_taken
+  claim tries() == old @steps_left - @steps_left == @steps_taken - old @steps_taken
   decreases (@steps_left, 1)
 
   var at = start
@@ -198,6 +234,10 @@ fn Search.place_from(edit self, start: Size) -> Bool fails Interruption {
 
   @furthest = max(@furthest, at)
   for i in 0..@squeezed.size {
+    invariant identical(@flow, old @flow)
+    invariant tries() == old @steps_left - @steps_left
+      and tries() == @steps_taken - old @steps_taken
+
     later = @squeezed[i]
 
     // allow(deep-input): each call is for a later route or a lower node, and a chip limits both.
@@ -218,14 +258,20 @@ fn Search.place_from(edit self, start: Size) -> Bool fails Interruption {
 fn Search.is_placed(self, at: Size) -> Bool { @flow.joins(@routes[at].source, @routes[at].output) }
 
 fn Search.walk(edit self, at: Size, is_trial: Bool = false) -> Bool fails Interruption {
+  proved require @is_whole()
+  claim if succeeds {
+    if result and not is_trial { @is_whole() } else { identical(@flow, old @flow) }
+  }
+
   claim @steps_left < old @steps_left or (@steps_left == 0 and fails Interruption.out_of_steps)
   claim tries() <= old @steps_left
-  claim tries() == old @steps_left - @steps_left and tries() == @steps_taken - old @steps_taken
+  claim tries() == old @steps_left - @steps_left == @steps_taken - old @steps_taken
   decreases (@steps_left, 0)
 
   @spend_step()
   route = @routes[at]
   survey = @survey(route)
+  proof wiring.walk_can_start(@layout, @demand, @flow, route.output)
   has(survey.reachable, route.output)
     and @extend(Walk { at, route, survey, is_trial }, route.output, Int(route.attenuation))
 }
@@ -233,31 +279,54 @@ fn Search.walk(edit self, at: Size, is_trial: Bool = false) -> Bool fails Interr
 // Tries each way to get the source to `node`, which already reaches the output. The amplifiers up
 // to and including the node's have to be able to take `needed` dB.
 fn Search.extend(edit self, walk: Walk, node: Node, needed: Int) -> Bool fails Interruption {
+  proved require has_bit(@layout.sources, walk.route.source)
+  proved require reaches_an_output(@layout, @flow, node)
+    and is_fed(@layout, @flow.feeds, only(node))
+  claim if succeeds {
+    if result and not walk.is_trial { @is_whole() } else { identical(@flow, old @flow) }
+  }
+
   claim @steps_left <= old @steps_left
   claim terminates
   claim tries() <= old @steps_left
-  claim tries() == old @steps_left - @steps_left and tries() == @steps_taken - old @steps_taken
+  claim tries() == old @steps_left - @steps_left == @steps_taken - old @steps_taken
   decreases (@steps_left, 2)
 
   if walk.survey.ranges[node] < needed { return false }
   if @flow.joins(walk.route.source, node) {
     if not can_balance(@layout, @flow, @demand) { return false }
     if walk.is_trial { return true }
+    proof wiring.joined_node_is_fed(@layout, @demand, @flow, walk.route.source, node)
     @placements += 1
     return @place_from(walk.at + 1)
   }
 
   var untried = @choices(node) & walk.survey.reachable
   while untried != 0 {
+    invariant identical(@flow, old @flow) and is_subset(untried, @choices(node))
+    invariant tries() == old @steps_left - @steps_left
+      and tries() == @steps_taken - old @steps_taken
+
     @spend_step()
     input = @best_input(walk, node, untried)
     untried &= ~only(input)
     is_new = not has(@flow.feeds[node], input)
     if is_new and not @may_connect(input, node) { continue }
 
-    if is_new { @flow.toggle(input, node) }
+    if is_new {
+      @flow.toggle(input, node)
+      proof wiring.new_wire_stays_on_course(@layout, @demand, old @flow, @flow, input, node)
+    } else {
+      proof wiring.old_wire_leads_on(@layout, @demand, @flow, input, node)
+    }
+
+    spec connected = @flow
     is_done = @extend(walk, input, needed - @layout.ranges[node])
-    if is_new and (walk.is_trial or not is_done) { @flow.toggle(input, node) }
+    if is_new and (walk.is_trial or not is_done) {
+      @flow.toggle(input, node)
+      proof second_toggle_undoes(old @flow, connected, @flow, input, node)
+    }
+
     if is_done { return true }
   }
 
@@ -272,11 +341,15 @@ fn Search.choices(self, node: Node) -> u64 {
 
 // The input that carries the source now costs no writes. After that, shorter paths cost fewer.
 fn Search.best_input(self, walk: Walk, node: Node, inputs: u64) -> Node {
+  claim has_bit(inputs, result)
+
   present = inputs & @previous.feeds[node] & @previous.down[walk.route.source]
   if present != 0 { return lowest(present) }
 
   var best = lowest(inputs)
   for input in members(inputs) {
+    invariant has_bit(inputs, best) and is_subset(_rest.rest, inputs)
+
     if walk.survey.new_wires[input] < walk.survey.new_wires[best] { best = input }
   }
 
@@ -285,10 +358,27 @@ fn Search.best_input(self, walk: Walk, node: Node, inputs: u64) -> Node {
 
 // Every output after the wire has to want every source before it, and not have it already.
 fn Search.may_connect(self, input: Node, node: Node) -> Bool {
+  claim if result {
+    every output: Node {
+      if has_bit(@flow.down[node] & @layout.outputs, output) {
+        is_welcome(@layout, @demand, @flow, input, output)
+      }
+    }
+  }
+
   before = @flow.up[input]
-  members(@flow.down[node] & @layout.outputs).all(
-    output => before & (@flow.up[output] | (@layout.sources & ~@demand.sources_of[output])) == 0
-  )
+  outputs = @flow.down[node] & @layout.outputs
+  for output in members(outputs) {
+    invariant every done: Node {
+      if has_bit(outputs & ~_rest.rest, done) { is_welcome(@layout, @demand, @flow, input, done) }
+    }
+
+    unwelcome = @flow.up[output] | (@layout.sources & ~@demand.sources_of[output])
+    if before & unwelcome != 0 { return false }
+    prove is_welcome(@layout, @demand, @flow, input, output)
+  }
+
+  true
 }
 
 fn Search.survey(self, route: Route) -> Survey {

@@ -15,9 +15,17 @@ pub fn lowest(set: u64) -> Node {
   set.trailing_zeros()
 }
 
-pub spec fn is_subset(part: u64, whole: u64) -> Bool { part & ~whole == 0 }
+pub spec fn is_subset(part: u64, whole: u64) -> Bool {
+  every node: Node {
+    if has_bit(part, node) { has_bit(whole, node) }
+  }
+}
 
-pub spec fn has_at_most_one(set: u64) -> Bool { set & (set -% 1) == 0 }
+pub spec fn are_apart(a: u64, b: u64) -> Bool {
+  every node: Node { not (has_bit(a, node) and has_bit(b, node)) }
+}
+
+pub spec fn has_at_most_one(set: u64) -> Bool { set == 0 or set == only(lowest(set)) }
 
 pub type Members { pub readonly rest: u64 }
 
