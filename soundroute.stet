@@ -9,12 +9,13 @@ import ./core/layout { are_ends }
 import ./core/link
 import ./core/registers
 import ./core/requests { are_allowed, check_all, explain, request_between, routes_for }
-import ./core/routing { Routing }
+import ./core/routing { Routing, complete_routing_is_a_goal }
 import ./core/safety
 import ./core/search
 import ./core/sequence { writes_between }
 import ./core/sets { members }
 import ./core/sockets { Sockets }
+import ./core/wiring { is_complete }
 import ./protocol { Link, Node }
 
 pub type ChipError = link.ChipError
@@ -68,6 +69,7 @@ pub unique type Driver {
   is_settled: Bool = false,
 }
   claim are_allowed(@standing, @chip.layout, @chip.separate)
+  claim is_complete(@chip.layout, @routing.flow.feeds)
   claim if @is_settled { safety.keeps_separate(@chip.registers.feeds, @chip.separate) }
 
 // Discovers the chip, and silences whatever it was playing.
@@ -180,6 +182,7 @@ fn Driver.measure(edit self, sockets: u64) {
 fn Driver.settle(edit self) -> List<Write> {
   require not @is_settled
 
+  proof complete_routing_is_a_goal(@chip.layout, @routing)
   writes = writes_between(@chip.layout, @chip.registers, @routing.registers())
   for write in writes { @chip.write(write) }
   if not safety.is_separated(@chip.registers.feeds, @chip.separate) {

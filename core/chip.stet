@@ -16,6 +16,7 @@ pub type Chip {
   // This is false while `registers` may differ from the chip's own, as after a write that failed.
   pub readonly is_in_step: Bool = false,
 }
+  claim @layout.has_wires(@registers.feeds)
 
 pub fn Chip.open() -> Chip {
   var chip = Chip { layout: discover() }
@@ -32,6 +33,8 @@ pub fn Chip.read_back(edit self) {
 
   var registers = Registers {}
   for node in members(@layout.all) {
+    invariant @layout.has_wires(registers.feeds)
+
     inputs = @layout.inputs[node]
     feeds = ask_for_set(:feeds, node, inputs)
     [notch, power, _, _] = ask(:level, node).le_bytes()
@@ -52,6 +55,9 @@ pub fn Chip.read_back(edit self) {
 // Sends one write. One that isn't safe is a bug in the caller, so it panics and sends nothing.
 pub fn Chip.write(edit self, write: Write) {
   require @is_in_step
+  proved require if write is :unmute(node, input) | :select(node, input) {
+    has_bit(@layout.inputs[node], input)
+  }
 
   claim before send(word) {
     word == encode(write)

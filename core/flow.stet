@@ -40,6 +40,21 @@ pub fn Flow.toggle(edit self, input: Node, node: Node) {
   flip(edit @down, before, after)
 }
 
+// Adds a wire from each of the inputs to a node that has none.
+pub fn Flow.connect(edit self, inputs: u64, node: Node) {
+  proved require @feeds[node] == 0
+  claim every other: Node {
+    @feeds[other] == if other == node { inputs } else { old @feeds[other] }
+  }
+
+  for input in members(inputs) {
+    invariant @feeds[node] == inputs ^ _rest.rest
+    invariant every other: Node { other == node or @feeds[other] == old @feeds[other] }
+
+    @toggle(input, node)
+  }
+}
+
 pub spec fn Flow.is_toggle_of(self, was: Flow, input: Node, node: Node) -> Bool {
   (every other: Node {
     @feeds[other] == if other == node { was.feeds[other] ^ only(input) } else { was.feeds[other] }

@@ -4,62 +4,311 @@
 // began with, and from then on every audible path is one that it ends with. So no state in between
 // joins a pair that both ends keep apart.
 
+import ../protocol { Node, max_nodes }
 import ./layout { Layout }
-import ./registers { Feeds, Registers, Write }
-import ./safety { audible }
-import ./sets { has, lowest, members, only }
+import ./registers { Feeds, Registers, Write, feeds_after }
+import ./safety { audible, holds_all_sound, is_closed, upstream }
+import ./sets { are_apart, below, has, has_at_most_one, is_subset, lowest, members, only }
+
+// Settings that a change can aim for. They use the chip's own wires, both ends of each have power,
+// and a selector that has power is on one input.
+pub spec fn is_goal(layout: Layout, to: Registers) -> Bool {
+  layout.has_wires(to.feeds) and every node: Node {
+    is_subset(to.feeds[node], to.powered)
+      and (has_bit(to.powered, node) or to.feeds[node] == 0)
+      and if has_bit(layout.selectors & to.powered, node) {
+        to.feeds[node] != 0 and has_at_most_one(to.feeds[node])
+      }
+  }
+}
+
+// Whatever reaches an output also reaches it in the goal.
+pub spec fn plays_part_of(feeds: Feeds, goal: Feeds, outputs: u64) -> Bool {
+  every output: Node {
+    if has_bit(outputs, output) {
+      is_subset(upstream(feeds, only(output)), upstream(goal, only(output)))
+    }
+  }
+}
+
+pub spec fn is_quiet_step(layout: Layout, feeds: Feeds, goal: Feeds, write: Write) -> Bool {
+  match write {
+    :mute(_, _) | :attenuate(_, _) => true
+    :unmute(node, input) => has_bit(layout.inputs[node], input)
+      and plays_part_of(feeds_after(feeds, write), goal, layout.outputs)
+    :select(node, input) => has_bit(layout.inputs[node], input)
+      and not has_bit(audible(feeds, layout.outputs), node)
+      and plays_part_of(feeds_after(feeds, write), goal, layout.outputs)
+    :power_on(node) | :power_off(node) => not has_bit(audible(feeds, layout.outputs), node)
+  }
+}
+
+pub spec fn feeds_after_all(start: Feeds, writes: [Write]) -> Feeds {
+  last = writes.last() else return start
+  feeds_after(feeds_after_all(start, writes[..writes.size - 1]), last)
+}
+
+pub spec fn is_quiet_change(layout: Layout, start: Feeds, goal: Feeds, writes: [Write]) -> Bool {
+  every at, write in writes {
+    is_quiet_step(layout, feeds_after_all(start, writes[..at]), goal, write)
+  }
+}
+
+// The writes so far, and the feeds that they leave.
+type Plan {
+  layout: read Layout,
+  from: read Registers,
+  to: read Registers,
+  writes: List<Write> = [],
+  feeds: ProofOnly<Feeds>,
+}
+  claim @feeds == feeds_after_all(@from.feeds, @writes)
+  claim is_quiet_change(@layout, @from.feeds, @to.feeds, @writes)
 
 // Returns the writes that take the chip from one state to another. The nodes in use are those that
 // `to` powers. The others are muted and turned off, and their selectors and amplifiers are left
 // alone, since nobody can hear them.
 pub fn writes_between(layout: Layout, from: Registers, to: Registers) -> List<Write> {
-  with_mutes = layout.all & ~layout.selectors
-  var moving: u64 = 0
-  for node in members(layout.selectors & to.powered) {
-    if from.feeds[node] != to.feeds[node] { moving |= only(node) }
+  proved require layout.has_wires(from.feeds) and is_goal(layout, to)
+
+  claim is_quiet_change(layout, from.feeds, to.feeds, result)
+  claim plays_part_of(feeds_after_all(from.feeds, result), to.feeds, layout.outputs)
+  claim every node: Node {
+    feeds_after_all(from.feeds, result)[node]
+      == if has_bit(layout.selectors & ~to.powered, node) {
+        from.feeds[node]
+      } else {
+        to.feeds[node]
+      }
   }
 
+  moving = selectors_to_move(layout, from, to)
   waking = to.powered & ~from.powered
   during = feeds_during_change(layout, from, to, moving | waking)
+  spec heard = audible(during, layout.outputs) & to.powered
+  prove is_confined(during, to.feeds, layout.outputs, heard)
 
   // Outputs are muted before the mixers that feed them, and unmuted after, so that each starts or
   // stops in one step.
-  var writes = List<Write>()
-  for node in reverse members(with_mutes).list() {
-    for input in members(from.feeds[node] & ~during[node]) { writes.push(:mute(node, input)) }
-  }
-
-  for node in members(moving) { writes.push(:select(node, lowest(to.feeds[node]))) }
-  for node in members(waking) { writes.push(:power_on(node)) }
-
-  // Amplifiers go down before any goes up, so a route that plays throughout may dip but never
-  // swells.
-  for node in members(to.powered) {
-    if to.notches[node] > from.notches[node] { writes.push(:attenuate(node, to.notches[node])) }
-  }
-
-  for node in members(to.powered) {
-    if to.notches[node] < from.notches[node] { writes.push(:attenuate(node, to.notches[node])) }
-  }
-
-  for node in members(with_mutes) {
-    for input in members(to.feeds[node] & ~during[node]) { writes.push(:unmute(node, input)) }
-  }
+  var plan = Plan { layout, from, to, feeds: proof_only(from.feeds) }
+  plan.mute_down_to(during)
+  plan.select(moving, proof_only(heard))
+  plan.switch_power(waking)
+  plan.adjust_amplifiers()
+  plan.unmute_from(during)
 
   // Nobody is waiting for these, so they come after the sound is back.
-  for node in members(from.powered & ~to.powered) { writes.push(:power_off(node)) }
-  writes
+  proof confined_plays_part(plan.feeds, to.feeds, layout.outputs, to.powered)
+  plan.switch_power(from.powered & ~to.powered)
+  prove plan.feeds == feeds_after_all(from.feeds, plan.writes)
+  plan.writes
 }
 
-// Returns the feeds that can stay while the `clicking` nodes change. Each click is stopped at the
-// first mute after it, so that the other inputs of a shared mixer play on.
-fn feeds_during_change(layout: Layout, from: Registers, to: Registers, clicking: u64) -> Feeds {
-  var feeds = copy from.feeds
-  for node in members(layout.all & ~layout.selectors) { feeds[node] &= to.feeds[node] }
+fn Plan.add(edit self, write: Write) {
+  proved require is_quiet_step(@layout, @feeds, @to.feeds, write)
+  claim @feeds == feeds_after(old @feeds, write)
 
+  @writes.push(write)
+  @feeds = proof_only(feeds_after(@feeds, write))
+}
+
+fn Plan.mute_down_to(edit self, during: Feeds) {
+  proved require @feeds == @from.feeds
+  proved require every node: Node { is_subset(during[node], @feeds[node]) }
+  claim @feeds == during
+
+  for node in reverse 0..max_nodes {
+    invariant every other: Node {
+      @feeds[other] == if other < node { @from.feeds[other] } else { during[other] }
+    }
+
+    spec before = @feeds
+    for input in members(@from.feeds[node] & ~during[node]) {
+      invariant every other: Node { other == node or @feeds[other] == before[other] }
+      invariant @feeds[node] == during[node] | _rest.rest and during[node] & _rest.rest == 0
+
+      @add(:mute(node, input))
+    }
+  }
+}
+
+fn Plan.select(edit self, moving: u64, heard: ProofOnly<u64>) {
+  proved require is_goal(@layout, @to) and is_subset(moving, @layout.selectors & @to.powered)
+  proved require is_confined(@feeds, @to.feeds, @layout.outputs, heard) and heard & moving == 0
+  claim is_confined(@feeds, @to.feeds, @layout.outputs, heard)
+  claim every node: Node {
+    @feeds[node] == if has_bit(moving, node) { @to.feeds[node] } else { old @feeds[node] }
+  }
+
+  for node in members(moving) {
+    invariant is_subset(_rest.rest, moving)
+    invariant is_confined(@feeds, @to.feeds, @layout.outputs, heard)
+    invariant every other: Node {
+      @feeds[other]
+        == if has_bit(moving & ~_rest.rest, other) { @to.feeds[other] } else { old @feeds[other] }
+    }
+
+    write = Write.select(node, lowest(@to.feeds[node]))
+    proof confined_plays_part(feeds_after(@feeds, write), @to.feeds, @layout.outputs, heard)
+    @add(write)
+  }
+}
+
+fn Plan.switch_power(edit self, nodes: u64) {
+  proved require audible(@feeds, @layout.outputs) & nodes == 0
+  claim @feeds == old @feeds
+
+  for node in members(nodes) {
+    invariant is_subset(_rest.rest, nodes) and @feeds == old @feeds
+
+    @add(if has(@to.powered, node) { :power_on(node) } else { :power_off(node) })
+  }
+}
+
+// Amplifiers go down before any goes up, so a route that plays throughout may dip but never swells.
+fn Plan.adjust_amplifiers(edit self) {
+  claim @feeds == old @feeds
+
+  for node in members(@to.powered) {
+    invariant @feeds == old @feeds
+
+    if @to.notches[node] > @from.notches[node] { @add(:attenuate(node, @to.notches[node])) }
+  }
+
+  for node in members(@to.powered) {
+    invariant @feeds == old @feeds
+
+    if @to.notches[node] < @from.notches[node] { @add(:attenuate(node, @to.notches[node])) }
+  }
+}
+
+fn Plan.unmute_from(edit self, during: Feeds) {
+  proved require is_goal(@layout, @to)
+  proved require is_confined(@feeds, @to.feeds, @layout.outputs, @to.powered)
+  proved require every node: Node {
+    has_bit(@layout.selectors, node)
+      or (@feeds[node] == during[node] and is_subset(during[node], @to.feeds[node]))
+  }
+
+  claim is_confined(@feeds, @to.feeds, @layout.outputs, @to.powered)
+  claim every node: Node {
+    @feeds[node]
+      == if has_bit(@layout.selectors, node) { old @feeds[node] } else { @to.feeds[node] }
+  }
+
+  for node in 0..max_nodes {
+    invariant is_confined(@feeds, @to.feeds, @layout.outputs, @to.powered)
+    invariant every other: Node {
+      @feeds[other]
+        == if other >= node or has_bit(@layout.selectors, other) {
+          old @feeds[other]
+        } else {
+          @to.feeds[other]
+        }
+    }
+
+    if has(@layout.selectors, node) { continue }
+
+    spec before = @feeds
+    for input in members(@to.feeds[node] & ~during[node]) {
+      invariant every other: Node { other == node or @feeds[other] == before[other] }
+      invariant is_subset(_rest.rest, @to.feeds[node])
+        and @feeds[node] == @to.feeds[node] & ~_rest.rest
+      invariant is_confined(@feeds, @to.feeds, @layout.outputs, @to.powered)
+
+      write = Write.unmute(node, input)
+      proof confined_plays_part(feeds_after(@feeds, write), @to.feeds, @layout.outputs, @to.powered)
+      @add(write)
+    }
+  }
+}
+
+fn selectors_to_move(layout: Layout, from: Registers, to: Registers) -> u64 {
+  claim is_subset(result, layout.selectors & to.powered)
+  claim every node: Node {
+    if has_bit(layout.selectors & to.powered & ~result, node) { from.feeds[node] == to.feeds[node] }
+  }
+
+  in_use = layout.selectors & to.powered
+  var moving: u64 = 0
+  for node in members(in_use) {
+    invariant is_subset(moving | _rest.rest, in_use)
+    invariant every done: Node {
+      if has_bit(in_use & ~_rest.rest & ~moving, done) { from.feeds[done] == to.feeds[done] }
+    }
+
+    if from.feeds[node] != to.feeds[node] { moving |= only(node) }
+  }
+
+  moving
+}
+
+// Returns the feeds that can stay while the `clicking` nodes change.
+fn feeds_during_change(layout: Layout, from: Registers, to: Registers, clicking: u64) -> Feeds {
+  proved require layout.has_wires(from.feeds)
+  claim audible(result, layout.outputs) & clicking == 0
+  claim every node: Node {
+    if has_bit(layout.selectors, node) {
+      result[node] == from.feeds[node]
+    } else {
+      is_subset(result[node], from.feeds[node] & to.feeds[node])
+    }
+  }
+
+  var feeds = copy from.feeds
+  for node in 0..max_nodes {
+    invariant every other: Node {
+      feeds[other]
+        == if other >= node or has_bit(layout.selectors, other) {
+          from.feeds[other]
+        } else {
+          from.feeds[other] & to.feeds[other]
+        }
+    }
+
+    if not has(layout.selectors, node) { feeds[node] &= to.feeds[node] }
+  }
+
+  mute_clicks(layout, edit feeds, clicking)
+  feeds
+}
+
+// Each click is stopped at the first mute after it, so that the other inputs of a shared mixer play
+// on.
+fn mute_clicks(layout: Layout, edit feeds: Feeds, clicking: u64) {
+  proved require layout.has_wires(feeds)
+  claim audible(feeds, layout.outputs) & clicking == 0
+  claim every node: Node {
+    is_subset(feeds[node], old feeds[node])
+      and if has_bit(layout.selectors, node) { feeds[node] == old feeds[node] }
+  }
+
+  heard = audible(feeds, layout.outputs)
   var noisy = clicking
-  for node in members(audible(feeds, layout.outputs)) {
+  for node in 0..max_nodes {
+    invariant is_subset(clicking, noisy) and is_subset(noisy, clicking | layout.selectors)
+    invariant every other: Node {
+      is_subset(feeds[other], old feeds[other])
+        and if has_bit(layout.selectors, other) { feeds[other] == old feeds[other] }
+    }
+
+    invariant every done in 0..node {
+      if has_bit(heard & ~noisy, done) { are_apart(feeds[done], noisy) }
+    }
+
+    invariant every done in 0..node {
+      if has_bit(heard & layout.outputs & clicking, done) { feeds[done] == 0 }
+    }
+
+    if not has(heard, node) { continue }
+
     if has(layout.selectors, node) {
+      prove every done in 0..=node { not has_bit(feeds[done], node) } by {
+        prove not has_bit(below(done), node)
+        prove not has_bit(layout.inputs[done], node)
+      }
+
+      prove feeds[node] & noisy != 0 or are_apart(feeds[node], noisy)
       if feeds[node] & noisy != 0 { noisy |= only(node) }
     } else if has(layout.outputs & clicking, node) {
       feeds[node] = 0
@@ -68,5 +317,25 @@ fn feeds_during_change(layout: Layout, from: Registers, to: Registers, clicking:
     }
   }
 
-  feeds
+  prove holds_all_sound(feeds, layout.outputs, heard & ~noisy)
+}
+
+// Only nodes in the set can be heard, and they have no feed that the goal lacks.
+spec fn is_confined(feeds: Feeds, goal: Feeds, outputs: u64, set: u64) -> Bool {
+  holds_all_sound(feeds, outputs, set) and every node: Node {
+    if has_bit(set, node) { is_subset(feeds[node], goal[node]) }
+  }
+}
+
+proof fn confined_plays_part(feeds: Feeds, goal: Feeds, outputs: u64, set: u64) {
+  require is_confined(feeds, goal, outputs, set)
+  claim plays_part_of(feeds, goal, outputs)
+
+  prove every output: Node {
+    if has_bit(outputs, output) {
+      is_subset(upstream(feeds, only(output)), upstream(goal, only(output)))
+    }
+  } by {
+    prove is_closed(feeds, (set & upstream(goal, only(output))) | only(output))
+  }
 }

@@ -27,6 +27,14 @@ pub spec fn are_apart(a: u64, b: u64) -> Bool {
 
 pub spec fn has_at_most_one(set: u64) -> Bool { set == 0 or set == only(lowest(set)) }
 
+pub proof fn part_has_at_most_one(part: u64, whole: u64) {
+  require is_subset(part, whole) and has_at_most_one(whole)
+  claim has_at_most_one(part)
+
+  prove part & ~whole == 0
+  prove part == 0 or part == whole
+}
+
 pub type Members { pub readonly rest: u64 }
 
 pub Members is Iterator {

@@ -214,3 +214,23 @@ pub proof fn carries_only_the_demand(layout: Layout, demand: Demand, flow: Flow)
     prove is_closed(flow.feeds, flow.up[output])
   }
 }
+
+pub proof fn fewer_wires_carry_no_more(layout: Layout, all: Feeds, kept: Feeds) {
+  require is_settable(layout, all) and every node: Node { is_subset(kept[node], all[node]) }
+  claim is_settable(layout, kept)
+  claim every output: Node {
+    is_subset(upstream(kept, only(output)), upstream(all, only(output)))
+  }
+
+  prove every node: Node {
+    if has_bit(layout.selectors, node) { has_at_most_one(kept[node]) }
+  } by {
+    sets.part_has_at_most_one(kept[node], all[node])
+  }
+
+  prove every output: Node {
+    is_subset(upstream(kept, only(output)), upstream(all, only(output)))
+  } by {
+    prove is_closed(kept, upstream(all, only(output)))
+  }
+}
