@@ -7,12 +7,14 @@ import ./core/chip { Chip }
 import ./core/headsets
 import ./core/layout { are_ends }
 import ./core/link
-import ./core/registers
-import ./core/requests { are_allowed, check_all, explain, request_between, routes_for }
+import ./core/registers { Feeds, feeds_after }
+import ./core/requests {
+  are_allowed, carries_only, check_all, explain, request_between, routes_for,
+}
 import ./core/routing { Routing, complete_routing_is_a_goal }
 import ./core/safety
 import ./core/search
-import ./core/sequence { writes_between }
+import ./core/sequence { feeds_after_all, is_quiet_step, plays_part_of, writes_between }
 import ./core/sets { members }
 import ./core/sockets { Sockets }
 import ./core/wiring { is_complete }
@@ -70,10 +72,17 @@ pub unique type Driver {
 }
   claim are_allowed(@standing, @chip.layout, @chip.separate)
   claim is_complete(@chip.layout, @routing.flow.feeds)
+  claim carries_only(@chip.layout, @routing.flow.feeds, @standing)
+  claim if @is_settled {
+    @chip.is_in_step and carries_only(@chip.layout, @chip.registers.feeds, @standing)
+  }
+  claim if @is_settled { safety.is_separated(@chip.registers.feeds, @chip.separate) }
   claim if @is_settled { safety.keeps_separate(@chip.registers.feeds, @chip.separate) }
 
 // Discovers the chip, and silences whatever it was playing.
 pub fn Driver.open(take options: Options = Options {}) -> Driver fails ChipError uses Link {
+  claim if succeeds { result.is_settled and result.standing.is_empty() }
+
   var driver = Driver { chip: Chip.open(), options }
   driver.measure(driver.chip.layout.sockets)
   _ = driver.settle()
@@ -91,7 +100,7 @@ pub fn Driver.plug(self, node: Node) -> Plug? { @sockets.plug(try @nodes().get(n
 // can't all be met, it fails with Unmet, and the old ones stand and go on playing.
 pub fn Driver.request(edit self, wanted: [Request]) -> ignorable List<Write> fails ChipError | Unmet
     uses Link {
-  claim if succeeds { @standing == wanted }
+  claim if succeeds { @standing == wanted and @is_settled }
   claim if fails Unmet { @standing == old @standing }
   claim @chip.separate == old @chip.separate
 
@@ -105,6 +114,7 @@ pub fn Driver.request(edit self, wanted: [Request]) -> ignorable List<Write> fai
 // on.
 pub fn Driver.handle_interrupt(edit self) -> ignorable List<Write> fails ChipError | Unmet
     uses Link {
+  claim @is_settled or fails ChipError
   claim @standing == old @standing and @chip.separate == old @chip.separate
 
   @reroute(copy @standing)
@@ -140,6 +150,9 @@ pub fn Driver.allow(edit self, source: Node, output: Node) { @chip.allow(source,
 
 fn Driver.reroute(edit self, wanted: [Request]) -> List<Write> {
   proved require are_allowed(wanted, @chip.layout, @chip.separate)
+  claim @is_settled or fails ChipError
+  claim if succeeds { @standing == wanted }
+  claim @standing == old @standing or (@standing == wanted and not fails Unmet)
 
   @catch_up()
   routes = routes_for(wanted, @chip.layout, @sockets)
@@ -181,14 +194,50 @@ fn Driver.measure(edit self, sockets: u64) {
 // Brings the chip to the routing.
 fn Driver.settle(edit self) -> List<Write> {
   require not @is_settled
+  proved require @chip.is_in_step
+
+  claim @is_settled == succeeds
 
   proof complete_routing_is_a_goal(@chip.layout, @routing)
   writes = writes_between(@chip.layout, @chip.registers, @routing.registers())
-  for write in writes { @chip.write(write) }
-  if not safety.is_separated(@chip.registers.feeds, @chip.separate) {
-    panic("the driver left a separate pair joined")
+  for at, write in writes {
+    invariant @chip.is_in_step
+    invariant @chip.registers.feeds == feeds_after_all(old @chip.registers.feeds, writes[..at])
+
+    proof quiet_step_is_safe(self, write)
+    @chip.write(write)
   }
 
+  proof part_of_routing_is_separated(self, @chip.registers.feeds)
+  @chip.confirm_separated()
   @is_settled = true
   writes
+}
+
+// The routing only joins pairs that are requested, and no pair that's requested is separate.
+proof fn part_of_routing_is_separated(driver: Driver, feeds: Feeds) {
+  require plays_part_of(feeds, driver.routing.flow.feeds, driver.chip.layout.outputs)
+  claim carries_only(driver.chip.layout, feeds, driver.standing)
+  claim safety.is_separated(feeds, driver.chip.separate)
+
+  prove carries_only(driver.chip.layout, feeds, driver.standing)
+  prove every output: Node {
+    safety.upstream(feeds, sets.only(output)) & driver.chip.separate[output] == 0
+  } by {
+    prove sets.are_apart(safety.upstream(feeds, sets.only(output)), driver.chip.separate[output])
+  }
+}
+
+proof fn quiet_step_is_safe(driver: Driver, write: Write) {
+  spec record = driver.chip
+
+  require is_quiet_step(
+    driver.chip.layout, driver.chip.registers.feeds, driver.routing.flow.feeds, write,
+  )
+
+  claim safety.is_safe(record.registers.feeds, record.layout.outputs, record.separate, write)
+
+  if write is :unmute(_, _) | :select(_, _) {
+    part_of_routing_is_separated(driver, feeds_after(record.registers.feeds, write))
+  }
 }

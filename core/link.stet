@@ -36,6 +36,8 @@ pub fn command(verb: u16, node: Node, argument: Node) -> u16 {
 }
 
 pub fn send(word: u16) -> u32 {
+  claim before Link.exchange(sent) { sent == word }
+
   for _ in 0..max_tries {
     match Link.exchange(word) {
       :answer(answer) => return answer

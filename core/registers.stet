@@ -23,6 +23,16 @@ pub type Write =
   | attenuate(Node, Notch)
 
 pub fn encode(write: Write) -> u16 {
+  // The verb, the node and the argument are where CHIP.md puts them.
+  claim result == match write {
+    :mute(node, input) => 0x8000 + 64 * node + input
+    :unmute(node, input) => 0x9000 + 64 * node + input
+    :select(node, input) => 0xa000 + 64 * node + input
+    :power_on(node) => 0xb000 + 64 * node + 1
+    :power_off(node) => 0xb000 + 64 * node
+    :attenuate(node, notch) => 0xc000 + 64 * node + notch
+  }
+
   match write {
     :mute(node, input) => command(8, node, input)
     :unmute(node, input) => command(9, node, input)

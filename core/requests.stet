@@ -3,10 +3,12 @@
 import ../protocol { Node, max_nodes }
 import ./demand { Route }
 import ./layout { Layout, are_ends }
+import ./registers { Feeds }
 import ./safety { Separations }
 import ./search { Unplaced }
 import ./sets { has, only }
 import ./sockets { Sockets }
+import ./wiring { carries }
 
 // A request with an end on a headset socket waits until a known headset is plugged in there.
 pub data Request {
@@ -48,6 +50,15 @@ pub spec fn are_allowed(requests: [Request], layout: Layout, separate: Separatio
 
 pub spec fn is_requested(requests: [Request], source: Node, output: Node) -> Bool {
   any request in requests { request.source == source and request.output == output }
+}
+
+// No source has an unmuted path to an output unless one of the requests joins them.
+pub spec fn carries_only(layout: Layout, feeds: Feeds, requests: [Request]) -> Bool {
+  every source: Node {
+    every output: Node {
+      if carries(layout, feeds, source, output) { is_requested(requests, source, output) }
+    }
+  }
 }
 
 // Refuses a request that no routing could meet.

@@ -71,6 +71,7 @@ type Plan {
 pub fn writes_between(layout: Layout, from: Registers, to: Registers) -> List<Write> {
   proved require layout.has_wires(from.feeds) and is_goal(layout, to)
 
+  claim never panics
   claim is_quiet_change(layout, from.feeds, to.feeds, result)
   claim plays_part_of(feeds_after_all(from.feeds, result), to.feeds, layout.outputs)
   claim every node: Node {

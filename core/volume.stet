@@ -39,6 +39,8 @@ pub fn spread(
   steady: u64,
   old_notches: [Notch; max_nodes],
 ) -> [Notch; max_nodes] {
+  claim terminates
+
   var drops = Drops { layout, flow, demand, used: flow.used() }
   if not drops.solve() { panic("the search only returns a flow that can be balanced") }
 
@@ -68,6 +70,8 @@ fn Drops.gap(self, node: Node, other: Node, output: Node) -> Int {
 
 // Returns false if no setting of the amplifiers gives every route its volume.
 fn Drops.solve(edit self) -> Bool {
+  claim terminates
+
   for node in members(@used) {
     if not @has_one_mix(node) { return false }
 
@@ -135,6 +139,8 @@ fn Drops.narrow(edit self) -> Bool {
 // Sets a node's amplifier as near to `wish` as the other routes allow, and returns its notch. One
 // of the node's inputs has to be fixed already, unless it's a source.
 fn Drops.fix(edit self, node: Node, wish: Int) -> Notch {
+  claim terminates
+
   entry = @entry(node).low
   span = @spans[node]
   drop = (entry + wish).clamp(span.low, span.high)
