@@ -70,9 +70,11 @@ pub unique type Driver {
   // a ChipError, the next call reads the chip again and finishes the change.
   is_settled: Bool = false,
 }
+  // The routing joins only pairs that are requested, and no requested pair is separate.
   claim are_allowed(@standing, @chip.layout, @chip.separate)
   claim is_complete(@chip.layout, @routing.flow.feeds)
   claim carries_only(@chip.layout, @routing.flow.feeds, @standing)
+  // Once a change is finished, that's true of the chip too.
   claim if @is_settled {
     @chip.is_in_step and carries_only(@chip.layout, @chip.registers.feeds, @standing)
   }
@@ -214,13 +216,11 @@ fn Driver.settle(edit self) -> List<Write> {
   writes
 }
 
-// The routing only joins pairs that are requested, and no pair that's requested is separate.
 proof fn part_of_routing_is_separated(driver: Driver, feeds: Feeds) {
   require plays_part_of(feeds, driver.routing.flow.feeds, driver.chip.layout.outputs)
   claim carries_only(driver.chip.layout, feeds, driver.standing)
   claim safety.is_separated(feeds, driver.chip.separate)
 
-  prove carries_only(driver.chip.layout, feeds, driver.standing)
   prove every output: Node {
     safety.upstream(feeds, sets.only(output)) & driver.chip.separate[output] == 0
   } by {

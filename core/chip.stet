@@ -53,7 +53,6 @@ pub fn Chip.read_back(edit self) {
 
   var registers = Registers {}
   for node in members(@layout.all) {
-    invariant @layout.has_wires(registers.feeds)
     invariant every held: Feeds {
       if @layout.has_wires(held) and answered_with(held) {
         every done: Node {

@@ -30,8 +30,6 @@ pub fn Demand.new(routes: [Route]) -> Demand {
 
   var demand = Demand {}
   for route in routes {
-    invariant demand.is_from(routes)
-
     demand.sources_of[route.output] |= only(route.source)
     demand.outputs_of[route.source] |= only(route.output)
     demand.attenuations[route.source][route.output] = route.attenuation

@@ -119,7 +119,6 @@ pub proof fn toggle_adds_wire(was: Flow, now: Flow, input: Node, node: Node) {
 
   prove not has_bit(was.feeds[node], input)
   prove now.feeds[node] == was.feeds[node] | only(input)
-  prove now.adds_wire(was, input, node)
 }
 
 pub proof fn second_toggle_undoes(first: Flow, second: Flow, third: Flow, input: Node, node: Node) {
@@ -128,7 +127,6 @@ pub proof fn second_toggle_undoes(first: Flow, second: Flow, third: Flow, input:
   claim identical(third, first)
 
   prove second.up[input] == first.up[input] and second.down[node] == first.down[node]
-  prove every other: Node { third.feeds[other] == first.feeds[other] }
   prove every other: Node { third.up[other] == first.up[other] }
   prove every other: Node { third.down[other] == first.down[other] }
 }

@@ -61,7 +61,6 @@ pub fn Routing.drop_ends(edit self, layout: Layout, ends: u64) {
     sounding |= only(node)
   }
 
-  prove wiring.is_fed(layout, kept.feeds, 0)
   proof wiring.fewer_wires_carry_no_more(layout, @flow.feeds, kept.feeds)
   @flow = kept
 }

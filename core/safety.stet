@@ -81,11 +81,6 @@ pub fn is_separated(feeds: Feeds, separate: Separations) -> Bool {
   claim result == every output: Node { upstream(feeds, only(output)) & separate[output] == 0 }
 
   for output in 0..max_nodes {
-    invariant every done in 0..output { upstream(feeds, only(done)) & separate[done] == 0 }
-    invariant every path: List<Node> {
-      if joins_separate_pair(feeds, separate, path) { path[path.size - 1] >= output }
-    }
-
     if separate[output] != 0 and upstream(feeds, only(output)) & separate[output] != 0 {
       return false
     }
@@ -142,9 +137,6 @@ pub fn upstream(feeds: Feeds, ends: u64) -> u64 {
   loop {
     decreases ~reached
     invariant ends & ~reached == 0
-    invariant every set: u64 {
-      if is_subset(ends, set) and is_closed(feeds, set) { is_subset(reached, set) }
-    }
 
     // With nodes in signal order, the first pass finds them all and the second confirms it.
     before = reached

@@ -60,6 +60,7 @@ pub fn find(layout: Layout, routes: [Route], current: Routing, max_steps: Size) 
 
   proof wiring.silence_is_on_course(layout, demand, search.flow)
   for at, route in search.routes {
+    // These first looks aren't charged to the budget.
     invariant tries() == at
 
     survey = search.survey(route)
@@ -164,7 +165,6 @@ fn Search.spare_bystanders(edit self, playing: Size, max_steps: Size) {
   claim tries() <= max_steps - old @steps_taken
 
   for last in reverse 0..playing {
-    invariant @is_whole()
     invariant tries() == @steps_taken - old @steps_taken and @steps_taken <= max_steps
 
     first = @routes[..last].find_where(route => @has_moved(route)) else return
@@ -234,6 +234,7 @@ fn Search.place_from(edit self, start: Size) -> Bool fails Interruption {
 
   @furthest = max(@furthest, at)
   for i in 0..@squeezed.size {
+    // A trial takes back every wire that it adds.
     invariant identical(@flow, old @flow)
     invariant tries() == old @steps_left - @steps_left
       and tries() == @steps_taken - old @steps_taken
@@ -375,7 +376,6 @@ fn Search.may_connect(self, input: Node, node: Node) -> Bool {
 
     unwelcome = @flow.up[output] | (@layout.sources & ~@demand.sources_of[output])
     if before & unwelcome != 0 { return false }
-    prove is_welcome(@layout, @demand, @flow, input, output)
   }
 
   true

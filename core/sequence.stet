@@ -31,6 +31,7 @@ pub spec fn plays_part_of(feeds: Feeds, goal: Feeds, outputs: u64) -> Bool {
   }
 }
 
+// Nobody hears the write click, and if it adds a feed, what plays after it is part of the goal.
 pub spec fn is_quiet_step(layout: Layout, feeds: Feeds, goal: Feeds, write: Write) -> Bool {
   match write {
     :mute(_, _) | :attenuate(_, _) => true
@@ -133,6 +134,7 @@ fn Plan.mute_down_to(edit self, during: Feeds) {
   }
 }
 
+// The moving selectors are all outside `heard`, so nothing that plays changes.
 fn Plan.select(edit self, moving: u64, heard: ProofOnly<u64>) {
   proved require is_goal(@layout, @to) and is_subset(moving, @layout.selectors & @to.powered)
   proved require is_confined(@feeds, @to.feeds, @layout.outputs, heard) and heard & moving == 0
@@ -171,14 +173,10 @@ fn Plan.adjust_amplifiers(edit self) {
   claim @feeds == old @feeds
 
   for node in members(@to.powered) {
-    invariant @feeds == old @feeds
-
     if @to.notches[node] > @from.notches[node] { @add(:attenuate(node, @to.notches[node])) }
   }
 
   for node in members(@to.powered) {
-    invariant @feeds == old @feeds
-
     if @to.notches[node] < @from.notches[node] { @add(:attenuate(node, @to.notches[node])) }
   }
 }
@@ -258,15 +256,6 @@ fn feeds_during_change(layout: Layout, from: Registers, to: Registers, clicking:
 
   var feeds = copy from.feeds
   for node in 0..max_nodes {
-    invariant every other: Node {
-      feeds[other]
-        == if other >= node or has_bit(layout.selectors, other) {
-          from.feeds[other]
-        } else {
-          from.feeds[other] & to.feeds[other]
-        }
-    }
-
     if not has(layout.selectors, node) { feeds[node] &= to.feeds[node] }
   }
 
@@ -309,7 +298,6 @@ fn mute_clicks(layout: Layout, edit feeds: Feeds, clicking: u64) {
         prove not has_bit(layout.inputs[done], node)
       }
 
-      prove feeds[node] & noisy != 0 or are_apart(feeds[node], noisy)
       if feeds[node] & noisy != 0 { noisy |= only(node) }
     } else if has(layout.outputs & clicking, node) {
       feeds[node] = 0

@@ -31,7 +31,6 @@ pub proof fn part_has_at_most_one(part: u64, whole: u64) {
   require is_subset(part, whole) and has_at_most_one(whole)
   claim has_at_most_one(part)
 
-  prove part & ~whole == 0
   prove part == 0 or part == whole
 }
 

@@ -82,8 +82,6 @@ pub proof fn silence_is_on_course(layout: Layout, demand: Demand, flow: Flow) {
       has_bit(flow.up[b], a) == (a == b) and has_bit(flow.down[a], b) == (a == b)
     }
   }
-
-  prove flow.is_traced()
 }
 
 pub proof fn walk_can_start(layout: Layout, demand: Demand, flow: Flow, output: Node) {
@@ -130,9 +128,6 @@ pub proof fn new_wire_stays_on_course(
       }
     } by {
       prove is_subset(was.up[later], was.up[output])
-      prove has_bit(was.up[output], node)
-      prove has_bit(was.down[node] & layout.outputs, output)
-      prove are_apart(was.up[output], was.up[input])
     }
   }
 
@@ -140,8 +135,6 @@ pub proof fn new_wire_stays_on_course(
   new_wire_is_settable(layout, was.feeds, now.feeds, input, node)
   prove every other: Node {
     now.feeds[other] == 0 or reaches_an_output(layout, now, other)
-  } by {
-    prove now.feeds[other] == 0 or reaches_an_output(layout, was, other)
   }
 
   prove every output: Node {
@@ -149,7 +142,6 @@ pub proof fn new_wire_stays_on_course(
       is_subset(now.up[output] & layout.sources, demand.sources_of[output])
     }
   } by {
-    prove has_bit(was.up[output], node) == has_bit(was.down[node] & layout.outputs, output)
     prove is_subset(was.up[output] & layout.sources, demand.sources_of[output])
     prove if has_bit(was.up[output], node) { is_welcome(layout, demand, was, input, output) }
   }
