@@ -10,6 +10,9 @@
 - **What if a pair is declared separate while a standing request joins it?** The declaration is
   refused and names the request, even one that's waiting for a headset. It's not in force until
   the request is withdrawn and the declaration is made again.
+- **Should a fallback stop when something is plugged in, if no valid routing is found?** It plays
+  on, since the spec says that the existing routing stays. So a call can stay on the speaker, beside
+  a plug, until the unmet request is dealt with.
 
 ## Rules that must always hold
 1. A source and an output that I declared separate are never joined by an unmuted path, even midway
@@ -25,10 +28,10 @@
 
 ## Other rules
 - The chip can't mute a socket by itself. Between a swap and the call that handles its interrupt,
-  the new plug gets what the old one did.
+  the new plug gets what the old one did, or what a call that's under way was setting up for it.
 - A change is all or nothing. While one standing request is unmet, each interrupt reports it again,
   and starts no other route, until there's room or the request is withdrawn.
-- A fallback doesn't play while an unidentified plug is in its socket, so a private call doesn't go
+- A fallback isn't routed while an unidentified plug is in its socket, so a private call doesn't go
   to the speaker. Headphones without a microphone leave the microphone's fallback playing.
 - Two requests can't have the same source and output, even if only one would play at a time.
 - A route that's playing may dip for a few writes, if a new route needs volume moved off an
@@ -37,3 +40,5 @@
 - A lost command is sent up to three times in all.
 - A step of the search's budget is one route or one wire that's tried. Half of the steps go to the
   requests in their given order, and the rest to other orders of the new ones.
+- If a routing moves several playing routes, the steps that are left go to keeping each one that can
+  stay, earlier requests first. If those run out, that routing is used as it is.

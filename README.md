@@ -51,28 +51,42 @@ A routing is valid if each output gets just the sources that were requested for 
 its volume. A request with an end on a headset socket waits until a known headset is there.
 
 ## What's proved, checked and tested
-**Checked on every write, by a check that's proved.** No write makes an unmuted path between a pair
-that's declared separate. No selector or power switch moves while it has an unmuted path to an
-output. A write that failed this check would panic and not be sent, and there's no other way to the
-link but the commands that only read. When a change is finished, a second check confirms that no
-separate pair is joined. The checks read the driver's record of the chip. That the record matches
-the chip, and that the driver never plans a write that fails them, are only tested.
-
-**Proved.**
-- The search always ends.
+**Proved,** for any chip, any answers on the link and any order of calls:
+- No write makes an unmuted path between a pair that's declared separate, and no selector or power
+  switch moves while it has an unmuted path to an output. The only other commands are questions.
+- When a change is finished, no output has an unmuted path from a source that a standing request
+  doesn't ask for, and no separate pair is joined.
 - A call that fails with `Unmet` leaves the standing requests as they were, and neither a request
   nor an interrupt lifts a separation.
-- A plug is identified just when it matches a model, and as the most attenuated model that matches.
-  The search is only given routes whose ends are ready, each turned down at least as far as its
-  output needs. Matching a resistance, and deciding from a plug what's ready, are only tested.
+- The search ends. After one look at each route, it tries at most `max_steps` routes and wires.
+- A plug is identified just when both of its resistances are in a model's ranges, and as the most
+  attenuated model that matches.
+- The search is given just the requests whose ends are wired in or on a known headset, and a
+  fallback only while its contact is vacant. Each has its own attenuation plus its earphone's.
+
+**Where the proofs stop.** The first two are about the driver's record of the chip. It's proved that
+the mutes and selectors are read into that record whole, that each write is encoded as CHIP.md says,
+and that after a write fails, no other is sent until the chip has been read again. That the chip
+does what the record says, and that a reset is noticed, are only tested. The last two are about
+single steps. Passing them the right resistances and models, and noticing each plug, are only
+tested.
+
+**Checked at run time.** Each write is also checked for a leak or a click before it's sent, and each
+finished change for a leak. Those checks would panic, and are proved never to fail. The rest of the
+driver isn't proved free of panics: its indexes and sums are guarded, and the code that spreads
+volume panics if its amplifiers turn out not to balance.
 
 **Only tested,** against the simulated chip, and a search that tries every setting of small chips:
-- The search finds a valid routing whenever there is one, unless its budget runs out, and it stops
-  when that does.
-- A route that's playing isn't moved or muted if the new routes fit around it.
+- The search finds a valid routing whenever there is one, unless its budget runs out, and every
+  route in it plays.
+- A route that's playing is muted only if it can't stay where it is beside those that play on.
 - Volumes are exact, and nothing is louder midway through a change than at one of its ends.
-- After an unmet request, the old routes play on.
+- After an unmet request, the old routes play on, and the right request is named.
+- A headset's routes end when it's pulled out or swapped.
 - Discovery, and recovery from lost commands, timeouts and resets.
+
+The random shifts in tests/ run on the sample chip and on 64-node chips, with the common headsets
+and a program's own. They include faults, and plugs that are swapped partway through a call.
 
 ## Speed
 bench/main.stet times 64-node chips, without the link's delays. 16 routes take about 0.1 ms, and 441
