@@ -199,6 +199,38 @@ test "a fallback plays on if the headset that should replace it can't be routed"
   expect Link.signals(speaker) == [signal(caller)] and Link.signals(earphone_a).is_empty()
 }
 
+test "a fallback that the link cut short doesn't start once something is plugged in" {
+  Link.plug(earphone_a, station.studio_headphones)
+  var driver = Driver.open()
+  driver.request([
+    wish(program, speaker),
+    wish(caller, earphone_a, 70),
+    Request { ..wish(caller, speaker), fallback_for: earphone_a },
+  ])
+
+  // The link fails after the socket is measured, and before the speaker takes over.
+  Link.unplug(earphone_a)
+  Link.exchange.answer_next(:answer(1 << earphone_a))
+  Link.exchange.answer_next(:answer(0xffff_ffff))
+  for _ in 0..3 { Link.exchange.answer_next(:lost) }
+  expect driver.handle_interrupt() fails ChipError.no_answer
+  expect Link.signals(speaker) == [signal(program)]
+
+  // No path can turn the call down far enough for earbuds.
+  Link.plug(earphone_a, station.earbuds)
+  match each(0..3) {
+    0 => expect driver.handle_interrupt() fails Unmet { reason: :too_loud, .. }
+    1 => expect driver.request([wish(desk_microphone, speaker)]) fails Unmet { .. }
+    else => driver.keep_separate(caller, studio)
+  }
+
+  expect Link.signals(speaker) == [signal(program)]
+
+  Link.unplug(earphone_a)
+  driver.handle_interrupt()
+  expect Link.signals(speaker) == [signal(caller), signal(program)]
+}
+
 test "the routes come back after the chip is reset" {
   var driver = Driver.open()
   driver.request(screening())
