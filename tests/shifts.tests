@@ -5,7 +5,7 @@ import random
 import soundroute { ChipError, Driver, Request, Unmet }
 import soundroute/protocol { Link, Node, Resistance }
 import soundroute/simulator { Signal, Simulator }
-import ./desks { Desk, Plugs, Sound, any_plug, pick }
+import ./desks { Desk, Plugs, Sound, any_plug, nothing, pick }
 
 type Fault = lost_commands | lost_answers | reset
 
@@ -181,16 +181,18 @@ test "through any shift, the outputs get what was asked for and nothing else" (s
   }
 }
 
-test "wherever the link or the chip fails, nothing leaks and a later call recovers" (seed: u64) {
-  set_time_limit(120s)
-  var rng = random.new(seed), bench = Bench.random(edit rng), driver = open(edit bench)
-
-  // A call that has to read the chip again sends this many commands before its first write.
+// How many commands a call sends before its first write, if it has to read the chip again.
+fn commands_to_read(edit bench: Bench, edit driver: Driver) -> Int {
   bench.chip.reset()
   bench.commands = 0
   with Link = edit bench { driver.handle_interrupt() }
-  reading = bench.commands
+  bench.commands
+}
 
+test "wherever the link or the chip fails, nothing leaks and a later call recovers" (seed: u64) {
+  set_time_limit(120s)
+  var rng = random.new(seed), bench = Bench.random(edit rng), driver = open(edit bench)
+  reading = commands_to_read(edit bench, edit driver)
   for _ in 0..60 {
     countdown = pick(edit rng, [0, reading - 3]) + rng.below(10)
     bench.fault = (countdown, pick(edit rng, Fault.all))
@@ -202,6 +204,32 @@ test "wherever the link or the chip fails, nothing leaks and a later call recove
     if outcome == :unmet and wanted is none { expect bench.plays_only(driver.standing) }
     if outcome == :done {
       expect bench.sound() == bench.desk.expected_sound(driver.standing, bench.plugs)
+    }
+  }
+}
+
+test "whatever failed before, a call only starts what the plugs call for now" (seed: u64) {
+  set_time_limit(120s)
+  var rng = random.new(seed), bench = Bench.random(edit rng), driver = open(edit bench)
+  desk = copy bench.desk
+  reading = commands_to_read(edit bench, edit driver)
+  for _ in 0..60 {
+    bench.plug(pick(edit rng, desk.sockets()), pick(edit rng, [nothing, pick(edit rng, any_plug)]))
+    countdown = pick(edit rng, [0, reading - 3]) + rng.below(10)
+    bench.fault = if rng.below(2) == 0 { none } else { (countdown, pick(edit rng, Fault.all)) }
+
+    standing = copy driver.standing
+    before = bench.sound()
+    bench.history.clear()
+    wanted = make_move(edit rng, edit bench, edit driver)
+    _ = with Link = edit bench { attempt(edit driver, wanted) }
+
+    due = [standing, driver.standing].map(requests => desk.expected_sound(requests, bench.plugs))
+    for sound in bench.history {
+      for i, signals in sound {
+        allowed = before[i] + due[0][i] + due[1][i]
+        expect signals.all(signal => is_no_louder(signal, allowed))
+      }
     }
   }
 }
