@@ -31,8 +31,10 @@
   the new plug gets what the old one did, or what a call that's under way was setting up for it.
 - A change is all or nothing. While one standing request is unmet, each interrupt reports it again,
   and starts no other route, until there's room or the request is withdrawn.
-- A fallback isn't routed while an unidentified plug is in its socket, so a private call doesn't go
-  to the speaker. Headphones without a microphone leave the microphone's fallback playing.
+- A fallback never starts while a plug is in its socket, even an unidentified one, so a private call
+  doesn't go to the speaker. That goes for restoring it after a reset too. If it shares every one of
+  its wires, a route that isn't playing either is held back with it, until the requests are met.
+- Headphones without a microphone leave the microphone's fallback playing.
 - Two requests can't have the same source and output, even if only one would play at a time.
 - A route that's playing may dip for a few writes, if a new route needs volume moved off an
   amplifier that they share. A route that has to move is silent while its new path is set up.

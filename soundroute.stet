@@ -15,7 +15,7 @@ import ./core/routing { Routing, complete_routing_is_a_goal }
 import ./core/safety
 import ./core/search
 import ./core/sequence { feeds_after_all, is_quiet_step, plays_part_of, writes_between }
-import ./core/sets { members }
+import ./core/sets { has, members, only }
 import ./core/sockets { Sockets }
 import ./core/wiring { is_complete }
 import ./protocol { Link, Node }
@@ -177,6 +177,21 @@ fn Driver.catch_up(edit self) {
 
   @chip.read_back()
   @measure(sockets)
+  @drop_late_fallbacks()
+}
+
+// After a reset or a change that was cut short, the routing can have a fallback that the chip isn't
+// playing. If something has been plugged in by now, it's too late to start that.
+fn Driver.drop_late_fallbacks(edit self) {
+  live = @chip.registers.feeds
+  for request in @standing {
+    Request { source, output, fallback_for, .. } = request
+    node = fallback_for else continue
+    is_playing = has(safety.upstream(live, only(output)), source)
+    if not is_playing and @sockets.contact(@chip.layout, node) is not :vacant {
+      @routing.drop_route(@chip.layout, source, output, live)
+    }
+  }
 }
 
 // Returns none if the chip has been reset. It asks even a chip that has no sockets, to learn that.
@@ -222,9 +237,9 @@ proof fn part_of_routing_is_separated(driver: Driver, feeds: Feeds) {
   claim safety.is_separated(feeds, driver.chip.separate)
 
   prove every output: Node {
-    safety.upstream(feeds, sets.only(output)) & driver.chip.separate[output] == 0
+    safety.upstream(feeds, only(output)) & driver.chip.separate[output] == 0
   } by {
-    prove sets.are_apart(safety.upstream(feeds, sets.only(output)), driver.chip.separate[output])
+    prove sets.are_apart(safety.upstream(feeds, only(output)), driver.chip.separate[output])
   }
 }
 

@@ -4,11 +4,11 @@ import ../protocol { Node, Notch, max_nodes }
 import ./demand { Route }
 import ./flow { Flow }
 import ./layout { Layout }
-import ./registers { Registers }
+import ./registers { Feeds, Registers }
 import ./safety { upstream }
 import ./sequence { is_goal }
-import ./sets { has, is_subset, members, only }
-import ./wiring { carries, is_complete }
+import ./sets { has, is_subset, lowest, members, only }
+import ./wiring { carries_no_more, is_complete }
 
 // The default is silence.
 pub data Routing { flow: Flow = Flow.new(), notches: [Notch; max_nodes] = [0; max_nodes] }
@@ -29,22 +29,49 @@ pub proof fn complete_routing_is_a_goal(layout: Layout, routing: Routing) {
   claim is_goal(layout, routing.registers())
 }
 
-// Ends every route that starts or ends at one of these nodes. What's left is still valid, so unlike
-// a search this can't fail.
+// Ends every route that starts or ends at one of these nodes.
 pub fn Routing.drop_ends(edit self, layout: Layout, ends: u64) {
   proved require is_complete(layout, @flow.feeds)
 
   claim is_complete(layout, @flow.feeds)
-  claim every source: Node {
-    every output: Node {
-      if carries(layout, @flow.feeds, source, output) {
-        carries(layout, old @flow.feeds, source, output)
-      }
-    }
-  }
+  claim carries_no_more(layout, @flow.feeds, old @flow.feeds)
 
-  needed = upstream(@flow.feeds, layout.outputs & ~ends)
-  var kept = Flow.new(), sounding = layout.sources & ~ends
+  var wires: Feeds = [0; max_nodes]
+  for node in members(~ends) { wires[node] = @flow.feeds[node] & ~ends }
+  @keep_only(layout, wires)
+}
+
+// Ends one route, if it's there, by taking out one of its wires. If it shares them all, it takes as
+// few other routes with it as it can, through a wire that isn't `live` on the chip.
+pub fn Routing.drop_route(edit self, layout: Layout, source: Node, output: Node, live: Feeds) {
+  proved require is_complete(layout, @flow.feeds)
+
+  claim is_complete(layout, @flow.feeds)
+  claim carries_no_more(layout, @flow.feeds, old @flow.feeds)
+
+  path = @flow.path(source, output)
+  cut = members(path & ~only(source)).list().min_by(node => {
+    input = lowest(@flow.feeds[node] & path)
+    routes = (@flow.up[input] & layout.sources).count_ones()
+      * (@flow.down[node] & layout.outputs).count_ones()
+    (routes > 1 and has(live[node], input), routes, -node)
+  }) else return
+
+  var wires = copy @flow.feeds
+  wires[cut] &= ~path
+  @keep_only(layout, wires)
+}
+
+// Ends every route that needs any other wire. What's left is still valid, so unlike a search this
+// can't fail.
+fn Routing.keep_only(edit self, layout: Layout, wires: Feeds) {
+  proved require is_complete(layout, @flow.feeds)
+
+  claim is_complete(layout, @flow.feeds)
+  claim carries_no_more(layout, @flow.feeds, old @flow.feeds)
+
+  needed = upstream(wires, layout.outputs)
+  var kept = Flow.new(), sounding = layout.sources
   for node in 0..max_nodes {
     invariant every other: Node {
       is_subset(kept.feeds[other], @flow.feeds[other] & sounding)
@@ -55,7 +82,7 @@ pub fn Routing.drop_ends(edit self, layout: Layout, ends: u64) {
       if has_bit(sounding, other) { has_bit(layout.sources, other) or kept.feeds[other] != 0 }
     }
 
-    inputs = @flow.feeds[node] & sounding
+    inputs = @flow.feeds[node] & wires[node] & sounding
     if inputs == 0 or not has(needed, node) { continue }
     kept.connect(inputs, node)
     sounding |= only(node)

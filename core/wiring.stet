@@ -39,6 +39,14 @@ pub spec fn carries(layout: Layout, feeds: Feeds, source: Node, output: Node) ->
     and has_bit(upstream(feeds, only(output)), source)
 }
 
+pub spec fn carries_no_more(layout: Layout, now: Feeds, was: Feeds) -> Bool {
+  every source: Node {
+    every output: Node {
+      if carries(layout, now, source, output) { carries(layout, was, source, output) }
+    }
+  }
+}
+
 pub spec fn reaches_an_output(layout: Layout, flow: Flow, node: Node) -> Bool {
   any output: Node {
     has_bit(layout.outputs, output) and has_bit(flow.up[output], node)
