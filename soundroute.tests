@@ -44,6 +44,25 @@ test "a change of volume only writes to amplifiers" {
     == [:attenuate(caller, 12), :attenuate(speaker, 24)]
 }
 
+test "a new route doesn't push out one whose volume changes in the same call"
+    with Link = two_buses() {
+  var driver = Driver.open()
+  driver.request([wish(0, 6)])
+  writes = driver.request([wish(1, 7), wish(0, 6, 3)])
+  expect not writes.any(write => write is :mute(_, _))
+  expect Link.signals(6) == [signal(0, 3)] and Link.signals(7) == [signal(1)]
+}
+
+// Either source can reach either output, through either of selectors 2 and 3.
+fn two_buses() -> Simulator {
+  Simulator.new(
+    List.filled(2, Part { kind: :playback, range: 12 })
+      + List.filled(2, Part { kind: :selector, inputs: [0, 1] })
+      + List.filled(2, Part { kind: :selector, inputs: [2, 3] })
+      + [Part { kind: :line_out, inputs: [4] }, Part { kind: :line_out, inputs: [5] }]
+  )
+}
+
 test "a request that can't be met is named, and the chip stays as it was" {
   var driver = Driver.open()
   driver.keep_separate(caller, studio)
