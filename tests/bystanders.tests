@@ -1,4 +1,4 @@
-// Plugs headsets in and out where routes compete for a few buses, and listens to the other routes
+// Changes plugs and requests where routes compete for a few buses, and listens to the other routes
 // after every command. Whether a route had to move is decided by trying every choice of buses.
 
 import random
@@ -35,6 +35,15 @@ fn can_fit(choices: [List<Node>], taken: [Node] = []) -> Bool {
   first.any(bus => not taken.has(bus) and can_fit(choices[1..], taken + [bus]))
 }
 
+// None of the silenced seats could have stayed on its bus, given the choices that the others had.
+fn had_to_move(silenced: [Int], before: Choices, choices: Choices) -> Bool {
+  silenced.all(seat => {
+    var staying = copy choices
+    staying[seat] = before[seat]
+    not can_fit(staying)
+  })
+}
+
 type Listener { chip: Simulator, silenced: Set<Int> = Set() }
 
 Listener is Link {
@@ -63,16 +72,26 @@ fn Listener.buses_in_use(edit self) -> Choices {
   in_use
 }
 
-test "a plug silences another route only if that route has to move" (seed: u64) {
-  set_time_limit(120s)
-  var rng = random.new(seed), wired = Choices(), requests = List<Request>()
-  for seat in 0..seats {
+fn random_wiring(edit rng: random.Rng) -> Choices {
+  var wired = Choices()
+  for _ in 0..seats {
     var inputs = List<Node>()
     for _ in 0..=rng.below(3) { inputs.push_unique(seats + rng.below(buses)) }
     wired.push(inputs)
-    requests.push(Request { name: "seat {seat}", source: seat, output: earphone_of(seat) })
   }
 
+  wired
+}
+
+fn request_for(seat: Int, attenuation: u8 = 0) -> Request {
+  Request { name: "seat {seat}", source: seat, output: earphone_of(seat), attenuation }
+}
+
+test "a plug silences another route only if that route has to move" (seed: u64) {
+  set_time_limit(120s)
+  var rng = random.new(seed)
+  wired = random_wiring(edit rng)
+  requests = List.filled_by(seats, seat => request_for(seat))
   var listener = Listener { chip: chip_for(wired) }
   var driver = with Link = edit listener { Driver.open() }
   with Link = edit listener { driver.request(requests) }
@@ -109,13 +128,40 @@ test "a plug silences another route only if that route has to move" (seed: u64) 
       continue
     }
 
-    // No route that was silenced could have stayed beside those that played on.
     expect listener.is_playing(seat) == is_plugged
     for other in silenced { choices[other] = wired[other] }
-    for other in silenced {
-      var staying = copy choices
-      staying[other] = before[other]
-      expect not can_fit(staying)
+    expect had_to_move(silenced, before, choices)
+  }
+}
+
+test "several changes at once silence a route only if that route has to move" (seed: u64) {
+  set_time_limit(120s)
+  var rng = random.new(seed)
+  wired = random_wiring(edit rng)
+  var listener = Listener { chip: chip_for(wired) }
+  for seat in 0..seats { listener.chip.plug(earphone_of(seat), studio_headphones) }
+  var driver = with Link = edit listener { Driver.open() }
+  for _ in 0..20 {
+    // Any of the seats are wanted, in any order, and each at its last volume or another.
+    var wanted = List.filled_by(seats, seat => seat)
+    rng.shuffle(edit wanted)
+    wanted.truncate(rng.below(seats + 1))
+    requests = wanted.map(seat => request_for(seat, u8(rng.below(2))))
+
+    before = listener.buses_in_use()
+    listener.silenced.clear()
+    _ = with Link = edit listener { driver.request(requests) } catch Unmet(_) {
+      expect not can_fit(wanted.map(seat => wired[seat]))
+      continue
     }
+
+    expect wanted.all(seat => listener.is_playing(seat))
+    silenced = wanted.filter(seat => not before[seat].is_empty() and listener.silenced.has(seat))
+    var choices = List.filled(seats, List<Node>())
+    for seat in wanted {
+      choices[seat] = if listener.silenced.has(seat) { wired[seat] } else { before[seat] }
+    }
+
+    expect had_to_move(silenced, before, choices)
   }
 }
