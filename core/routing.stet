@@ -13,11 +13,13 @@ import ./wiring { carries_no_more, is_complete }
 // The default is silence.
 pub data Routing { flow: Flow = Flow.new(), notches: [Notch; max_nodes] = [0; max_nodes] }
 
+pub fn Routing.joins(self, route: Route) -> Bool { @flow.joins(route.source, route.output) }
+
 // Whether the route's ends are joined, at its volume.
 pub fn Routing.plays(self, route: Route) -> Bool {
   var attenuation = 0
   for node in members(@flow.path(route.source, route.output)) { attenuation += @notches[node] }
-  @flow.joins(route.source, route.output) and attenuation == route.attenuation
+  @joins(route) and attenuation == route.attenuation
 }
 
 pub fn Routing.registers(self) -> Registers {

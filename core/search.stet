@@ -25,9 +25,9 @@ pub data Unplaced { route: Route, obstacle: Obstacle }
 spec fn tries() -> Int { Search.survey.calls.size + Search.best_input.calls.size }
 
 // Returns a routing for all of the routes, whose ends have to be different pairs of a source and an
-// output. Those that `current` already plays are placed first, and try their present paths first,
-// so they move only if nothing else works. A conflict names a route that can't be added to
-// the ones that were placed before it.
+// output. Those that `current` already has a path for are placed first, even if their volume is to
+// change, and try that path first, so they move only if nothing else works. A conflict names a
+// route that can't be added to the ones that were placed before it.
 pub fn find(layout: Layout, routes: [Route], current: Routing, max_steps: Size) -> Routing
     fails Unplaced {
   proved require every route in routes { are_ends(layout, route.source, route.output) }
@@ -54,7 +54,7 @@ pub fn find(layout: Layout, routes: [Route], current: Routing, max_steps: Size) 
   var search = Search {
     layout,
     demand,
-    routes: routes.sorted_by(route => not current.plays(route)),
+    routes: routes.sorted_by(route => (not current.joins(route), not current.plays(route))),
     previous: current.flow,
   }
 
@@ -70,7 +70,7 @@ pub fn find(layout: Layout, routes: [Route], current: Routing, max_steps: Size) 
     }
   }
 
-  playing = routes.count(route => current.plays(route))
+  playing = routes.count(route => current.joins(route))
   if search.solve(playing, max_steps) is some(unplaced) { fail unplaced }
   search.spare_bystanders(playing, max_steps)
   proof wiring.carries_only_the_demand(layout, demand, search.flow)
