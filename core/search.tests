@@ -130,6 +130,22 @@ test "trying other orders doesn't let a new route take a playing one's path" {
   expect path_of(find_in(parts, routes, playing), 3, 16) == [3, 4, 12, 16]
 }
 
+test "a new route isn't given up on because the routes that box it in are playing" {
+  // Source 0 has to move to selector 5, so that sources 1 and 2 can have selectors 3 and 4.
+  var parts = List.filled(3, source()), routes: List<Route> = [route(0, 9)]
+  parts.extend([selector([0, 1, 2]), selector([1, 2]), selector([0])])
+  parts.extend([selector([3, 5]), selector([3, 4]), selector([3, 4])])
+  parts.extend([output(6), output(7), output(8)])
+  add_bystanders(edit parts, edit routes)
+  routes.push(route(1, 10))
+  playing = find_in(parts, routes)
+  found = find_in(parts, routes + [route(2, 11)], playing)
+  expect path_of(found, 0, 9) == [0, 5, 6, 9] and path_of(found, 2, 11) == [2, 3, 8, 11]
+  expect routes[1..].all(
+    each => path_of(found, each.source, each.output) == path_of(playing, each.source, each.output)
+  )
+}
+
 test "a new route leaves the amplifiers of a playing one alone" {
   chip = [source(20), output(0, 20), output(0, 60)]
   playing = find_in(chip, [route(0, 2, 16)])
