@@ -195,8 +195,8 @@ test "a routing isn't lost if the steps run out while the search looks for a qui
 test "a search that gives up has used nearly all of its budget, and no more" {
   (parts, routes) = crossbar(16, 15)
   (chip, wanted, silence) = (layout_of(parts), Demand(routes), Flow.new())
-  max_steps = each(999, 4000)
+  (playing, max_steps) = (each(0, 14, 15), each(999, 4000))
   var stuck = Search { layout: chip, demand: wanted, routes, previous: silence }
-  expect stuck.solve(0, max_steps) is some(Unplaced { obstacle: :gave_up, .. })
+  expect stuck.solve(playing, max_steps) is some(Unplaced { obstacle: :gave_up, .. })
   expect max_steps - 16 < stuck.steps_taken <= max_steps
 }

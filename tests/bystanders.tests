@@ -8,23 +8,24 @@ import soundroute/simulator { Part, Simulator }
 import soundroute/station { earbuds, office_headset, studio_headphones }
 import ./desks { pick }
 
-// Seat n hears source n through one of its buses, a selector of its own, and its earphone.
+// Seat n hears source n through one of its buses, a selector of its own, and its earphone. A desk
+// has as many buses as seats, and most of these tests use a small one.
 const seats = 6
-const buses = 6
 
-fn selector_of(seat: Int) -> Node { seats + buses + seat }
-fn earphone_of(seat: Int) -> Node { selector_of(seat) + seats }
+fn selector_of(seat: Int, size: Size = seats) -> Node { 2 * size + seat }
+fn earphone_of(seat: Int, size: Size = seats) -> Node { 3 * size + seat }
 
 // For each seat, the buses that it may use. A seat that has no headset has none.
 type Choices = List<List<Node>>
 
 fn chip_for(choices: Choices) -> Simulator {
-  sources = List<Node>.filled_by(seats, seat => seat)
+  size = choices.size
+  sources = List<Node>.filled_by(size, seat => seat)
   Simulator.new(
-    List.filled(seats, Part { kind: :playback, range: 12 })
-      + List.filled(buses, Part { kind: :selector, inputs: sources, range: 12 })
+    List.filled(size, Part { kind: :playback, range: 12 })
+      + List.filled(size, Part { kind: :selector, inputs: sources, range: 12 })
       + choices.map(inputs => Part { kind: :selector, inputs })
-      + sources.map(seat => Part { kind: :earphone, inputs: [selector_of(seat)], range: 12 })
+      + sources.map(seat => Part { kind: :earphone, inputs: [selector_of(seat, size)], range: 12 })
   )
 }
 
@@ -44,12 +45,12 @@ fn had_to_move(silenced: [Int], before: Choices, choices: Choices) -> Bool {
   })
 }
 
-type Listener { chip: Simulator, silenced: Set<Int> = Set() }
+type Listener { chip: Simulator, size: Size = seats, silenced: Set<Int> = Set() }
 
 Listener is Link {
   fn exchange(edit self, command: u16) -> Link.exchange {
     answer = @chip.run(command) else return :refused
-    for seat in 0..seats {
+    for seat in 0..@size {
       if not @is_playing(seat) { @silenced.add(seat) }
     }
 
@@ -58,14 +59,15 @@ Listener is Link {
 }
 
 fn Listener.is_playing(self, seat: Int) -> Bool {
-  @chip.signals(earphone_of(seat)).any(signal => signal.source == seat and signal.is_powered)
+  @chip.signals(earphone_of(seat, @size)).any(signal => signal.source == seat and signal.is_powered)
 }
 
 // The bus that each playing seat is on, as its only choice.
 fn Listener.buses_in_use(edit self) -> Choices {
   var in_use = Choices()
-  for seat in 0..seats {
-    feeds = @chip.run(u16(0o03_00_00 + 64 * selector_of(seat))) else panic("the chip was greeted")
+  for seat in 0..@size {
+    feeds =
+      @chip.run(u16(0o03_00_00 + 64 * selector_of(seat, @size))) else panic("the chip was greeted")
     in_use.push(if @is_playing(seat) { [feeds.trailing_zeros()] } else { [] })
   }
 
@@ -76,7 +78,7 @@ fn random_wiring(edit rng: random.Rng) -> Choices {
   var wired = Choices()
   for _ in 0..seats {
     var inputs = List<Node>()
-    for _ in 0..=rng.below(3) { inputs.push_unique(seats + rng.below(buses)) }
+    for _ in 0..=rng.below(3) { inputs.push_unique(seats + rng.below(seats)) }
     wired.push(inputs)
   }
 
@@ -162,6 +164,39 @@ test "several changes at once silence a route only if that route has to move" (s
       choices[seat] = if listener.silenced.has(seat) { wired[seat] } else { before[seat] }
     }
 
+    expect had_to_move(silenced, before, choices)
+  }
+}
+
+// The search may give up on some large desks, so these are fixed ones, and not drawn afresh.
+test "the largest desks fill up one headset at a time, and nobody is silenced needlessly" {
+  set_time_limit(120s)
+  size = 16
+  var rng = random.new(u64(each(0..30))), own_buses = List<Node>.filled_by(size, bus => size + bus)
+
+  // Each seat has a bus of its own, so they all fit, and up to three of the others.
+  rng.shuffle(edit own_buses)
+  var wired = Choices(), requests = List<Request>()
+  for seat, bus in own_buses {
+    var inputs: List<Node> = [bus]
+    for _ in 0..3 { inputs.push_unique(pick(edit rng, own_buses)) }
+    wired.push(inputs)
+    requests.push(Request { name: "seat {seat}", source: seat, output: earphone_of(seat, size) })
+  }
+
+  var listener = Listener { chip: chip_for(wired), size }
+  var driver = with Link = edit listener { Driver.open() }
+  with Link = edit listener { driver.request(requests) }
+  for seat in 0..size {
+    before = listener.buses_in_use()
+    listener.chip.plug(earphone_of(seat, size), studio_headphones)
+    listener.silenced.clear()
+    with Link = edit listener { driver.handle_interrupt() }
+    expect listener.is_playing(seat)
+
+    silenced = listener.silenced.keys().filter(other => other < seat)
+    var choices = copy before
+    for other in silenced + [seat] { choices[other] = wired[other] }
     expect had_to_move(silenced, before, choices)
   }
 }
