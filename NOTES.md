@@ -41,6 +41,7 @@
 - Nodes that no route uses are muted and turned off.
 - A lost command is sent up to three times in all.
 - A step of the search's budget is one route or one wire that's tried. Half of the steps go to the
-  requests in their given order, and the rest to other orders of the new ones.
+  requests in their given order, with the playing ones first, and the rest to other orders.
 - If a routing moves several playing routes, the steps that are left go to keeping each one that can
-  stay, earlier requests first. If those run out, that routing is used as it is.
+  stay. If those run out, that routing is used as it is. Unless another order had to be tried, routes
+  whose volume isn't changing have first call on staying, and then earlier requests.

@@ -133,7 +133,8 @@ data Walk { at: Size, route: Route, survey: Survey, is_trial: Bool }
 
 // Half of the budget goes to the routes in the order given. A search that needs more has usually
 // boxed a route in with choices made long before. So the rest goes to short searches, each of which
-// moves the route that was stuck ahead of all but the first `playing` routes.
+// moves the route that was stuck ahead of all but the first `playing` routes. If it's stuck even
+// there, it goes ahead of those too.
 fn Search.solve(edit self, playing: Size, max_steps: Size) -> Unplaced? {
   claim if result is none { @is_whole() }
   claim tries() <= max_steps
@@ -142,17 +143,25 @@ fn Search.solve(edit self, playing: Size, max_steps: Size) -> Unplaced? {
 
   var obstacle = try @run(max_steps.ceil_div(2))
   first_stuck = @routes[@furthest]
+  var front = playing
   for round in 0..other_orders {
     invariant tries() == @steps_taken - old @steps_taken
     invariant tries() <= max_steps.ceil_div(2) + round * (max_steps / 2 / other_orders)
 
-    if obstacle is :conflict or @furthest <= playing { break }
+    if obstacle is :conflict or @furthest == 0 { break }
+    if @furthest <= front { front = 0 }
     stuck = @routes.remove(@furthest)
-    @routes.insert(playing, stuck)
+    @routes.insert(front, stuck)
     obstacle = try @run(max_steps / 2 / other_orders)
   }
 
-  Unplaced { route: if obstacle is :conflict { @routes[@furthest] } else { first_stuck }, obstacle }
+  if obstacle is not :conflict { return Unplaced { route: first_stuck, obstacle } }
+
+  // If it's a playing route that doesn't fit, the cause is the last new one to go ahead of it.
+  last_stuck = @routes[@furthest]
+  if @is_new(last_stuck) { return Unplaced { route: last_stuck, obstacle } }
+  newcomer = @routes[..@furthest].first_where(route => @is_new(route))
+  Unplaced { route: newcomer else first_stuck, obstacle }
 }
 
 // Of the first `playing` routes, the first that was moved had to be, but it may have taken a later
@@ -164,6 +173,15 @@ fn Search.spare_bystanders(edit self, playing: Size, max_steps: Size) {
   claim terminates
   claim tries() <= max_steps - old @steps_taken
 
+  // New routes that went ahead of the playing ones go back behind them. This time there's less to
+  // search, since the routes that didn't move for them go first, and are known to fit.
+  if @routes[..playing].any(route => @is_new(route)) {
+    var reordered = copy @routes
+    reordered.sort_by(route => (@is_new(route), @has_moved(route)))
+    @routes = reordered
+    if not @run_again(max_steps) { return }
+  }
+
   for last in reverse 0..playing {
     invariant tries() == @steps_taken - old @steps_taken and @steps_taken <= max_steps
 
@@ -172,13 +190,24 @@ fn Search.spare_bystanders(edit self, playing: Size, max_steps: Size) {
 
     moved = @routes.remove(first)
     @routes.insert(last, moved)
-    found = copy @flow
-    if @run(max_steps - @steps_taken) is not none {
-      @flow = found
-      return
-    }
+    if not @run_again(max_steps) { return }
   }
 }
+
+// Returns false, and keeps the last answer, if what's left of the budget isn't enough.
+fn Search.run_again(edit self, max_steps: Size) -> Bool {
+  proved require @steps_taken <= max_steps and @is_whole()
+  claim @is_whole() and @steps_taken <= max_steps
+  claim tries() == @steps_taken - old @steps_taken
+  claim tries() <= max_steps - old @steps_taken
+
+  found = copy @flow
+  if @run(max_steps - @steps_taken) is none { return true }
+  @flow = found
+  false
+}
+
+fn Search.is_new(self, route: Route) -> Bool { not @previous.joins(route.source, route.output) }
 
 fn Search.has_moved(self, route: Route) -> Bool {
   @flow.path(route.source, route.output) != @previous.path(route.source, route.output)

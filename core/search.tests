@@ -146,6 +146,19 @@ test "a new route isn't given up on because the routes that box it in are playin
   )
 }
 
+test "a conflict that only shows with the new route first still names that route" {
+  // Sources 0, 1 and 2 have only selectors 3 and 4 between them.
+  var parts = List.filled(3, source()), routes: List<Route> = [route(0, 8)]
+  parts.extend(List.filled(2, selector([0, 1, 2])) + List.filled(3, selector([3, 4])))
+  parts.extend([output(5), output(6), output(7)])
+  add_bystanders(edit parts, edit routes)
+  routes.push(route(1, 9))
+  expect find_in(parts, routes + [route(2, 10)], find_in(parts, routes)) fails Unplaced {
+    route: Route { source: 2, .. },
+    obstacle: :conflict,
+  }
+}
+
 test "a new route leaves the amplifiers of a playing one alone" {
   chip = [source(20), output(0, 20), output(0, 60)]
   playing = find_in(chip, [route(0, 2, 16)])
