@@ -87,6 +87,26 @@ test "a request that can't be met is named, and the chip stays as it was" {
   expect Chip.open().registers == before and driver.standing == screening()
 }
 
+// Two sources, and one mixer that feeds both outputs.
+fn one_mixer() -> Simulator {
+  Simulator.new(
+    List.filled(2, Part { kind: :playback, range: 12 })
+      + [Part { kind: :mixer, inputs: [0, 1] }]
+      + List.filled(2, Part { kind: :line_out, inputs: [2], range: 12 })
+  )
+}
+
+test "a volume that a shared mix can't have is named, and not a request that's being met"
+    with Link = one_mixer() {
+  var driver = Driver.open()
+  var wanted: List<Request> = [wish(0, 3), wish(1, 3), wish(0, 4), wish(1, 4)]
+  driver.request(wanted)
+  changed = each(0..4)
+  wanted[changed].attenuation = 6
+  expect driver.request(wanted) fails Unmet { request, reason: :conflict }
+    and request == wanted[changed]
+}
+
 test "a search that runs out of steps says so" {
   var driver = Driver.open(Options { max_steps: 8 })
   _ = driver.request(screening()) catch e {
