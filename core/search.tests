@@ -1,5 +1,6 @@
+import random
 import ../simulator { Part }
-import ./samples { layout_of, mixer, output, selector, source }
+import ./samples { layout_of, mixer, output, random_parts, selector, source }
 
 fn route(from: Node, to: Node, attenuation: u16 = 0) -> Route {
   Route { source: from, output: to, attenuation }
@@ -48,6 +49,29 @@ test "a conflict names the new route, even if it's listed first" {
   expect find_in(chip, [route(1, 3), route(0, 3)], find_in(chip, [route(0, 3)])) fails Unplaced {
     route: Route { source: 1, .. },
     obstacle: :conflict,
+  }
+}
+
+test "unless a route is withdrawn, the one that's named is new or has a new volume" (seed: u64) {
+  set_time_limit(120s)
+  var rng = random.new(seed), playing = List<Route>(), current = Routing {}
+  chip = layout_of(random_parts(edit rng, 2, 3, 4, 6))
+  for _ in 0..30 {
+    // Each round adds or changes up to two routes, anywhere in the list.
+    var routes = copy playing
+    for _ in 0..=rng.below(2) {
+      next = route(rng.below(2), 5 + rng.below(4), u16(rng.below(2)))
+      routes.retain(other => other.source != next.source or other.output != next.output)
+      routes.push(next)
+    }
+
+    rng.shuffle(edit routes)
+    current = find(chip, routes, current, 10_000) catch e {
+      expect routes.has(e.route) and not playing.has(e.route)
+      continue
+    }
+
+    playing = routes
   }
 }
 
