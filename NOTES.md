@@ -31,6 +31,9 @@
   the new plug gets what the old one did, or what a call that's under way was setting up for it.
 - A change is all or nothing. While one standing request is unmet, each interrupt reports it again,
   and starts no other route, until there's room or the request is withdrawn.
+- The request that's named as unmet is one that is new or has a new volume. It's only one that's
+  playing as asked if it can't go on without a route that was withdrawn, or the budget is too small
+  to place the playing routes again.
 - A fallback never starts while a plug is in its socket, even an unidentified one, so a private call
   doesn't go to the speaker. That goes for restoring it after a reset too. If it shares every one of
   its wires, a route that isn't playing either is held back with it, until the requests are met.

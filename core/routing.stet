@@ -14,11 +14,12 @@ import ./wiring { carries_no_more, is_complete }
 pub data Routing { flow: Flow = Flow.new(), notches: [Notch; max_nodes] = [0; max_nodes] }
 
 pub fn Routing.joins(self, route: Route) -> Bool { @flow.joins(route.source, route.output) }
+pub fn Routing.path(self, route: Route) -> u64 { @flow.path(route.source, route.output) }
 
 // Whether the route's ends are joined, at its volume.
 pub fn Routing.plays(self, route: Route) -> Bool {
   var attenuation = 0
-  for node in members(@flow.path(route.source, route.output)) { attenuation += @notches[node] }
+  for node in members(@path(route)) { attenuation += @notches[node] }
   @joins(route) and attenuation == route.attenuation
 }
 

@@ -9,7 +9,9 @@ import ../protocol { Node, max_nodes }
 import ./demand { Demand, Route }
 import ./flow { Flow, second_toggle_undoes }
 import ./layout { Layout, are_ends }
+import ./registers { Feeds }
 import ./routing { Routing }
+import ./safety { upstream }
 import ./sets { below, has, is_subset, lowest, members, only }
 import ./volume { can_balance, spread }
 import ./wiring { carries, is_complete, is_fed, is_on_course, is_welcome, reaches_an_output }
@@ -27,7 +29,8 @@ spec fn tries() -> Int { Search.survey.calls.size + Search.best_input.calls.size
 // Returns a routing for all of the routes, whose ends have to be different pairs of a source and an
 // output. Those that `current` already has a path for are placed first, even if their volume is to
 // change, and try that path first, so they move only if nothing else works. A conflict names a
-// route that can't be added to the ones that were placed before it.
+// route that doesn't fit beside the others. That's one that is new or has a new volume, unless the
+// trouble is a route that was withdrawn.
 pub fn find(layout: Layout, routes: [Route], current: Routing, max_steps: Size) -> Routing
     fails Unplaced {
   proved require every route in routes { are_ends(layout, route.source, route.output) }
@@ -71,22 +74,41 @@ pub fn find(layout: Layout, routes: [Route], current: Routing, max_steps: Size) 
   }
 
   playing = routes.count(route => current.joins(route))
-  if search.solve(playing, max_steps) is some(unplaced) { fail unplaced }
+  if search.solve(playing, max_steps) is some(unplaced) {
+    fail Unplaced { ..unplaced, route: route_to_blame(unplaced.route, routes, current) }
+  }
+
   search.spare_bystanders(playing, max_steps)
   proof wiring.carries_only_the_demand(layout, demand, search.flow)
 
   var steady: u64 = 0
   for route in routes {
     path = search.flow.path(route.source, route.output)
-    if current.plays(route) and path == current.flow.path(route.source, route.output) {
-      steady |= path
-    }
+    if current.plays(route) and path == current.path(route) { steady |= path }
   }
 
   Routing {
     flow: search.flow,
     notches: spread(layout, search.flow, demand, steady, current.notches),
   }
+}
+
+// The wires of the routes that aren't changing can also join one whose volume is. If that can't be
+// balanced, the search is stuck before it gets to it. This picks the nearest such route.
+fn route_to_blame(stuck: Route, routes: [Route], current: Routing) -> Route {
+  if not current.plays(stuck) { return stuck }
+
+  var wires: Feeds = [0; max_nodes]
+  for route in routes.filter(route => current.plays(route)) {
+    path = current.path(route)
+    for node in members(path) { wires[node] |= current.flow.feeds[node] & path }
+  }
+
+  tied = routes.filter(
+    route => not current.plays(route) and has(upstream(wires, only(route.output)), route.source)
+  )
+
+  tied.max_by(route => (current.path(route) & current.path(stuck)).count_ones()) else stuck
 }
 
 type Search {
