@@ -56,8 +56,8 @@ its volume. A request with an end on a headset socket waits until a known headse
   switch moves while it has an unmuted path to an output. The only other commands are questions.
 - When a change is finished, no output has an unmuted path from a source that a standing request
   doesn't ask for, and no separate pair is joined.
-- A call that fails with `Unmet` leaves the standing requests as they were, and neither a request
-  nor an interrupt lifts a separation.
+- A call that fails with `Unmet` leaves the standing requests as they were.
+- Only `allow` lifts a separation, and only for the pair that it's given.
 - The search ends. After one look at each route, it tries at most `max_steps` routes and wires.
 - A plug is identified just when both of its resistances are in a model's ranges, and as the most
   attenuated model that matches.

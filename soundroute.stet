@@ -148,7 +148,11 @@ pub fn Driver.keep_separate(edit self, source: Node, output: Node) fails Separat
 }
 
 // Lets a later request join a pair that was declared separate.
-pub fn Driver.allow(edit self, source: Node, output: Node) { @chip.allow(source, output) }
+pub fn Driver.allow(edit self, source: Node, output: Node) {
+  claim safety.lifts_only(old @chip.separate, @chip.separate, source, output)
+
+  @chip.allow(source, output)
+}
 
 fn Driver.reroute(edit self, wanted: [Request]) -> List<Write> {
   proved require are_allowed(wanted, @chip.layout, @chip.separate)

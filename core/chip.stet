@@ -5,7 +5,7 @@ import ../protocol { Node, max_nodes }
 import ./layout { Layout, are_ends, discover, greet }
 import ./link { ChipError, ask, ask_for_set, send }
 import ./registers { Feeds, Registers, Write, encode, feeds_after }
-import ./safety { Separations, is_safe, keeps_separate, makes_no_click, makes_no_leak }
+import ./safety { Separations, is_safe, keeps_separate, lifts_only, makes_no_click, makes_no_leak }
 import ./sets { has, is_subset, members, only }
 import ./wiring { carries }
 
@@ -141,4 +141,8 @@ pub fn Chip.confirm_separated(self) {
   if not safety.is_separated(@registers.feeds, @separate) { panic("a separate pair is joined") }
 }
 
-pub fn Chip.allow(edit self, source: Node, output: Node) { @separate[output] &= ~only(source) }
+pub fn Chip.allow(edit self, source: Node, output: Node) {
+  claim lifts_only(old @separate, @separate, source, output)
+
+  @separate[output] &= ~only(source)
+}

@@ -8,6 +8,15 @@ import ./sets { has, is_subset, only }
 // For each output, the set of sources that mustn't reach it.
 pub type Separations = [u64; max_nodes]
 
+// This pair is no longer separate, and every other pair is as it was.
+pub spec fn lifts_only(was: Separations, now: Separations, source: Node, output: Node) -> Bool {
+  every from: Node {
+    every to: Node {
+      has_bit(now[to], from) == (has_bit(was[to], from) and (from != source or to != output))
+    }
+  }
+}
+
 // Each node feeds the next. Power plays no part, since a node that's off may still leak.
 pub spec fn is_unmuted_path(feeds: Feeds, path: [Node]) -> Bool {
   path.size >= 1 and every i in 1..path.size { has_bit(feeds[path[i]], path[i - 1]) }
