@@ -217,6 +217,7 @@ test "whatever failed before, a call only starts what the plugs call for now" (s
     bench.plug(pick(edit rng, desk.sockets()), pick(edit rng, [nothing, pick(edit rng, any_plug)]))
     countdown = pick(edit rng, [0, reading - 3]) + rng.below(10)
     bench.fault = if rng.below(2) == 0 { none } else { (countdown, pick(edit rng, Fault.all)) }
+    if rng.below(4) == 0 { bench.chip.reset() }
 
     standing = copy driver.standing
     before = bench.sound()
@@ -225,11 +226,13 @@ test "whatever failed before, a call only starts what the plugs call for now" (s
     _ = with Link = edit bench { attempt(edit driver, wanted) }
 
     due = [standing, driver.standing].map(requests => desk.expected_sound(requests, bench.plugs))
-    for sound in bench.history {
-      for i, signals in sound {
-        allowed = before[i] + due[0][i] + due[1][i]
-        expect signals.all(signal => is_no_louder(signal, allowed))
-      }
+    for i, output in desk.outputs() {
+      // A fallback that plays on beside a plug may still have to be brought to its volume.
+      playing_on = standing
+        .filter(each => each.output == output and before[i].any(was => was.source == each.source))
+        .filter_map(each => desk.signal_for(each, bench.plugs))
+      allowed = before[i] + playing_on + due[0][i] + due[1][i]
+      expect bench.history.all(sound => sound[i].all(signal => is_no_louder(signal, allowed)))
     }
   }
 }
