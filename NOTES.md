@@ -12,7 +12,14 @@
   the request is withdrawn and the declaration is made again.
 - **Should a fallback stop when something is plugged in, if no valid routing is found?** It plays
   on, since the spec says that the existing routing stays. So a call can stay on the speaker, beside
-  a plug, until the unmet request is dealt with.
+  a plug, until the unmet request is dealt with, even if that request is another screener's. The
+  other choice is to end the fallback, and leave the call unheard.
+- **Should one unmet request hold up the others?** It does, since the spec says that the existing
+  routing stays. So while B's microphone doesn't fit, A hears nothing after swapping headsets, and
+  the speaker doesn't take over if A unplugs. The other choice is to route whatever fits.
+- **What does a socket with no microphone contact measure there?** CHIP.md doesn't say. The driver
+  expects the same as on any other socket. If a chip reports it as open, no plug in that socket is
+  ever identified.
 
 ## Rules that must always hold
 1. A source and an output that I declared separate are never joined by an unmuted path, even midway
@@ -46,5 +53,5 @@
 - A step of the search's budget is one route or one wire that's tried. Half of the steps go to the
   requests in their given order, with the playing ones first, and the rest to other orders.
 - If a routing moves several playing routes, the steps that are left go to keeping each one that can
-  stay. If those run out, that routing is used as it is. Unless another order had to be tried, routes
-  whose volume isn't changing have first call on staying, and then earlier requests.
+  stay. If those run out, that routing is used as it is. Unless another order had to be tried,
+  routes whose volume isn't changing have first call on staying, and then earlier requests.

@@ -44,8 +44,9 @@ answer. demo/main.stet tells a longer story, and `stet build demo/main.stet -o t
 | `plug(node)` | Says what's in a headset socket. |
 
 If there's no valid routing, a call fails with `Unmet`, which holds the request and the reason, and
-the old routing stays. If the link or the chip fails, it fails with `ChipError`, and making the call
-again finishes the change.
+the old routing stays. That includes a fallback that's playing, so until the unmet request is dealt
+with, a call can stay on the speaker beside a plug. If the link or the chip fails, the call fails
+with `ChipError`, and making it again finishes the change.
 
 A routing is valid if each output gets just the sources that were requested for it, each at exactly
 its volume. A request with an end on a headset socket waits until a known headset is there.
@@ -67,9 +68,9 @@ its volume. A request with an end on a headset socket waits until a known headse
 **Where the proofs stop.** The first two are about the driver's record of the chip. It's proved that
 the mutes and selectors are read into that record whole, that each write is encoded as CHIP.md says,
 and that after a write fails, no other is sent until the chip has been read again. That the chip
-does what the record says, and that a reset is noticed, are only tested. The last two are about
-single steps. Passing them the right resistances and models, and noticing each plug, are only
-tested.
+does what the record says, and that a reset is noticed, are only tested. The last three are about
+single steps. Passing them the right budget, resistances and models, and noticing each plug, are
+only tested.
 
 **Checked at run time.** Each write is also checked for a leak or a click before it's sent, and each
 finished change for a leak. Those checks would panic, and are proved never to fail. The rest of the
@@ -79,10 +80,11 @@ volume panics if its amplifiers turn out not to balance.
 **Only tested,** against the simulated chip, and a search that tries every setting of small chips:
 - The search finds a valid routing whenever there is one, unless its budget runs out, and every
   route in it plays.
-- A route that's playing is muted only if it can't stay where it is beside those that play on.
+- A route that's playing is muted only if it can't stay where it is beside those that play on, or
+  the budget runs out before the search has found a way for it to stay.
 - Volumes are exact, and nothing is louder midway through a change than at one of its ends.
 - After an unmet request, the old routes play on, and the right request is named.
-- A headset's routes end when it's pulled out or swapped.
+- A headset's routes end when it's pulled out or swapped, and no fallback starts beside a plug.
 - Discovery, and recovery from lost commands, timeouts and resets.
 
 The random shifts in tests/ run on the sample chip and on 64-node chips, with the common headsets
@@ -91,4 +93,5 @@ and a program's own. They include faults, and plugs that are swapped partway thr
 ## Speed
 bench/main.stet times 64-node chips, without the link's delays. 16 routes take about 0.1 ms, and 441
 routes about 2.5 ms. A search that uses up the default budget takes about 25 ms. On 1,000 tangled
-chips whose requests can all be met, it gives up on 2.
+chips whose requests can all be met, it gives up on 2. That's from silence, and it gives up more
+often when the routes that are playing have to be rearranged.
