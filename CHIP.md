@@ -47,8 +47,9 @@ and argument 1 for nodes 32 to 63.
 | 11 | power | 0 or 1 | Turns the node off or on |
 | 12 | attenuate | dB | Turns the node's amplifier down from full volume by that much |
 
-An open contact measures 65,535 ohms. The chip waits for a plug to settle before it reports a
-change, and raises an interrupt when it does.
+A socket measures both of a plug's resistances, even if it has no microphone node. An open contact
+measures 65,535 ohms. The chip waits for a plug to settle before it reports a change, and raises an
+interrupt when it does.
 
 After a reset, every input is muted, every selector is on its lowest input, and every node is off
 and at full volume. The chip then raises an interrupt, and refuses every command until it gets a

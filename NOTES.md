@@ -1,25 +1,10 @@
 # Notes
 
 ## Open questions
-- **May an output carry a source that nobody asked for, if the pair isn't declared separate?** The
-  spec doesn't say. It may not, since that's the safer reading. A declaration is then a standing
-  lock, which also refuses a mistaken request.
-- **Does "the existing routing stays" cover a headset that has just been pulled out or swapped?**
-  It doesn't. Its own routes end with it, because they could send a private call, at the wrong
-  volume, into whatever was plugged in next. Every other route stays.
-- **What if a pair is declared separate while a standing request joins it?** The declaration is
-  refused and names the request, even one that's waiting for a headset. It's not in force until
-  the request is withdrawn and the declaration is made again.
 - **Should a fallback stop when something is plugged in, if no valid routing is found?** It plays
   on, since the spec says that the existing routing stays. So a call can stay on the speaker, beside
   a plug, until the unmet request is dealt with, even if that request is another screener's. The
   other choice is to end the fallback, and leave the call unheard.
-- **Should one unmet request hold up the others?** It does, since the spec says that the existing
-  routing stays. So while B's microphone doesn't fit, A hears nothing after swapping headsets, and
-  the speaker doesn't take over if A unplugs. The other choice is to route whatever fits.
-- **What does a socket with no microphone contact measure there?** CHIP.md doesn't say. The driver
-  expects the same as on any other socket. If a chip reports it as open, no plug in that socket is
-  ever identified.
 
 ## Rules that must always hold
 1. A source and an output that I declared separate are never joined by an unmuted path, even midway
@@ -34,10 +19,18 @@
 7. The search for routes always stops within its budget.
 
 ## Other rules
+- An output never carries a source that nobody asked for, even if the pair isn't declared separate.
+  A declaration is a standing lock, which also refuses a mistaken request.
+- A pair can't be declared separate while a standing request joins it, even one that's waiting for
+  a headset. The refusal names the request, and the declaration isn't in force until that's
+  withdrawn and the declaration is made again.
+- When a headset is pulled out or swapped, its own routes end, even if no valid routing is found.
+  They could send a private call, at the wrong volume, into whatever was plugged in next.
 - The chip can't mute a socket by itself. Between a swap and the call that handles its interrupt,
   the new plug gets what the old one did, or what a call that's under way was setting up for it.
-- A change is all or nothing. While one standing request is unmet, each interrupt reports it again,
-  and starts no other route, until there's room or the request is withdrawn.
+- One unmet request holds up the others. Each interrupt reports it again, and starts no other route,
+  until there's room or the request is withdrawn. So while B's microphone doesn't fit, A hears
+  nothing after swapping headsets, and the speaker doesn't take over if A unplugs.
 - The request that's named as unmet is one that is new or has a new volume. It's only one that's
   playing as asked if it can't go on without a route that was withdrawn, or the budget is too small
   to place the playing routes again.
