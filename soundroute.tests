@@ -229,13 +229,13 @@ test "earbuds that can't be turned down enough don't get the last headset's volu
   expect Link.signals(earphone_a).is_empty() and Link.signals(studio) == [signal(program)]
 }
 
-test "a fallback plays on if the headset that should replace it can't be routed" {
+test "a fallback ends even if the headset that should replace it can't be routed" {
   var driver = Driver.open()
   too_quiet = wish(caller, earphone_a, 80)
   driver.request([too_quiet, Request { ..wish(caller, speaker), fallback_for: earphone_a }])
   Link.plug(earphone_a, station.earbuds)
   expect driver.handle_interrupt() fails Unmet { request, .. } and request == too_quiet
-  expect Link.signals(speaker) == [signal(caller)] and Link.signals(earphone_a).is_empty()
+  expect Link.signals(speaker).is_empty() and Link.signals(earphone_a).is_empty()
 }
 
 test "a fallback that the link cut short doesn't start once something is plugged in" {
