@@ -9,7 +9,7 @@ import ./core/layout { are_ends }
 import ./core/link
 import ./core/registers { Feeds, feeds_after }
 import ./core/requests {
-  are_allowed, carries_only, check_all, explain, request_between, routes_for,
+  are_allowed, carries_only, check_all, explain, fallbacks_give_way, request_between, routes_for,
 }
 import ./core/routing { Routing, complete_routing_is_a_goal }
 import ./core/safety
@@ -80,6 +80,9 @@ pub unique type Driver {
   }
   claim if @is_settled { safety.is_separated(@chip.registers.feeds, @chip.separate) }
   claim if @is_settled { safety.keeps_separate(@chip.registers.feeds, @chip.separate) }
+  claim if @is_settled {
+    fallbacks_give_way(@chip.layout, @chip.registers.feeds, @standing, @sockets)
+  }
 
 // Discovers the chip, and silences whatever it was playing.
 pub fn Driver.open(take options: Options = Options {}) -> Driver fails ChipError uses Link {
@@ -104,6 +107,7 @@ pub fn Driver.request(edit self, wanted: [Request]) -> ignorable List<Write> fai
     uses Link {
   claim if succeeds { @standing == wanted and @is_settled }
   claim if fails Unmet { @standing == old @standing }
+  claim @is_settled or fails ChipError or Sockets.measure never called
   claim @chip.separate == old @chip.separate
 
   check_all(wanted, @chip.layout, @chip.separate)
@@ -132,6 +136,7 @@ pub fn Driver.keep_separate(edit self, source: Node, output: Node) fails Separat
   }
 
   claim every node: Node { old @chip.separate[node] & ~@chip.separate[node] == 0 }
+  claim @is_settled or fails ChipError or Sockets.measure never called
 
   if not are_ends(@chip.layout, source, output) { fail SeparationError.wrong_ends }
   if request_between(@standing, source, output) is some(request) {

@@ -61,6 +61,21 @@ pub spec fn carries_only(layout: Layout, feeds: Feeds, requests: [Request]) -> B
   }
 }
 
+// No fallback has an unmuted path while something is plugged in in its place.
+pub spec fn fallbacks_give_way(
+  layout: Layout,
+  feeds: Feeds,
+  requests: [Request],
+  sockets: Sockets,
+) -> Bool {
+  every request in requests {
+    if request.fallback_for is some(node)
+        and carries(layout, feeds, request.source, request.output) {
+      sockets.contact(layout, node) is :vacant
+    }
+  }
+}
+
 // Refuses a request that no routing could meet.
 pub fn check_all(requests: [Request], layout: Layout, separate: Separations) fails Unmet {
   claim if succeeds { are_allowed(requests, layout, separate) }

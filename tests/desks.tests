@@ -149,11 +149,35 @@ fn Desk.is_vacant(self, node: Node, plugs: Plugs) -> Bool {
   node != socket and @known_at(socket, plugs)?.has_microphone == false
 }
 
+// Whether the request is a fallback that mustn't play, since something is plugged in in its place.
+pub fn Desk.is_replaced(self, request: Request, plugs: Plugs) -> Bool {
+  request.fallback_for is some(node) and not @is_vacant(node, plugs)
+}
+
 pub fn Desk.expected_sound(self, requests: [Request], plugs: Plugs) -> Sound {
   in_order = requests.sorted_by(request => request.source)
   @outputs().map(output => in_order.filter_map(request => {
-    if request.output != output { return none }
-    if request.fallback_for is some(node) and not @is_vacant(node, plugs) { return none }
+    if request.output != output or @is_replaced(request, plugs) { return none }
     @signal_for(request, plugs)
   }))
+}
+
+// The nodes from a source to an output.
+pub type Path = List<Node>
+
+// The routes that go on, once each fallback in turn has lost its least shared wire. Of wires that
+// tie, it loses the last.
+pub fn left_without(fallbacks: [Path], going_on: [Path]) -> List<Path> {
+  var left = copy going_on
+  for fallback in fallbacks {
+    var most = List<Path>()
+    for at in 1..fallback.size {
+      spared = left.filter(path => not (path.has(fallback[at - 1]) and path.has(fallback[at])))
+      if spared.size >= most.size { most = spared }
+    }
+
+    left = most
+  }
+
+  left
 }

@@ -1,13 +1,15 @@
 // Plugs something in while a fallback plays and a request is unmet, and listens after every
 // command.
 
+import random
 import soundroute { ChipError, Driver, Reason, Request, Unmet }
 import soundroute/protocol { Link, Node }
-import soundroute/simulator { Signal, Simulator }
+import soundroute/simulator { Part, Simulator }
 import soundroute/station {
   caller, desk_microphone, earbuds, earphone_a, earphone_b, line_cable, microphone_a, microphone_b,
   office_headset, program, speaker, studio, studio_headphones, to_caller,
 }
+import ./desks { Path, left_without, pick }
 
 // A source, an output that it reaches, and its attenuation there.
 type Heard = (Node, Node, Int)
@@ -28,12 +30,18 @@ Listener is Link {
   }
 }
 
+fn Listener.start_over(edit self, take parts: List<Part>) { @chip = Simulator.new(parts) }
+
 fn Listener.listen(edit self) { @unbroken = @sound() }
 
 fn Listener.sound(self) -> List<Heard> {
-  [studio, to_caller, speaker, earphone_a, earphone_b].flat_map(
-    output => @chip.signals(output).map(signal => (signal.source, output, signal.attenuation))
-  )
+  var sound = List<Heard>()
+  for node, part in @chip.parts {
+    if part.kind.role is not :output { continue }
+    for signal in @chip.signals(node) { sound.push((signal.source, node, signal.attenuation)) }
+  }
+
+  sound
 }
 
 // Just these routes play, none has had a break, and just this many nodes have power.
@@ -131,4 +139,83 @@ test "a fallback that shares every wire takes the routes on the one nearest its 
   Link.chip.plug(earphone_a, earbuds)
   expect_unmet(edit driver, too_quiet, :too_loud)
   expect Link.plays_on([(caller, earphone_b, 6), (program, earphone_b, 6)], powered: 5)
+}
+
+// Makes a call fail, so that the next one reads the chip again, even if it's a declaration.
+fn cut_a_call_short(edit driver: Driver) {
+  for _ in 0..3 { Link.exchange.answer_next(:lost) }
+  expect driver.handle_interrupt() fails ChipError.no_answer
+}
+
+test "the routes that share a fallback's wires go on if there's a valid routing, in any call" {
+  var driver = shared_mix([])
+  Link.chip.plug(earphone_a, earbuds)
+  if each(true, false) {
+    driver.handle_interrupt()
+  } else {
+    cut_a_call_short(edit driver)
+    driver.keep_separate(caller, studio)
+  }
+
+  expect Link.sound() == [(program, speaker, 6), (caller, earphone_b, 6), (program, earphone_b, 6)]
+}
+
+// Makes a chip with one path at most between any two nodes, and returns it with its paths to the
+// line outputs. Its last two nodes are sockets.
+fn chip_of_shared_wires(edit rng: random.Rng) -> (List<Part>, List<Path>) {
+  var parts = List.filled(4, Part { kind: :playback })
+  var paths_to = List<List<Path>>.filled_by(4, source => [[source]])
+  for node in 4..13 {
+    is_mixer = node < 9
+    var inputs = List<Node>(), arriving = List<Path>()
+    for _ in 0..if is_mixer { 3 } else { 1 } {
+      input: Node = if is_mixer { rng.below(node) } else { 4 + rng.below(5) }
+      if paths_to[input].any(path => arriving.any(other => other[0] == path[0])) { continue }
+      inputs.push(input)
+      arriving.extend(paths_to[input])
+    }
+
+    parts.push(Part { kind: if is_mixer { :mixer } else { :line_out }, inputs })
+    paths_to.push(arriving.map(path => path + [node]).sorted())
+  }
+
+  (parts + List.filled(2, Part { kind: :earphone, inputs: [0] }), paths_to[9..].flat_map(p => p))
+}
+
+test "whichever call finds the plugs, their fallbacks end, with no more than they must" (
+  seed: u64,
+) {
+  set_time_limit(120s)
+  var rng = random.new(seed)
+  (parts, paths) = chip_of_shared_wires(edit rng)
+  Link.start_over(parts)
+  requests =
+    paths.map(path => wish(path[0], path[path.size - 1], 0, pick(edit rng, [none, none, 13, 14])))
+  var driver = Driver.open()
+  driver.request(requests + [wish(0, 13, 80)])
+
+  Link.listen()
+  plugged: List<Node> = pick(edit rng, [[13], [13, 14]])
+  Link.chip.plug(13, earbuds)
+  if plugged.has(14) { Link.chip.plug(14, line_cable) }
+  match rng.below(3) {
+    0 => expect driver.handle_interrupt() fails Unmet { reason: :too_loud, .. }
+    1 => expect driver.request([wish(0, 13, 70)]) fails Unmet { reason: :too_loud, .. }
+    else => {
+      cut_a_call_short(edit driver)
+      driver.keep_separate(1, 13)
+    }
+  }
+
+  var ending = List<Path>(), going_on = List<Path>()
+  for i, path in paths {
+    is_ending = requests[i].fallback_for is some(socket) and plugged.has(socket)
+    if is_ending { ending.push(path) } else { going_on.push(path) }
+  }
+
+  left = left_without(ending, going_on)
+  expect Link.plays_on(
+    left.map(path => (path[0], path[path.size - 1], 0)),
+    powered: Set.of(left.flat_map(path => path)).size,
+  )
 }

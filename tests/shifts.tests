@@ -5,7 +5,7 @@ import random
 import soundroute { ChipError, Driver, Request, Unmet }
 import soundroute/protocol { Link, Node, Resistance }
 import soundroute/simulator { Signal, Simulator }
-import ./desks { Desk, Plugs, Sound, any_plug, nothing, pick }
+import ./desks { Desk, Path, Plugs, Sound, any_plug, left_without, nothing, pick }
 
 type Fault = lost_commands | lost_answers | reset
 
@@ -68,6 +68,19 @@ fn Bench.plug(edit self, socket: Node, plug: Resistance) {
 
 fn Bench.sound(self) -> Sound { @desk.outputs().map(output => @chip.signals(output)) }
 
+// The unmuted paths that reach a node.
+fn Bench.paths_to(edit self, node: Node) -> List<Path> {
+  if @desk.parts[node].kind.role is :source { return [[node]] }
+
+  var paths = List<Path>()
+  for input in copy @desk.parts[node].inputs {
+    feeds = @chip.run(u16(0o03_00_00 + 64 * node + input / 32)) else panic("the chip was greeted")
+    if (feeds >> (input % 32)) & 1 == 1 { paths.append(@paths_to(input)) }
+  }
+
+  paths.map(path => path + [node])
+}
+
 fn Bench.watch(edit self) {
   for (source, output) in @separate {
     if @chip.signals(output).any(signal => signal.source == source) {
@@ -112,7 +125,11 @@ fn make_move(edit rng: random.Rng, edit bench: Bench, edit driver: Driver) -> Li
   match rng.below(8) {
     0 | 1 => bench.plug(pick(edit rng, bench.desk.sockets()), pick(edit rng, any_plug))
     2 => {
+      commands = bench.commands
       with Link = edit bench { driver.keep_separate(source, output) } catch _ { return none }
+
+      // If it talks to the chip at all, it measures every socket.
+      if bench.commands > commands { expect bench.plays_only(driver.standing) }
       bench.separate.push((source, output))
       bench.watch()
     }
@@ -130,15 +147,14 @@ fn is_no_louder(signal: Signal, others: [Signal]) -> Bool {
   others.any(other => other.source == signal.source and other.attenuation <= signal.attenuation)
 }
 
-// Everything that plays is a standing request between known headsets, at the volume for them.
+// Everything that plays is a standing request that the plugs call for, at the volume for them.
 fn Bench.plays_only(self, standing: [Request]) -> Bool {
-  @desk.outputs().all(
-    output => @chip.signals(output).all(
-      signal => standing.any(
-        request => request.output == output and @desk.signal_for(request, @plugs) == signal
-      )
-    )
-  )
+  due = @desk.expected_sound(standing, @plugs)
+  for i, signals in @sound() {
+    if not signals.all(signal => due[i].has(signal)) { return false }
+  }
+
+  true
 }
 
 test "through any shift, the outputs get what was asked for and nothing else" (seed: u64) {
@@ -149,6 +165,7 @@ test "through any shift, the outputs get what was asked for and nothing else" (s
     old_plugs = copy bench.plugs
     wanted = make_move(edit rng, edit bench, edit driver)
     before = bench.sound()
+    paths = desk.outputs().flat_map(output => bench.paths_to(output))
     asked = wanted else driver.standing
     bench.history.clear()
     outcome = with Link = edit bench { attempt(edit driver, wanted) }
@@ -157,7 +174,8 @@ test "through any shift, the outputs get what was asked for and nothing else" (s
     if outcome == :done {
       expect after == desk.expected_sound(asked, bench.plugs)
     } else {
-      // All that an unmet request may do is to end the routes of a headset that has gone.
+      // All that an unmet request may do is to end the routes of a headset that has gone, and the
+      // fallbacks of one that has come.
       expect outcome == :unmet
       gone = desk.contacts().filter(
         node => desk.socket_of(node) is some(socket)
@@ -165,9 +183,20 @@ test "through any shift, the outputs get what was asked for and nothing else" (s
       )
 
       if gone.is_empty() { expect bench.history.is_empty() }
+      var going_on = List<Path>(), ending = List<Path>()
+      for request in driver.standing {
+        path = paths.first_where(
+          path => path[0] == request.source and path.last() == request.output
+        ) else continue
+        if gone.has(request.source) or gone.has(request.output) { continue }
+        if desk.is_replaced(request, bench.plugs) { ending.push(path) } else { going_on.push(path) }
+      }
+
+      left = left_without(ending, going_on)
       for i, output in desk.outputs() {
-        expect after[i]
-          == before[i].filter(signal => not gone.has(output) and not gone.has(signal.source))
+        expect after[i] == before[i].filter(
+          signal => left.any(path => path[0] == signal.source and path.last() == output)
+        )
       }
     }
 
@@ -226,12 +255,8 @@ test "whatever failed before, a call only starts what the plugs call for now" (s
     _ = with Link = edit bench { attempt(edit driver, wanted) }
 
     due = [standing, driver.standing].map(requests => desk.expected_sound(requests, bench.plugs))
-    for i, output in desk.outputs() {
-      // A fallback that plays on beside a plug may still have to be brought to its volume.
-      playing_on = standing
-        .filter(each => each.output == output and before[i].any(was => was.source == each.source))
-        .filter_map(each => desk.signal_for(each, bench.plugs))
-      allowed = before[i] + playing_on + due[0][i] + due[1][i]
+    for i in 0..before.size {
+      allowed = before[i] + due[0][i] + due[1][i]
       expect bench.history.all(sound => sound[i].all(signal => is_no_louder(signal, allowed)))
     }
   }
