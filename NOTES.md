@@ -1,22 +1,22 @@
 # Notes
 
 ## Open questions
-- **Should a fallback stop when something is plugged in, if no valid routing is found?** It plays
-  on, since the spec says that the existing routing stays. So a call can stay on the speaker, beside
-  a plug, until the unmet request is dealt with, even if that request is another screener's. The
-  other choice is to end the fallback, and leave the call unheard.
+None.
 
 ## Rules that must always hold
 1. A source and an output that I declared separate are never joined by an unmuted path, even midway
    through a change, and even if the link fails there.
 2. Nobody hears a selector or a power switch move: each changes only while it's muted downstream.
-3. If my routes can't all be had, the ones that were playing go on playing, and I'm told which
-   request wasn't met.
+3. If my routes can't all be had, the ones that were playing go on playing, apart from those that a
+   change of plug ends, and I'm told which request wasn't met.
 4. Each output carries just the sources that I asked for, at the volume that I asked for, and a
    change never passes through anything louder than where it starts or ends.
-5. Plugging in a headset doesn't interrupt other routes, unless they have to move to make room.
+5. Plugging in a headset doesn't interrupt other routes, unless they have to move to make room, or
+   go silent with a fallback whose wires are all shared.
 6. Nothing is routed to or from a plug that wasn't identified as a headset.
 7. The search for routes always stops within its budget.
+8. After any call that has measured a plug and hasn't failed with `ChipError`, no fallback plays for
+   a contact that isn't vacant.
 
 ## Other rules
 - An output never carries a source that nobody asked for, even if the pair isn't declared separate.
@@ -34,9 +34,17 @@
 - The request that's named as unmet is one that is new or has a new volume. It's only one that's
   playing as asked if it can't go on without a route that was withdrawn, or the budget is too small
   to place the playing routes again.
-- A fallback never starts while a plug is in its socket, even an unidentified one, so a private call
-  doesn't go to the speaker. That goes for restoring it after a reset too. If it shares every one of
-  its wires, a route that isn't playing either is held back with it, until the requests are met.
+- A fallback ends as soon as any call finds its contact no longer vacant, even for an unidentified
+  plug, and even if no valid routing is found. Nor does it start beside a plug, even after a reset.
+- If no valid routing is found, and such a fallback shares every one of its wires with routes that
+  should go on, those on its least shared wire go silent with it, until the requests are met. On a
+  tie, that's the wire nearest its output. Several fallbacks end in the order of their requests, and
+  a route that has gone silent with one doesn't count for the next.
+- If that fallback isn't playing, as after a change that was cut short, the wire is one that isn't
+  in use yet, so the routes that are held back with it aren't playing either.
+- `keep_separate` measures the sockets only after a `ChipError`. It leaves a new plug for its
+  interrupt to route, unless the plug's fallback would take other routes with it. Then it routes the
+  standing requests, if they can be met.
 - Headphones without a microphone leave the microphone's fallback playing.
 - Two requests can't have the same source and output, even if only one would play at a time.
 - A route that's playing may dip for a few writes, if a new route needs volume moved off an

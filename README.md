@@ -44,9 +44,10 @@ answer. demo/main.stet tells a longer story, and `stet build demo/main.stet -o t
 | `plug(node)` | Says what's in a headset socket. |
 
 If there's no valid routing, a call fails with `Unmet`, which holds the request and the reason, and
-the old routing stays. That includes a fallback that's playing, so until the unmet request is dealt
-with, a call can stay on the speaker beside a plug. If the link or the chip fails, the call fails
-with `ChipError`, and making it again finishes the change.
+the old routing stays. But a headset's routes still end when it goes, and a fallback still ends when
+something is plugged in in its place. If that fallback has no wire to itself, the routes on its
+least shared wire go silent with it, until the requests are met. If the link or the chip fails, the
+call fails with `ChipError`, and making it again finishes the change.
 
 A routing is valid if each output gets just the sources that were requested for it, each at exactly
 its volume. A request with an end on a headset socket waits until a known headset is there.
@@ -73,9 +74,14 @@ single steps. Passing them the right budget, resistances and models, and noticin
 only tested.
 
 **Checked at run time.** Each write is also checked for a leak or a click before it's sent, and each
-finished change for a leak. Those checks would panic, and are proved never to fail. The rest of the
-driver isn't proved free of panics: its indexes and sums are guarded, and the code that spreads
-volume panics if its amplifiers turn out not to balance.
+finished change for a leak. Those checks would panic, and are proved never to fail.
+
+After a call that has measured a plug and hasn't failed with `ChipError`, the record has no unmuted
+path for a fallback whose contact isn't vacant. It's proved that every such call checks this, for
+every such fallback. That check would panic, and it's only tested that it never does.
+
+The rest of the driver isn't proved free of panics either: its indexes and sums are guarded, and the
+code that spreads volume panics if its amplifiers turn out not to balance.
 
 **Only tested,** against the simulated chip, and a search that tries every setting of small chips:
 - The search finds a valid routing whenever there is one, unless its budget runs out, and every
@@ -83,7 +89,8 @@ volume panics if its amplifiers turn out not to balance.
 - A route that's playing is muted only if it can't stay where it is beside those that play on, or
   the budget runs out before the search has found a way for it to stay.
 - Volumes are exact, and nothing is louder midway through a change than at one of its ends.
-- After an unmet request, the old routes play on, and the right request is named.
+- After an unmet request, the old routes that no plug has ended play on, and the right request is
+  named. A fallback takes just the routes on its least shared wire with it.
 - A headset's routes end when it's pulled out or swapped, and no fallback starts beside a plug.
 - Discovery, and recovery from lost commands, timeouts and resets.
 

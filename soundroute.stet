@@ -9,13 +9,14 @@ import ./core/layout { are_ends }
 import ./core/link
 import ./core/registers { Feeds, feeds_after }
 import ./core/requests {
-  are_allowed, carries_only, check_all, explain, fallbacks_give_way, request_between, routes_for,
+  are_allowed, carries_only, check_all, explain, fallbacks_give_way, replaced_fallbacks,
+  request_between, routes_for,
 }
 import ./core/routing { Routing, complete_routing_is_a_goal }
 import ./core/safety
 import ./core/search
 import ./core/sequence { feeds_after_all, is_quiet_step, plays_part_of, writes_between }
-import ./core/sets { has, members, only }
+import ./core/sets { members, only }
 import ./core/sockets { Sockets }
 import ./core/wiring { is_complete }
 import ./protocol { Link, Node }
@@ -102,7 +103,8 @@ pub fn Driver.nodes(self) -> [NodeInfo] { @chip.layout.nodes }
 pub fn Driver.plug(self, node: Node) -> Plug? { @sockets.plug(try @nodes().get(node)?.socket) }
 
 // Replaces all of the standing requests with these, and returns the writes that it took. If they
-// can't all be met, it fails with Unmet, and the old ones stand and go on playing.
+// can't all be met, it fails with Unmet, and the old ones stand. They go on playing, apart from any
+// that a change of plug has ended.
 pub fn Driver.request(edit self, wanted: [Request]) -> ignorable List<Write> fails ChipError | Unmet
     uses Link {
   claim if succeeds { @standing == wanted and @is_settled }
@@ -111,18 +113,20 @@ pub fn Driver.request(edit self, wanted: [Request]) -> ignorable List<Write> fai
   claim @chip.separate == old @chip.separate
 
   check_all(wanted, @chip.layout, @chip.separate)
+  @catch_up()
   @reroute(wanted)
 }
 
 // Call this when the chip raises its interrupt. It identifies what has been plugged in or pulled
 // out, routes the standing requests to suit, and returns the writes that it took. If they can't all
-// be met, it fails with Unmet. The routes of a headset that has gone then end, and the rest play
-// on.
+// be met, it fails with Unmet. The routes of a headset that has gone then end, as do the
+// fallbacks for a contact that's no longer vacant, and the rest play on.
 pub fn Driver.handle_interrupt(edit self) -> ignorable List<Write> fails ChipError | Unmet
     uses Link {
   claim @is_settled or fails ChipError
   claim @standing == old @standing and @chip.separate == old @chip.separate
 
+  @catch_up()
   @reroute(copy @standing)
 }
 
@@ -144,11 +148,7 @@ pub fn Driver.keep_separate(edit self, source: Node, output: Node) fails Separat
   }
 
   // A request that joined them may have been withdrawn by a call that failed partway.
-  if not @is_settled {
-    @catch_up()
-    _ = @settle()
-  }
-
+  if not @is_settled { @finish_change() }
   @chip.keep_separate(source, output)
 }
 
@@ -159,13 +159,30 @@ pub fn Driver.allow(edit self, source: Node, output: Node) {
   @chip.allow(source, output)
 }
 
+// Finishes a change that was cut short. New plugs are left for their interrupt to route. But
+// other routes may only go silent with a fallback if no valid routing is found, so that case has to
+// search for one.
+fn Driver.finish_change(edit self) {
+  claim @is_settled or fails
+  claim @standing == old @standing and @chip.separate == old @chip.separate
+
+  @catch_up()
+  replaced = replaced_fallbacks(@standing, @chip.layout, @sockets)
+  if @routing.can_drop_alone(@chip.layout, replaced) {
+    _ = @settle()
+  } else {
+    _ = @reroute(copy @standing) catch Unmet(_) {}
+  }
+}
+
+// The caller has caught up with the chip.
 fn Driver.reroute(edit self, wanted: [Request]) -> List<Write> {
+  proved require not @is_settled and @chip.is_in_step
   proved require are_allowed(wanted, @chip.layout, @chip.separate)
   claim @is_settled or fails ChipError
   claim if succeeds { @standing == wanted }
   claim @standing == old @standing or (@standing == wanted and not fails Unmet)
 
-  @catch_up()
   routes = routes_for(wanted, @chip.layout, @sockets)
   @routing = search.find(@chip.layout, routes, @routing, @options.max_steps) catch e {
     _ = @settle()
@@ -186,21 +203,6 @@ fn Driver.catch_up(edit self) {
 
   @chip.read_back()
   @measure(sockets)
-  @drop_late_fallbacks()
-}
-
-// After a reset or a change that was cut short, the routing can have a fallback that the chip isn't
-// playing. If something has been plugged in by now, it's too late to start that.
-fn Driver.drop_late_fallbacks(edit self) {
-  live = @chip.registers.feeds
-  for request in @standing {
-    Request { source, output, fallback_for, .. } = request
-    node = fallback_for else continue
-    is_playing = has(safety.upstream(live, only(output)), source)
-    if not is_playing and @sockets.contact(@chip.layout, node) is not :vacant {
-      @routing.drop_route(@chip.layout, source, output, live)
-    }
-  }
 }
 
 // Returns none if the chip has been reset. It asks even a chip that has no sockets, to learn that.
@@ -211,18 +213,25 @@ fn changed_sockets(sockets: u64) -> u64? {
 
 // A route was made for the headset that was there, so it ends when that headset does.
 fn Driver.measure(edit self, sockets: u64) {
+  proved require not @is_settled
+
   for socket in members(sockets) {
     changed = @sockets.measure(@chip.layout, @options.headsets, socket)
     @routing.drop_ends(@chip.layout, changed)
   }
 }
 
-// Brings the chip to the routing.
+// Brings the chip to the routing. A routing that was made before a plug went in can still have that
+// plug's fallbacks, so they end here, whichever call this is and however its search went.
 fn Driver.settle(edit self) -> List<Write> {
   require not @is_settled
   proved require @chip.is_in_step
 
   claim @is_settled == succeeds
+
+  replaced = replaced_fallbacks(@standing, @chip.layout, @sockets)
+  @routing.drop_routes(@chip.layout, replaced, @chip.registers.feeds)
+  prove fallbacks_give_way(@chip.layout, @routing.flow.feeds, @standing, @sockets)
 
   proof complete_routing_is_a_goal(@chip.layout, @routing)
   writes = writes_between(@chip.layout, @chip.registers, @routing.registers())

@@ -40,11 +40,13 @@ Unmet is Shown {
   fn text(self) -> Text { "can't route \"{@request.name}\": {@reason.words}" }
 }
 
-// Each request runs from a source to an output that isn't declared separate from it.
+// Each request runs from a source to an output that isn't declared separate from it, and a fallback
+// is for one of the chip's nodes.
 pub spec fn are_allowed(requests: [Request], layout: Layout, separate: Separations) -> Bool {
   every request in requests {
     are_ends(layout, request.source, request.output)
       and not has_bit(separate[request.output], request.source)
+      and if request.fallback_for is some(node) { node < layout.nodes.size }
   }
 }
 
@@ -71,7 +73,7 @@ pub spec fn fallbacks_give_way(
   every request in requests {
     if request.fallback_for is some(node)
         and carries(layout, feeds, request.source, request.output) {
-      sockets.contact(layout, node) is :vacant
+      node < layout.nodes.size and sockets.contact(layout, node) is :vacant
     }
   }
 }
@@ -134,6 +136,21 @@ pub fn routes_for(requests: [Request], layout: Layout, sockets: Sockets) -> List
   }
 
   routes
+}
+
+// Returns the ends of the fallbacks whose contacts aren't vacant.
+pub fn replaced_fallbacks(requests: [Request], layout: Layout, sockets: Sockets) -> List<Route> {
+  claim every request in requests {
+    if request.fallback_for is some(node) and sockets.contact(layout, node) is not :vacant {
+      result.has(Route { source: request.source, output: request.output })
+    }
+  }
+
+  requests
+    .filter(
+      request => request.fallback_for is some(node) and sockets.contact(layout, node) is not :vacant
+    )
+    .map(request => Route { source: request.source, output: request.output })
 }
 
 pub fn request_between(requests: [Request], source: Node, output: Node) -> Request? {

@@ -8,7 +8,7 @@ import ./registers { Feeds, Registers }
 import ./safety { upstream }
 import ./sequence { is_goal }
 import ./sets { has, is_subset, lowest, members, only }
-import ./wiring { carries_no_more, is_complete }
+import ./wiring { carries, carries_no_more, is_complete }
 
 // The default is silence.
 pub data Routing { flow: Flow = Flow.new(), notches: [Notch; max_nodes] = [0; max_nodes] }
@@ -44,25 +44,54 @@ pub fn Routing.drop_ends(edit self, layout: Layout, ends: u64) {
   @keep_only(layout, wires)
 }
 
-// Ends one route, if it's there, by taking out one of its wires. If it shares them all, it takes as
-// few other routes with it as it can, through a wire that isn't `live` on the chip.
-pub fn Routing.drop_route(edit self, layout: Layout, source: Node, output: Node, live: Feeds) {
+// Ends each of these routes that's there, by taking out one of its wires. One that shares them all
+// takes as few of the other routes with it as it can. If some of its wires aren't `live` on the
+// chip, it loses one of those, since the routes on them aren't playing anyway.
+pub fn Routing.drop_routes(edit self, layout: Layout, ending: [Route], live: Feeds) {
   proved require is_complete(layout, @flow.feeds)
 
   claim is_complete(layout, @flow.feeds)
   claim carries_no_more(layout, @flow.feeds, old @flow.feeds)
+  claim every route in ending { not carries(layout, @flow.feeds, route.source, route.output) }
 
-  path = @flow.path(source, output)
-  cut = members(path & ~only(source)).list().min_by(node => {
-    input = lowest(@flow.feeds[node] & path)
-    routes = (@flow.up[input] & layout.sources).count_ones()
-      * (@flow.down[node] & layout.outputs).count_ones()
-    (routes > 1 and has(live[node], input), routes, -node)
-  }) else return
+  for route in ending {
+    cut = @wires_of(route).min_by(((input, node)) => {
+      others = @others_on(layout, input, node, ending)
+      (others > 0 and has(live[node], input), others, -node)
+    })
 
-  var wires = copy @flow.feeds
-  wires[cut] &= ~path
-  @keep_only(layout, wires)
+    if cut is some((input, node)) {
+      var wires = copy @flow.feeds
+      wires[node] &= ~only(input)
+      @keep_only(layout, wires)
+    }
+
+    if has(upstream(@flow.feeds, only(route.output)), route.source) {
+      panic("a route has only one path")
+    }
+  }
+}
+
+// Whether `drop_routes` would end just these routes.
+pub fn Routing.can_drop_alone(self, layout: Layout, ending: [Route]) -> Bool {
+  ending.all(
+    route => not @joins(route)
+      or @wires_of(route).any(((input, node)) => @others_on(layout, input, node, ending) == 0)
+  )
+}
+
+// Each wire is an input and the node that it feeds.
+fn Routing.wires_of(self, route: Route) -> List<(Node, Node)> {
+  path = @path(route)
+  members(path & ~only(route.source)).map(node => (lowest(@flow.feeds[node] & path), node))
+}
+
+// How many routes use a wire, apart from those that are ending.
+fn Routing.others_on(self, layout: Layout, input: Node, node: Node, ending: [Route]) -> Int {
+  sources = @flow.up[input] & layout.sources
+  outputs = @flow.down[node] & layout.outputs
+  sources.count_ones() * outputs.count_ones()
+    - ending.count(route => has(sources, route.source) and has(outputs, route.output))
 }
 
 // Ends every route that needs any other wire. What's left is still valid, so unlike a search this

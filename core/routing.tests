@@ -14,8 +14,7 @@ fn left_after_drop(pairs: [(Node, Node)], live_wires: [(Node, Node)]) -> List<(N
   var found = find(chip, routes, Routing {}, 100), live: Feeds = [0; max_nodes]
   for (node, input) in live_wires { live[node] |= only(input) }
 
-  dropped = routes[routes.size - 1]
-  found.drop_route(chip, dropped.source, dropped.output, live)
+  found.drop_routes(chip, routes.last_items(1), live)
   routes.filter(route => found.plays(route)).map(route => (route.source, route.output))
 }
 
