@@ -2,16 +2,13 @@
 
 import random
 import soundroute { Driver, Request, Unmet }
-import soundroute/protocol { Kind, Link, Node }
+import soundroute/protocol { Link, Node }
 import soundroute/simulator { Part, Simulator }
+import ./tangles { random_setup, request, tangled_chip }
 
-data Case { parts: List<Part>, requests: List<Request> }
+data Case { parts: List<Part>, requests: List<Request>, playing: List<Request> = [] }
 
 fn nodes(from: Int, count: Size) -> List<Node> { List.filled_by(count, i => from + i) }
-
-fn request(source: Node, output: Node, attenuation: Int) -> Request {
-  Request { name: "{source} to {output}", source, output, attenuation: u8(attenuation) }
-}
 
 // Each of 21 outputs has a mixer of its own, and wants all 21 sources.
 fn full_mesh() -> Case {
@@ -32,52 +29,26 @@ fn crossbar(buses: Size) -> Case {
   Case { parts, requests: nodes(0, 16).map(source => request(source, 32 + buses + source, 30)) }
 }
 
-// A tangle of 64 nodes. The requests are what a random setting of it plays, so they can be met.
 fn tangle(seed: u64) -> Case {
-  var rng = random.new(seed), parts = List<Part>(), playing = List<List<(Node, Int)>>()
-  var requests = List<Request>()
-  for node in nodes(0, 64) {
-    kind: Kind = if node < 10 {
-      :playback
-    } else if node >= 54 {
-      :line_out
-    } else if rng.below(3) == 0 {
-      :mixer
-    } else {
-      :selector
-    }
+  var rng = random.new(seed)
+  parts = tangled_chip(edit rng)
+  Case { requests: random_setup(edit rng, parts), parts }
+}
 
-    var inputs = List<Node>()
-    if kind.role is :inner {
-      for _ in 0..4 { inputs.push_unique(rng.below(node)) }
-    }
-
-    if kind.role is :output { inputs.push(node - 10) }
-
-    var arriving: List<(Node, Int)> = if kind.role is :source { [(node, 0)] } else { [] }
-    for input in inputs.first_items(if kind is :mixer { 2 } else { 1 }) {
-      is_new = playing[input].all(signal => arriving.all(other => other.0 != signal.0))
-      if is_new { arriving.extend(playing[input]) }
-    }
-
-    range = 12 * rng.below(2)
-    notch = rng.below(range + 1)
-    parts.push(Part { kind, inputs, range: u8(range) })
-    playing.push(arriving.map(((source, attenuation)) => (source, attenuation + notch)))
-    if kind.role is :output {
-      for (source, attenuation) in playing[node] {
-        requests.push(request(source, node, attenuation))
-      }
-    }
-  }
-
-  Case { parts, requests }
+// The same tangle, with another setup playing first.
+fn tangle_in_use(seed: u64) -> Case {
+  var rng = random.new(~seed)
+  case = tangle(seed)
+  Case { ..case, playing: random_setup(edit rng, case.parts) }
 }
 
 // Returns how the request ended, and how long it took.
 fn run(case: Case) -> (Text, Duration) {
   with Link = Simulator.new(case.parts) {
     var driver = Driver.open()
+
+    // If these are refused, the case starts from silence.
+    _ = driver.request(case.playing) catch Unmet(_) {}
     start = Clock.monotonic()
     writes = driver.request(case.requests) catch Unmet(unmet) {
       return (copy unmet.reason.name, Clock.monotonic() - start)
@@ -92,17 +63,20 @@ fn report(title: Str, case: Case) {
   Console.print("{title}: {outcome} in {time.micros()} us")
 }
 
+fn report_all(title: Str, cases: [Case]) {
+  runs = cases.map(run)
+  times = runs.map(((_, time)) => time.micros()).sorted()
+  met = runs.count(((outcome, _)) => outcome.ends_with("writes"))
+  gave_up = runs.count(((outcome, _)) => outcome == "gave_up")
+  refused = runs.size - met - gave_up
+  Console.print("{runs.size} {title}: {met} met, {gave_up} given up, {refused} wrongly refused")
+  Console.print("  median {times[times.size / 2]} us, slowest {times[times.size - 1]} us")
+}
+
 fn main() {
   report("441 routes through 21 mixers", full_mesh())
   report("16 routes through 16 buses", crossbar(16))
   report("16 routes through 15 buses", crossbar(15))
-
-  runs = List.filled_by(1000, seed => run(tangle(u64(seed))))
-  times = runs.map(((_, time)) => time.micros()).sorted()
-  met = runs.count(((outcome, _)) => outcome.ends_with("writes"))
-  gave_up = runs.count(((outcome, _)) => outcome == "gave_up")
-  Console.print(
-    "1000 tangles: {met} met, {gave_up} given up, {1000 - met - gave_up} wrongly refused"
-  )
-  Console.print("  median {times[500]} us, slowest {times[999]} us")
+  report_all("tangles", List.filled_by(1000, seed => tangle(u64(seed))))
+  report_all("changes of setup", List.filled_by(1000, seed => tangle_in_use(u64(seed))))
 }

@@ -1,12 +1,10 @@
 // Changes a whole setup at once, while the old one is playing.
 
-import soundroute { Driver, Request }
+import random
+import soundroute { Driver, Options, Request, Unmet }
 import soundroute/protocol { Link, Node }
 import soundroute/simulator { Part, Signal, Simulator }
-
-fn wish(source: Node, output: Node, attenuation: u8) -> Request {
-  Request { name: "{source} to {output}", source, output, attenuation }
-}
+import ../bench/tangles { random_setup, request, tangled_chip }
 
 // There are so many ways through this chip that a bad start can use up the default budget.
 fn dense_chip() -> List<Part> {
@@ -34,12 +32,12 @@ fn dense_chip() -> List<Part> {
 
 fn six_requests() -> List<Request> {
   [
-    wish(0, 15, 27),
-    wish(0, 16, 18),
-    wish(0, 17, 30),
-    wish(1, 17, 25),
-    wish(2, 15, 30),
-    wish(2, 17, 33),
+    request(0, 15, 27),
+    request(0, 16, 18),
+    request(0, 17, 30),
+    request(1, 17, 25),
+    request(2, 15, 30),
+    request(2, 17, 33),
   ]
 }
 
@@ -48,9 +46,46 @@ fn signal(source: Node, attenuation: Int) -> Signal { Signal { source, attenuati
 test "six requests are met with one of them playing at another volume"
     with Link = Simulator.new(dense_chip()) {
   var driver = Driver.open()
-  driver.request([wish(0, 17, 16)])
+  driver.request([request(0, 17, 16)])
   driver.request(six_requests())
   expect Link.signals(15) == [signal(0, 27), signal(2, 30)]
   expect Link.signals(16) == [signal(0, 18)]
   expect Link.signals(17) == [signal(0, 30), signal(1, 25), signal(2, 33)]
+}
+
+// Whether a newly opened driver meets the requests, after it has been asked for those `playing`.
+fn is_met(
+  parts: [Part],
+  playing: [Request],
+  wanted: [Request],
+  options: Options = Options {},
+) -> Bool {
+  with Link = Simulator.new(copy parts) {
+    var driver = Driver.open(options)
+    _ = driver.request(playing) catch Unmet(_) {}
+    _ = driver.request(wanted) catch Unmet(unmet) {
+      expect unmet.reason == :gave_up
+      return false
+    }
+
+    true
+  }
+}
+
+test "what a new driver meets with a tenth of the budget is met whatever is playing" (seed: u64) {
+  set_time_limit(120s)
+  var rng = random.new(seed)
+  parts = if rng.below(4) == 0 { dense_chip() } else { tangled_chip(edit rng) }
+  wanted = random_setup(edit rng, parts)
+  max_steps = 500 + rng.below(3000)
+  if not is_met(parts, [], wanted, Options { max_steps: max_steps / 10 }) { return }
+
+  // These are some of the wanted routes, in another order and at full volume.
+  var some_of_them = wanted.map(each => request(each.source, each.output, 0))
+  rng.shuffle(edit some_of_them)
+  some_of_them.truncate(rng.below(wanted.size))
+
+  for playing in [[], some_of_them, random_setup(edit rng, parts)] {
+    expect is_met(parts, playing, wanted, Options { max_steps })
+  }
 }

@@ -1,0 +1,17 @@
+#!/bin/sh
+# Runs the benchmark, whose thousands of searches are too slow for a test that isn't optimized, and
+# checks how often the search gives up.
+set -eu
+
+folder=$(mktemp -d)
+trap 'rm -r "$folder"' EXIT
+stet build bench/main.stet -o "$folder/bench"
+"$folder/bench" > "$folder/report"
+cat "$folder/report"
+
+given_up() {
+  sed -n "s/^1000 $1: .* \([0-9]*\) given up, 0 wrongly refused$/\1/p" "$folder/report"
+}
+
+test "$(given_up tangles)" -le 3
+test "$(given_up 'changes of setup')" -le 14
