@@ -17,6 +17,8 @@ None.
 7. The search for routes always stops within its budget.
 8. After any call that has measured a plug and hasn't failed with `ChipError`, no fallback plays for
    a contact that isn't vacant.
+9. A list of requests that a newly opened driver meets with a tenth of my budget is met whatever is
+   playing.
 
 ## Other rules
 - An output never carries a source that nobody asked for, even if the pair isn't declared separate.
@@ -51,8 +53,9 @@ None.
   amplifier that they share. A route that has to move is silent while its new path is set up.
 - Nodes that no route uses are muted and turned off.
 - A lost command is sent up to three times in all.
-- A step of the search's budget is one route or one wire that's tried. Half of the steps go to the
-  requests in their given order, with the playing ones first, and the rest to other orders.
+- A step of the search's budget is one route or one wire that's tried. Four tenths of the steps go
+  to the requests in their given order, with the playing ones first, and half to other orders. The
+  last tenth, rounded down, goes to the search that a newly opened driver would make with it.
 - If a routing moves several playing routes, the steps that are left go to keeping each one that can
   stay. If those run out, that routing is used as it is. Unless another order had to be tried,
   routes whose volume isn't changing have first call on staying, and then earlier requests.

@@ -86,6 +86,7 @@ code that spreads volume panics if its amplifiers turn out not to balance.
 **Only tested,** against the simulated chip, and a search that tries every setting of small chips:
 - The search finds a valid routing whenever there is one, unless its budget runs out, and every
   route in it plays.
+- Requests that a newly opened driver meets with a tenth of the budget are met whatever is playing.
 - A route that's playing is muted only if it can't stay where it is beside those that play on, or
   the budget runs out before the search has found a way for it to stay.
 - Volumes are exact, and nothing is louder midway through a change than at one of its ends.
@@ -100,5 +101,5 @@ and a program's own. They include faults, and plugs that are swapped partway thr
 ## Speed
 bench/main.stet times 64-node chips, without the link's delays. 16 routes take about 0.1 ms, and 441
 routes about 2.5 ms. A search that uses up the default budget takes about 25 ms. On 1,000 tangled
-chips whose requests can all be met, it gives up on 2. That's from silence, and it gives up more
-often when the routes that are playing have to be rearranged.
+chips whose requests can all be met, it gives up on 3 from silence, and on 11 when a wholly different
+setup is playing. test/tangles.sh checks that those stay rare.

@@ -39,7 +39,8 @@ pub data Options {
   // The models to recognize. Nothing is routed to or from any other plug.
   headsets: List<Headset> = headsets.common_headsets,
 
-  // The most routes and wires that one search may try.
+  // The most routes and wires that one search may try. Whatever a newly opened driver meets with a
+  // tenth of this is met whatever is playing.
   max_steps: Size = 50_000,
 }
 

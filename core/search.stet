@@ -18,6 +18,9 @@ import ./wiring { carries, is_complete, is_fed, is_on_course, is_welcome, reache
 
 const other_orders = 16
 
+// How many of those may keep all of the playing routes ahead of the new ones.
+const gentle_orders = 4
+
 pub type Obstacle = no_path | too_loud | conflict | gave_up
 
 pub data Unplaced { route: Route, obstacle: Obstacle }
@@ -74,7 +77,7 @@ pub fn find(layout: Layout, routes: [Route], current: Routing, max_steps: Size) 
   }
 
   playing = routes.count(route => current.joins(route))
-  if search.solve(playing, max_steps) is some(unplaced) {
+  if search.place_all(routes, playing, max_steps) is some(unplaced) {
     fail Unplaced { ..unplaced, route: route_to_blame(unplaced.route, routes, current) }
   }
 
@@ -131,6 +134,12 @@ type Search {
 
   // The number of times that a route has been placed.
   placements: Int = 0,
+
+  // Whether the flow came from a search that ignored what's playing.
+  is_afresh: Bool = false,
+
+  // While a route is being moved back, this is the last answer, which the others keep to.
+  guide: Flow = Flow.new(),
 }
   claim is_on_course(@layout, @demand, @flow)
   claim every route in @routes { are_ends(@layout, route.source, route.output) }
@@ -153,28 +162,59 @@ data Survey {
 // A trial only asks whether a route has room. It leaves the flow as it was.
 data Walk { at: Size, route: Route, survey: Survey, is_trial: Bool }
 
-// Half of the budget goes to the routes in the order given. A search that needs more has usually
-// boxed a route in with choices made long before. So the rest goes to short searches, each of which
-// moves the route that was stuck ahead of all but the first `playing` routes. If it's stuck even
-// there, it goes ahead of those too.
+// The paths that are playing can lead a search astray, so a tenth of the budget is kept for one
+// that ignores them. That has to be just the search that a new driver would make with that tenth,
+// with the routes as they were `given`, so that whatever such a driver meets is always met. A
+// larger share wouldn't do, since the budget decides which orders are tried.
+fn Search.place_all(edit self, given: [Route], playing: Size, max_steps: Size) -> Unplaced? {
+  proved require every route in given { are_ends(@layout, route.source, route.output) }
+  claim if result is none { @is_whole() }
+  claim tries() <= max_steps
+  claim tries() == @steps_taken - old @steps_taken
+  claim @steps_taken <= old @steps_taken + max_steps
+  decreases max_steps
+
+  tenth = max_steps / 10
+  unplaced = try @solve(playing, max_steps - tenth)
+  if unplaced.obstacle is :conflict or tenth == 0 { return unplaced }
+
+  silence = Flow.new()
+  proof wiring.silence_is_on_course(@layout, @demand, silence)
+  var fresh = Search { layout: @layout, demand: @demand, routes: copy given, previous: silence }
+  is_met = fresh.place_all(given, 0, tenth) is none
+  @steps_taken += fresh.steps_taken
+  if not is_met { return unplaced }
+
+  @flow = fresh.flow
+  @is_afresh = true
+  none
+}
+
+// Four ninths of these steps go to the routes in their present order. A search that needs more has
+// usually boxed a route in with choices made long before. So the rest go to short searches, each of
+// which moves the route that was stuck ahead of all but the first `playing` routes. It goes ahead
+// of those too if it's stuck even there, or if a few such orders haven't helped, since several new
+// routes can take turns at being stuck.
 fn Search.solve(edit self, playing: Size, max_steps: Size) -> Unplaced? {
   claim if result is none { @is_whole() }
   claim tries() <= max_steps
   claim tries() == @steps_taken - old @steps_taken
   claim @steps_taken <= old @steps_taken + max_steps
 
-  var obstacle = try @run(max_steps.ceil_div(2))
+  first_share = (4 * max_steps).ceil_div(9)
+  share = (max_steps - first_share) / other_orders
+  var obstacle = try @run(first_share)
   first_stuck = @routes[@furthest]
   var front = playing
   for round in 0..other_orders {
     invariant tries() == @steps_taken - old @steps_taken
-    invariant tries() <= max_steps.ceil_div(2) + round * (max_steps / 2 / other_orders)
+    invariant tries() <= first_share + round * share
 
     if obstacle is :conflict or @furthest == 0 { break }
-    if @furthest <= front { front = 0 }
+    if @furthest <= front or round >= gentle_orders { front = 0 }
     stuck = @routes.remove(@furthest)
     @routes.insert(front, stuck)
-    obstacle = try @run(max_steps / 2 / other_orders)
+    obstacle = try @run(share)
   }
 
   if obstacle is not :conflict { return Unplaced { route: first_stuck, obstacle } }
@@ -195,9 +235,12 @@ fn Search.spare_bystanders(edit self, playing: Size, max_steps: Size) {
   claim terminates
   claim tries() <= max_steps - old @steps_taken
 
+  if @is_afresh { @move_back(max_steps) }
+
   // New routes that went ahead of the playing ones go back behind them. This time there's less to
-  // search, since the routes that didn't move for them go first, and are known to fit.
-  if @routes[..playing].any(route => @is_new(route)) {
+  // search, since the routes that didn't move for them go first, and are known to fit. A search
+  // that ignored the playing routes hasn't shown that any had to move, so it needs this too.
+  if @routes[..playing].any(route => @is_afresh or @is_new(route)) {
     var reordered = copy @routes
     reordered.sort_by(route => (@is_new(route), @has_moved(route)))
     @routes = reordered
@@ -214,6 +257,27 @@ fn Search.spare_bystanders(edit self, playing: Size, max_steps: Size) {
     @routes.insert(last, moved)
     if not @run_again(max_steps) { return }
   }
+}
+
+// Puts each route that has moved back on its old path, if that fits beside the others as they are.
+// This takes few steps, where a search that's free to move them all would likely go astray again.
+fn Search.move_back(edit self, max_steps: Size) {
+  proved require @steps_taken <= max_steps and @is_whole()
+  claim @is_whole() and @steps_taken <= max_steps
+  claim tries() == @steps_taken - old @steps_taken
+
+  for _ in 0..@routes.size {
+    invariant tries() == @steps_taken - old @steps_taken and @steps_taken <= max_steps
+
+    route = @routes.remove(0)
+    @routes.push(route)
+    if @is_new(route) or not @has_moved(route) { continue }
+
+    @guide = copy @flow
+    if not @run_again(max_steps) { break }
+  }
+
+  @guide = Flow.new()
 }
 
 // Returns false, and keeps the last answer, if what's left of the budget isn't enough.
@@ -396,6 +460,10 @@ fn Search.best_input(self, walk: Walk, node: Node, inputs: u64) -> Node {
   claim has_bit(inputs, result)
 
   present = inputs & @previous.feeds[node] & @previous.down[walk.route.source]
+  guided = inputs & @guide.feeds[node] & @guide.down[walk.route.source]
+
+  // The route that's being moved back is the last one.
+  if guided != 0 and (present == 0 or walk.at < @routes.size - 1) { return lowest(guided) }
   if present != 0 { return lowest(present) }
 
   var best = lowest(inputs)

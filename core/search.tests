@@ -105,7 +105,7 @@ test "one route too many is a conflict on a small chip, and uses up the budget o
     and obstacle == expected
 }
 
-test "each route and each wire that's tried is a step, and one order gets half of the steps" {
+test "each route and each wire that's tried is a step, and one order gets only part of the steps" {
   chip = layout_of([source(), mixer([0]), output(1)])
   expect find(chip, [route(0, 2)], Routing {}, 6) succeeds
   expect find(chip, [route(0, 2)], Routing {}, 4) fails Unplaced { obstacle: :gave_up, .. }
@@ -168,6 +168,24 @@ test "a new route isn't given up on because the routes that box it in are playin
   expect routes[1..].all(
     each => path_of(found, each.source, each.output) == path_of(playing, each.source, each.output)
   )
+}
+
+test "a route that a search from silence moved goes back, if there are steps left" {
+  // Sources 1 and 2 need selectors 4 and 5, but a withdrawn route leads source 0 to selector 4.
+  var parts = List.filled(3, source()), routes: List<Route> = [route(0, 9)]
+  parts.extend([selector([0]), selector([0, 1, 2], 6), selector([1, 2])])
+  parts.extend([selector([3, 4]), selector([4, 5]), selector([4, 5])])
+  parts.extend([output(6), output(7), output(8), output(6)])
+
+  // Source 13 is playing by way of mixer 14, which a search from silence would leave out.
+  parts.extend([source(), mixer([13], 6), selector([13, 14]), output(15)])
+  playing = find_in(parts, [route(0, 12, 6), route(13, 16, 6)])
+  add_bystanders(edit parts, edit routes)
+  routes = [route(13, 16)] + routes + [route(1, 10), route(2, 11)]
+
+  // With this budget, the searches in other orders are too short to place every route.
+  found = find(layout_of(parts), routes, playing, 1900)
+  expect routes.all(each => found.plays(each)) and path_of(found, 13, 16) == [13, 14, 15, 16]
 }
 
 test "a conflict that only shows with the new route first still names that route" {
