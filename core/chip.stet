@@ -83,10 +83,6 @@ fn read_feeds(node: Node, inputs: u64) -> u64 {
     if succeeds and is_subset(held[node], inputs) and answered_with(held) { result == held[node] }
   }
 
-  prove every held: Feeds {
-    if is_subset(held[node], inputs) { held[node] & ~inputs == 0 }
-  }
-
   ask_for_set(:feeds, node, inputs)
 }
 

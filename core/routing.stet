@@ -105,6 +105,7 @@ fn Routing.keep_only(edit self, layout: Layout, wires: Feeds) {
   needed = upstream(wires, layout.outputs)
   var kept = Flow.new(), sounding = layout.sources
   for node in 0..max_nodes {
+    // Only old wires are kept, and only from nodes that still have sound.
     invariant every other: Node {
       is_subset(kept.feeds[other], @flow.feeds[other] & sounding)
         and (other < node or kept.feeds[other] == 0)

@@ -151,6 +151,8 @@ pub fn upstream(feeds: Feeds, ends: u64) -> u64 {
     before = reached
     for node in reverse 0..max_nodes {
       invariant before & ~reached == 0
+
+      // It takes in no node that it could do without.
       invariant every set: u64 {
         if is_subset(ends, set) and is_closed(feeds, set) { is_subset(reached, set) }
       }

@@ -141,9 +141,6 @@ pub proof fn new_wire_stays_on_course(
 
   toggle_adds_wire(was, now, input, node)
   new_wire_is_settable(layout, was.feeds, now.feeds, input, node)
-  prove every other: Node {
-    now.feeds[other] == 0 or reaches_an_output(layout, now, other)
-  }
 
   prove every output: Node {
     if has_bit(layout.outputs, output) {
