@@ -147,6 +147,24 @@ fn cut_a_call_short(edit driver: Driver) {
   expect driver.handle_interrupt() fails ChipError.no_answer
 }
 
+test "a declaration that finds a plug ends its fallback, and leaves the headset to the interrupt" {
+  var driver = Driver.open()
+  driver.request([
+    wish(program, studio, 6),
+    wish(caller, earphone_a, 6),
+    wish(caller, speaker, 18, fallback_for: earphone_a),
+  ])
+
+  Link.listen()
+  Link.chip.plug(earphone_a, office_headset)
+  cut_a_call_short(edit driver)
+  driver.keep_separate(caller, studio)
+  expect Link.plays_on([(program, studio, 6)], powered: 3)
+
+  driver.handle_interrupt()
+  expect Link.sound() == [(program, studio, 6), (caller, earphone_a, 15)]
+}
+
 test "the routes that share a fallback's wires go on if there's a valid routing, in any call" {
   var driver = shared_mix([])
   Link.chip.plug(earphone_a, earbuds)
