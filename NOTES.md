@@ -56,6 +56,6 @@ None.
 - A step of the search's budget is one route or one wire that's tried. Four tenths of the steps go
   to the requests in their given order, with the playing ones first, and half to other orders. The
   last tenth, rounded down, goes to the search that a newly opened driver would make with it.
-- If a routing moves several playing routes, the steps that are left go to keeping each one that can
-  stay. If those run out, that routing is used as it is. Unless another order had to be tried,
-  routes whose volume isn't changing have first call on staying, and then earlier requests.
+- If a routing moves playing routes, the steps that are left go to keeping each one that can stay.
+  If those run out, that routing is used as it is. Unless another order had to be tried, routes
+  whose volume isn't changing have first call on staying, and then earlier requests.

@@ -45,9 +45,9 @@ answer. demo/main.stet tells a longer story, and `stet build demo/main.stet -o t
 
 If there's no valid routing, a call fails with `Unmet`, which holds the request and the reason, and
 the old routing stays. But a headset's routes still end when it goes, and a fallback still ends when
-something is plugged in in its place. If that fallback has no wire to itself, the routes on its
-least shared wire go silent with it, until the requests are met. If the link or the chip fails, the
-call fails with `ChipError`, and making it again finishes the change.
+something is plugged in in its place. If that fallback shares every wire with routes that should go
+on, those on its least shared wire go silent with it, until the requests are met. If the link or the
+chip fails, the call fails with `ChipError`, and making it again finishes the change.
 
 A routing is valid if each output gets just the sources that were requested for it, each at exactly
 its volume. A request with an end on a headset socket waits until a known headset is there.
@@ -101,5 +101,5 @@ and a program's own. They include faults, and plugs that are swapped partway thr
 ## Speed
 bench/main.stet times 64-node chips, without the link's delays. 16 routes take about 0.1 ms, and 441
 routes about 2.5 ms. A search that uses up the default budget takes about 25 ms. On 1,000 tangled
-chips whose requests can all be met, it gives up on 3 from silence, and on 11 when a wholly different
-setup is playing. test/tangles.sh checks that those stay rare.
+chips whose requests can all be met, it gives up on 3 from silence, and on 11 when a wholly
+different setup is playing. test/tangles.sh checks that those stay rare.
