@@ -1,41 +1,53 @@
 # Notes
 
 ## Open questions
-None.
+- When a conflict's rival is looked for, may the routings that are tried include a request that's
+  held? They may now, as they may any due request. So if two held requests could share a mixer but
+  for a third route, that route is the rival of both.
 
 ## Rules that must always hold
 1. A source and an output that I declared separate are never joined by an unmuted path, even midway
    through a change, and even if the link fails there.
 2. Nobody hears a selector or a power switch move: each changes only while it's muted downstream.
-3. If my routes can't all be had, the ones that were playing go on playing, apart from those that a
-   change of plug ends, and I'm told which request wasn't met.
+3. If my essential routes can't all be had, the routes that were playing go on playing, apart from
+   those that a change of plug ends, and I'm told which request wasn't met.
 4. Each output carries just the sources that I asked for, at the volume that I asked for, and a
    change never passes through anything louder than where it starts or ends.
-5. Plugging in a headset doesn't interrupt other routes, unless they have to move to make room, or
-   go silent with a fallback whose wires are all shared.
+5. Plugging in a headset doesn't interrupt other routes, unless they have to move to make room, are
+   held for a request that's ahead of them, or go silent with a fallback whose wires are all shared.
+   A route that goes on playing is never muted just because another is held.
 6. Nothing is routed to or from a plug that wasn't identified as a headset.
-7. The search for routes always stops within its budget.
+7. A call's searching always stops within its one budget.
 8. After any call that has measured a plug and hasn't failed with `ChipError`, no fallback plays for
    a contact that isn't vacant.
 9. A list of requests that a newly opened driver meets with a tenth of my budget is met whatever is
-   playing.
+   playing. A list is met when its essential requests are.
+10. A request is held for a conflict only if no valid routing has it together with the playing
+    requests that are ahead of it.
+11. When a call ends, a playing request is heard at its volume, and a waiting, held or pending one
+    isn't heard at all.
 
 ## Other rules
 - An output never carries a source that nobody asked for, even if the pair isn't declared separate.
   A declaration is a standing lock, which also refuses a mistaken request.
-- A pair can't be declared separate while a standing request joins it, even one that's waiting for
-  a headset. The refusal names the request, and the declaration isn't in force until that's
-  withdrawn and the declaration is made again.
+- A pair can't be declared separate while a standing request joins it, even one that's waiting or
+  held. The refusal names the request, and the declaration isn't in force until that's withdrawn and
+  the declaration is made again.
 - When a headset is pulled out or swapped, its own routes end, even if no valid routing is found.
   They could send a private call, at the wrong volume, into whatever was plugged in next.
 - The chip can't mute a socket by itself. Between a swap and the call that handles its interrupt,
   the new plug gets what the old one did, or what a call that's under way was setting up for it.
-- One unmet request holds up the others. Each interrupt reports it again, and starts no other route,
-  until there's room or the request is withdrawn. So while B's microphone doesn't fit, A hears
-  nothing after swapping headsets, and the speaker doesn't take over if A unplugs.
-- The request that's named as unmet is one that is new or has a new volume. It's only one that's
-  playing as asked if it can't go on without a route that was withdrawn, or the budget is too small
-  to place the playing routes again.
+- One unmet essential request holds up the others. Each interrupt reports it again, and starts no
+  other route, until there's room or the request is withdrawn.
+- Essential requests are also met if they only fit together with some that have priorities.
+- The request that the search names as unmet is an essential one that is new or has a new volume.
+  It's only one that's playing as asked if it can't go on without a route that was withdrawn or that
+  has a priority and a new volume, or the budget is too small to place the playing routes again.
+- A route counts as playing in a tie if the last routing has its ends, whatever its request was
+  called. That holds even if a `ChipError` or a reset has kept that routing from being heard.
+- A change of plug in any socket turns every held request that's still due into a pending one, until
+  a call routes the list. A plug that's replaced by the same model between two calls isn't a change.
+- A fallback goes by its contact alone, so it stays silent while the headset's own route is held.
 - A fallback ends as soon as any call finds its contact no longer vacant, even for an unidentified
   plug, and even if no valid routing is found. Nor does it start beside a plug, even after a reset.
 - If no valid routing is found, and such a fallback shares every one of its wires with routes that
@@ -53,9 +65,13 @@ None.
   amplifier that they share. A route that has to move is silent while its new path is set up.
 - Nodes that no route uses are muted and turned off.
 - A lost command is sent up to three times in all.
-- A step of the search's budget is one route or one wire that's tried. Four tenths of the steps go
-  to the requests in their given order, with the playing ones first, and half to other orders. The
-  last tenth, rounded down, goes to the search that a newly opened driver would make with it.
+- A step of the search's budget is one route or one wire that's tried. The essential requests may use
+  them all. Four tenths go to their given order, with the playing ones first, and half to other
+  orders. The last tenth, rounded down, goes to the search that a newly opened driver would make
+  with it.
+- Requests with priorities share the steps that the essential ones leave, so that a hard one can't
+  use up those of the ones behind it. One that's playing as asked needs none to stay where it is.
+  Rivals are looked for last.
 - If a routing moves playing routes, the steps that are left go to keeping each one that can stay.
   If those run out, that routing is used as it is. Unless another order had to be tried, routes
-  whose volume isn't changing have first call on staying, and then earlier requests.
+  whose volume isn't changing have first call on staying, and then those that are ahead.
