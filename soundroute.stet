@@ -10,15 +10,16 @@ import ./core/link
 import ./core/registers { Feeds, feeds_after }
 import ./core/requests {
   are_allowed, carries_only, check_all, explain, fallbacks_give_way, replaced_fallbacks,
-  request_between, routes_for,
+  request_between, route_for, routes_for,
 }
 import ./core/routing { Routing, complete_routing_is_a_goal }
 import ./core/safety
 import ./core/search
 import ./core/sequence { feeds_after_all, is_quiet_step, plays_part_of, writes_between }
-import ./core/sets { members, only }
+import ./core/sets { has, members, only }
 import ./core/sockets { Sockets }
-import ./core/wiring { is_complete }
+import ./core/states
+import ./core/wiring { carries, is_complete }
 import ./protocol { Link, Node }
 
 pub type ChipError = link.ChipError
@@ -28,6 +29,8 @@ pub type Ohms = headsets.Ohms
 pub type Plug = headsets.Plug
 pub type Reason = requests.Reason
 pub type Request = requests.Request
+pub type State = states.State
+pub type Status = states.Status
 pub type Unmet = requests.Unmet
 pub type Write = registers.Write
 
@@ -102,6 +105,38 @@ pub fn Driver.nodes(self) -> [NodeInfo] { @chip.layout.nodes }
 // What was in the socket of an earphone or a microphone node when it was last measured. It's none
 // for any other node.
 pub fn Driver.plug(self, node: Node) -> Plug? { @sockets.plug(try @nodes().get(node)?.socket) }
+
+// What each standing request is doing, in the list's order.
+pub fn Driver.states(self) -> List<Status> uses nothing {
+  claim result.size == @standing.size and every i, status in result {
+    status.request == @standing[i] and @is_truthful(status.request, status.state)
+  }
+
+  @standing.map(request => Status { request, state: @state_of(request) })
+}
+
+// The state agrees with the driver's record of the chip and its plugs.
+spec fn Driver.is_truthful(self, request: Request, state: State) -> Bool {
+  is_heard = carries(@chip.layout, @chip.registers.feeds, request.source, request.output)
+  is_due = requests.is_due(request, @chip.layout, @sockets)
+  match state {
+    :unknown => not @is_settled
+    :playing => @is_settled and is_heard
+    :waiting => @is_settled and not is_heard and not is_due
+    :pending => @is_settled and not is_heard and is_due
+  }
+}
+
+fn Driver.state_of(self, request: Request) -> State {
+  claim if are_ends(@chip.layout, request.source, request.output) { @is_truthful(request, result) }
+
+  if not @is_settled { return :unknown }
+  if has(safety.upstream(@chip.registers.feeds, only(request.output)), request.source) {
+    return :playing
+  }
+
+  if route_for(request, @chip.layout, @sockets) is none { :waiting } else { :pending }
+}
 
 // Replaces all of the standing requests with these, and returns the writes that it took. If they
 // can't all be met, it fails with Unmet, and the old ones stand. They go on playing, apart from any

@@ -97,7 +97,7 @@ pub fn check_all(requests: [Request], layout: Layout, separate: Separations) fai
 }
 
 // Both of the request's ends are ready, and if it's a fallback, nothing is plugged in in its place.
-spec fn is_due(request: Request, layout: Layout, sockets: Sockets) -> Bool {
+pub spec fn is_due(request: Request, layout: Layout, sockets: Sockets) -> Bool {
   (if request.fallback_for is some(node) { sockets.contact(layout, node) is :vacant })
     and sockets.contact(layout, request.source) is :ready(_)
     and sockets.contact(layout, request.output) is :ready(_)
@@ -128,14 +128,19 @@ pub fn routes_for(requests: [Request], layout: Layout, sockets: Sockets) -> List
 
   var routes = List<Route>()
   for request in requests {
-    Request { source, output, attenuation, fallback_for, .. } = request
-    if fallback_for is some(node) and sockets.contact(layout, node) is not :vacant { continue }
-    if sockets.contact(layout, source) is not :ready(_) { continue }
-    :ready(extra) = sockets.contact(layout, output) else continue
-    routes.push(Route { source, output, attenuation: u16(attenuation) + u16(extra) })
+    if route_for(request, layout, sockets) is some(route) { routes.push(route) }
   }
 
   routes
+}
+
+// Returns none if the request isn't due.
+pub fn route_for(request: Request, layout: Layout, sockets: Sockets) -> Route? {
+  Request { source, output, attenuation, fallback_for, .. } = request
+  if fallback_for is some(node) and sockets.contact(layout, node) is not :vacant { return none }
+  if sockets.contact(layout, source) is not :ready(_) { return none }
+  :ready(extra) = sockets.contact(layout, output) else return none
+  Route { source, output, attenuation: u16(attenuation) + u16(extra) }
 }
 
 // Returns the ends of the fallbacks whose contacts aren't vacant.
