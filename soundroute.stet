@@ -4,12 +4,13 @@
 pub module
 
 import ./core/chip { Chip }
+import ./core/demand
 import ./core/headsets
 import ./core/layout { are_ends }
 import ./core/link
 import ./core/registers { Feeds, feeds_after }
 import ./core/requests {
-  are_allowed, carries_only, check_all, explain, fallbacks_give_way, replaced_fallbacks,
+  are_allowed, carries_only, check_all, explain, fallbacks_give_way, replaced_fallbacks, reason_for,
   request_between, route_for, routes_for,
 }
 import ./core/routing { Routing, complete_routing_is_a_goal }
@@ -24,9 +25,11 @@ import ./protocol { Link, Node }
 
 pub type ChipError = link.ChipError
 pub type Headset = headsets.Headset
+pub type Hold = states.Hold
 pub type NodeInfo = layout.NodeInfo
 pub type Ohms = headsets.Ohms
 pub type Plug = headsets.Plug
+pub type Priority = demand.Priority
 pub type Reason = requests.Reason
 pub type Request = requests.Request
 pub type State = states.State
@@ -42,8 +45,8 @@ pub data Options {
   // The models to recognize. Nothing is routed to or from any other plug.
   headsets: List<Headset> = headsets.common_headsets,
 
-  // The most routes and wires that one search may try. Whatever a newly opened driver meets with a
-  // tenth of this is met whatever is playing.
+  // The most routes and wires that one call may try. Essential requests have first call on them,
+  // and those that a newly opened driver meets with a tenth of this are met whatever is playing.
   max_steps: Size = 50_000,
 }
 
@@ -123,7 +126,7 @@ spec fn Driver.is_truthful(self, request: Request, state: State) -> Bool {
     :unknown => not @is_settled
     :playing => @is_settled and is_heard
     :waiting => @is_settled and not is_heard and not is_due
-    :pending => @is_settled and not is_heard and is_due
+    :held(_) | :pending => @is_settled and not is_heard and is_due
   }
 }
 
@@ -135,12 +138,14 @@ fn Driver.state_of(self, request: Request) -> State {
     return :playing
   }
 
-  if route_for(request, @chip.layout, @sockets) is none { :waiting } else { :pending }
+  route = route_for(request, @chip.layout, @sockets) else return :waiting
+  held = @routing.held.first_where(held => held.route == route) else return :pending
+  :held(Hold { reason: reason_for(held.obstacle) })
 }
 
-// Replaces all of the standing requests with these, and returns the writes that it took. If they
-// can't all be met, it fails with Unmet, and the old ones stand. They go on playing, apart from any
-// that a change of plug has ended.
+// Replaces all of the standing requests with these, and returns the writes that it took. One with a
+// priority is held if it doesn't fit. If the essential ones can't all be met, it fails with Unmet,
+// and the old ones stand. They go on playing, apart from any that a change of plug has ended.
 pub fn Driver.request(edit self, wanted: [Request]) -> ignorable List<Write> fails ChipError | Unmet
     uses Link {
   claim if succeeds { @standing == wanted and @is_settled }
@@ -154,9 +159,9 @@ pub fn Driver.request(edit self, wanted: [Request]) -> ignorable List<Write> fai
 }
 
 // Call this when the chip raises its interrupt. It identifies what has been plugged in or pulled
-// out, routes the standing requests to suit, and returns the writes that it took. If they can't all
-// be met, it fails with Unmet. The routes of a headset that has gone then end, as do the
-// fallbacks for a contact that's no longer vacant, and the rest play on.
+// out, routes the standing requests to suit, and returns the writes that it took. If the essential
+// ones can't all be met, it fails with Unmet. The routes of a headset that has gone then end, as do
+// the fallbacks for a contact that's no longer vacant, and the rest play on.
 pub fn Driver.handle_interrupt(edit self) -> ignorable List<Write> fails ChipError | Unmet
     uses Link {
   claim @is_settled or fails ChipError
@@ -247,13 +252,15 @@ fn changed_sockets(sockets: u64) -> u64? {
   changed & sockets
 }
 
-// A route was made for the headset that was there, so it ends when that headset does.
+// A route was made for the headset that was there, so it ends when that headset does. Any change
+// of plug may also make room, so the reasons for holding routes no longer stand.
 fn Driver.measure(edit self, sockets: u64) {
   proved require not @is_settled
 
   for socket in members(sockets) {
     changed = @sockets.measure(@chip.layout, @options.headsets, socket)
     @routing.drop_ends(@chip.layout, changed)
+    if changed != 0 { @routing.held.clear() }
   }
 }
 

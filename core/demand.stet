@@ -3,8 +3,12 @@
 import ../protocol { Node, max_nodes }
 import ./sets { only }
 
-// The attenuation is how far below full volume the route plays, in dB.
-pub data Route { source: Node, output: Node, attenuation: u16 = 0 }
+// Higher wins.
+pub type Priority = Int where 1 <= it <= 255
+
+// The attenuation is how far below full volume the route plays, in dB. A route without a priority
+// is essential.
+pub data Route { source: Node, output: Node, attenuation: u16 = 0, priority: Priority? = none }
 
 pub type Demand {
   // The sources that each output wants, and the outputs that want each source.

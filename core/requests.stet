@@ -1,9 +1,10 @@
 // What a program asks the driver for, and why it may not get it.
 
 import ../protocol { Node, max_nodes }
-import ./demand { Route }
+import ./demand { Priority, Route }
 import ./layout { Layout, are_ends }
 import ./registers { Feeds }
+import ./routing { Obstacle }
 import ./safety { Separations }
 import ./search { Unplaced }
 import ./sets { has, only }
@@ -21,6 +22,10 @@ pub data Request {
 
   // An earphone or a microphone node. The request plays only while nothing is plugged into that.
   fallback_for: Node? = none,
+
+  // A request with a priority is held if it doesn't fit, and a higher one wins. One without is
+  // essential, so the call fails if it can't be met.
+  priority: Priority? = none,
 }
 
 pub table Reason    | words: Str {
@@ -103,10 +108,12 @@ pub spec fn is_due(request: Request, layout: Layout, sockets: Sockets) -> Bool {
     and sockets.contact(layout, request.output) is :ready(_)
 }
 
-// The route has the request's ends, and is turned down by just what that and its output ask for.
+// The route has the request's ends and priority, and is turned down by just what that and its
+// output ask for.
 spec fn is_route_for(route: Route, request: Request, layout: Layout, sockets: Sockets) -> Bool {
   route.source == request.source
     and route.output == request.output
+    and route.priority == request.priority
     and sockets.contact(layout, request.output) is :ready(extra)
     and route.attenuation == request.attenuation + extra
 }
@@ -136,11 +143,11 @@ pub fn routes_for(requests: [Request], layout: Layout, sockets: Sockets) -> List
 
 // Returns none if the request isn't due.
 pub fn route_for(request: Request, layout: Layout, sockets: Sockets) -> Route? {
-  Request { source, output, attenuation, fallback_for, .. } = request
+  Request { source, output, attenuation, fallback_for, priority, .. } = request
   if fallback_for is some(node) and sockets.contact(layout, node) is not :vacant { return none }
   if sockets.contact(layout, source) is not :ready(_) { return none }
   :ready(extra) = sockets.contact(layout, output) else return none
-  Route { source, output, attenuation: u16(attenuation) + u16(extra) }
+  Route { source, output, attenuation: u16(attenuation) + u16(extra), priority }
 }
 
 // Returns the ends of the fallbacks whose contacts aren't vacant.
@@ -164,14 +171,17 @@ pub fn request_between(requests: [Request], source: Node, output: Node) -> Reque
 
 // Names the request behind a route that the search couldn't place.
 pub fn explain(unplaced: Unplaced, requests: [Request]) -> Unmet {
-  request = request_between(requests, unplaced.route.source, unplaced.route.output)
-    else panic("every route comes from a request")
-  reason: Reason = match unplaced.obstacle {
-    :no_path => :no_path
-    :too_loud => :too_loud
-    :conflict => :conflict
-    :gave_up => :gave_up
-  }
+  Unmet { request: request_behind(unplaced.route, requests), reason: reason_for(unplaced.obstacle) }
+}
 
-  Unmet { request, reason }
+pub fn request_behind(route: Route, requests: [Request]) -> Request {
+  request_between(requests, route.source, route.output)
+    else panic("every route comes from a request")
+}
+
+pub table reason_for(obstacle: Obstacle) -> Reason {
+  :no_path  => :no_path
+  :too_loud => :too_loud
+  :conflict => :conflict
+  :gave_up  => :gave_up
 }

@@ -10,8 +10,17 @@ import ./sequence { is_goal }
 import ./sets { has, is_subset, lowest, members, only }
 import ./wiring { carries, carries_no_more, is_complete }
 
+pub type Obstacle = no_path | too_loud | conflict | gave_up
+
+// A route with a priority that was left out.
+pub data Held { route: Route, obstacle: Obstacle }
+
 // The default is silence.
-pub data Routing { flow: Flow = Flow.new(), notches: [Notch; max_nodes] = [0; max_nodes] }
+pub data Routing {
+  flow: Flow = Flow.new(),
+  notches: [Notch; max_nodes] = [0; max_nodes],
+  held: List<Held> = [],
+}
 
 pub fn Routing.joins(self, route: Route) -> Bool { @flow.joins(route.source, route.output) }
 pub fn Routing.path(self, route: Route) -> u64 { @flow.path(route.source, route.output) }

@@ -5,12 +5,14 @@
 // of a valid routing never breaks those rules, so a branch is dropped as soon as it does, and no
 // routing is missed unless the budget runs out.
 
+part priorities
+
 import ../protocol { Node, max_nodes }
 import ./demand { Demand, Route }
 import ./flow { Flow, second_toggle_undoes }
 import ./layout { Layout, are_ends }
 import ./registers { Feeds }
-import ./routing { Routing }
+import ./routing { Held, Obstacle, Routing }
 import ./safety { upstream }
 import ./sets { below, has, is_subset, lowest, members, only }
 import ./volume { can_balance, spread }
@@ -21,19 +23,18 @@ const other_orders = 16
 // How many of those may keep all of the playing routes ahead of the new ones.
 const gentle_orders = 4
 
-pub type Obstacle = no_path | too_loud | conflict | gave_up
-
 pub data Unplaced { route: Route, obstacle: Obstacle }
 
 // The routes and wires that a call has tried. This counts the work itself, and not the steps that
 // were charged for it.
 spec fn tries() -> Int { Search.survey.calls.size + Search.best_input.calls.size }
 
-// Returns a routing for all of the routes, whose ends have to be different pairs of a source and an
-// output. Those that `current` already has a path for are placed first, even if their volume is to
-// change, and try that path first, so they move only if nothing else works. A conflict names a
-// route that doesn't fit beside the others. That's one that is new or has a new volume, unless the
-// trouble is a route that was withdrawn.
+// Returns a routing for all of the essential routes, and as many of the others as fit. The routes'
+// ends have to be different pairs of a source and an output. Those that `current` already has a
+// path for are placed first, even if their volume is to change, and try that path first, so they
+// move only if nothing else works. A conflict names an essential route that doesn't fit beside the
+// others. That's one that is new or has a new volume, unless the trouble is a route that was
+// withdrawn or isn't essential.
 pub fn find(layout: Layout, routes: [Route], current: Routing, max_steps: Size) -> Routing
     fails Unplaced {
   proved require every route in routes { are_ends(layout, route.source, route.output) }
@@ -57,31 +58,42 @@ pub fn find(layout: Layout, routes: [Route], current: Routing, max_steps: Size) 
   claim tries() <= routes.size + max_steps
 
   demand = Demand(routes)
+  in_order = playing_first(routes, current)
   var search = Search {
     layout,
     demand,
-    routes: routes.sorted_by(route => (not current.joins(route), not current.plays(route))),
+    routes: in_order.filter(route => route.priority is none),
     previous: current.flow,
   }
 
   proof wiring.silence_is_on_course(layout, demand, search.flow)
-  for at, route in search.routes {
+  var optional = List<Route>(), held = List<Held>()
+  for at, route in in_order {
     // These first looks aren't charged to the budget.
     invariant tries() == at
 
-    survey = search.survey(route)
-    if not has(survey.reachable, route.output) { fail Unplaced { route, obstacle: :no_path } }
-    if survey.ranges[route.output] < route.attenuation {
-      fail Unplaced { route, obstacle: :too_loud }
+    if search.first_look(route) is some(obstacle) {
+      if route.priority is none { fail Unplaced { route, obstacle } }
+      held.push(Held { route, obstacle })
+    } else if route.priority is not none {
+      optional.push(route)
     }
   }
 
-  playing = routes.count(route => current.joins(route))
-  if search.place_all(routes, playing, max_steps) is some(unplaced) {
-    fail Unplaced { ..unplaced, route: route_to_blame(unplaced.route, routes, current) }
+  essential = routes.filter(route => route.priority is none)
+  playing = essential.count(route => current.joins(route))
+  if search.place_all(essential, playing, max_steps) is some(unplaced) {
+    fail Unplaced { ..unplaced, route: route_to_blame(unplaced.route, essential, current) }
   }
 
-  search.spare_bystanders(playing, max_steps)
+  if optional.is_empty() {
+    search.spare_bystanders(playing, max_steps)
+  } else {
+    // The sort is stable, so on a tie the playing routes stay ahead.
+    ranked = (essential + optional).sorted_by(rank)
+    held.append(search.place_optional(ranked, current, max_steps))
+  }
+
   proof wiring.carries_only_the_demand(layout, demand, search.flow)
 
   var steady: u64 = 0
@@ -93,7 +105,20 @@ pub fn find(layout: Layout, routes: [Route], current: Routing, max_steps: Size) 
   Routing {
     flow: search.flow,
     notches: spread(layout, search.flow, demand, steady, current.notches),
+    held,
   }
+}
+
+// Those that play at their volume go first, and then those that play at another.
+fn playing_first(routes: [Route], current: Routing) -> List<Route> {
+  routes.sorted_by(route => (not current.joins(route), not current.plays(route)))
+}
+
+// What stops a route even on a silent chip. The flow has to be silent.
+fn Search.first_look(self, route: Route) -> Obstacle? {
+  survey = @survey(route)
+  if not has(survey.reachable, route.output) { return :no_path }
+  if survey.ranges[route.output] < route.attenuation { :too_loud } else { none }
 }
 
 // The wires of the routes that aren't changing can also join one whose volume is. If that can't be
@@ -138,7 +163,8 @@ type Search {
   // Whether the flow came from a search that ignored what's playing.
   is_afresh: Bool = false,
 
-  // While a route is being moved back, this is the last answer, which the others keep to.
+  // While a route is being moved back or fitted in, this is the last answer, which the others keep
+  // to.
   guide: Flow = Flow.new(),
 }
   claim is_on_course(@layout, @demand, @flow)
@@ -306,6 +332,19 @@ fn Search.run(edit self, max_steps: Size) -> Obstacle? {
   claim tries() == @steps_taken - old @steps_taken
   claim @steps_taken <= old @steps_taken + max_steps
 
+  silence = Flow.new()
+  proof wiring.silence_is_on_course(@layout, @demand, silence)
+  @run_from(silence, max_steps)
+}
+
+// Adds the routes to those that `start` has, which stay where they are.
+fn Search.run_from(edit self, start: Flow, max_steps: Size) -> Obstacle? {
+  proved require is_on_course(@layout, @demand, start) and is_fed(@layout, start.feeds, 0)
+  claim if result is none { @is_whole() }
+  claim tries() <= max_steps
+  claim tries() == @steps_taken - old @steps_taken
+  claim @steps_taken <= old @steps_taken + max_steps
+
   @steps_left = max_steps
   @furthest = 0
   @squeezed.clear()
@@ -313,8 +352,7 @@ fn Search.run(edit self, max_steps: Size) -> Obstacle? {
     decreases @steps_left
     invariant @steps_taken + @steps_left == old @steps_taken + max_steps
 
-    @flow = Flow.new()
-    proof wiring.silence_is_on_course(@layout, @demand, @flow)
+    @flow = copy start
     is_done = @place_from(0) catch e {
       if e is :start_over { continue }
       return :gave_up
@@ -371,7 +409,9 @@ fn Search.place_from(edit self, start: Size) -> Bool fails Interruption {
 }
 
 // Sharing a mixer can join a later route's ends along with an earlier one's.
-fn Search.is_placed(self, at: Size) -> Bool { @flow.joins(@routes[at].source, @routes[at].output) }
+fn Search.is_placed(self, at: Size) -> Bool { @joins(@routes[at]) }
+
+fn Search.joins(self, route: Route) -> Bool { @flow.joins(route.source, route.output) }
 
 fn Search.walk(edit self, at: Size, is_trial: Bool = false) -> Bool fails Interruption {
   proved require @is_whole()

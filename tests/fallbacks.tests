@@ -10,44 +10,7 @@ import soundroute/station {
   office_headset, program, speaker, studio, studio_headphones, to_caller,
 }
 import ./desks { Path, left_without, pick }
-
-// A source, an output that it reaches, and its attenuation there.
-type Heard = (Node, Node, Int)
-
-shared type Listener {
-  chip: Simulator = station.chip(),
-
-  // What has played after every command since `listen` was called.
-  unbroken: List<Heard> = [],
-}
-
-Listener is Link {
-  fn exchange(edit self, command: u16) -> Link.exchange {
-    answer = @chip.run(command) else return :refused
-    now = @sound()
-    @unbroken.retain(heard => now.has(heard))
-    :answer(answer)
-  }
-}
-
-fn Listener.start_over(edit self, take parts: List<Part>) { @chip = Simulator.new(parts) }
-
-fn Listener.listen(edit self) { @unbroken = @sound() }
-
-fn Listener.sound(self) -> List<Heard> {
-  var sound = List<Heard>()
-  for node, part in @chip.parts {
-    if part.kind.role is not :output { continue }
-    for signal in @chip.signals(node) { sound.push((signal.source, node, signal.attenuation)) }
-  }
-
-  sound
-}
-
-// Just these routes play, none has had a break, and just this many nodes have power.
-fn Listener.plays_on(self, sound: [Heard], powered: Size) -> Bool {
-  @sound() == sound and @unbroken == sound and @chip.powered_count() == powered
-}
+import ./listener { Listener }
 
 with Link = Listener {}
 

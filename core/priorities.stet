@@ -1,0 +1,111 @@
+// Adds the routes that have priorities, once the essential ones are placed.
+//
+// The demand has every route, so a search for some of them may bring others along on a shared
+// mixer. A search that ends in a conflict has therefore ruled out every valid routing that has the
+// routes it was given. Between searches, the flow is a valid routing for the routes that play.
+
+part of search
+
+// Enough to place this many routes without much backtracking.
+fn short_run(routes: Size) -> Size { 100 + 10 * routes }
+
+// Essential routes have the lowest rank, and go first.
+fn rank(route: Route) -> Int {
+  if route.priority is some(priority) { 256 - priority } else { 0 }
+}
+
+// The flow has the essential routes. This adds what it can of the others, and returns the rest.
+fn Search.place_optional(
+  edit self,
+  ranked: [Route],
+  current: Routing,
+  max_steps: Size,
+) -> List<Held> {
+  // A quarter of the steps is kept for moving routes back.
+  refused = @admit_all(ranked, max_steps - (max_steps - @steps_taken) / 4)
+  @move_least(playing_first(ranked, current), max_steps)
+
+  // One that was given up on may have come along with a later one.
+  refused.filter(held => not @joins(held.route))
+}
+
+// Gives each route its turn, and returns those that were refused. Here and below, the limit is on
+// the steps that the whole call has taken.
+fn Search.admit_all(edit self, ranked: [Route], limit: Size) -> List<Held> {
+  var shares = Shares.new(limit - @steps_taken, ranked.count(route => route.priority is not none))
+  var held = List<Held>()
+  for at, route in ranked {
+    if route.priority is none { continue }
+
+    allowed = shares.next(limit - @steps_taken)
+    if @admit(route, ranked[..at], @steps_taken + allowed) is some(obstacle) {
+      held.push(Held { route, obstacle })
+    }
+  }
+
+  held
+}
+
+// Shares steps among searches that run in turn, so that hard ones can't use up those of the rest.
+// Half are divided equally, and each search may also take half of the steps that nobody owns.
+type Shares { own: Size, searches: Size }
+
+fn Shares.new(steps: Size, searches: Size) -> Shares {
+  Shares { own: if searches == 0 { 0 } else { steps / 2 / searches }, searches }
+}
+
+// How many of the steps that are left the next search may take.
+fn Shares.next(edit self, left: Size) -> Size {
+  @searches -= 1
+  if @searches == 0 { return left }
+  @own + (left - @own * (@searches + 1)) / 2
+}
+
+// Returns none if the route now plays. Most routes fit without moving any other.
+fn Search.admit(edit self, route: Route, ahead: [Route], limit: Size) -> Obstacle? {
+  if @joins(route) { return none }
+
+  found = copy @flow
+  @routes = [route]
+  if @run_from(found, min(short_run(1), limit - @steps_taken)) is none { return none }
+  @flow = found
+  @fit(route, ahead.filter(other => @joins(other)), limit)
+}
+
+// Looks for a routing that has the route and the others, which are playing. If it finds none, the
+// flow is as it was.
+//
+// A conflict is usually among a few routes, and is quick to show once they're at the front. So the
+// search begins with those that are in the route's way, and each short run that's stuck moves
+// another forward.
+fn Search.fit(edit self, route: Route, others: [Route], limit: Size) -> Obstacle? {
+  way = upstream(@layout.inputs, only(route.output)) & ~@layout.sources
+  @routes = [route] + others.sorted_by(other => @flow.path(other.source, other.output) & way == 0)
+  @guide = copy @flow
+
+  var steps = short_run(@routes.size)
+  loop {
+    is_last = steps >= limit - @steps_taken
+    obstacle = @run(min(steps, limit - @steps_taken))
+    if obstacle is not some(:gave_up) or is_last {
+      found = replace(edit @guide, Flow.new())
+      if obstacle is not none { @flow = found }
+      return obstacle
+    }
+
+    stuck = @routes.remove(@furthest)
+    @routes.insert(0, stuck)
+    steps += steps / 4
+  }
+}
+
+// The searches so far may have moved a route to make room for one that was later left out, or when
+// there was another way. Now that it's known which routes play, they're placed as essential ones
+// would be.
+fn Search.move_least(edit self, in_order: [Route], max_steps: Size) {
+  @routes = in_order.filter(route => @joins(route))
+  if not @routes.any(route => not @is_new(route) and @has_moved(route)) { return }
+
+  @is_afresh = not @run_again(max_steps - (max_steps - @steps_taken) / 2)
+  @spare_bystanders(@routes.count(route => not @is_new(route)), max_steps)
+}
