@@ -11,7 +11,7 @@ import ./core/link
 import ./core/registers { Feeds, feeds_after }
 import ./core/requests {
   are_allowed, carries_only, check_all, explain, fallbacks_give_way, replaced_fallbacks, reason_for,
-  request_between, route_for, routes_for,
+  request_behind, request_between, route_for, routes_for,
 }
 import ./core/routing { Routing, complete_routing_is_a_goal }
 import ./core/safety
@@ -140,7 +140,10 @@ fn Driver.state_of(self, request: Request) -> State {
 
   route = route_for(request, @chip.layout, @sockets) else return :waiting
   held = @routing.held.first_where(held => held.route == route) else return :pending
-  :held(Hold { reason: reason_for(held.obstacle) })
+  :held(Hold {
+    reason: reason_for(held.obstacle),
+    rival: held.rival.map(rival => request_behind(rival, @standing)),
+  })
 }
 
 // Replaces all of the standing requests with these, and returns the writes that it took. One with a

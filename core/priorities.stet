@@ -21,12 +21,12 @@ fn Search.place_optional(
   current: Routing,
   max_steps: Size,
 ) -> List<Held> {
-  // A quarter of the steps is kept for moving routes back.
+  // A quarter of the steps is kept for moving routes back, and then for naming rivals.
   refused = @admit_all(ranked, max_steps - (max_steps - @steps_taken) / 4)
   @move_least(playing_first(ranked, current), max_steps)
 
   // One that was given up on may have come along with a later one.
-  refused.filter(held => not @joins(held.route))
+  @with_rivals(refused.filter(held => not @joins(held.route)), ranked, max_steps)
 }
 
 // Gives each route its turn, and returns those that were refused. Here and below, the limit is on
@@ -108,4 +108,46 @@ fn Search.move_least(edit self, in_order: [Route], max_steps: Size) {
 
   @is_afresh = not @run_again(max_steps - (max_steps - @steps_taken) / 2)
   @spare_bystanders(@routes.count(route => not @is_new(route)), max_steps)
+}
+
+// Names the rival of each conflict that there are steps for.
+fn Search.with_rivals(
+  edit self,
+  take held: List<Held>,
+  ranked: [Route],
+  limit: Size,
+) -> List<Held> {
+  var shares = Shares.new(limit - @steps_taken, held.count(each => each.obstacle is :conflict))
+  for edit each in held {
+    if each.obstacle is not :conflict { continue }
+
+    at = ranked.find(each.route) else panic("a held route is ranked")
+    ahead = ranked[..at].filter(other => @joins(other))
+    each.rival = @find_rival(each.route, ahead, @steps_taken + shares.next(limit - @steps_taken))
+  }
+
+  held
+}
+
+// Returns the first of the routes `ahead` at which this one stops fitting, or none if the steps run
+// out. The route has to fit alone, and not with all of them. The flow stays as it is.
+fn Search.find_rival(edit self, route: Route, ahead: [Route], limit: Size) -> Route? {
+  found = copy @flow
+
+  // The route doesn't fit with those up to and including the suspect.
+  var suspect = ahead.size - 1
+  while suspect > 0 {
+    obstacle = @fit(route, ahead[..suspect], limit)
+    @flow = copy found
+    if obstacle is none { break }
+    if obstacle is not some(:conflict) { return none }
+
+    // The search never got to the other routes, so the conflict is among these.
+    involved = Demand(@routes[..@furthest + 1])
+    suspect = ahead[..suspect].find_last_where(
+      other => has(involved.sources_of[other.output], other.source)
+    ) else panic("a route that passed its first look fits alone")
+  }
+
+  ahead[suspect]
 }

@@ -12,8 +12,8 @@ import ./wiring { carries, carries_no_more, is_complete }
 
 pub type Obstacle = no_path | too_loud | conflict | gave_up
 
-// A route with a priority that was left out.
-pub data Held { route: Route, obstacle: Obstacle }
+// A route with a priority that was left out. Only a conflict has a rival.
+pub data Held { route: Route, obstacle: Obstacle, rival: Route? = none }
 
 // The default is silence.
 pub data Routing {

@@ -17,14 +17,21 @@ pub type State =
   // The link or the chip has failed, and no call has finished the change yet.
   | unknown
 
-// The reason is `no_path`, `too_loud`, `conflict` or `gave_up`.
-pub data Hold { reason: Reason }
+pub data Hold {
+  // This is `no_path`, `too_loud`, `conflict` or `gave_up`.
+  reason: Reason,
+
+  // Going in order through the playing requests ahead of it, the one at which it stops fitting.
+  // Only a conflict has one, and only if there were steps enough to find it.
+  rival: Request? = none,
+}
 
 State is Shown {
   fn text(self) -> Text {
     match self {
       :playing => "playing"
       :waiting => "waiting"
+      :held(Hold { rival: some(rival), .. }) => "held: it doesn't fit beside \"{rival.name}\""
       :held(hold) => "held: {hold.reason.words}"
       :pending => "pending"
       :unknown => "unknown"

@@ -70,6 +70,116 @@ fn started(requests: [Request]) -> Driver {
   driver
 }
 
+fn beaten_by(rival: Request) -> State { :held(Hold { reason: :conflict, rival }) }
+
+// Both screeners plug in, and then A swaps her headset and leaves.
+fn after_a_shift() -> Driver {
+  var driver = started(desk_list())
+  expect_states(driver, [:playing, :waiting, :waiting, :waiting, :playing, :playing])
+
+  only_b: List<State> = [:playing, :waiting, :waiting, :playing, :playing, beaten_by(b_talks)]
+  plug(edit driver, earphone_b, office_headset)
+  expect_states(driver, only_b)
+  expect "{driver.states()[5]}" == "\"the desk talks\" is held: it doesn't fit beside \"B talks\""
+
+  plug(edit driver, earphone_a, office_headset)
+  expect_states(driver, both_plugged_in(), extra: 9)
+
+  plug(edit driver, earphone_a, earbuds)
+  expect_states(driver, both_plugged_in(), extra: 18)
+
+  unplug(edit driver, earphone_a)
+  expect_states(driver, only_b)
+  driver
+}
+
+fn both_plugged_in() -> List<State> {
+  [:playing, :playing, :playing, beaten_by(a_talks), :waiting, :waiting]
+}
+
+test "the line goes to the microphone with the highest priority, and the show is never muted" {
+  _ = after_a_shift()
+  expect Link.unbroken == [heard(show)]
+}
+
+test "a held request still stands, and states are unknown while the link is down" {
+  var driver = after_a_shift()
+  (states, writes) = (driver.states(), Link.writes)
+  expect driver.keep_separate(desk_microphone, to_caller) fails SeparationError.still_requested(
+    request
+  ) and request == desk_talks
+
+  driver.keep_separate(caller, studio)
+  expect driver.request(desk_list() + [wish("on air", caller, studio, 6, 1)]) fails Unmet {
+    reason: :declared_separate,
+    ..,
+  }
+
+  expect Link.writes == writes and driver.states() == states
+
+  for _ in 0..3 { Link.exchange.answer_next(:lost) }
+  expect plug(edit driver, earphone_a, office_headset) fails ChipError.no_answer
+  expect driver.states().map(status => status.state) == List.filled(6, State.unknown)
+
+  driver.handle_interrupt()
+  expect_states(driver, both_plugged_in(), extra: 9)
+}
+
+test "on a tie the playing request keeps the line, even at a new volume" {
+  equal = Request { ..b_talks, priority: 5 }
+  var driver = started(desk_list([equal]))
+  plug(edit driver, earphone_b, office_headset)
+  Link.listen()
+  plug(edit driver, earphone_a, office_headset)
+  expect Link.unbroken.has(heard(equal))
+  expect_states(driver, [:playing, :playing, beaten_by(equal), :playing, :waiting, :waiting], 9)
+  expect driver.handle_interrupt().is_empty()
+
+  quieter = Request { ..equal, attenuation: 3 }
+  expect driver.request(desk_list([quieter])).all(write => write is :attenuate(_, _))
+  expect_states(driver, [:playing, :playing, beaten_by(quieter), :playing, :waiting, :waiting], 9)
+
+  higher = Request { ..a_talks, priority: 6 }
+  driver.request(desk_list([quieter, higher]))
+  expect_states(driver, [:playing, :playing, :playing, beaten_by(higher), :waiting, :waiting], 9)
+}
+
+test "a swapped headset's route counts as not playing in a tie" {
+  var driver = started(desk_list([Request { ..b_talks, priority: 5 }]))
+  plug(edit driver, earphone_b, office_headset)
+  plug(edit driver, earphone_a, office_headset)
+  plug(edit driver, earphone_b, earbuds)
+  expect_states(driver, both_plugged_in(), extra: 9)
+}
+
+// These take both mixers.
+fn two_mixes() -> List<Request> {
+  [speaker, earphone_a].flat_map(
+    output => [caller, program].map(source => wish("{source} to {output}", source, output, 6, none))
+  )
+}
+
+test "a request plays if one that's behind it lets it share a mixer" {
+  Link.chip.plug(earphone_a, studio_headphones)
+  five = two_mixes() + [wish("on air", caller, studio, 6, 9)]
+  var driver = started(five)
+  expect_states(driver, [:playing, :playing, :playing, :playing, beaten_by(five[3])])
+
+  driver.request(five + [Request { ..show, priority: 1 }])
+  expect_states(driver, List.filled(6, State.playing))
+}
+
+test "on a tie a request that plays as asked goes ahead of one whose volume changes" {
+  Link.chip.plug(earphone_a, office_headset)
+  second = wish("A hears the show", program, earphone_a, 12, 5)
+  var driver = started([a_listens, second, show])
+  expect_states(driver, [:playing, :playing, :playing], extra: 9)
+
+  driver.request([Request { ..a_listens, attenuation: 40 }, second, show])
+  expect_states(driver, [beaten_by(second), :playing, :playing], extra: 9)
+  expect Link.unbroken == [heard(show), heard(second, 9)]
+}
+
 test "a headset that's held as too loud doesn't bring its fallback back" {
   var driver = started(desk_list([Request { ..a_listens, attenuation: 80 }]))
   plug(edit driver, earphone_a, earbuds)
@@ -127,12 +237,7 @@ test "a malformed request refuses the whole list, whatever its priority" {
 
 test "essential requests may need one with a priority to complete a shared mix" {
   Link.chip.plug(earphone_a, studio_headphones)
-  mixes = [speaker, earphone_a].flat_map(output => [
-    wish("caller", caller, output, 6, none),
-    wish("program", program, output, 6, none),
-  ])
-
-  essential = mixes + [wish("on air", caller, studio, 6, none)]
+  essential = two_mixes() + [wish("on air", caller, studio, 6, none)]
   var driver = Driver.open()
   expect driver.request(essential) fails Unmet { reason: :conflict, .. }
   driver.request(essential + [Request { ..show, priority: 1 }])
