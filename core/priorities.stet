@@ -2,7 +2,9 @@
 //
 // The demand has every route, so a search for some of them may bring others along on a shared
 // mixer. A search that ends in a conflict has therefore ruled out every valid routing that has the
-// routes it was given. Between searches, the flow is a valid routing for the routes that play.
+// routes it was given. Between searches, the flow is a valid routing for the routes that have had
+// their turn and play. It also has the later ones that can stay where they are, so that a new route
+// looks for room beside them before it takes theirs.
 
 part of search
 
@@ -21,16 +23,68 @@ fn Search.place_optional(
   current: Routing,
   max_steps: Size,
 ) -> List<Held> {
+  @make_way_for_playing(ranked, max_steps)
+
   // A quarter of the steps is kept for moving routes back, and then for naming rivals.
   refused = @admit_all(ranked, max_steps - (max_steps - @steps_taken) / 4)
   @move_least(playing_first(ranked, current), max_steps)
+  @restore_all(ranked)
 
   // One that was given up on may have come along with a later one.
   @with_rivals(refused.filter(held => not @joins(held.route)), ranked, max_steps)
 }
 
-// Gives each route its turn, and returns those that were refused. Here and below, the limit is on
-// the steps that the whole call has taken.
+// The essential routes were placed with no regard for the others. If they've taken a playing one's
+// path, this tries to place them beside it instead. Here and below, the limit is on the steps that
+// the whole call has taken.
+fn Search.make_way_for_playing(edit self, ranked: [Route], limit: Size) {
+  @restore_all(ranked)
+  if not ranked.any(route => not @is_new(route) and @has_moved(route)) { return }
+
+  found = copy @flow
+  @flow = Flow.new()
+  @restore_all(ranked)
+  if not @add_beside(ranked.filter(route => route.priority is none), limit) { @flow = found }
+}
+
+fn Search.restore_all(edit self, routes: [Route]) {
+  for route in routes {
+    if not @is_new(route) and not @joins(route) { @restore(route) }
+  }
+}
+
+// Puts a route that was playing on its old path, if that fits beside the flow as it is. There's no
+// choice to try, so this takes no steps, and works when none are left.
+fn Search.restore(edit self, route: Route) {
+  found = copy @flow
+  path = @previous.path(route.source, route.output)
+  var node = route.output
+  while not @flow.joins(route.source, node) {
+    inputs = @choices(node) & @previous.feeds[node] & path
+    if inputs == 0 { break }
+
+    input = lowest(inputs)
+    if not has(@flow.feeds[node], input) {
+      if not @may_connect(input, node) { break }
+      @flow.toggle(input, node)
+    }
+
+    node = input
+  }
+
+  if not @joins(route) or not can_balance(@layout, @flow, @demand) { @flow = found }
+}
+
+// Makes a short search for the routes that moves no other. If it fails, the flow is as it was.
+fn Search.add_beside(edit self, take routes: List<Route>, limit: Size) -> Bool {
+  found = copy @flow
+  @routes = routes
+  if @run_from(found, min(short_run(@routes.size), limit - @steps_taken)) is none { return true }
+  @flow = found
+  false
+}
+
+// Gives each route its turn, and returns those that were refused.
 fn Search.admit_all(edit self, ranked: [Route], limit: Size) -> List<Held> {
   var shares = Shares.new(limit - @steps_taken, ranked.count(route => route.priority is not none))
   var held = List<Held>()
@@ -38,7 +92,7 @@ fn Search.admit_all(edit self, ranked: [Route], limit: Size) -> List<Held> {
     if route.priority is none { continue }
 
     allowed = shares.next(limit - @steps_taken)
-    if @admit(route, ranked[..at], @steps_taken + allowed) is some(obstacle) {
+    if @admit(ranked, at, @steps_taken + allowed) is some(obstacle) {
       held.push(Held { route, obstacle })
     }
   }
@@ -62,14 +116,13 @@ fn Shares.next(edit self, left: Size) -> Size {
 }
 
 // Returns none if the route now plays. Most routes fit without moving any other.
-fn Search.admit(edit self, route: Route, ahead: [Route], limit: Size) -> Obstacle? {
-  if @joins(route) { return none }
+fn Search.admit(edit self, ranked: [Route], at: Size, limit: Size) -> Obstacle? {
+  route = ranked[at]
+  if @joins(route) or @add_beside([route], limit) { return none }
 
-  found = copy @flow
-  @routes = [route]
-  if @run_from(found, min(short_run(1), limit - @steps_taken)) is none { return none }
-  @flow = found
-  @fit(route, ahead.filter(other => @joins(other)), limit)
+  obstacle = @fit(route, ranked[..at].filter(other => @joins(other)), limit)
+  if obstacle is none { @restore_all(ranked) }
+  obstacle
 }
 
 // Looks for a routing that has the route and the others, which are playing. If it finds none, the

@@ -38,3 +38,62 @@ test "of 402 requests, 401 play, and the other's rival is named" with Link = mes
 
   expect driver.handle_interrupt().is_empty() and states_of(driver) == expected
 }
+
+// Each of the first `seats` sources needs a bus to reach its output, and any bus will do. The next
+// source is wired straight to the last `easy` outputs.
+fn crossbar(seats: Size, buses: Size, easy: Size = 0) -> Simulator {
+  Simulator.new(
+    List.filled(seats + 1, Part { kind: :playback })
+      + List.filled(buses, Part { kind: :selector, inputs: nodes(0, seats) })
+      + List.filled(seats, Part { kind: :selector, inputs: nodes(seats + 1, buses) })
+      + nodes(seats + 1 + buses, seats).map(input => Part { kind: :line_out, inputs: [input] })
+      + List.filled(easy, Part { kind: :line_out, inputs: [seats] })
+  )
+}
+
+const gave_up = State.held(Hold { reason: :gave_up })
+
+// Showing that an eleventh seat doesn't fit on ten buses takes millions of steps.
+test "hard requests are given up, and leave steps for the easy ones behind them"
+    with Link = crossbar(15, 10, easy: 8) {
+  set_time_limit(120s)
+  (first_ten, max_steps): (Priority?, Size) = (each(some(9), none), each(500, 5000))
+  seats = nodes(0, 15).map(seat => wish(seat, 41 + seat, if seat < 10 { first_ten } else { 8 }))
+  var driver = Driver.open(Options { max_steps })
+  driver.request(nodes(56, 8).map(output => wish(15, output, 1)) + seats)
+  expected = List.filled(18, State.playing) + List.filled(5, gave_up)
+  expect states_of(driver) == expected
+  expect driver.handle_interrupt().is_empty() and states_of(driver) == expected
+}
+
+test "routes that were added over many calls play on, though one call couldn't place them all"
+    with Link = crossbar(15, 10, easy: 8) {
+  var driver = Driver.open(Options { max_steps: 12 })
+  var requests = List<Request>()
+  for seat in 0..10 {
+    requests.push(wish(seat, 41 + seat, 1))
+    driver.request(requests)
+  }
+
+  expect states_of(driver) == List.filled(10, State.playing)
+
+  // This one would win a bus if there were steps to find that out.
+  expect driver.request(requests + [wish(10, 51, 2), wish(11, 52, 2)]).is_empty()
+  expect states_of(driver) == List.filled(10, State.playing) + [gave_up, gave_up]
+}
+
+test "whatever the budget, a new request doesn't take a playing one's bus while another is free"
+    with Link = crossbar(5, 5) {
+  set_time_limit(120s)
+  priority: Priority? = each(some(9), none)
+  var driver = Driver.open(Options { max_steps: each(8..40) })
+  var requests = List<Request>()
+  for seat in 0..4 {
+    requests.push(wish(seat, 16 + seat, 1))
+    driver.request(requests)
+  }
+
+  writes = driver.request(requests + [wish(4, 20, priority)])
+  expect not writes.any(write => write is :mute(_, _))
+  expect states_of(driver)[..4] == List.filled(4, State.playing)
+}
