@@ -4,7 +4,7 @@ import random
 import ../protocol { Node }
 import ../simulator { Part }
 import ./demand { Route }
-import ./routing { Routing }
+import ./routing { Held, Routing }
 import ./samples { layout_of, random_parts }
 import ./search { find }
 import ./sets
@@ -104,5 +104,124 @@ test "the search finds a routing just when there is one, and moves nothing needl
 
     playing = routes
     current = found
+  }
+}
+
+// The paths that reach the outputs in one setting of a chip.
+type Paths = List<List<Node>>
+
+fn is_path_of(path: [Node], route: Route) -> Bool {
+  path[0] == route.source and path.last() == route.output
+}
+
+fn all_settings(parts: [Part]) -> List<Paths> {
+  outputs =
+    List<Node>.filled_by(parts.size, node => node).filter(node => parts[node].kind.role is :output)
+  wirings = combinations(parts.map(settings_of))
+  Set.of(wirings.map(wiring => outputs.flat_map(node => paths_to(parts, wiring, node)))).keys()
+}
+
+// The settings that play some of the routes, each once and at its volume, and nothing else.
+fn valid_settings(parts: [Part], settings: [Paths], routes: [Route]) -> List<Paths> {
+  notches = combinations(parts.map(part => List.filled_by(Int(part.range) + 1, notch => notch)))
+  settings.filter(paths => {
+    played = paths.filter_map(path => routes.first_where(route => is_path_of(path, route)))
+    Set.of(played).size == paths.size and notches.any(each => has_volumes(played, paths, each))
+  })
+}
+
+fn has_all(paths: Paths, routes: [Route]) -> Bool {
+  routes.all(route => paths.any(path => is_path_of(path, route)))
+}
+
+fn fits(valid: [Paths], routes: [Route]) -> Bool { valid.any(paths => has_all(paths, routes)) }
+
+fn has_same_ends(a: Route, b: Route) -> Bool { a.source == b.source and a.output == b.output }
+
+// The routes that have priorities, in the order that they have their turns.
+fn turns(routes: [Route], playing: [Route]) -> List<Route> {
+  var order = List<Route>()
+  for priority in reverse 1..=3 {
+    var as_asked = List<Route>(), at_another = List<Route>(), silent = List<Route>()
+    for route in routes.filter(route => route.priority == priority) {
+      match playing.first_where(other => has_same_ends(route, other)) {
+        some(other) if other.attenuation == route.attenuation => as_asked.push(route)
+        some(_) => at_another.push(route)
+        none => silent.push(route)
+      }
+    }
+
+    order.append(as_asked + at_another + silent)
+  }
+
+  order
+}
+
+// Why a route doesn't fit with those `ahead` of it that play.
+fn hold_for(route: Route, ahead: [Route], settings: [Paths], valid: [Paths]) -> Held {
+  if not fits(settings, [route]) { return Held { route, obstacle: :no_path } }
+  if not fits(valid, [route]) { return Held { route, obstacle: :too_loud } }
+
+  var beside: List<Route> = [route]
+  for rival in ahead {
+    beside.push(rival)
+    if not fits(valid, beside) { return Held { route, obstacle: :conflict, rival } }
+  }
+
+  panic("the route fits")
+}
+
+// Withdraws or changes up to three routes, or adds them anywhere in the list.
+fn edited(edit rng: random.Rng, take routes: List<Route>) -> List<Route> {
+  for _ in 0..=rng.below(3) {
+    priority: Int? = if rng.below(4) == 0 { none } else { 1 + rng.below(3) }
+    attenuation = u16(rng.below(2) * rng.below(3))
+    next = Route { source: rng.below(3), output: 7 + rng.below(3), attenuation, priority }
+    routes.retain(route => not has_same_ends(route, next))
+    if rng.below(6) > 0 { routes.insert(rng.below(routes.size + 1), next) }
+  }
+
+  routes
+}
+
+test "routes play, are held and move just as trying every setting says" (seed: u64) {
+  set_time_limit(120s)
+  var rng = random.new(seed)
+  parts = random_parts(edit rng, 3, 4, 3, 2)
+  (chip, settings) = (layout_of(parts), all_settings(parts))
+  var standing = List<Route>(), playing = List<Route>(), current = Routing {}
+  for _ in 0..16 {
+    routes = edited(edit rng, standing)
+    valid = valid_settings(parts, settings, routes)
+    var ahead = routes.filter(route => route.priority is none)
+    found = find(chip, routes, current, 50_000) catch e {
+      expect not fits(valid, ahead) and ahead.has(e.route) and e.obstacle != :gave_up
+      continue
+    }
+
+    var held = List<Held>()
+    for route in turns(routes, playing) {
+      if fits(valid, ahead + [route]) {
+        ahead.push(route)
+      } else {
+        held.push(hold_for(route, ahead, settings, valid))
+      }
+    }
+
+    expect found.held.size == held.size and held.all(each => found.held.has(each))
+    wiring = List.filled_by(parts.size, node => sets.members(found.flow.feeds[node]).list())
+    paths = try paths_for(parts, wiring, ahead)
+    expect has_volumes(ahead, paths, found.notches.map(notch => Int(notch)))
+
+    // No route that moved could have stayed, beside those that did.
+    old_paths = ahead.map(route => path_in(current, route)).filter(path => not path.is_empty())
+    stayed = old_paths.filter(path => paths.has(path))
+    for moved in old_paths.filter(path => not paths.has(path)) {
+      expect not valid.any(
+        other => has_all(other, ahead) and (stayed + [moved]).all(path => other.has(path))
+      )
+    }
+
+    (standing, playing, current) = (routes, ahead, found)
   }
 }
