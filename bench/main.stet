@@ -1,7 +1,7 @@
 // Times the driver on chips of the largest size, with the simulator's own work included.
 
 import random
-import soundroute { Driver, Request, Unmet }
+import soundroute { Driver, Hold, Request, Unmet }
 import soundroute/protocol { Link, Node }
 import soundroute/simulator { Part, Simulator }
 import ./tangles { random_setup, request, tangled_chip }
@@ -42,6 +42,30 @@ fn tangle_in_use(seed: u64) -> Case {
   Case { ..case, playing: random_setup(edit rng, case.parts) }
 }
 
+// Gives each request one of five priorities.
+fn with_priorities(seed: u64, case: Case) -> Case {
+  var rng = random.new(seed)
+  Case {
+    ..case,
+    requests: case.requests.map(each => Request { ..each, priority: 1 + rng.below(5) }),
+  }
+}
+
+// About the longest list there can be. Every output has to have the same mix, so if some volumes
+// are odd, most requests are held.
+fn one_mixer(odd_volumes: Size) -> Case {
+  parts = List.filled(31, Part { kind: :playback, range: 63 })
+    + [Part { kind: :mixer, inputs: nodes(0, 31) }]
+    + List.filled(32, Part { kind: :line_out, inputs: [31], range: 63 })
+  playing = nodes(0, 31).flat_map(source => nodes(32, 32).map(output => request(source, output, 9)))
+  var rng = random.new(1), requests = copy playing
+  for _ in 0..odd_volumes {
+    requests[rng.below(requests.size)].attenuation = u8(rng.below(9))
+  }
+
+  Case { parts, requests, playing }
+}
+
 // Returns how the request ended, and how long it took.
 fn run(case: Case) -> (Text, Duration) {
   with Link = Simulator.new(case.parts) {
@@ -54,7 +78,12 @@ fn run(case: Case) -> (Text, Duration) {
       return (copy unmet.reason.name, Clock.monotonic() - start)
     }
 
-    ("{writes.size} writes", Clock.monotonic() - start)
+    time = Clock.monotonic() - start
+    states = driver.states().map(status => status.state)
+    held = states.count(state => state is :held(_))
+    gave_up = states.count(state => state is :held(Hold { reason: :gave_up, .. }))
+    if held == 0 { return ("{writes.size} writes", time) }
+    (if gave_up == held { "gave_up" } else { "{held} held ({gave_up} given up)" }, time)
   }
 }
 
@@ -79,4 +108,15 @@ fn main() {
   report("16 routes through 15 buses", crossbar(15))
   report_all("tangles", List.filled_by(1000, seed => tangle(u64(seed))))
   report_all("changes of setup", List.filled_by(1000, seed => tangle_in_use(u64(seed))))
+
+  report("441 priorities through 21 mixers", with_priorities(0, full_mesh()))
+  report("16 priorities through 15 buses", with_priorities(0, crossbar(15)))
+  for odd in [0, 10, 500] {
+    report("992 priorities through a mixer, {odd} changed", with_priorities(0, one_mixer(odd)))
+  }
+
+  report_all(
+    "tangles with priorities",
+    List.filled_by(1000, seed => with_priorities(u64(seed), tangle(u64(seed)))),
+  )
 }

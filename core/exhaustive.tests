@@ -225,3 +225,47 @@ test "routes play, are held and move just as trying every setting says" (seed: u
     (standing, playing, current) = (routes, ahead, found)
   }
 }
+
+test "however few the steps, a route is only held for a true reason, and stays if it can" (
+  seed: u64,
+) {
+  set_time_limit(120s)
+  var rng = random.new(seed)
+  parts = random_parts(edit rng, 3, 4, 3, 2)
+  (chip, settings) = (layout_of(parts), all_settings(parts))
+  var standing = List<Route>(), playing = List<Route>(), current = Routing {}
+  for _ in 0..16 {
+    routes = edited(edit rng, standing)
+    valid = valid_settings(parts, settings, routes)
+    var ahead = routes.filter(route => route.priority is none)
+    found = find(chip, routes, current, rng.below(10 << rng.below(5))) catch e {
+      expect ahead.has(e.route) and (e.obstacle == :gave_up or not fits(valid, ahead))
+      continue
+    }
+
+    wiring = List.filled_by(parts.size, node => sets.members(found.flow.feeds[node]).list())
+    played = routes.filter(route => not found.held.any(held => held.route == route))
+    paths = try paths_for(parts, wiring, played)
+    expect has_volumes(played, paths, found.notches.map(notch => Int(notch)))
+    expect ahead.all(route => played.has(route))
+
+    for route in turns(routes, playing) {
+      held = found.held.first_where(held => held.route == route) else {
+        ahead.push(route)
+        continue
+      }
+
+      if held.obstacle is :gave_up {
+        // It couldn't have stayed, beside the others as they are.
+        old_path = path_in(current, route)
+        expect held.rival is none
+          and not valid.any(other => (paths + [old_path]).all(path => other.has(path)))
+      } else {
+        exact = hold_for(route, ahead, settings, valid)
+        expect held == exact or held == Held { ..exact, rival: none }
+      }
+    }
+
+    (standing, playing, current) = (routes, played, found)
+  }
+}

@@ -25,18 +25,22 @@ fn Search.place_optional(
 ) -> List<Held> {
   @make_way_for_playing(ranked, max_steps)
 
-  // A quarter of the steps is kept for moving routes back, and then for naming rivals.
-  refused = @admit_all(ranked, max_steps - (max_steps - @steps_taken) / 4)
-  @move_least(playing_first(ranked, current), max_steps)
+  // Each of these may use all that it's given, so it's given only part of what's left.
+  refused = @admit_all(ranked, @limit_keeping_a_quarter(max_steps))
+  has_conflict = refused.any(held => held.obstacle is :conflict)
+  limit = if has_conflict { @limit_keeping_a_quarter(max_steps) } else { max_steps }
+  @move_least(playing_first(ranked, current), limit)
   @restore_all(ranked)
 
   // One that was given up on may have come along with a later one.
   @with_rivals(refused.filter(held => not @joins(held.route)), ranked, max_steps)
 }
 
+// Here and below, a limit is on the steps that the whole call has taken.
+fn Search.limit_keeping_a_quarter(self, limit: Size) -> Size { limit - (limit - @steps_taken) / 4 }
+
 // The essential routes were placed with no regard for the others. If they've taken a playing one's
-// path, this tries to place them beside it instead. Here and below, the limit is on the steps that
-// the whole call has taken.
+// path, this tries to place them beside it instead.
 fn Search.make_way_for_playing(edit self, ranked: [Route], limit: Size) {
   @restore_all(ranked)
   if not ranked.any(route => not @is_new(route) and @has_moved(route)) { return }
@@ -155,12 +159,12 @@ fn Search.fit(edit self, route: Route, others: [Route], limit: Size) -> Obstacle
 // The searches so far may have moved a route to make room for one that was later left out, or when
 // there was another way. Now that it's known which routes play, they're placed as essential ones
 // would be.
-fn Search.move_least(edit self, in_order: [Route], max_steps: Size) {
+fn Search.move_least(edit self, in_order: [Route], limit: Size) {
   @routes = in_order.filter(route => @joins(route))
   if not @routes.any(route => not @is_new(route) and @has_moved(route)) { return }
 
-  @is_afresh = not @run_again(max_steps - (max_steps - @steps_taken) / 2)
-  @spare_bystanders(@routes.count(route => not @is_new(route)), max_steps)
+  @is_afresh = not @run_again(limit - (limit - @steps_taken) / 2)
+  @spare_bystanders(@routes.count(route => not @is_new(route)), limit)
 }
 
 // Names the rival of each conflict that there are steps for.

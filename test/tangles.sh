@@ -15,3 +15,7 @@ given_up() {
 
 test "$(given_up tangles)" -le 3
 test "$(given_up 'changes of setup')" -le 14
+test "$(given_up 'tangles with priorities')" -le 6
+
+# The longest lists are settled without running out of steps.
+test "$(grep -cE '^992 priorities .*: (0 writes|[0-9]+ held \(0 given up\))' "$folder/report")" -eq 3

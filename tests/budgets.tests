@@ -97,3 +97,12 @@ test "whatever the budget, a new request doesn't take a playing one's bus while 
   expect not writes.any(write => write is :mute(_, _))
   expect states_of(driver)[..4] == List.filled(4, State.playing)
 }
+
+test "a conflict has no rival if the steps run out before that's known" with Link = mesh() {
+  mixed = nodes(0, 20).map(source => wish(source, 41, 3))
+  var driver = Driver.open(Options { max_steps: 120 })
+  driver.request(mixed + [wish(1, 61, 2), wish(0, 61, 1)])
+  expect states_of(driver)
+    == List.filled(21, State.playing) + [State.held(Hold { reason: :conflict, rival: none })]
+  expect "{driver.states()[21]}" == "\"0 to 61\" is held: it doesn't fit beside the other routes"
+}
