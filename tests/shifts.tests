@@ -2,7 +2,7 @@
 // simulated chip after every command. The simulator itself panics at a click.
 
 import random
-import soundroute { ChipError, Driver, Request, Unmet }
+import soundroute { ChipError, Driver, Hold, Priority, Request, Unmet }
 import soundroute/protocol { Link, Node, Resistance }
 import soundroute/simulator { Signal, Simulator }
 import ./desks { Desk, Path, Plugs, Sound, any_plug, left_without, nothing, pick }
@@ -92,14 +92,20 @@ fn Bench.watch(edit self) {
 }
 
 // Adds, changes or withdraws one request.
-fn edited(edit rng: random.Rng, desk: Desk, requests: [Request]) -> List<Request> {
+fn edited(
+  edit rng: random.Rng,
+  desk: Desk,
+  requests: [Request],
+  with_priorities: Bool,
+) -> List<Request> {
   (source, output) = desk.random_ends(edit rng)
   others = requests.filter(request => request.source != source or request.output != output)
   if rng.below(4) == 0 { return copy others[min(1, others.size)..] }
 
   fallback_for: Node? = if rng.below(2) == 0 { none } else { pick(edit rng, desk.contacts()) }
-  others
-    + [Request { name: "any", source, output, attenuation: u8(6 * rng.below(4)), fallback_for }]
+  attenuation = u8(6 * rng.below(4))
+  priority: Priority? = if with_priorities { pick(edit rng, [none, 1, 1, 255]) } else { none }
+  others + [Request { name: "any", source, output, attenuation, fallback_for, priority }]
 }
 
 type Outcome = done | unmet | chip_failed
@@ -120,7 +126,12 @@ fn attempt(edit driver: Driver, requests: List<Request>?) -> Outcome {
 }
 
 // Makes one random move, and returns what a call of the driver should ask for, if that changes.
-fn make_move(edit rng: random.Rng, edit bench: Bench, edit driver: Driver) -> List<Request>? {
+fn make_move(
+  edit rng: random.Rng,
+  edit bench: Bench,
+  edit driver: Driver,
+  with_priorities: Bool = false,
+) -> List<Request>? {
   (source, output) = bench.desk.random_ends(edit rng)
   match rng.below(8) {
     0 | 1 => bench.plug(pick(edit rng, bench.desk.sockets()), pick(edit rng, any_plug))
@@ -137,7 +148,7 @@ fn make_move(edit rng: random.Rng, edit bench: Bench, edit driver: Driver) -> Li
       driver.allow(source, output)
       bench.separate.retain(pair => pair != (source, output))
     }
-    else => return edited(edit rng, bench.desk, driver.standing)
+    else => return edited(edit rng, bench.desk, driver.standing, with_priorities)
   }
 
   none
@@ -322,4 +333,80 @@ test "whatever a chip was left playing, opening it only takes sound away" (seed:
   }
 
   expect bench.sound().all(signals => signals.is_empty()) and bench.chip.powered_count() == 0
+}
+
+// Each state agrees with the plugs, and just the playing requests are heard, each at its volume.
+fn Bench.expect_true_states(self, driver: Driver, is_routed: Bool) {
+  states = driver.states()
+  expect states.map(status => status.request) == driver.standing
+  playing = states.filter(status => status.state is :playing).map(status => status.request)
+  expect @sound() == @desk.expected_sound(playing, @plugs)
+  for status in states {
+    request = status.request
+    is_due =
+      not @desk.is_replaced(request, @plugs) and @desk.signal_for(request, @plugs) is not none
+    expect match status.state {
+      :playing => is_due
+      :waiting => not is_due
+      :held(Hold { rival, .. }) => is_due
+        and is_routed
+        and request.priority is not none
+        and (rival is not some(other) or playing.has(other))
+      :pending => is_due and not is_routed
+      :unknown => false
+    }
+  }
+}
+
+test "through any shift with priorities and faults, the states say what's heard" (seed: u64) {
+  set_time_limit(120s)
+  var rng = random.new(seed), bench = Bench.random(edit rng), driver = open(edit bench)
+  sockets = bench.desk.sockets()
+  reading = commands_to_read(edit bench, edit driver)
+  var is_routed = true, has_failed = false
+  for _ in 0..60 {
+    plugs = sockets.map(socket => driver.plug(socket))
+    wanted = make_move(edit rng, edit bench, edit driver, with_priorities: true)
+    if rng.below(6) == 0 {
+      bench.fault = (pick(edit rng, [0, reading - 3]) + rng.below(10), pick(edit rng, Fault.all))
+    }
+
+    (states, before) = (driver.states(), bench.sound())
+    bench.commands = 0
+    bench.history.clear()
+    outcome = with Link = edit bench { attempt(edit driver, wanted) }
+    bench.fault = none
+    if outcome == :chip_failed {
+      expect driver.states().all(status => status.state is :unknown)
+      has_failed = true
+      continue
+    }
+
+    // This list was refused before it got to the chip.
+    if bench.commands == 0 {
+      expect driver.states() == states
+      continue
+    }
+
+    is_replugged = sockets.map(socket => driver.plug(socket)) != plugs
+    is_routed = outcome == :done or (is_routed and not is_replugged)
+    if outcome == :unmet and not is_replugged and not has_failed {
+      expect driver.states() == states
+    }
+
+    // A call that failed may have routed the list, or found a plug changed.
+    if outcome == :unmet and has_failed {
+      is_routed = not driver.states().any(status => status.state is :pending)
+    }
+
+    bench.expect_true_states(driver, is_routed)
+    after = bench.sound()
+    for sound in bench.history {
+      for i, signals in sound {
+        expect signals.all(signal => is_no_louder(signal, before[i] + after[i]))
+      }
+    }
+
+    has_failed = false
+  }
 }
