@@ -11,21 +11,23 @@ import soundroute/station {
 fn screening() -> List<Request> {
   [
     Request { name: "the show", source: program, output: studio, attenuation: 6 },
-    Request { name: "A listens", source: caller, output: earphone_a, attenuation: 6 },
-    Request { name: "A talks", source: microphone_a, output: to_caller },
-    Request { name: "B talks", source: microphone_b, output: to_caller },
+    Request { name: "A listens", source: caller, output: earphone_a, attenuation: 6, priority: 5 },
+    Request { name: "A talks", source: microphone_a, output: to_caller, priority: 5 },
+    Request { name: "B talks", source: microphone_b, output: to_caller, priority: 3 },
     Request {
       name: "the desk listens",
       source: caller,
       output: speaker,
       attenuation: 18,
       fallback_for: earphone_a,
+      priority: 1,
     },
     Request {
       name: "the desk talks",
       source: desk_microphone,
       output: to_caller,
       fallback_for: microphone_a,
+      priority: 1,
     },
   ]
 }
@@ -79,6 +81,7 @@ fn request(title: Str, edit driver: Driver, edit chip: Simulator, requests: [Req
     print_writes(driver.request(requests)) catch Unmet(unmet) { Console.print("  {unmet}") }
   }
 
+  print_states(driver)
   print_sound(chip)
 }
 
@@ -88,6 +91,7 @@ fn interrupt(title: Str, edit driver: Driver, edit chip: Simulator) {
     print_writes(driver.handle_interrupt()) catch Unmet(unmet) { Console.print("  {unmet}") }
   }
 
+  print_states(driver)
   print_sound(chip)
 }
 
@@ -95,6 +99,10 @@ fn print_writes(writes: [Write]) {
   Console.print(
     "  {writes.size.with_noun("write", "writes")}: {writes.map(write => "{write}").join(" ")}"
   )
+}
+
+fn print_states(driver: Driver) {
+  for status in driver.states() { Console.print("  {status}") }
 }
 
 fn print_sound(chip: Simulator) {
