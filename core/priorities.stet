@@ -16,6 +16,15 @@ fn rank(route: Route) -> Int {
   if route.priority is some(priority) { 256 - priority } else { 0 }
 }
 
+spec fn Search.are_on_chip(self, routes: [Route]) -> Bool {
+  every route in routes { are_ends(@layout, route.source, route.output) }
+}
+
+// Here and below, a limit is on the steps that the whole call has taken.
+spec fn Search.is_ready(self, routes: [Route], limit: Size) -> Bool {
+  @is_whole() and @are_on_chip(routes) and @steps_taken <= limit
+}
+
 // The flow has the essential routes. This adds what it can of the others, and returns the rest.
 fn Search.place_optional(
   edit self,
@@ -23,6 +32,11 @@ fn Search.place_optional(
   current: Routing,
   max_steps: Size,
 ) -> List<Held> {
+  proved require @is_ready(ranked, max_steps)
+  claim @is_whole() and @steps_taken <= max_steps
+  claim tries() == @steps_taken - old @steps_taken
+  claim terminates
+
   @make_way_for_playing(ranked, max_steps)
 
   // Each of these may use all that it's given, so it's given only part of what's left.
@@ -36,22 +50,30 @@ fn Search.place_optional(
   @with_rivals(refused.filter(held => not @joins(held.route)), ranked, max_steps)
 }
 
-// Here and below, a limit is on the steps that the whole call has taken.
 fn Search.limit_keeping_a_quarter(self, limit: Size) -> Size { limit - (limit - @steps_taken) / 4 }
 
 // The essential routes were placed with no regard for the others. If they've taken a playing one's
 // path, this tries to place them beside it instead.
 fn Search.make_way_for_playing(edit self, ranked: [Route], limit: Size) {
+  proved require @is_ready(ranked, limit)
+  claim @is_whole() and @steps_taken <= limit
+  claim tries() == @steps_taken - old @steps_taken
+  claim terminates
+
   @restore_all(ranked)
   if not ranked.any(route => not @is_new(route) and @has_moved(route)) { return }
 
   found = copy @flow
   @flow = Flow.new()
+  proof wiring.silence_is_on_course(@layout, @demand, @flow)
   @restore_all(ranked)
   if not @add_beside(ranked.filter(route => route.priority is none), limit) { @flow = found }
 }
 
 fn Search.restore_all(edit self, routes: [Route]) {
+  proved require @is_whole() and @are_on_chip(routes)
+  claim @is_whole()
+
   for route in routes {
     if not @is_new(route) and not @joins(route) { @restore(route) }
   }
@@ -60,27 +82,54 @@ fn Search.restore_all(edit self, routes: [Route]) {
 // Puts a route that was playing on its old path, if that fits beside the flow as it is. There's no
 // choice to try, so this takes no steps, and works when none are left.
 fn Search.restore(edit self, route: Route) {
+  proved require @is_whole() and are_ends(@layout, route.source, route.output)
+  claim @is_whole()
+
   found = copy @flow
+  if not @follow_old_path(route) or not can_balance(@layout, @flow, @demand) { @flow = found }
+}
+
+// Adds the wires of the route's old path, from its output back. It returns false at one that it
+// can't have.
+fn Search.follow_old_path(edit self, route: Route) -> Bool {
+  proved require @is_whole() and are_ends(@layout, route.source, route.output)
+  claim if result { @is_whole() }
+  claim terminates
+
   path = @previous.path(route.source, route.output)
   var node = route.output
+  proof wiring.walk_can_start(@layout, @demand, @flow, node)
   while not @flow.joins(route.source, node) {
+    invariant reaches_an_output(@layout, @flow, node) and is_fed(@layout, @flow.feeds, only(node))
+    decreases node
+
     inputs = @choices(node) & @previous.feeds[node] & path
-    if inputs == 0 { break }
+    if inputs == 0 { return false }
 
     input = lowest(inputs)
-    if not has(@flow.feeds[node], input) {
-      if not @may_connect(input, node) { break }
+    if has(@flow.feeds[node], input) {
+      proof wiring.old_wire_leads_on(@layout, @demand, @flow, input, node)
+    } else {
+      if not @may_connect(input, node) { return false }
+      spec was = @flow
       @flow.toggle(input, node)
+      proof wiring.new_wire_stays_on_course(@layout, @demand, was, @flow, input, node)
     }
 
     node = input
   }
 
-  if not @joins(route) or not can_balance(@layout, @flow, @demand) { @flow = found }
+  proof wiring.joined_node_is_fed(@layout, @demand, @flow, route.source, node)
+  true
 }
 
 // Makes a short search for the routes that moves no other. If it fails, the flow is as it was.
 fn Search.add_beside(edit self, take routes: List<Route>, limit: Size) -> Bool {
+  proved require @is_ready(routes, limit)
+  claim @is_whole() and @steps_taken <= limit
+  claim tries() == @steps_taken - old @steps_taken
+  claim terminates
+
   found = copy @flow
   @routes = routes
   if @run_from(found, min(short_run(@routes.size), limit - @steps_taken)) is none { return true }
@@ -90,9 +139,16 @@ fn Search.add_beside(edit self, take routes: List<Route>, limit: Size) -> Bool {
 
 // Gives each route its turn, and returns those that were refused.
 fn Search.admit_all(edit self, ranked: [Route], limit: Size) -> List<Held> {
+  proved require @is_ready(ranked, limit)
+  claim @is_whole() and @steps_taken <= limit
+  claim tries() == @steps_taken - old @steps_taken
+  claim terminates
+
   var shares = Shares.new(limit - @steps_taken, ranked.count(route => route.priority is not none))
   var held = List<Held>()
   for at, route in ranked {
+    invariant tries() == @steps_taken - old @steps_taken and @steps_taken <= limit
+
     if route.priority is none { continue }
 
     allowed = shares.next(limit - @steps_taken)
@@ -114,6 +170,11 @@ fn Shares.new(steps: Size, searches: Size) -> Shares {
 
 // How many of the steps that are left the next search may take.
 fn Shares.next(edit self, left: Size) -> Size {
+  require @searches > 0 and @own * @searches <= left
+
+  // It gets its own steps, and leaves those of the searches behind it.
+  claim @own <= result <= left - @own * @searches
+
   @searches -= 1
   if @searches == 0 { return left }
   @own + (left - @own * (@searches + 1)) / 2
@@ -121,10 +182,17 @@ fn Shares.next(edit self, left: Size) -> Size {
 
 // Returns none if the route now plays. Most routes fit without moving any other.
 fn Search.admit(edit self, ranked: [Route], at: Size, limit: Size) -> Obstacle? {
+  proved require @is_ready(ranked, limit)
+  claim @is_whole() and @steps_taken <= limit
+  claim tries() == @steps_taken - old @steps_taken
+  claim terminates
+
   route = ranked[at]
   if @joins(route) or @add_beside([route], limit) { return none }
 
-  obstacle = @fit(route, ranked[..at].filter(other => @joins(other)), limit)
+  ahead = ranked[..at].filter(other => @joins(other))
+  prove @are_on_chip(ahead) and are_ends(@layout, route.source, route.output)
+  obstacle = @fit(route, ahead, limit)
   if obstacle is none { @restore_all(ranked) }
   obstacle
 }
@@ -133,33 +201,63 @@ fn Search.admit(edit self, ranked: [Route], at: Size, limit: Size) -> Obstacle? 
 // flow is as it was.
 //
 // A conflict is usually among a few routes, and is quick to show once they're at the front. So the
-// search begins with those that are in the route's way, and each short run that's stuck moves
-// another forward.
+// route goes first, and then those that are in its way.
 fn Search.fit(edit self, route: Route, others: [Route], limit: Size) -> Obstacle? {
-  way = upstream(@layout.inputs, only(route.output)) & ~@layout.sources
-  @routes = [route] + others.sorted_by(other => @flow.path(other.source, other.output) & way == 0)
-  @guide = copy @flow
+  proved require @is_ready(others, limit)
+  proved require are_ends(@layout, route.source, route.output)
+  claim @is_whole() and @steps_taken <= limit
+  claim tries() == @steps_taken - old @steps_taken
+  claim terminates
 
-  var steps = short_run(@routes.size)
-  loop {
-    is_last = steps >= limit - @steps_taken
-    obstacle = @run(min(steps, limit - @steps_taken))
-    if obstacle is not some(:gave_up) or is_last {
-      found = replace(edit @guide, Flow.new())
-      if obstacle is not none { @flow = found }
-      return obstacle
-    }
+  way = upstream(@layout.inputs, only(route.output)) & ~@layout.sources
+  @routes = others.sorted_by(other => @flow.path(other.source, other.output) & way == 0)
+  prove @are_on_chip(@routes)
+  @routes.insert(0, route)
+  prove @are_on_chip(@routes)
+
+  found = copy @flow
+  @guide = copy found
+  obstacle = @run_in_rounds(limit - @steps_taken)
+  @guide = Flow.new()
+  if obstacle is not none { @flow = found }
+  obstacle
+}
+
+// Each run that's stuck moves that route to the front, and the next has a quarter more steps.
+fn Search.run_in_rounds(edit self, max_steps: Size) -> Obstacle? {
+  claim if result is none { @is_whole() }
+  claim tries() == @steps_taken - old @steps_taken
+  claim @steps_taken <= old @steps_taken + max_steps
+  claim terminates
+
+  var left = max_steps, steps = short_run(@routes.size)
+  while steps < left {
+    invariant tries() == @steps_taken - old @steps_taken
+    invariant @steps_taken + left <= old @steps_taken + max_steps and steps > 0
+    invariant @are_on_chip(@routes)
+    decreases left
+
+    obstacle = try @run(steps)
+    if obstacle is :conflict { return obstacle }
 
     stuck = @routes.remove(@furthest)
     @routes.insert(0, stuck)
+    left -= steps
     steps += steps / 4
   }
+
+  @run(left)
 }
 
 // The searches so far may have moved a route to make room for one that was later left out, or when
 // there was another way. Now that it's known which routes play, they're placed as essential ones
 // would be.
 fn Search.move_least(edit self, in_order: [Route], limit: Size) {
+  proved require @is_ready(in_order, limit)
+  claim @is_whole() and @steps_taken <= limit
+  claim tries() == @steps_taken - old @steps_taken
+  claim terminates
+
   @routes = in_order.filter(route => @joins(route))
   if not @routes.any(route => not @is_new(route) and @has_moved(route)) { return }
 
@@ -174,13 +272,20 @@ fn Search.with_rivals(
   ranked: [Route],
   limit: Size,
 ) -> List<Held> {
+  proved require @is_ready(ranked, limit)
+  claim @is_whole() and @steps_taken <= limit
+  claim tries() == @steps_taken - old @steps_taken
+  claim terminates
+
   var shares = Shares.new(limit - @steps_taken, held.count(each => each.obstacle is :conflict))
   for edit each in held {
+    invariant tries() == @steps_taken - old @steps_taken and @steps_taken <= limit
+
     if each.obstacle is not :conflict { continue }
 
     at = ranked.find(each.route) else panic("a held route is ranked")
     ahead = ranked[..at].filter(other => @joins(other))
-    each.rival = @find_rival(each.route, ahead, @steps_taken + shares.next(limit - @steps_taken))
+    each.rival = @find_rival(ranked[at], ahead, @steps_taken + shares.next(limit - @steps_taken))
   }
 
   held
@@ -189,11 +294,20 @@ fn Search.with_rivals(
 // Returns the first of the routes `ahead` at which this one stops fitting, or none if the steps run
 // out. The route has to fit alone, and not with all of them. The flow stays as it is.
 fn Search.find_rival(edit self, route: Route, ahead: [Route], limit: Size) -> Route? {
+  proved require @is_ready(ahead, limit)
+  proved require are_ends(@layout, route.source, route.output)
+  claim @is_whole() and @steps_taken <= limit
+  claim tries() == @steps_taken - old @steps_taken
+  claim terminates
+
   found = copy @flow
 
   // The route doesn't fit with those up to and including the suspect.
   var suspect = ahead.size - 1
   while suspect > 0 {
+    invariant tries() == @steps_taken - old @steps_taken and @steps_taken <= limit
+    decreases suspect
+
     obstacle = @fit(route, ahead[..suspect], limit)
     @flow = copy found
     if obstacle is none { break }

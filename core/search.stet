@@ -259,6 +259,7 @@ fn Search.spare_bystanders(edit self, playing: Size, max_steps: Size) {
   proved require @steps_taken <= max_steps and @is_whole()
   claim @is_whole()
   claim terminates
+  claim tries() == @steps_taken - old @steps_taken and @steps_taken <= max_steps
   claim tries() <= max_steps - old @steps_taken
 
   if @is_afresh { @move_back(max_steps) }

@@ -178,6 +178,9 @@ pub proof fn old_wire_leads_on(
   require is_on_course(layout, demand, flow) and has_bit(flow.feeds[node], input)
   require reaches_an_output(layout, flow, node) and is_fed(layout, flow.feeds, only(node))
   claim reaches_an_output(layout, flow, input) and is_fed(layout, flow.feeds, only(input))
+  claim input < node
+
+  prove has_bit(below(node), input)
 }
 
 pub proof fn joined_node_is_fed(
