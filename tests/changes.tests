@@ -89,3 +89,17 @@ test "what a new driver meets with a tenth of the budget is met whatever is play
     expect is_met(parts, playing, wanted, Options { max_steps })
   }
 }
+
+test "with priorities, a tenth of the budget is enough if it meets the essential ones" (seed: u64) {
+  set_time_limit(120s)
+  var rng = random.new(seed)
+  parts = if rng.below(4) == 0 { dense_chip() } else { tangled_chip(edit rng) }
+  var wanted = random_setup(edit rng, parts)
+  for edit each in wanted {
+    if rng.below(3) == 0 { each.priority = 1 + rng.below(3) }
+  }
+
+  max_steps = 500 + rng.below(3000)
+  if not is_met(parts, [], wanted, Options { max_steps: max_steps / 10 }) { return }
+  expect is_met(parts, random_setup(edit rng, parts), wanted, Options { max_steps })
+}
