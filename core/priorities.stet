@@ -100,6 +100,7 @@ fn Search.follow_old_path(edit self, route: Route) -> Bool {
   var node = route.output
   proof wiring.walk_can_start(@layout, @demand, @flow, node)
   while not @flow.joins(route.source, node) {
+    // As in `extend`, this node is the only loose end.
     invariant reaches_an_output(@layout, @flow, node) and is_fed(@layout, @flow.feeds, only(node))
     decreases node
 
