@@ -39,7 +39,8 @@
   the new plug gets what the old one did, or what a call that's under way was setting up for it.
 - One unmet essential request holds up the others. Each interrupt reports it again, and starts no
   other route, until there's room or the request is withdrawn.
-- Essential requests are also met if they only fit together with some that have priorities.
+- Essential requests are also met if they only fit together with some that have priorities. Their
+  search allows for that, so adding one with a priority can change whether a very hard list is met.
 - The request that the search names as unmet is an essential one that is new or has a new volume.
   It's only one that's playing as asked if it can't go on without a route that was withdrawn or that
   has a priority and a new volume, or the budget is too small to place the playing routes again.
@@ -69,9 +70,14 @@
   them all. Four tenths go to their given order, with the playing ones first, and half to other
   orders. The last tenth, rounded down, goes to the search that a newly opened driver would make
   with it.
-- Requests with priorities share the steps that the essential ones leave, so that a hard one can't
-  use up those of the ones behind it. One that's playing as asked needs none to stay where it is.
-  Rivals are looked for last.
+- Requests with priorities share three quarters of the steps that the essential ones leave. Half of
+  those are divided equally, and each request may also take half of what's spare, or the last one
+  all of it. So one can be given up though the call ends with steps left. One that's playing as
+  asked needs none to stay where it is.
+- What's left then goes to keeping routes where they were, and last to naming rivals. If there's a
+  conflict, a quarter of it is kept for rivals.
+- Each call tries a given-up request again, so an interrupt that finds no plug changed may start it,
+  and hold one that's behind it.
 - If a routing moves playing routes, the steps that are left go to keeping each one that can stay.
   If those run out, that routing is used as it is. Unless another order had to be tried, routes
   whose volume isn't changing have first call on staying, and then those that are ahead.

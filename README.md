@@ -10,7 +10,9 @@ Add the package with `stet add DIR radio/soundroute`. This program runs on a sim
 ```stet
 import radio/soundroute { Driver, Request }
 import radio/soundroute/protocol { Link }
-import radio/soundroute/station { caller, earphone_a, program, speaker, studio }
+import radio/soundroute/station {
+  caller, earphone_a, earphone_b, microphone_a, microphone_b, program, speaker, studio, to_caller,
+}
 
 fn main() {
   var chip = station.chip()
@@ -19,16 +21,27 @@ fn main() {
     driver.keep_separate(caller, studio)
     driver.request([
       Request { name: "show", source: program, output: studio, attenuation: 6 },
-      Request { name: "headset", source: caller, output: earphone_a },
+      Request { name: "A listens", source: caller, output: earphone_a, priority: 5 },
+      Request { name: "A talks", source: microphone_a, output: to_caller, priority: 5 },
+      Request { name: "B talks", source: microphone_b, output: to_caller, priority: 3 },
       Request { name: "desk", source: caller, output: speaker, fallback_for: earphone_a },
     ])
   }
 
-  // The call leaves the speaker, and plays in the earbuds at their own volume.
+  // The call leaves the speaker, and plays in A's earbuds. There's room for only one microphone.
   chip.plug(earphone_a, station.earbuds)
-  writes = with Link = edit chip { driver.handle_interrupt() }
-  Console.print("{writes}")
+  chip.plug(earphone_b, station.office_headset)
+  with Link = edit chip { driver.handle_interrupt() }
+  for status in driver.states() { Console.print("{status}") }
 }
+```
+
+```text
+"show" is playing
+"A listens" is playing
+"A talks" is playing
+"B talks" is held: it doesn't fit beside "A talks"
+"desk" is waiting
 ```
 
 For a board, provide `Link` yourself. Its one operation sends a 16-bit command and returns the
@@ -42,15 +55,37 @@ answer. demo/main.stet tells a longer story, and `stet build demo/main.stet -o t
 | `handle_interrupt()` | Identifies what was plugged in or pulled out, and reroutes. It also restores a chip that was reset. |
 | `keep_separate(source, output)` | Refuses every request that would join the pair, until `allow(source, output)`. |
 | `plug(node)` | Says what's in a headset socket. |
+| `states()` | Gives each standing request with its state, in the list's order. It doesn't use the link. |
 
-If there's no valid routing, a call fails with `Unmet`, which holds the request and the reason, and
-the old routing stays. But a headset's routes still end when it goes, and a fallback still ends when
-something is plugged in in its place. If that fallback shares every wire with routes that should go
-on, those on its least shared wire go silent with it, until the requests are met. If the link or the
-chip fails, the call fails with `ChipError`, and making it again finishes the change.
+A request without a priority is *essential*. If there's no valid routing for those, a call fails
+with `Unmet`, which holds the request and the reason, and the old routing stays. But a headset's
+routes still end when it goes, and a fallback still ends when something is plugged in in its place.
+If that fallback shares every wire with routes that should go on, those on its least shared wire go
+silent with it, until the requests are met. If the link or the chip fails, the call fails with
+`ChipError`, and making it again finishes the change.
 
 A routing is valid if each output gets just the sources that were requested for it, each at exactly
 its volume. A request with an end on a headset socket waits until a known headset is there.
+
+## Priorities and states
+A priority runs from 1 to 255, and higher wins. A request is *due* when the plugs call for it. Each
+call that routes takes the essential ones first, and then the others by priority. On a tie, those
+playing at the volume now asked go first, then those playing at another, then the rest, each in the
+list's order. A request plays if some valid routing has it together with those ahead of it that
+play. That routing may also have due requests that are behind it. Otherwise the request is held, and
+the call still succeeds. A malformed, duplicate or separate request refuses the whole list, whatever
+its priority.
+
+| State | What it means |
+|-|-|
+| `playing` | It's heard, at its volume. |
+| `waiting` | It isn't due. |
+| `held(hold)` | It's silent until a request or an interrupt has room for it. `hold.reason` is `no_path`, `too_loud`, `conflict` or `gave_up`. |
+| `pending` | It's due but silent, and no call has routed the list since a plug was found changed. |
+| `unknown` | The link or the chip has failed, and no call has finished the change yet. |
+
+For a conflict, `hold.rival` is the request at which it stops fitting, going in order through the
+playing ones ahead of it. It's none if the steps ran out before that was known.
 
 ## What's proved, checked and tested
 **Proved,** for any chip, any answers on the link and any order of calls:
@@ -58,20 +93,26 @@ its volume. A request with an end on a headset socket waits until a known headse
   switch moves while it has an unmuted path to an output. The only other commands are questions.
 - When a change is finished, no output has an unmuted path from a source that a standing request
   doesn't ask for, and no separate pair is joined.
+- A request that's reported as waiting, held or pending has no unmuted path, and one that's reported
+  as playing has one. A waiting one isn't due, and a held or pending one is. States are unknown just
+  while a change is unfinished.
 - A call that fails with `Unmet` leaves the standing requests as they were.
 - Only `allow` lifts a separation, and only for the pair that it's given.
-- The search ends. After one look at each route, it tries at most `max_steps` routes and wires.
+- The search ends. After one look at each route, it tries at most `max_steps` routes and wires, for
+  the essential requests, the others and their rivals together. Putting a playing route back on its
+  own path isn't counted, since there's no choice to try.
 - A plug is identified just when both of its resistances are in a model's ranges, and as the most
   attenuated model that matches.
 - The search is given just the requests whose ends are wired in or on a known headset, and a
-  fallback only while its contact is vacant. Each has its own attenuation plus its earphone's.
+  fallback only while its contact is vacant. Each has its own priority, and its own attenuation plus
+  its earphone's.
 
-**Where the proofs stop.** The first two are about the driver's record of the chip. It's proved that
-the mutes and selectors are read into that record whole, that each write is encoded as CHIP.md says,
-and that after a write fails, no other is sent until the chip has been read again. That the chip
-does what the record says, and that a reset is noticed, are only tested. The last three are about
-single steps. Passing them the right budget, resistances and models, and noticing each plug, are
-only tested.
+**Where the proofs stop.** The first three are about the driver's record of the chip. It's proved
+that the mutes and selectors are read into that record whole, that each write is encoded as CHIP.md
+says, and that after a write fails, no other is sent until the chip has been read again. That the
+chip does what the record says, and that a reset is noticed, are only tested. The last three are
+about single steps. Passing them the right budget, resistances and models, and noticing each plug,
+are only tested.
 
 **Checked at run time.** Each write is also checked for a leak or a click before it's sent, and each
 finished change for a leak. Those checks would panic, and are proved never to fail.
@@ -86,7 +127,15 @@ code that spreads volume panics if its amplifiers turn out not to balance.
 **Only tested,** against the simulated chip, and a search that tries every setting of small chips:
 - The search finds a valid routing whenever there is one, unless its budget runs out, and every
   route in it plays.
-- Requests that a newly opened driver meets with a tenth of the budget are met whatever is playing.
+- Essential requests that a newly opened driver meets with a tenth of the budget are met whatever is
+  playing.
+- Priorities decide which requests play, and a held one has the right reason and rival. However
+  small the budget, one is held for a conflict only if no valid routing has it together with the
+  playing requests ahead of it.
+- A hard request leaves steps for the easy ones behind it. One that's playing as asked isn't given
+  up if it can stay where it is, beside the routes as the call leaves them.
+- A playing request is due and is heard at its volume, and a silent one is pending just when it
+  should be.
 - A route that's playing is muted only if it can't stay where it is beside those that play on, or
   the budget runs out before the search has found a way for it to stay.
 - Volumes are exact, and nothing is louder midway through a change than at one of its ends.
@@ -102,4 +151,6 @@ and a program's own. They include faults, and plugs that are swapped partway thr
 bench/main.stet times 64-node chips, without the link's delays. 16 routes take about 0.1 ms, and 441
 routes about 2.5 ms. A search that uses up the default budget takes about 25 ms. On 1,000 tangled
 chips whose requests can all be met, it gives up on 3 from silence, and on 11 when a wholly
-different setup is playing. test/tangles.sh checks that those stay rare.
+different setup is playing. If every request has a priority, it holds some as given up on 6 from
+silence. test/tangles.sh checks that those stay rare. 992 requests with priorities, most of them in
+conflict, take under 10 ms.
