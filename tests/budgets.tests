@@ -106,3 +106,20 @@ test "a conflict has no rival if the steps run out before that's known" with Lin
     == List.filled(21, State.playing) + [State.held(Hold { reason: :conflict, rival: none })]
   expect "{driver.states()[21]}" == "\"0 to 61\" is held: it doesn't fit beside the other routes"
 }
+
+test "new requests silence just the routes that they displace, though those use up their steps"
+    with Link = crossbar(15, 10) {
+  set_time_limit(120s)
+  (priority, arrivals): (Priority?, Size) = (each(some(20), none), each(1, 5))
+  seats = nodes(0, 10).map(seat => wish(seat, 41 + seat, 10 - seat))
+  var driver = Driver.open(Options { max_steps: 10_000 })
+  driver.request(seats.reversed())
+
+  writes = driver.request(seats + nodes(10, arrivals).map(seat => wish(seat, 41 + seat, priority)))
+  staying = 10 - arrivals
+  expect states_of(driver)
+    == List.filled(staying, State.playing)
+      + List.filled(arrivals, gave_up)
+      + List.filled(arrivals, State.playing)
+  expect writes.all(write => write is not :mute(output, _) or output >= 41 + staying)
+}
