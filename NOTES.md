@@ -1,9 +1,10 @@
 # Notes
 
 ## Open questions
-- When a conflict's rival is looked for, may the routings that are tried include a request that's
-  held? They may now, as they may any due request. So if two held requests could share a mixer but
-  for a third route, that route is the rival of both.
+- When a route moves, every amplifier should be set before the first mute. But turning one up then
+  can make the route too loud on its old path, which rule 4 forbids. That happens on the sample chip
+  when the caller joins a show that's at 6. Should such an amplifier be turned up during the silence
+  or after it? It's after now, which keeps rule 12, so the route comes back too quiet until then.
 
 ## Rules that must always hold
 1. A source and an output that I declared separate are never joined by an unmuted path, even midway
@@ -26,6 +27,9 @@
     requests that are ahead of it.
 11. When a call ends, a playing request is heard at its volume, and a waiting, held or pending one
     isn't heard at all.
+12. In a change that moves a route and ends none, the only writes while that route is silent are
+    mutes, selector moves and unmutes.
+13. A route that doesn't move is never muted by such a change.
 
 ## Other rules
 - An output never carries a source that nobody asked for, even if the pair isn't declared separate.
@@ -46,6 +50,8 @@
   has a priority and a new volume, or the budget is too small to place the playing routes again.
 - A route counts as playing in a tie if the last routing has its ends, whatever its request was
   called. That holds even if a `ChipError` or a reset has kept that routing from being heard.
+- The routings that are tried for a conflict's rival may include any due request, even a held one.
+  If two held requests could share a mixer but for a third route, that route is the rival of both.
 - A change of plug in any socket turns every held request that's still due into a pending one, until
   a call routes the list. A plug that's replaced by the same model between two calls isn't a change.
 - A fallback goes by its contact alone, so it stays silent while the headset's own route is held.
@@ -63,7 +69,14 @@
 - Headphones without a microphone leave the microphone's fallback playing.
 - Two requests can't have the same source and output, even if only one would play at a time.
 - A route that's playing may dip for a few writes, if a new route needs volume moved off an
-  amplifier that they share. A route that has to move is silent while its new path is set up.
+  amplifier that they share. One that moves may dip just before its silence, and just after.
+- Whether a change moves or ends a route goes by what the chip has when the change begins. So a call
+  that's made again after a `ChipError` doesn't move a route that the first one left muted, and a
+  headset's route isn't ended by a swap if the new headset gets it too.
+- Amplifiers that are set before the first mute go down first, and then up in signal order. One is
+  left until after the last unmute just if turning it up in its turn would break rule 4.
+- A node that's found unmuted without power is muted before it's turned on, even if a route moves.
+  The driver never leaves one so.
 - Nodes that no route uses are muted and turned off.
 - A lost command is sent up to three times in all.
 - A step of the search's budget is one route or one wire that's tried. The essential requests may use
