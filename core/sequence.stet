@@ -2,10 +2,12 @@
 //
 // It mutes, then adjusts, and then unmutes. While it mutes, every audible path is one that the chip
 // began with, and from then on every audible path is one that it ends with. So no state in between
-// joins a pair that both ends keep apart.
+// joins a pair that both ends keep apart. If it moves a route and ends none, no mute is urgent, so
+// it gets ready first, with writes that change no path.
 
 import ../protocol { Node, max_nodes }
 import ./layout { Layout }
+import ./moves { only_moves_routes }
 import ./registers { Feeds, Registers, Write, feeds_after }
 import ./safety { audible, holds_all_sound, is_closed, upstream }
 import ./sets { are_apart, below, has, has_at_most_one, is_subset, lowest, members, only }
@@ -90,12 +92,18 @@ pub fn writes_between(layout: Layout, from: Registers, to: Registers) -> List<Wr
   spec heard = audible(during, layout.outputs) & to.powered
   prove is_confined(during, to.feeds, layout.outputs, heard)
 
+  var plan = Plan { layout, from, to, feeds: proof_only(from.feeds) }
+  gets_ready = only_moves_routes(layout, from.feeds, to.feeds)
+
+  // A node that can be heard would click, so it has to wait for its mute.
+  waking_early = if gets_ready { waking & ~audible(from.feeds, layout.outputs) } else { 0 }
+  plan.switch_power(waking_early)
+
   // Outputs are muted before the mixers that feed them, and unmuted after, so that each starts or
   // stops in one step.
-  var plan = Plan { layout, from, to, feeds: proof_only(from.feeds) }
   plan.mute_down_to(during)
   plan.select(moving, proof_only(heard))
-  plan.switch_power(waking)
+  plan.switch_power(waking & ~waking_early)
   plan.adjust_amplifiers()
   plan.unmute_from(during)
 

@@ -103,3 +103,43 @@ test "an output that was left unmuted without power is muted while it wakes" {
   from = Registers { ..to, powered: to.powered & ~only(5) }
   expect writes_between(shared_mixer(), from, to) == [:mute(5, 4), :power_on(5), :unmute(5, 4)]
 }
+
+// Node 0 reaches output 4 through the selector, with or without the mixer. Node 1 has an output
+// too.
+fn optional_mixer() -> Layout {
+  layout_of([source(9), source(9), mixer([0, 1], 9), selector([0, 2]), output(3, 9), output(1)])
+}
+
+const direct: List<(Node, Node)> = [(3, 0), (4, 3)]
+const mixed: List<(Node, Node)> = [(2, 0), (3, 2), (4, 3)]
+
+test "a route's new nodes are turned on before it's muted, and its old ones off after it's back" {
+  expect writes_between(optional_mixer(), using(direct), using(mixed))
+    == [:power_on(2), :mute(4, 3), :select(3, 2), :unmute(2, 0), :unmute(4, 3)]
+  expect writes_between(optional_mixer(), using(mixed), using(direct))
+    == [:mute(4, 3), :mute(2, 0), :select(3, 0), :unmute(4, 3), :power_off(2)]
+}
+
+test "if a route ends as another moves, the mutes come first" {
+  expect writes_between(optional_mixer(), using(direct + [(5, 1)]), using(mixed)) == [
+    :mute(5, 1),
+    :mute(4, 3),
+    :select(3, 2),
+    :power_on(2),
+    :unmute(2, 0),
+    :unmute(4, 3),
+    :power_off(1),
+    :power_off(5),
+  ]
+}
+
+test "an output that's unmuted with no source behind it has no route to move" {
+  expect writes_between(optional_mixer(), using([(3, 2), (4, 3)]), using(direct))
+    == [:mute(4, 3), :select(3, 0), :power_on(0), :unmute(4, 3), :power_off(2)]
+}
+
+test "a node that was left unmuted without power waits for its mute, even if a route moves" {
+  from = Registers { ..using(direct), powered: only(3) | only(4) }
+  expect writes_between(optional_mixer(), from, using(mixed))
+    == [:power_on(2), :mute(4, 3), :select(3, 2), :power_on(0), :unmute(2, 0), :unmute(4, 3)]
+}
