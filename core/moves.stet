@@ -1,8 +1,8 @@
 // Decides what a change can do ahead of its first mute, so that a route which moves is back sooner.
 
-import ../protocol { max_nodes }
+import ../protocol { Node, max_nodes }
 import ./layout { Layout }
-import ./registers { Feeds }
+import ./registers { Feeds, Notches, Registers }
 import ./safety { upstream }
 import ./sets { members, only }
 
@@ -22,4 +22,49 @@ fn joins_every_pair(layout: Layout, from: Feeds, to: Feeds) -> Bool {
   }
 
   true
+}
+
+// Returns the notches that can be set while the old paths still play. They're those of `to`, but an
+// amplifier isn't turned up if a route would then be louder than at either end of the change. That
+// happens when volume shifts from an amplifier on its old path to one that's only on the new.
+pub fn early_notches(layout: Layout, from: Registers, to: Registers) -> Notches {
+  var notches = copy from.notches
+  for node in members(to.powered) { notches[node] = max(notches[node], to.notches[node]) }
+  for node in members(to.powered) {
+    if notches[node] == to.notches[node] { continue }
+
+    var early = Registers { ..from, notches }
+    early.notches[node] = to.notches[node]
+    sources = upstream(from.feeds, only(node)) & layout.sources
+    if not members(sources).any(source => swells(layout, source, from, early, to)) {
+      notches = early.notches
+    }
+  }
+
+  notches
+}
+
+// Whether some output has the source louder `midway` than at both ends of the change.
+fn swells(layout: Layout, source: Node, from: Registers, midway: Registers, to: Registers) -> Bool {
+  (before, during, after) = (losses(from, source), losses(midway, source), losses(to, source))
+  members(layout.outputs).any(output => during[output] < min(before[output], after[output]))
+}
+
+// More than any path can lose.
+const unreached: u16 = 0xffff
+
+// The dB that a source has lost as it leaves each node, by its loudest path there.
+fn losses(registers: Registers, source: Node) -> [u16; max_nodes] {
+  var lost = [unreached; max_nodes], reached: u64 = 0
+  for node in source..max_nodes {
+    inputs = registers.feeds[node] & reached
+    if node != source and inputs == 0 { continue }
+
+    var arriving = if node == source { 0 } else { unreached }
+    for input in members(inputs) { arriving = min(arriving, lost[input]) }
+    lost[node] = arriving + u16(registers.notches[node])
+    reached |= only(node)
+  }
+
+  lost
 }

@@ -7,9 +7,11 @@ import ./sets { only }
 // For each node, the set of its inputs that are unmuted or selected.
 pub type Feeds = [u64; max_nodes]
 
+pub type Notches = [Notch; max_nodes]
+
 pub data Registers {
   feeds: Feeds = [0; max_nodes],
-  notches: [Notch; max_nodes] = [0; max_nodes],
+  notches: Notches = [0; max_nodes],
   powered: u64 = 0,
 }
 

@@ -7,8 +7,8 @@
 
 import ../protocol { Node, max_nodes }
 import ./layout { Layout }
-import ./moves { only_moves_routes }
-import ./registers { Feeds, Registers, Write, feeds_after }
+import ./moves { early_notches, only_moves_routes }
+import ./registers { Feeds, Notches, Registers, Write, feeds_after }
 import ./safety { audible, holds_all_sound, is_closed, upstream }
 import ./sets { are_apart, below, has, has_at_most_one, is_subset, lowest, members, only }
 
@@ -97,15 +97,20 @@ pub fn writes_between(layout: Layout, from: Registers, to: Registers) -> List<Wr
 
   // A node that can be heard would click, so it has to wait for its mute.
   waking_early = if gets_ready { waking & ~audible(from.feeds, layout.outputs) } else { 0 }
+  ready = if gets_ready { early_notches(layout, from, to) } else { from.notches }
   plan.switch_power(waking_early)
+  plan.adjust_amplifiers(from.notches, ready)
 
   // Outputs are muted before the mixers that feed them, and unmuted after, so that each starts or
   // stops in one step.
   plan.mute_down_to(during)
   plan.select(moving, proof_only(heard))
   plan.switch_power(waking & ~waking_early)
-  plan.adjust_amplifiers()
+  if not gets_ready { plan.adjust_amplifiers(ready, to.notches) }
   plan.unmute_from(during)
+
+  // Any that are left only go up. A route is better back too quiet than kept silent for them.
+  if gets_ready { plan.adjust_amplifiers(ready, to.notches) }
 
   // Nobody is waiting for these, so they come after the sound is back.
   proof confined_plays_part(plan.feeds, to.feeds, layout.outputs, to.powered)
@@ -177,15 +182,15 @@ fn Plan.switch_power(edit self, nodes: u64) {
 }
 
 // Amplifiers go down before any goes up, so a route that plays throughout may dip but never swells.
-fn Plan.adjust_amplifiers(edit self) {
+fn Plan.adjust_amplifiers(edit self, from: Notches, to: Notches) {
   claim @feeds == old @feeds
 
   for node in members(@to.powered) {
-    if @to.notches[node] > @from.notches[node] { @add(:attenuate(node, @to.notches[node])) }
+    if to[node] > from[node] { @add(:attenuate(node, to[node])) }
   }
 
   for node in members(@to.powered) {
-    if @to.notches[node] < @from.notches[node] { @add(:attenuate(node, @to.notches[node])) }
+    if to[node] < from[node] { @add(:attenuate(node, to[node])) }
   }
 }
 
