@@ -1,13 +1,16 @@
 // Moves routes from one path to another, and listens after every write.
 
-import soundroute { ChipError, Driver, Request, Write }
-import soundroute/protocol { Link, Node }
+import random
+import soundroute { ChipError, Driver, Request, Unmet, Write }
+import soundroute/protocol { Link, Node, Resistance }
 import soundroute/simulator { Part, Signal, Simulator }
 import soundroute/station { caller, earphone_a, microphone_a, program, speaker, studio }
+import ./desks { Desk, Path, any_plug, paths_to, pick }
 
-// Keeps the chip as it was after each write.
+// Keeps each write, and the chip as it left it.
 shared type Recorder {
   chip: Simulator = station.chip(),
+  commands: List<u16> = [],
   history: List<Simulator> = [],
 
   // The link loses every command once the history is this long.
@@ -18,7 +21,11 @@ Recorder is Link {
   fn exchange(edit self, command: u16) -> Link.exchange {
     if @fails_after == @history.size { return :lost }
     answer = @chip.run(command) else return :refused
-    if command >= 0x8000 { @history.push(@chip) }
+    if command >= 0x8000 {
+      @commands.push(command)
+      @history.push(@chip)
+    }
+
     :answer(answer)
   }
 }
@@ -28,7 +35,10 @@ fn Recorder.volumes(self, source: Node, output: Node) -> List<Int?> {
   @history.map(chip => chip.signals(output).first_where(each => each.source == source)?.attenuation)
 }
 
-fn Recorder.forget(edit self) { @history.clear() }
+fn Recorder.forget(edit self) {
+  @commands.clear()
+  @history.clear()
+}
 
 with Link = Recorder {}
 
@@ -148,4 +158,152 @@ test "an amplifier on the old path goes up first if the route is to end at least
   var driver = playing([wish(0, 4, 6)])
   driver.request([wish(0, 4), wish(1, 4)])
   expect Link.volumes(0, 4) == [6, 6, 0, none, none, none, none, 0]
+}
+
+// The kinds of write, in the order of a change that doesn't get ready first.
+type Step = mute | select | power_on | attenuate | unmute | power_off
+
+fn step_of(command: u16) -> Step {
+  match command >> 12 {
+    8 => :mute
+    9 => :unmute
+    10 => :select
+    11 => if command & 1 == 1 { :power_on } else { :power_off }
+    else => :attenuate
+  }
+}
+
+fn is_in_order(steps: [Step], order: [Step]) -> Bool {
+  steps.all(step => order.has(step))
+    and steps.map(step => order.find(step) else panic("it's in the order")).is_sorted()
+}
+
+fn paths_of(take chip: Simulator, outputs: [Node]) -> List<Path> {
+  outputs.flat_map(output => paths_to(edit chip, output))
+}
+
+fn joins_ends(chip: Simulator, path: Path) -> Bool {
+  chip.signals(path[path.size - 1]).any(each => each.source == path[0])
+}
+
+fn is_too_loud(chip: Simulator, before: Simulator, after: Simulator, outputs: [Node]) -> Bool {
+  outputs.any(output => {
+    ends = before.signals(output) + after.signals(output)
+    chip.signals(output).any(
+      each => not ends.any(end => end.source == each.source and end.attenuation <= each.attenuation)
+    )
+  })
+}
+
+// Checks a finished change against the rules for moves, and returns whether it had to get ready.
+fn Recorder.expect_right_order(self, before: Simulator, outputs: [Node]) -> Bool {
+  expect not @history.any(chip => is_too_loud(chip, before, @chip, outputs))
+
+  // No write is sent twice, and no amplifier is set twice.
+  settings = @commands.map(each => if step_of(each) is :attenuate { each & ~63 } else { each })
+  expect Set.of(settings).size == settings.size
+
+  (old_paths, new_paths) = (paths_of(before, outputs), paths_of(@chip, outputs))
+  left = old_paths.filter(path => not new_paths.has(path))
+  steps = @commands.map(step_of)
+  if left.is_empty() or not left.all(path => joins_ends(@chip, path)) {
+    expect is_in_order(steps, Step.all)
+    return false
+  }
+
+  first_mute = steps.find(:mute) else panic("a route that moves is muted")
+  back = 1 + (steps.find_last_where(step => step is :unmute) else panic("it's unmuted again"))
+  expect is_in_order(steps[..first_mute], [:power_on, :attenuate])
+  expect is_in_order(steps[first_mute..back], [:mute, :select, :unmute])
+  expect is_in_order(steps[back..], [:attenuate, :power_off])
+  for at, chip in @history {
+    paths = paths_of(chip, outputs)
+    expect old_paths.all(path => paths.has(path) or (left.has(path) and at >= first_mute))
+    expect at < back - 1 or paths == new_paths
+  }
+
+  // An amplifier is only left for later if it would have made something too loud.
+  for command in @commands[back..].filter(each => step_of(each) is :attenuate) {
+    var early = copy if first_mute == 0 { before } else { @history[first_mute - 1] }
+    _ = early.run(command)
+    expect is_too_loud(early, before, @chip, outputs)
+  }
+
+  true
+}
+
+// Each of three outputs picks one of four sources or one of three mixers, so routes often move.
+fn mixing_desk(edit rng: random.Rng) -> Desk {
+  var parts = List.filled(4, Part { kind: :playback })
+  for node in 4..10 {
+    inputs = List<Node>
+      .filled_by(min(node, 7), input => input)
+      .filter(input => input == node % 4 or rng.below(3) > 0)
+    parts.push(Part { kind: if node < 7 { :mixer } else { :selector }, inputs })
+  }
+
+  for input in 7..10 { parts.push(Part { kind: :line_out, inputs: [input] }) }
+  for edit part in parts { part.range = u8(6 * rng.below(4)) }
+  Desk { parts }
+}
+
+// Adds a request or changes its volume, and now and then withdraws another. Most are for an output
+// that's in use, since those are the ones that move routes.
+fn edited(edit rng: random.Rng, desk: Desk, requests: [Request]) -> List<Request> {
+  var ends = desk.random_ends(edit rng)
+  for _ in 0..rng.below(8) {
+    if not requests.any(each => each.output == ends.1) { ends = desk.random_ends(edit rng) }
+  }
+
+  var others = requests.filter(each => (each.source, each.output) != ends)
+  if not others.is_empty() and rng.below(4) == 0 { _ = others.remove(rng.below(others.size)) }
+  others + [
+    Request { ..wish(ends.0, ends.1, u8(rng.below(19))), priority: pick(edit rng, [none, 1, 2]) },
+  ]
+}
+
+fn Recorder.start_over(edit self, take parts: List<Part>) { @chip = Simulator.new(parts) }
+fn Recorder.fail_after(edit self, writes: Size?) { @fails_after = writes }
+fn Recorder.plug(edit self, socket: Node, plug: Resistance) { @chip.plug(socket, plug) }
+
+// Runs a shift in which some calls are cut short, and returns how many changes had to get ready.
+fn run_shift(seed: u64) -> Int {
+  var rng = random.new(seed), prepared = 0
+  desk = if rng.below(3) == 0 { Desk.random(edit rng) } else { mixing_desk(edit rng) }
+  Link.start_over(desk.parts)
+  var driver = Driver.open(desk.options)
+  for _ in 0..30 {
+    is_plugging = rng.below(4) == 0 and not desk.sockets().is_empty()
+    if is_plugging {
+      Link.plug(pick(edit rng, desk.sockets()), pick(edit rng, any_plug))
+    }
+
+    wanted = if rng.below(10) == 0 { [] } else { edited(edit rng, desk, driver.standing) }
+
+    before = copy Link.chip
+    Link.forget()
+    Link.fail_after(if rng.below(5) == 0 { 1 + rng.below(8) } else { none })
+    _ = (if is_plugging { driver.handle_interrupt() } else { driver.request(wanted) }) catch e {
+      if e is ChipError(_) { continue }
+    }
+
+    if Link.expect_right_order(before, desk.outputs()) { prepared += 1 }
+  }
+
+  Link.fail_after(none)
+  prepared
+}
+
+test "through any shift, a change gets ready first just if it moves a route and ends none" (
+  seed: u64,
+) {
+  set_time_limit(120s)
+  _ = run_shift(seed)
+}
+
+test "the shifts move plenty of routes" {
+  set_time_limit(120s)
+  var prepared = 0
+  for seed in 0..50 { prepared += run_shift(u64(seed)) }
+  expect prepared >= 80
 }

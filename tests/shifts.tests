@@ -5,7 +5,7 @@ import random
 import soundroute { ChipError, Driver, Hold, Priority, Request, Unmet }
 import soundroute/protocol { Link, Node, Resistance }
 import soundroute/simulator { Signal, Simulator }
-import ./desks { Desk, Path, Plugs, Sound, any_plug, left_without, nothing, pick }
+import ./desks { Desk, Path, Plugs, Sound, any_plug, left_without, nothing, paths_to, pick }
 
 type Fault = lost_commands | lost_answers | reset
 
@@ -67,19 +67,6 @@ fn Bench.plug(edit self, socket: Node, plug: Resistance) {
 }
 
 fn Bench.sound(self) -> Sound { @desk.outputs().map(output => @chip.signals(output)) }
-
-// The unmuted paths that reach a node.
-fn Bench.paths_to(edit self, node: Node) -> List<Path> {
-  if @desk.parts[node].kind.role is :source { return [[node]] }
-
-  var paths = List<Path>()
-  for input in copy @desk.parts[node].inputs {
-    feeds = @chip.run(u16(0o03_00_00 + 64 * node + input / 32)) else panic("the chip was greeted")
-    if (feeds >> (input % 32)) & 1 == 1 { paths.append(@paths_to(input)) }
-  }
-
-  paths.map(path => path + [node])
-}
 
 fn Bench.watch(edit self) {
   for (source, output) in @separate {
@@ -176,7 +163,7 @@ test "through any shift, the outputs get what was asked for and nothing else" (s
     old_plugs = copy bench.plugs
     wanted = make_move(edit rng, edit bench, edit driver)
     before = bench.sound()
-    paths = desk.outputs().flat_map(output => bench.paths_to(output))
+    paths = desk.outputs().flat_map(output => paths_to(edit bench.chip, output))
     asked = wanted else driver.standing
     bench.history.clear()
     outcome = with Link = edit bench { attempt(edit driver, wanted) }
