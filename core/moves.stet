@@ -4,7 +4,7 @@ import ../protocol { Node, max_nodes }
 import ./layout { Layout }
 import ./registers { Feeds, Notches, Registers }
 import ./safety { upstream }
-import ./sets { members, only }
+import ./sets { lowest, members, only }
 
 // Whether a change moves a route and ends none. A route has moved if the wires that the change
 // leaves alone don't join its ends.
@@ -55,13 +55,24 @@ const unreached: u16 = 0xffff
 
 // The dB that a source has lost as it leaves each node, by its loudest path there.
 fn losses(registers: Registers, source: Node) -> [u16; max_nodes] {
+  claim never panics
+
   var lost = [unreached; max_nodes], reached: u64 = 0
   for node in source..max_nodes {
+    invariant every done: Node {
+      if has_bit(reached, done) { lost[done] <= 63 * node }
+    }
+
     inputs = registers.feeds[node] & reached
     if node != source and inputs == 0 { continue }
 
-    var arriving = if node == source { 0 } else { unreached }
-    for input in members(inputs) { arriving = min(arriving, lost[input]) }
+    var arriving = if node == source { 0 } else { lost[lowest(inputs)] }
+    for input in members(inputs) {
+      invariant arriving <= 63 * node
+
+      arriving = min(arriving, lost[input])
+    }
+
     lost[node] = arriving + u16(registers.notches[node])
     reached |= only(node)
   }
