@@ -4,21 +4,47 @@ import ../protocol { Node, max_nodes }
 import ./layout { Layout }
 import ./registers { Feeds, Notches, Registers }
 import ./safety { upstream }
-import ./sets { lowest, members, only }
+import ./sets { is_subset, lowest, members, only }
+import ./wiring { carries, carries_no_more }
 
 // Whether a change moves a route and ends none. A route has moved if the wires that the change
 // leaves alone don't join its ends.
 pub fn only_moves_routes(layout: Layout, from: Feeds, to: Feeds) -> Bool {
-  var kept = copy from
-  for node in 0..max_nodes { kept[node] &= to[node] }
-  not joins_every_pair(layout, from, kept) and joins_every_pair(layout, from, to)
+  claim result
+    == (carries_no_more(layout, from, to)
+      and not carries_no_more(layout, from, wires_in_both(from, to)))
+
+  not joins_every_pair(layout, from, wires_in_both(from, to)) and joins_every_pair(layout, from, to)
+}
+
+fn wires_in_both(a: Feeds, b: Feeds) -> Feeds {
+  claim every node: Node { result[node] == a[node] & b[node] }
+
+  var both = copy a
+  for node in 0..max_nodes { both[node] &= b[node] }
+  both
 }
 
 // Whether each source and output that are joined by `from` are joined by `to` as well.
 fn joins_every_pair(layout: Layout, from: Feeds, to: Feeds) -> Bool {
+  claim result == carries_no_more(layout, from, to)
+
   for output in members(layout.outputs) {
-    sources = upstream(from, only(output)) & layout.sources
-    if sources & ~upstream(to, only(output)) != 0 { return false }
+    invariant is_subset(_rest.rest, layout.outputs)
+    invariant every source: Node {
+      every done: Node {
+        if carries(layout, from, source, done) {
+          has_bit(_rest.rest, done) or carries(layout, to, source, done)
+        }
+      }
+    }
+
+    ended = upstream(from, only(output)) & layout.sources & ~upstream(to, only(output))
+    if ended != 0 {
+      prove carries(layout, from, lowest(ended), output)
+        and not carries(layout, to, lowest(ended), output)
+      return false
+    }
   }
 
   true

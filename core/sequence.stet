@@ -57,6 +57,27 @@ pub spec fn is_quiet_change(layout: Layout, start: Feeds, goal: Feeds, writes: [
   }
 }
 
+spec fn is_rewiring(write: Write) -> Bool { write is :mute(_, _) | :select(_, _) | :unmute(_, _) }
+
+// Nothing else comes between the mutes, selector moves and unmutes, so no silence has anything
+// else.
+spec fn rewires_in_one_run(writes: [Write]) -> Bool {
+  every first, a in writes {
+    every last, b in writes {
+      if is_rewiring(a) and is_rewiring(b) {
+        every at in first..last { is_rewiring(writes[at]) }
+      }
+    }
+  }
+}
+
+// The list has only grown, and either all of the new writes rewire the chip or none does.
+spec fn grew_by(was: [Write], now: [Write], rewiring: Bool) -> Bool {
+  was.size <= now.size and every at, write in now {
+    if at < was.size { write == was[at] } else { is_rewiring(write) == rewiring }
+  }
+}
+
 // The writes so far, and the feeds that they leave.
 type Plan {
   layout: read Layout,
@@ -84,6 +105,12 @@ pub fn writes_between(layout: Layout, from: Registers, to: Registers) -> List<Wr
       } else {
         to.feeds[node]
       }
+  }
+
+  // The exception is a chip that was found with a node unmuted and off, which has to wake muted.
+  claim if only_moves_routes(layout, from.feeds, to.feeds)
+      and is_subset(audible(from.feeds, layout.outputs), from.powered) {
+    rewires_in_one_run(result)
   }
 
   moving = selectors_to_move(layout, from, to)
@@ -122,6 +149,7 @@ pub fn writes_between(layout: Layout, from: Registers, to: Registers) -> List<Wr
 fn Plan.add(edit self, write: Write) {
   proved require is_quiet_step(@layout, @feeds, @to.feeds, write)
   claim @feeds == feeds_after(old @feeds, write)
+  claim @writes == old @writes + [write]
 
   @writes.push(write)
   @feeds = proof_only(feeds_after(@feeds, write))
@@ -130,15 +158,17 @@ fn Plan.add(edit self, write: Write) {
 fn Plan.mute_down_to(edit self, during: Feeds) {
   proved require @feeds == @from.feeds
   proved require every node: Node { is_subset(during[node], @feeds[node]) }
-  claim @feeds == during
+  claim @feeds == during and grew_by(old @writes, @writes, rewiring: true)
 
   for node in reverse 0..max_nodes {
+    invariant grew_by(old @writes, @writes, rewiring: true)
     invariant every other: Node {
       @feeds[other] == if other < node { @from.feeds[other] } else { during[other] }
     }
 
     spec before = @feeds
     for input in members(@from.feeds[node] & ~during[node]) {
+      invariant grew_by(old @writes, @writes, rewiring: true)
       invariant every other: Node { other == node or @feeds[other] == before[other] }
       invariant @feeds[node] == during[node] | _rest.rest and during[node] & _rest.rest == 0
 
@@ -152,11 +182,13 @@ fn Plan.select(edit self, moving: u64, heard: ProofOnly<u64>) {
   proved require is_goal(@layout, @to) and is_subset(moving, @layout.selectors & @to.powered)
   proved require is_confined(@feeds, @to.feeds, @layout.outputs, heard) and heard & moving == 0
   claim is_confined(@feeds, @to.feeds, @layout.outputs, heard)
+  claim grew_by(old @writes, @writes, rewiring: true)
   claim every node: Node {
     @feeds[node] == if has_bit(moving, node) { @to.feeds[node] } else { old @feeds[node] }
   }
 
   for node in members(moving) {
+    invariant grew_by(old @writes, @writes, rewiring: true)
     invariant is_subset(_rest.rest, moving)
     invariant is_confined(@feeds, @to.feeds, @layout.outputs, heard)
     invariant every other: Node {
@@ -172,9 +204,12 @@ fn Plan.select(edit self, moving: u64, heard: ProofOnly<u64>) {
 
 fn Plan.switch_power(edit self, nodes: u64) {
   proved require audible(@feeds, @layout.outputs) & nodes == 0
-  claim @feeds == old @feeds
+  claim @feeds == old @feeds and grew_by(old @writes, @writes, rewiring: false)
+  claim if nodes == 0 { @writes == old @writes }
 
   for node in members(nodes) {
+    invariant grew_by(old @writes, @writes, rewiring: false)
+    invariant if nodes == 0 { @writes == old @writes }
     invariant is_subset(_rest.rest, nodes) and @feeds == old @feeds
 
     @add(if has(@to.powered, node) { :power_on(node) } else { :power_off(node) })
@@ -183,13 +218,17 @@ fn Plan.switch_power(edit self, nodes: u64) {
 
 // Amplifiers go down before any goes up, so a route that plays throughout may dip but never swells.
 fn Plan.adjust_amplifiers(edit self, from: Notches, to: Notches) {
-  claim @feeds == old @feeds
+  claim @feeds == old @feeds and grew_by(old @writes, @writes, rewiring: false)
 
   for node in members(@to.powered) {
+    invariant grew_by(old @writes, @writes, rewiring: false)
+
     if to[node] > from[node] { @add(:attenuate(node, to[node])) }
   }
 
   for node in members(@to.powered) {
+    invariant grew_by(old @writes, @writes, rewiring: false)
+
     if to[node] < from[node] { @add(:attenuate(node, to[node])) }
   }
 }
@@ -203,12 +242,14 @@ fn Plan.unmute_from(edit self, during: Feeds) {
   }
 
   claim is_confined(@feeds, @to.feeds, @layout.outputs, @to.powered)
+  claim grew_by(old @writes, @writes, rewiring: true)
   claim every node: Node {
     @feeds[node]
       == if has_bit(@layout.selectors, node) { old @feeds[node] } else { @to.feeds[node] }
   }
 
   for node in 0..max_nodes {
+    invariant grew_by(old @writes, @writes, rewiring: true)
     invariant is_confined(@feeds, @to.feeds, @layout.outputs, @to.powered)
     invariant every other: Node {
       @feeds[other]
@@ -223,6 +264,7 @@ fn Plan.unmute_from(edit self, during: Feeds) {
 
     spec before = @feeds
     for input in members(@to.feeds[node] & ~during[node]) {
+      invariant grew_by(old @writes, @writes, rewiring: true)
       invariant every other: Node { other == node or @feeds[other] == before[other] }
       invariant is_subset(_rest.rest, @to.feeds[node])
         and @feeds[node] == @to.feeds[node] & ~_rest.rest
