@@ -78,16 +78,50 @@ spec fn grew_by(was: [Write], now: [Write], rewiring: Bool) -> Bool {
   }
 }
 
+spec fn spares(write: Write, feeds: Feeds) -> Bool {
+  not (write is :mute(node, input) and has_bit(feeds[node], input))
+}
+
+// None of these nodes has to be turned on, and each selector among them stays on another of them.
+// That's true of the path of any route that's playing and doesn't move.
+spec fn stays_put(layout: Layout, from: Registers, to: Registers, nodes: u64) -> Bool {
+  is_subset(nodes, from.powered) and every node: Node {
+    if has_bit(nodes & layout.selectors, node) {
+      from.feeds[node] == to.feeds[node] and is_subset(from.feeds[node], nodes)
+    }
+  }
+}
+
+// A route that doesn't move is never muted.
+spec fn mutes_no_still_path(
+  layout: Layout,
+  from: Registers,
+  to: Registers,
+  writes: [Write],
+) -> Bool {
+  opaque
+
+  every path: u64 {
+    every write in writes {
+      if stays_put(layout, from, to, path) and write is :mute(node, input) {
+        not (has_bit(path, node) and has_bit(path & from.feeds[node] & to.feeds[node], input))
+      }
+    }
+  }
+}
+
 // The writes so far, and the feeds that they leave.
 type Plan {
   layout: read Layout,
   from: read Registers,
   to: read Registers,
+  during: read Feeds,
   writes: List<Write> = [],
   feeds: ProofOnly<Feeds>,
 }
   claim @feeds == feeds_after_all(@from.feeds, @writes)
   claim is_quiet_change(@layout, @from.feeds, @to.feeds, @writes)
+  claim every write in @writes { spares(write, @during) }
 
 // Returns the writes that take the chip from one state to another. The nodes in use are those that
 // `to` powers. The others are muted and turned off, and their selectors and amplifiers are left
@@ -107,6 +141,8 @@ pub fn writes_between(layout: Layout, from: Registers, to: Registers) -> List<Wr
       }
   }
 
+  claim mutes_no_still_path(layout, from, to, result)
+
   // The exception is a chip that was found with a node unmuted and off, which has to wake muted.
   claim if only_moves_routes(layout, from.feeds, to.feeds)
       and is_subset(audible(from.feeds, layout.outputs), from.powered) {
@@ -119,7 +155,7 @@ pub fn writes_between(layout: Layout, from: Registers, to: Registers) -> List<Wr
   spec heard = audible(during, layout.outputs) & to.powered
   prove is_confined(during, to.feeds, layout.outputs, heard)
 
-  var plan = Plan { layout, from, to, feeds: proof_only(from.feeds) }
+  var plan = Plan { layout, from, to, during, feeds: proof_only(from.feeds) }
   gets_ready = only_moves_routes(layout, from.feeds, to.feeds)
 
   // A node that can be heard would click, so it has to wait for its mute.
@@ -130,11 +166,15 @@ pub fn writes_between(layout: Layout, from: Registers, to: Registers) -> List<Wr
 
   // Outputs are muted before the mixers that feed them, and unmuted after, so that each starts or
   // stops in one step.
-  plan.mute_down_to(during)
+  plan.mute()
   plan.select(moving, proof_only(heard))
+  prove if gets_ready and is_subset(audible(from.feeds, layout.outputs), from.powered) {
+    waking & ~waking_early == 0
+  }
+
   plan.switch_power(waking & ~waking_early)
   if not gets_ready { plan.adjust_amplifiers(ready, to.notches) }
-  plan.unmute_from(during)
+  plan.unmute()
 
   // Any that are left only go up. A route is better back too quiet than kept silent for them.
   if gets_ready { plan.adjust_amplifiers(ready, to.notches) }
@@ -143,11 +183,12 @@ pub fn writes_between(layout: Layout, from: Registers, to: Registers) -> List<Wr
   proof confined_plays_part(plan.feeds, to.feeds, layout.outputs, to.powered)
   plan.switch_power(from.powered & ~to.powered)
   prove plan.feeds == feeds_after_all(from.feeds, plan.writes)
+  proof still_paths_are_spared(layout, from, to, moving | waking, during, plan.writes)
   plan.writes
 }
 
 fn Plan.add(edit self, write: Write) {
-  proved require is_quiet_step(@layout, @feeds, @to.feeds, write)
+  proved require is_quiet_step(@layout, @feeds, @to.feeds, write) and spares(write, @during)
   claim @feeds == feeds_after(old @feeds, write)
   claim @writes == old @writes + [write]
 
@@ -155,22 +196,22 @@ fn Plan.add(edit self, write: Write) {
   @feeds = proof_only(feeds_after(@feeds, write))
 }
 
-fn Plan.mute_down_to(edit self, during: Feeds) {
+fn Plan.mute(edit self) {
   proved require @feeds == @from.feeds
-  proved require every node: Node { is_subset(during[node], @feeds[node]) }
-  claim @feeds == during and grew_by(old @writes, @writes, rewiring: true)
+  proved require every node: Node { is_subset(@during[node], @feeds[node]) }
+  claim @feeds == @during and grew_by(old @writes, @writes, rewiring: true)
 
   for node in reverse 0..max_nodes {
     invariant grew_by(old @writes, @writes, rewiring: true)
     invariant every other: Node {
-      @feeds[other] == if other < node { @from.feeds[other] } else { during[other] }
+      @feeds[other] == if other < node { @from.feeds[other] } else { @during[other] }
     }
 
     spec before = @feeds
-    for input in members(@from.feeds[node] & ~during[node]) {
+    for input in members(@from.feeds[node] & ~@during[node]) {
       invariant grew_by(old @writes, @writes, rewiring: true)
       invariant every other: Node { other == node or @feeds[other] == before[other] }
-      invariant @feeds[node] == during[node] | _rest.rest and during[node] & _rest.rest == 0
+      invariant @feeds[node] == @during[node] | _rest.rest and @during[node] & _rest.rest == 0
 
       @add(:mute(node, input))
     }
@@ -233,12 +274,12 @@ fn Plan.adjust_amplifiers(edit self, from: Notches, to: Notches) {
   }
 }
 
-fn Plan.unmute_from(edit self, during: Feeds) {
+fn Plan.unmute(edit self) {
   proved require is_goal(@layout, @to)
   proved require is_confined(@feeds, @to.feeds, @layout.outputs, @to.powered)
   proved require every node: Node {
     has_bit(@layout.selectors, node)
-      or (@feeds[node] == during[node] and is_subset(during[node], @to.feeds[node]))
+      or (@feeds[node] == @during[node] and is_subset(@during[node], @to.feeds[node]))
   }
 
   claim is_confined(@feeds, @to.feeds, @layout.outputs, @to.powered)
@@ -263,7 +304,7 @@ fn Plan.unmute_from(edit self, during: Feeds) {
     if has(@layout.selectors, node) { continue }
 
     spec before = @feeds
-    for input in members(@to.feeds[node] & ~during[node]) {
+    for input in members(@to.feeds[node] & ~@during[node]) {
       invariant grew_by(old @writes, @writes, rewiring: true)
       invariant every other: Node { other == node or @feeds[other] == before[other] }
       invariant is_subset(_rest.rest, @to.feeds[node])
@@ -280,7 +321,9 @@ fn Plan.unmute_from(edit self, during: Feeds) {
 fn selectors_to_move(layout: Layout, from: Registers, to: Registers) -> u64 {
   claim is_subset(result, layout.selectors & to.powered)
   claim every node: Node {
-    if has_bit(layout.selectors & to.powered & ~result, node) { from.feeds[node] == to.feeds[node] }
+    if has_bit(layout.selectors & to.powered, node) {
+      has_bit(result, node) == (from.feeds[node] != to.feeds[node])
+    }
   }
 
   in_use = layout.selectors & to.powered
@@ -288,13 +331,77 @@ fn selectors_to_move(layout: Layout, from: Registers, to: Registers) -> u64 {
   for node in members(in_use) {
     invariant is_subset(moving | _rest.rest, in_use)
     invariant every done: Node {
-      if has_bit(in_use & ~_rest.rest & ~moving, done) { from.feeds[done] == to.feeds[done] }
+      has_bit(moving, done)
+        == (has_bit(in_use & ~_rest.rest, done) and from.feeds[done] != to.feeds[done])
     }
 
     if from.feeds[node] != to.feeds[node] { moving |= only(node) }
   }
 
   moving
+}
+
+// None of these nodes clicks, and no selector among them can pass on a click from outside.
+spec fn is_calm(layout: Layout, feeds: Feeds, clicking: u64, nodes: u64) -> Bool {
+  are_apart(nodes, clicking) and every node: Node {
+    if has_bit(nodes & layout.selectors, node) { is_subset(feeds[node], nodes) }
+  }
+}
+
+// Each wire between two of these nodes is still there.
+spec fn keeps_wires(was: Feeds, now: Feeds, nodes: u64) -> Bool {
+  every node: Node {
+    if has_bit(nodes, node) { is_subset(was[node] & nodes, now[node]) }
+  }
+}
+
+spec fn keeps_calm_wires(
+  layout: Layout,
+  from: Registers,
+  to: Registers,
+  clicking: u64,
+  during: Feeds,
+) -> Bool {
+  opaque
+
+  every nodes: u64 {
+    every node: Node {
+      if is_calm(layout, from.feeds, clicking, nodes) and has_bit(nodes, node) {
+        is_subset(from.feeds[node] & to.feeds[node] & nodes, during[node])
+      }
+    }
+  }
+}
+
+proof fn still_paths_are_spared(
+  layout: Layout,
+  from: Registers,
+  to: Registers,
+  clicking: u64,
+  during: Feeds,
+  writes: [Write],
+) {
+  require keeps_calm_wires(layout, from, to, clicking, during)
+  require every write in writes { spares(write, during) }
+  require every node: Node {
+    if has_bit(clicking & from.powered, node) {
+      has_bit(layout.selectors, node) and from.feeds[node] != to.feeds[node]
+    }
+  }
+
+  claim mutes_no_still_path(layout, from, to, writes)
+
+  prove every path: u64 {
+    if stays_put(layout, from, to, path) { is_calm(layout, from.feeds, clicking, path) }
+  }
+
+  prove every path: u64 {
+    every node: Node {
+      if stays_put(layout, from, to, path) and has_bit(path, node) {
+        is_subset(from.feeds[node] & to.feeds[node] & path, during[node])
+      }
+    }
+  }
 }
 
 // Returns the feeds that can stay while the `clicking` nodes change.
@@ -309,9 +416,15 @@ fn feeds_during_change(layout: Layout, from: Registers, to: Registers, clicking:
     }
   }
 
+  claim keeps_calm_wires(layout, from, to, clicking, result)
+
   var feeds = copy from.feeds
   for node in 0..max_nodes {
     if not has(layout.selectors, node) { feeds[node] &= to.feeds[node] }
+  }
+
+  prove every nodes: u64 {
+    if is_calm(layout, from.feeds, clicking, nodes) { is_calm(layout, feeds, clicking, nodes) }
   }
 
   mute_clicks(layout, edit feeds, clicking)
@@ -326,6 +439,10 @@ fn mute_clicks(layout: Layout, edit feeds: Feeds, clicking: u64) {
   claim every node: Node {
     is_subset(feeds[node], old feeds[node])
       and if has_bit(layout.selectors, node) { feeds[node] == old feeds[node] }
+  }
+
+  claim every nodes: u64 {
+    if is_calm(layout, old feeds, clicking, nodes) { keeps_wires(old feeds, feeds, nodes) }
   }
 
   heard = audible(feeds, layout.outputs)
@@ -343,6 +460,12 @@ fn mute_clicks(layout: Layout, edit feeds: Feeds, clicking: u64) {
 
     invariant every done in 0..node {
       if has_bit(heard & layout.outputs & clicking, done) { feeds[done] == 0 }
+    }
+
+    invariant every nodes: u64 {
+      if is_calm(layout, old feeds, clicking, nodes) {
+        are_apart(nodes, noisy) and keeps_wires(old feeds, feeds, nodes)
+      }
     }
 
     if not has(heard, node) { continue }
