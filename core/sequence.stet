@@ -209,7 +209,6 @@ fn Plan.mute(edit self) {
 
     spec before = @feeds
     for input in members(@from.feeds[node] & ~@during[node]) {
-      invariant grew_by(old @writes, @writes, rewiring: true)
       invariant every other: Node { other == node or @feeds[other] == before[other] }
       invariant @feeds[node] == @during[node] | _rest.rest and @during[node] & _rest.rest == 0
 
@@ -249,8 +248,6 @@ fn Plan.switch_power(edit self, nodes: u64) {
   claim if nodes == 0 { @writes == old @writes }
 
   for node in members(nodes) {
-    invariant grew_by(old @writes, @writes, rewiring: false)
-    invariant if nodes == 0 { @writes == old @writes }
     invariant is_subset(_rest.rest, nodes) and @feeds == old @feeds
 
     @add(if has(@to.powered, node) { :power_on(node) } else { :power_off(node) })
@@ -262,14 +259,10 @@ fn Plan.adjust_amplifiers(edit self, from: Notches, to: Notches) {
   claim @feeds == old @feeds and grew_by(old @writes, @writes, rewiring: false)
 
   for node in members(@to.powered) {
-    invariant grew_by(old @writes, @writes, rewiring: false)
-
     if to[node] > from[node] { @add(:attenuate(node, to[node])) }
   }
 
   for node in members(@to.powered) {
-    invariant grew_by(old @writes, @writes, rewiring: false)
-
     if to[node] < from[node] { @add(:attenuate(node, to[node])) }
   }
 }
@@ -290,7 +283,6 @@ fn Plan.unmute(edit self) {
   }
 
   for node in 0..max_nodes {
-    invariant grew_by(old @writes, @writes, rewiring: true)
     invariant is_confined(@feeds, @to.feeds, @layout.outputs, @to.powered)
     invariant every other: Node {
       @feeds[other]
@@ -305,7 +297,6 @@ fn Plan.unmute(edit self) {
 
     spec before = @feeds
     for input in members(@to.feeds[node] & ~@during[node]) {
-      invariant grew_by(old @writes, @writes, rewiring: true)
       invariant every other: Node { other == node or @feeds[other] == before[other] }
       invariant is_subset(_rest.rest, @to.feeds[node])
         and @feeds[node] == @to.feeds[node] & ~_rest.rest
