@@ -66,6 +66,21 @@ fn one_mixer(odd_volumes: Size) -> Case {
   Case { parts, requests, playing }
 }
 
+// A last source needs the larger of two mixers, so every route moves. They also get louder, which
+// turns up every amplifier on the old paths.
+fn mass_move() -> Case {
+  parts = List.filled(30, Part { kind: :playback, range: 63 })
+    + [29, 30].map(count => Part { kind: :mixer, inputs: nodes(0, count), range: 63 })
+    + [Part { kind: :selector, inputs: [30, 31], range: 63 }]
+    + List.filled(31, Part { kind: :line_out, inputs: [32], range: 63 })
+  Case { parts, requests: to_every_output(30, 20), playing: to_every_output(29, 60) }
+}
+
+fn to_every_output(sources: Size, attenuation: Int) -> List<Request> {
+  nodes(0, sources)
+    .flat_map(source => nodes(33, 31).map(output => request(source, output, attenuation)))
+}
+
 // Returns how the request ended, and how long it took.
 fn run(case: Case) -> (Text, Duration) {
   with Link = Simulator.new(case.parts) {
@@ -106,6 +121,7 @@ fn main() {
   report("441 routes through 21 mixers", full_mesh())
   report("16 routes through 16 buses", crossbar(16))
   report("16 routes through 15 buses", crossbar(15))
+  report("899 routes moved to another mixer", mass_move())
   report_all("tangles", List.filled_by(1000, seed => tangle(u64(seed))))
   report_all("changes of setup", List.filled_by(1000, seed => tangle_in_use(u64(seed))))
 
