@@ -87,6 +87,18 @@ its priority.
 For a conflict, `hold.rival` is the request at which it stops fitting, going in order through the
 playing ones ahead of it. It's none if the steps ran out before that was known.
 
+## When a route moves
+A change *moves* a route if its ends are joined both before and after, by different paths, and
+*ends* one if they're only joined before. A change that moves a route and ends none gets ready
+first. It turns on the new nodes and sets the amplifiers while the old path plays, so the route is
+silent only for the mutes, selector moves and unmutes. On the sample chip, putting the caller on the
+air silences the show for five writes. Any other change mutes first. Nodes that are no longer used
+are always turned off last.
+
+There's one exception. If turning an amplifier up early would make a route louder on its old path
+than at either end of the change, that write comes just after the last unmute. Until then, the
+routes through that amplifier play, but too quietly.
+
 ## What's proved, checked and tested
 **Proved,** for any chip, any answers on the link and any order of calls:
 - No write makes an unmuted path between a pair that's declared separate, and no selector or power
@@ -96,6 +108,9 @@ playing ones ahead of it. It's none if the steps ran out before that was known.
 - A request that's reported as waiting, held or pending has no unmuted path, and one that's reported
   as playing has one. A waiting one isn't due, and a held or pending one is. States are unknown just
   while a change is unfinished.
+- In the writes that are planned for a change that moves a route and ends none, nothing else comes
+  between the mutes, selector moves and unmutes, provided that every audible node has power at the
+  start. No change plans a mute on a path that has power and is the same before and after.
 - A call that fails with `Unmet` leaves the standing requests as they were.
 - Only `allow` lifts a separation, and only for the pair that it's given.
 - The search ends. After one look at each route, it tries at most `max_steps` routes and wires, for
@@ -107,7 +122,7 @@ playing ones ahead of it. It's none if the steps ran out before that was known.
   fallback only while its contact is vacant. Each has its own priority, and its own attenuation plus
   its earphone's.
 
-**Where the proofs stop.** The first three are about the driver's record of the chip. It's proved
+**Where the proofs stop.** The first four are about the driver's record of the chip. It's proved
 that the mutes and selectors are read into that record whole, that each write is encoded as CHIP.md
 says, and that after a write fails, no other is sent until the chip has been read again. That the
 chip does what the record says, and that a reset is noticed, are only tested. The last three are
@@ -138,6 +153,8 @@ code that spreads volume panics if its amplifiers turn out not to balance.
   should be.
 - A route that's playing is muted only if it can't stay where it is beside those that play on, or
   the budget runs out before the search has found a way for it to stay.
+- A change gets ready first just if it moves a route and ends none, and an amplifier is left until
+  after the unmutes only if it would have made a route too loud.
 - Volumes are exact, and nothing is louder midway through a change than at one of its ends.
 - After an unmet request, the old routes that no plug has ended play on, and the right request is
   named. A fallback takes just the routes on its least shared wire with it.
@@ -153,4 +170,4 @@ routes about 2.5 ms. A search that uses up the default budget takes about 25 ms.
 chips whose requests can all be met, it gives up on 3 from silence, and on 11 when a wholly
 different setup is playing. If every request has a priority, it holds some as given up on 6 from
 silence. test/tangles.sh checks that those stay rare. 992 requests with priorities, most of them in
-conflict, take under 10 ms.
+conflict, take under 10 ms. Moving 899 routes at once takes about 20 ms.
