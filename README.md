@@ -100,7 +100,8 @@ than at either end of the change, that write comes just after the last unmute. U
 routes through that amplifier play, but too quietly.
 
 ## What's proved, checked and tested
-**Proved,** for any chip, any answers on the link and any order of calls:
+**Proved of the driver's record of the chip,** for any chip, any answers on the link and any order
+of calls:
 - No write makes an unmuted path between a pair that's declared separate, and no selector or power
   switch moves while it has an unmuted path to an output. The only other commands are questions.
 - When a change is finished, no output has an unmuted path from a source that a standing request
@@ -108,26 +109,31 @@ routes through that amplifier play, but too quietly.
 - A request that's reported as waiting, held or pending has no unmuted path, and one that's reported
   as playing has one. A waiting one isn't due, and a held or pending one is. States are unknown just
   while a change is unfinished.
-- In the writes that are planned for a change that moves a route and ends none, nothing else comes
-  between the mutes, selector moves and unmutes, provided that every audible node has power at the
-  start. No change plans a mute on a path that has power and is the same before and after.
-- A call that fails with `Unmet` leaves the standing requests as they were.
+- A call that fails with `Unmet` leaves the standing requests as they were. It may still write to
+  the chip, after a change of plug, a reset or a `ChipError`.
 - Only `allow` lifts a separation, and only for the pair that it's given.
-- The search ends. After one look at each route, it tries at most `max_steps` routes and wires, for
-  the essential requests, the others and their rivals together. Putting a playing route back on its
-  own path isn't counted, since there's no choice to try.
-- A plug is identified just when both of its resistances are in a model's ranges, and as the most
-  attenuated model that matches.
-- The search is given just the requests whose ends are wired in or on a known headset, and a
-  fallback only while its contact is vacant. Each has its own priority, and its own attenuation plus
-  its earphone's.
 
-**Where the proofs stop.** The first four are about the driver's record of the chip. It's proved
-that the mutes and selectors are read into that record whole, that each write is encoded as CHIP.md
-says, and that after a write fails, no other is sent until the chip has been read again. That the
-chip does what the record says, and that a reset is noticed, are only tested. The last three are
-about single steps. Passing them the right budget, resistances and models, and noticing each plug,
-are only tested.
+That the record matches the real chip is partly proved. Each write is encoded as CHIP.md says, the
+chip's answers about its mutes and selectors go into the record whole, and once a write is known to
+have failed, no other is sent until the chip has been read again. The rest is only tested:
+discovering the nodes and wires, asking the right questions, recording power and volume, and
+noticing a lost command or a reset.
+
+**Proved of single steps.** That the driver gives each step the right input, and acts on all of its
+answer, is only tested. So is noticing each plug.
+- *Planning a move.* If a change moves a route and ends none, nothing else comes between its mutes,
+  selector moves and unmutes. This assumes that every node with an unmuted path to an output has
+  power, as the driver always leaves it.
+- *Planning any change.* A path that has power, and is the same before and after, is never muted.
+  Its volume can still dip, even for the whole of another route's move.
+- *Searching.* The search ends. After one look at each route, it tries at most `max_steps` routes
+  and wires, for the essential requests, the others and their rivals together. Putting a playing
+  route back on its own path isn't counted, since there's no choice to try.
+- *Identifying a plug.* A plug is identified just when both of its resistances are in a model's
+  ranges. If several models match, it's taken for the one that's played most quietly.
+- *Picking the requests that are due.* These are just the ones whose ends are wired in or on a known
+  headset, and a fallback only while its contact is vacant. Each keeps its priority, and is turned
+  down by its own attenuation plus its earphone's.
 
 **Checked at run time.** Each write is also checked for a leak or a click before it's sent, and each
 finished change for a leak. Those checks would panic, and are proved never to fail.
