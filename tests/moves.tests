@@ -2,43 +2,11 @@
 
 import random
 import soundroute { ChipError, Driver, Request, Unmet, Write }
-import soundroute/protocol { Link, Node, Resistance }
+import soundroute/protocol { Link, Node }
 import soundroute/simulator { Part, Signal, Simulator }
 import soundroute/station { caller, earphone_a, microphone_a, program, speaker, studio }
 import ./desks { Desk, Path, any_plug, paths_to, pick }
-
-// Keeps each write, and the chip as it left it.
-shared type Recorder {
-  chip: Simulator = station.chip(),
-  commands: List<u16> = [],
-  history: List<Simulator> = [],
-
-  // The link loses every command once the history is this long.
-  fails_after: Size? = none,
-}
-
-Recorder is Link {
-  fn exchange(edit self, command: u16) -> Link.exchange {
-    if @fails_after == @history.size { return :lost }
-    answer = @chip.run(command) else return :refused
-    if command >= 0x8000 {
-      @commands.push(command)
-      @history.push(@chip)
-    }
-
-    :answer(answer)
-  }
-}
-
-// A route's attenuation after each write, which is none while it's silent.
-fn Recorder.volumes(self, source: Node, output: Node) -> List<Int?> {
-  @history.map(chip => chip.signals(output).first_where(each => each.source == source)?.attenuation)
-}
-
-fn Recorder.forget(edit self) {
-  @commands.clear()
-  @history.clear()
-}
+import ./recorder { Recorder }
 
 with Link = Recorder {}
 
@@ -134,11 +102,11 @@ test "a change that ends a route mutes before it turns anything on" {
 
 test "the show plays on if the link fails while a change gets ready" {
   var driver = playing([show])
-  Link.fails_after = 1
+  Link.outage = :commands_after(1)
   expect driver.request(on_air) fails ChipError.no_answer
   expect Link.chip.signals(studio) == [signal(program)]
 
-  Link.fails_after = none
+  Link.outage = none
   driver.request(on_air)
   expect Link.volumes(program, studio) == [0, 0, 0, none, none, none, none, 0]
   expect Link.chip.signals(studio) == [signal(caller, 6), signal(program)]
@@ -262,10 +230,6 @@ fn edited(edit rng: random.Rng, desk: Desk, requests: [Request]) -> List<Request
   ]
 }
 
-fn Recorder.start_over(edit self, take parts: List<Part>) { @chip = Simulator.new(parts) }
-fn Recorder.fail_after(edit self, writes: Size?) { @fails_after = writes }
-fn Recorder.plug(edit self, socket: Node, plug: Resistance) { @chip.plug(socket, plug) }
-
 // Runs a shift in which some calls are cut short, and returns how many changes had to get ready.
 fn run_shift(seed: u64) -> Int {
   var rng = random.new(seed), prepared = 0
@@ -282,7 +246,7 @@ fn run_shift(seed: u64) -> Int {
 
     before = copy Link.chip
     Link.forget()
-    Link.fail_after(if rng.below(5) == 0 { 1 + rng.below(8) } else { none })
+    Link.suffer(if rng.below(5) == 0 { :commands_after(1 + rng.below(8)) } else { none })
     _ = (if is_plugging { driver.handle_interrupt() } else { driver.request(wanted) }) catch e {
       if e is ChipError(_) { continue }
     }
@@ -290,7 +254,7 @@ fn run_shift(seed: u64) -> Int {
     if Link.expect_right_order(before, desk.outputs()) { prepared += 1 }
   }
 
-  Link.fail_after(none)
+  Link.suffer(none)
   prepared
 }
 
