@@ -1,10 +1,7 @@
 # Notes
 
 ## Open questions
-- When a route moves, every amplifier should be set before the first mute. But turning one up then
-  can make the route too loud on its old path, which rule 4 forbids. That happens on the sample chip
-  when the caller joins a show that's at 6. Should such an amplifier be turned up during the silence
-  or after it? It's after now, which keeps rule 12, so the route comes back too quiet until then.
+None.
 
 ## Rules that must always hold
 1. A source and an output that I declared separate are never joined by an unmuted path, even midway
@@ -30,6 +27,9 @@
 12. In a change that moves a route and ends none, the only writes while that route is silent are
     mutes, selector moves and unmutes.
 13. A route that doesn't move is never muted by such a change.
+14. Once a call has found a playing headset swapped for a quieter one, only mutes are written until
+    that earphone is silent. Rules 12 and 13 are about the rest of the change, which goes as if that
+    earphone had been silent already.
 
 ## Other rules
 - An output never carries a source that nobody asked for, even if the pair isn't declared separate.
@@ -39,6 +39,8 @@
   the declaration is made again.
 - When a headset is pulled out or swapped, its own routes end, even if no valid routing is found.
   They could send a private call, at the wrong volume, into whatever was plugged in next.
+- A headset is quieter if its attenuation is more than that of the last known headset in its socket,
+  even if a call that failed found the socket empty in between.
 - The chip can't mute a socket by itself. Between a swap and the call that handles its interrupt,
   the new plug gets what the old one did, or what a call that's under way was setting up for it.
 - One unmet essential request holds up the others. Each interrupt reports it again, and starts no

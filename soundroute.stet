@@ -17,7 +17,7 @@ import ./core/routing { Routing, complete_routing_is_a_goal }
 import ./core/safety
 import ./core/search
 import ./core/sequence { feeds_after_all, is_quiet_step, plays_part_of, writes_between }
-import ./core/sets { has, members, only }
+import ./core/sets { has, lowest, members, only }
 import ./core/sockets { Sockets }
 import ./core/states
 import ./core/wiring { carries, is_complete }
@@ -275,6 +275,8 @@ fn Driver.settle(edit self) -> List<Write> {
 
   claim @is_settled == succeeds
 
+  mutes = @mute_loud_earphones()
+  spec start = @chip.registers.feeds
   replaced = replaced_fallbacks(@standing, @chip.layout, @sockets)
   @routing.drop_routes(@chip.layout, replaced, @chip.registers.feeds)
   prove fallbacks_give_way(@chip.layout, @routing.flow.feeds, @standing, @sockets)
@@ -283,7 +285,7 @@ fn Driver.settle(edit self) -> List<Write> {
   writes = writes_between(@chip.layout, @chip.registers, @routing.registers())
   for at, write in writes {
     invariant @chip.is_in_step
-    invariant @chip.registers.feeds == feeds_after_all(old @chip.registers.feeds, writes[..at])
+    invariant @chip.registers.feeds == feeds_after_all(start, writes[..at])
 
     proof quiet_step_is_safe(self, write)
     @chip.write(write)
@@ -292,6 +294,28 @@ fn Driver.settle(edit self) -> List<Write> {
   proof part_of_routing_is_separated(self, @chip.registers.feeds)
   @chip.confirm_separated()
   @is_settled = true
+  mutes + writes
+}
+
+// A headset that's played more quietly than the last one is too loud until it's muted, so that
+// comes before any other write.
+fn Driver.mute_loud_earphones(edit self) -> List<Write> {
+  proved require not @is_settled and @chip.is_in_step
+  claim if succeeds { @chip.is_in_step }
+
+  var writes = List<Write>()
+  for earphone in members(@sockets.too_loud) {
+    invariant @chip.is_in_step
+
+    feeds = @chip.registers.feeds
+    if safety.upstream(feeds, only(earphone)) & @chip.layout.sources == 0 { continue }
+
+    write = Write.mute(earphone, lowest(feeds[earphone]))
+    @chip.write(write)
+    writes.push(write)
+  }
+
+  @sockets.too_loud = 0
   writes
 }
 

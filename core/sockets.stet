@@ -10,7 +10,17 @@ import ./sets { only }
 // one says how many more dB it needs to be turned down.
 pub type Contact = vacant | unidentified | ready(u8)
 
-pub data Sockets { plugs: Map<Node, Plug> = Map() }
+pub data Sockets {
+  plugs: Map<Node, Plug> = Map(),
+
+  // The attenuation of the last headset that each socket had. It outlasts the headset, since that
+  // one's routes can still be playing if the link failed when it was pulled out.
+  last_attenuations: Map<Node, u8> = Map(),
+
+  // The sockets whose headset has been swapped for one that's played more quietly, until the driver
+  // has seen to it that they're silent.
+  too_loud: u64 = 0,
+}
 
 pub fn Sockets.plug(self, socket: Node) -> Plug { @plugs.get(socket) else :empty }
 
@@ -21,6 +31,14 @@ pub fn Sockets.measure(edit self, layout: Layout, headsets: [Headset], socket: N
   plug =
     identify(headsets, Resistance { earphone: u16(answer & 0xffff), microphone: u16(answer >> 16) })
   if plug == @plug(socket) { return 0 }
+
+  if plug is :headset(headset) {
+    if @last_attenuations.get(socket) is some(last) and last < headset.attenuation {
+      @too_loud |= only(socket)
+    }
+
+    @last_attenuations[socket] = headset.attenuation
+  }
 
   @plugs[socket] = plug
   var contacts: u64 = 0

@@ -2,7 +2,7 @@
 // worked out from the requests and the plugs alone.
 
 import random
-import soundroute { Headset, Ohms, Options, Request }
+import soundroute { Headset, Ohms, Options, Plug, Request }
 import soundroute/protocol { Kind, Node, Resistance, max_nodes, open_circuit }
 import soundroute/simulator { Part, Signal, Simulator }
 import soundroute/station { earbuds, line_cable, office_headset, studio_headphones }
@@ -160,6 +160,22 @@ pub fn Desk.expected_sound(self, requests: [Request], plugs: Plugs) -> Sound {
     if request.output != output or @is_replaced(request, plugs) { return none }
     @signal_for(request, plugs)
   }))
+}
+
+// Follows which earphones are playing too loud, since the driver has found a quieter headset there.
+pub data Swaps { last_known: Map<Node, u8> = Map(), too_loud: List<Node> = [] }
+
+pub fn Swaps.note(edit self, socket: Node, found: Plug?) {
+  some(:headset(headset)) = found else return
+  if @last_known.get(socket) is some(was) and was < headset.attenuation {
+    @too_loud.push_unique(socket)
+  }
+
+  @last_known[socket] = headset.attenuation
+}
+
+pub fn Swaps.listen(edit self, chip: Simulator) {
+  @too_loud.retain(socket => not chip.signals(socket).is_empty())
 }
 
 // The nodes from a source to an output.

@@ -5,7 +5,7 @@ import soundroute { ChipError, Driver, Request, Unmet, Write }
 import soundroute/protocol { Link, Node }
 import soundroute/simulator { Part, Signal, Simulator }
 import soundroute/station { caller, earphone_a, microphone_a, program, speaker, studio }
-import ./desks { Desk, Path, any_plug, paths_to, pick }
+import ./desks { Desk, Path, Swaps, any_plug, paths_to, pick }
 import ./recorder { Recorder }
 
 with Link = Recorder {}
@@ -232,7 +232,7 @@ fn edited(edit rng: random.Rng, desk: Desk, requests: [Request]) -> List<Request
 
 // Runs a shift in which some calls are cut short, and returns how many changes had to get ready.
 fn run_shift(seed: u64) -> Int {
-  var rng = random.new(seed), prepared = 0
+  var rng = random.new(seed), prepared = 0, swaps = Swaps {}
   desk = if rng.below(3) == 0 { Desk.random(edit rng) } else { mixing_desk(edit rng) }
   Link.start_over(desk.parts)
   var driver = Driver.open(desk.options)
@@ -244,14 +244,22 @@ fn run_shift(seed: u64) -> Int {
 
     wanted = if rng.below(10) == 0 { [] } else { edited(edit rng, desk, driver.standing) }
 
-    before = copy Link.chip
+    var before = copy Link.chip, is_finished = true
     Link.forget()
     Link.suffer(if rng.below(5) == 0 { :commands_after(1 + rng.below(8)) } else { none })
     _ = (if is_plugging { driver.handle_interrupt() } else { driver.request(wanted) }) catch e {
-      if e is ChipError(_) { continue }
+      is_finished = e is not ChipError(_)
     }
 
-    if Link.expect_right_order(before, desk.outputs()) { prepared += 1 }
+    // The change goes as if an earphone that's too loud had already been silent.
+    for socket in desk.sockets() { swaps.note(socket, driver.plug(socket)) }
+    swaps.listen(before)
+    while not swaps.too_loud.is_empty() and not Link.history.is_empty() {
+      before = Link.forget_first()
+      swaps.listen(before)
+    }
+
+    if is_finished and Link.expect_right_order(before, desk.outputs()) { prepared += 1 }
   }
 
   Link.suffer(none)

@@ -4,7 +4,7 @@ import random
 import soundroute { ChipError, Driver, Plug, Request, Status }
 import soundroute/protocol { Link, Node }
 import soundroute/simulator { Part, Simulator }
-import ./desks { Desk, any_plug, pick }
+import ./desks { Desk, Swaps, any_plug, pick }
 import ./recorder { Outage, Recorder }
 
 with Link = Recorder {}
@@ -135,21 +135,16 @@ test "once a playing headset is found swapped for a quieter one, its mute is the
 ) {
   set_time_limit(120s)
   (desk, calls) = run_shift(seed)
-  var last_known = Map<Node, u8>(), too_loud = List<Node>()
+  var swaps = Swaps {}
   for call in calls {
-    for socket in desk.sockets() {
-      some(:headset(found)) = call.plugs[socket] else continue
-      if last_known.get(socket) is some(was) and was < found.attenuation { too_loud.push(socket) }
-      last_known[socket] = found.attenuation
-    }
-
+    for socket in desk.sockets() { swaps.note(socket, call.plugs[socket]) }
     for at, chip in call.chips {
-      too_loud.retain(socket => not chip.signals(socket).is_empty())
-      if not too_loud.is_empty() and call.commands.get(at) is some(command) {
-        expect too_loud.any(socket => Int(command) / 64 == 0o10_00 + socket)
+      swaps.listen(chip)
+      if not swaps.too_loud.is_empty() and call.commands.get(at) is some(command) {
+        expect swaps.too_loud.any(socket => Int(command) / 64 == 0o10_00 + socket)
       }
     }
 
-    expect too_loud.is_empty() or call.states.all(status => status.state is :unknown)
+    expect swaps.too_loud.is_empty() or call.states.all(status => status.state is :unknown)
   }
 }

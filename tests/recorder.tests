@@ -48,6 +48,12 @@ pub fn Recorder.forget(edit self) {
   @history.clear()
 }
 
+// Returns the chip as the first write left it.
+pub fn Recorder.forget_first(edit self) -> Simulator {
+  _ = @commands.remove(0)
+  @history.remove(0)
+}
+
 pub fn Recorder.start_over(edit self, take parts: List<Part>) { @chip = Simulator.new(parts) }
 pub fn Recorder.suffer(edit self, outage: Outage?) { @outage = outage }
 pub fn Recorder.plug(edit self, socket: Node, plug: Resistance) { @chip.plug(socket, plug) }
