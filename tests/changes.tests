@@ -5,6 +5,7 @@ import soundroute { Driver, Options, Request, Unmet }
 import soundroute/protocol { Link, Node }
 import soundroute/simulator { Part, Signal, Simulator }
 import ../bench/tangles { random_setup, request, tangled_chip }
+import ./recorder { Recorder }
 
 // There are so many ways through this chip that a bad start can use up the default budget.
 fn dense_chip() -> List<Part> {
@@ -102,4 +103,25 @@ test "with priorities, a tenth of the budget is enough if it meets the essential
   max_steps = 500 + rng.below(3000)
   if not is_met(parts, [], wanted, Options { max_steps: max_steps / 10 }) { return }
   expect is_met(parts, random_setup(edit rng, parts), wanted, Options { max_steps })
+}
+
+// A search that starts from half of a change could run out of steps where the first one didn't.
+test "however hard a change was to find, making a failed call again finishes it" (seed: u64)
+    with Link = Recorder {} {
+  set_time_limit(120s)
+  var rng = random.new(seed)
+  parts = tangled_chip(edit rng)
+  Link.start_over(parts)
+  var driver = Driver.open(Options { max_steps: 500 + rng.below(3000) })
+  _ = driver.request(random_setup(edit rng, parts)) catch Unmet(_) {}
+
+  wanted = random_setup(edit rng, parts)
+  Link.forget()
+  Link.suffer(:commands_after(1 + rng.below(60)))
+  _ = driver.request(wanted) catch e {
+    if e is Unmet(_) { return }
+  }
+
+  Link.suffer(none)
+  expect driver.request(wanted) succeeds
 }

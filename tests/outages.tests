@@ -1,10 +1,10 @@
 // Runs random shifts in which the link often fails, and checks what each call then did.
 
 import random
-import soundroute { ChipError, Driver, Plug, Request, Status }
+import soundroute { ChipError, Driver, Hold, Plug, Request, Status }
 import soundroute/protocol { Link, Node }
 import soundroute/simulator { Part, Simulator }
-import ./desks { Desk, Swaps, any_plug, pick }
+import ./desks { Desk, Path, Plugs, Swaps, any_plug, paths_to, pick }
 import ./recorder { Outage, Recorder }
 
 with Link = Recorder {}
@@ -15,6 +15,7 @@ type Outcome = done | refused | chip_failed
 data Call {
   action: Action,
   outcome: Outcome,
+  plugged: Plugs,
 
   // The chip as the call found it, and then as each write left it.
   chips: List<Simulator>,
@@ -93,14 +94,16 @@ fn carry_out(edit driver: Driver, action: Action) {
 }
 
 fn run_shift(seed: u64) -> (Desk, List<Call>) {
-  var rng = random.new(seed), calls = List<Call>(), action = Action.interrupt
+  var rng = random.new(seed), calls = List<Call>(), action = Action.interrupt, plugged = Plugs()
   desk = if rng.below(4) == 0 { Desk.random(edit rng) } else { crowded_desk(edit rng) }
   Link.start_over(desk.parts)
   Link.suffer(none)
   var driver = Driver.open(desk.options)
   for _ in 0..40 {
     while rng.below(4) == 0 {
-      Link.plug(pick(edit rng, desk.sockets()), pick(edit rng, any_plug))
+      (socket, plug) = (pick(edit rng, desk.sockets()), pick(edit rng, any_plug))
+      Link.plug(socket, plug)
+      plugged[socket] = plug
     }
 
     if rng.below(20) == 0 { Link.reset() }
@@ -120,6 +123,7 @@ fn run_shift(seed: u64) -> (Desk, List<Call>) {
     calls.push(Call {
       action,
       outcome,
+      plugged,
       chips: [before] + Link.history,
       commands: Link.commands,
       plugs: List.filled_by(desk.parts.size, node => driver.plug(node)),
@@ -146,5 +150,94 @@ test "once a playing headset is found swapped for a quieter one, its mute is the
     }
 
     expect swaps.too_loud.is_empty() or call.states.all(status => status.state is :unknown)
+  }
+}
+
+fn volume_of(chip: Simulator, request: Request) -> Int? {
+  chip.signals(request.output).first_where(each => each.source == request.source)?.attenuation
+}
+
+fn is_heard(chip: Simulator, request: Request) -> Bool { volume_of(chip, request) is not none }
+
+fn path_of(take chip: Simulator, request: Request) -> Path {
+  _ = chip.run(0)
+  paths_to(edit chip, request.output).first_where(path => path[0] == request.source)
+    else panic("the route is heard")
+}
+
+// Whether the chip can be set to have just these paths.
+fn can_wire(desk: Desk, paths: [Path]) -> Bool {
+  var feeds = List.filled(desk.parts.size, List<Node>()), counts = List<Int>()
+  for path in paths {
+    for at in 1..path.size { feeds[path[at]].push_unique(path[at - 1]) }
+  }
+
+  for node, part in desk.parts {
+    if part.kind is :selector and feeds[node].size > 1 { return false }
+    counts.push(if part.kind.role is :source { 1 } else { feeds[node].sum(input => counts[input]) })
+  }
+
+  desk.outputs().sum(output => counts[output]) == paths.size
+}
+
+// Whether these routes could plainly have stayed where they were, beside the rest as the call left
+// them. Their volumes are plain if all were already right, or the outputs' amplifiers are enough.
+fn Call.could_keep(self, desk: Desk, staying: [Request]) -> Bool {
+  (before, after) = (@chips[0], @chips[@chips.size - 1])
+  others = @states
+    .map(each => each.request)
+    .filter(each => is_heard(after, each) and not staying.has(each))
+  paths = staying.map(each => path_of(before, each)) + others.map(each => path_of(after, each))
+  all = staying + others
+  volumes = all.map(each => desk.signal_for(each, @plugged)?.attenuation)
+  var were_right = true, are_even = true
+  for i, request in all {
+    were_right = were_right
+      and volume_of(before, request) == volumes[i]
+      and path_of(before, request) == paths[i]
+    are_even = are_even
+      and volumes[i] is some(volume)
+      and volume <= desk.parts[request.output].range
+      and volumes[i] == volumes[all.find_where(other => other.output == request.output) else i]
+  }
+
+  (were_right or are_even) and can_wire(desk, paths)
+}
+
+test "whatever failed before, a route that's heard isn't muted if it can stay, and wins a tie" (
+  seed: u64,
+) {
+  set_time_limit(120s)
+  (desk, calls) = run_shift(seed)
+  var replugged = List<Node>()
+  for at in 1..calls.size {
+    call = calls[at]
+    replugged.extend(desk.contacts().filter(node => call.plugs[node] != calls[at - 1].plugs[node]))
+    if call.states.any(status => status.state is :unknown) { continue }
+
+    before = call.chips[0]
+    heard = call.states.filter(
+      status => is_heard(before, status.request)
+        and not replugged.has(status.request.source)
+        and not replugged.has(status.request.output)
+    )
+
+    replugged.clear()
+    for status in heard {
+      if status.state is :held(Hold { rival: some(rival), .. }) {
+        expect rival.priority != status.request.priority or is_heard(before, rival)
+      }
+    }
+
+    // Without a new routing, a fallback may take other routes with it.
+    has_fallback = heard.any(status => status.state is :waiting)
+    if has_fallback and (call.outcome is :refused or call.action is :declaration(_, _)) { continue }
+
+    muted = heard
+      .filter(status => status.state is not :waiting)
+      .map(status => status.request)
+      .filter(request => not call.chips.all(chip => is_heard(chip, request)))
+    expect muted.all(request => not call.could_keep(desk, [request]))
+    expect muted.is_empty() or not call.could_keep(desk, muted)
   }
 }
