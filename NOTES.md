@@ -30,6 +30,8 @@ None.
 14. Once a call has found a playing headset swapped for a quieter one, only mutes are written until
     that earphone is silent. Rules 12 and 13 are about the rest of the change, which goes as if that
     earphone had been silent already.
+15. Even after a link failure, any other route that's heard is muted only if it has to end or move,
+    or the budget runs out.
 
 ## Other rules
 - An output never carries a source that nobody asked for, even if the pair isn't declared separate.
@@ -50,8 +52,11 @@ None.
 - The request that the search names as unmet is an essential one that is new or has a new volume.
   It's only one that's playing as asked if it can't go on without a route that was withdrawn or that
   has a priority and a new volume, or the budget is too small to place the playing routes again.
-- A route counts as playing in a tie if the last routing has its ends, whatever its request was
-  called. That holds even if a `ChipError` or a reset has kept that routing from being heard.
+- A route counts as playing in a tie if its ends are joined on the chip, whatever its request was
+  called. Next come those of the last routing that a `ChipError` or a reset has kept silent.
+- After a `ChipError`, a refused list or a declaration goes on with the due routes that are heard or
+  in the last routing. If they don't all fit, essential ones go first and then by priority. If that
+  changes which play, the held requests become pending. It has the steps that its search left.
 - The routings that are tried for a conflict's rival may include any due request, even a held one.
   If two held requests could share a mixer but for a third route, that route is the rival of both.
 - A change of plug in any socket turns every held request that's still due into a pending one, until

@@ -4,7 +4,7 @@
 pub module
 
 import ./core/chip { Chip }
-import ./core/demand
+import ./core/demand { Route }
 import ./core/headsets
 import ./core/layout { are_ends }
 import ./core/link
@@ -13,9 +13,9 @@ import ./core/requests {
   are_allowed, carries_only, check_all, explain, fallbacks_give_way, replaced_fallbacks, reason_for,
   request_behind, request_between, route_for, routes_for,
 }
-import ./core/routing { Routing, complete_routing_is_a_goal }
+import ./core/routing { Current, Routing, complete_routing_is_a_goal }
 import ./core/safety
-import ./core/search
+import ./core/search { is_within }
 import ./core/sequence { feeds_after_all, is_quiet_step, plays_part_of, writes_between }
 import ./core/sets { has, lowest, members, only }
 import ./core/sockets { Sockets }
@@ -61,6 +61,9 @@ SeparationError is Shown {
   }
 }
 
+// A routing, and the routes that it was found for.
+data Change { routes: List<Route>, routing: Routing }
+
 // A call that fails with a ChipError leaves the chip partway through a change, where separate pairs
 // are still apart. Its requests may or may not have been accepted, so make the call again.
 //
@@ -74,6 +77,13 @@ pub unique type Driver {
   pub readonly standing: List<Request> = [],
   routing: Routing = Routing {},
 
+  // The change that the link cut short, until a plug changes or another change begins.
+  unfinished: Change? = none,
+
+  // The contacts whose plug has changed since the last routing was made. Whatever is heard there
+  // was meant for another plug.
+  replugged: u64 = 0,
+
   // This is false from when a call first talks to the chip until the chip has the routing. So after
   // a ChipError, the next call reads the chip again and finishes the change.
   is_settled: Bool = false,
@@ -82,6 +92,7 @@ pub unique type Driver {
   claim are_allowed(@standing, @chip.layout, @chip.separate)
   claim is_complete(@chip.layout, @routing.flow.feeds)
   claim carries_only(@chip.layout, @routing.flow.feeds, @standing)
+  claim if @unfinished is some(change) { is_within(@chip.layout, change.routing, change.routes) }
   // Once a change is finished, that's true of the chip too.
   claim if @is_settled {
     @chip.is_in_step and carries_only(@chip.layout, @chip.registers.feeds, @standing)
@@ -213,7 +224,7 @@ fn Driver.finish_change(edit self) {
   @catch_up()
   replaced = replaced_fallbacks(@standing, @chip.layout, @sockets)
   if @routing.can_drop_alone(@chip.layout, replaced) {
-    _ = @settle()
+    @carry_on(@options.max_steps)
   } else {
     _ = @reroute(copy @standing) catch Unmet(_) {}
   }
@@ -228,13 +239,59 @@ fn Driver.reroute(edit self, wanted: [Request]) -> List<Write> {
   claim @standing == old @standing or (@standing == wanted and not fails Unmet)
 
   routes = routes_for(wanted, @chip.layout, @sockets)
-  @routing = search.find(@chip.layout, routes, @routing, @options.max_steps) catch e {
-    _ = @settle()
+  var steps = @options.max_steps
+  change = @plan(routes, edit steps) catch e {
+    @carry_on(steps)
     fail explain(e, wanted)
   }
 
   @standing = copy wanted
+  @routing = copy change.routing
+  @replugged = 0
+  @unfinished = change
   @settle()
+}
+
+// A change that was cut short is taken up as it is, since a search that starts from half of it
+// might run out of steps.
+fn Driver.plan(self, routes: [Route], edit steps: Size) -> Change {
+  proved require every route in routes { are_ends(@chip.layout, route.source, route.output) }
+  claim if succeeds {
+    result.routes == routes and is_within(@chip.layout, result.routing, routes)
+  }
+
+  if @unfinished is some(change) and change.routes == routes { return change }
+  Change { routes: copy routes, routing: search.find(@chip.layout, routes, @current(), edit steps) }
+}
+
+// An earphone that's about to be muted counts as silent already.
+fn Driver.current(self) -> Current {
+  heard = Routing.heard_on(@chip.layout, @chip.registers, @replugged | @sockets.too_loud)
+  Current { heard, last: @routing }
+}
+
+// Settles the chip in a call that has no new routing. If the chip doesn't have the last one, this
+// goes on with the due routes that are heard or in that routing, and leaves them where they're
+// heard if it can.
+fn Driver.carry_on(edit self, max_steps: Size) {
+  proved require not @is_settled and @chip.is_in_step
+  claim @is_settled == succeeds
+
+  @unfinished = none
+  if @current().heard.flow != @routing.flow {
+    @drop_fallbacks()
+    current = @current()
+    routes = routes_for(@standing, @chip.layout, @sockets)
+      .filter(route => current.routing_of(route).joins(route))
+    var steps = max_steps
+    var kept = search.keep(@chip.layout, routes, current, edit steps)
+
+    // The reasons for holding routes only stand while the same ones play.
+    if routes.all(route => kept.joins(route) == @routing.joins(route)) { kept.held = @routing.held }
+    @routing = kept
+  }
+
+  _ = @settle()
 }
 
 // Finds out what has happened to the chip since the last call. Each change starts with this, since
@@ -263,7 +320,11 @@ fn Driver.measure(edit self, sockets: u64) {
   for socket in members(sockets) {
     changed = @sockets.measure(@chip.layout, @options.headsets, socket)
     @routing.drop_ends(@chip.layout, changed)
-    if changed != 0 { @routing.held.clear() }
+    if changed == 0 { continue }
+
+    @routing.held.clear()
+    @replugged |= changed
+    @unfinished = none
   }
 }
 
@@ -277,9 +338,7 @@ fn Driver.settle(edit self) -> List<Write> {
 
   mutes = @mute_loud_earphones()
   spec start = @chip.registers.feeds
-  replaced = replaced_fallbacks(@standing, @chip.layout, @sockets)
-  @routing.drop_routes(@chip.layout, replaced, @chip.registers.feeds)
-  prove fallbacks_give_way(@chip.layout, @routing.flow.feeds, @standing, @sockets)
+  @drop_fallbacks()
 
   proof complete_routing_is_a_goal(@chip.layout, @routing)
   writes = writes_between(@chip.layout, @chip.registers, @routing.registers())
@@ -293,8 +352,17 @@ fn Driver.settle(edit self) -> List<Write> {
 
   proof part_of_routing_is_separated(self, @chip.registers.feeds)
   @chip.confirm_separated()
+  @unfinished = none
+  @replugged = 0
   @is_settled = true
   mutes + writes
+}
+
+fn Driver.drop_fallbacks(edit self) {
+  claim fallbacks_give_way(@chip.layout, @routing.flow.feeds, @standing, @sockets)
+
+  replaced = replaced_fallbacks(@standing, @chip.layout, @sockets)
+  @routing.drop_routes(@chip.layout, replaced, @chip.registers.feeds)
 }
 
 // A headset that's played more quietly than the last one is too loud until it's muted, so that

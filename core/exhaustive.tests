@@ -4,9 +4,9 @@ import random
 import ../protocol { Node }
 import ../simulator { Part }
 import ./demand { Route }
-import ./routing { Held, Routing }
-import ./samples { layout_of, random_parts }
-import ./search { find }
+import ./routing { Current, Held, Routing }
+import ./samples { find_within, layout_of, random_parts }
+import ./search
 import ./sets
 
 // For each node, its inputs that are unmuted or selected.
@@ -86,7 +86,7 @@ test "the search finds a routing just when there is one, and moves nothing needl
     routes = if kept.size < playing.size and rng.below(2) == 0 { kept } else { kept + [next] }
 
     answers = all_answers(parts, routes)
-    found = find(chip, routes, current, 10_000) catch e {
+    found = find_within(chip, routes, current, 10_000) catch e {
       expect answers.is_empty() and e.obstacle != :gave_up
       continue
     }
@@ -184,6 +184,17 @@ fn edited(edit rng: random.Rng, take routes: List<Route>) -> List<Route> {
   routes
 }
 
+// No route that moved could have stayed, beside those that did.
+fn expect_no_needless_move(valid: [Paths], played: [Route], paths: Paths, before: Routing) {
+  old_paths = played.map(route => path_in(before, route)).filter(path => not path.is_empty())
+  stayed = old_paths.filter(path => paths.has(path))
+  for moved in old_paths.filter(path => not paths.has(path)) {
+    expect not valid.any(
+      other => has_all(other, played) and (stayed + [moved]).all(path => other.has(path))
+    )
+  }
+}
+
 test "routes play, are held and move just as trying every setting says" (seed: u64) {
   set_time_limit(120s)
   var rng = random.new(seed)
@@ -194,7 +205,7 @@ test "routes play, are held and move just as trying every setting says" (seed: u
     routes = edited(edit rng, standing)
     valid = valid_settings(parts, settings, routes)
     var ahead = routes.filter(route => route.priority is none)
-    found = find(chip, routes, current, 50_000) catch e {
+    found = find_within(chip, routes, current, 50_000) catch e {
       expect not fits(valid, ahead) and ahead.has(e.route) and e.obstacle != :gave_up
       continue
     }
@@ -213,15 +224,7 @@ test "routes play, are held and move just as trying every setting says" (seed: u
     paths = try paths_for(parts, wiring, ahead)
     expect has_volumes(ahead, paths, found.notches.map(notch => Int(notch)))
 
-    // No route that moved could have stayed, beside those that did.
-    old_paths = ahead.map(route => path_in(current, route)).filter(path => not path.is_empty())
-    stayed = old_paths.filter(path => paths.has(path))
-    for moved in old_paths.filter(path => not paths.has(path)) {
-      expect not valid.any(
-        other => has_all(other, ahead) and (stayed + [moved]).all(path => other.has(path))
-      )
-    }
-
+    expect_no_needless_move(valid, ahead, paths, current)
     (standing, playing, current) = (routes, ahead, found)
   }
 }
@@ -238,7 +241,7 @@ test "however few the steps, a route is only held for a true reason, and stays i
     routes = edited(edit rng, standing)
     valid = valid_settings(parts, settings, routes)
     var ahead = routes.filter(route => route.priority is none)
-    found = find(chip, routes, current, rng.below(10 << rng.below(5))) catch e {
+    found = find_within(chip, routes, current, rng.below(10 << rng.below(5))) catch e {
       expect ahead.has(e.route) and (e.obstacle == :gave_up or not fits(valid, ahead))
       continue
     }
@@ -268,4 +271,51 @@ test "however few the steps, a route is only held for a true reason, and stays i
 
     (standing, playing, current) = (routes, played, found)
   }
+}
+
+test "if the chip doesn't have the last routing, what's heard goes first and stays if it can" (
+  seed: u64,
+) {
+  set_time_limit(120s)
+  var rng = random.new(seed)
+  parts = random_parts(edit rng, 3, 4, 3, 2)
+  (chip, settings) = (layout_of(parts), all_settings(parts))
+  var standing = List<Route>(), last = Routing {}
+  for _ in 0..16 {
+    other = edited(edit rng, standing)
+    heard = find_within(chip, other, last, 50_000) catch _ { continue }
+    current = Current { heard, last }
+    is_keeping = rng.below(2) == 0
+    routes = if is_keeping {
+      standing.filter(route => heard.joins(route) or last.joins(route))
+    } else {
+      edited(edit rng, if rng.below(2) == 0 { standing } else { other })
+    }
+
+    var steps: Size = 50_000
+    found = if is_keeping {
+      search.keep(chip, routes, current, edit steps)
+    } else {
+      search.find(chip, routes, current, edit steps) catch _ { continue }
+    }
+
+    valid = valid_settings(parts, settings, routes)
+    var played = List<Route>()
+    for route in routes.sorted_by(route => (-(route.priority else 256), tier(route, current))) {
+      if fits(valid, played + [route]) { played.push(route) }
+    }
+
+    wiring = List.filled_by(parts.size, node => sets.members(found.flow.feeds[node]).list())
+    paths = try paths_for(parts, wiring, played)
+    expect has_volumes(played, paths, found.notches.map(notch => Int(notch)))
+    expect_no_needless_move(valid, played, paths, heard)
+    (standing, last) = (routes, found)
+  }
+}
+
+fn tier(route: Route, current: Current) -> Int {
+  if current.heard.plays(route) { return 0 }
+  if current.heard.joins(route) { return 1 }
+  if current.last.plays(route) { return 2 }
+  if current.last.joins(route) { 3 } else { 4 }
 }

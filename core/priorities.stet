@@ -25,11 +25,12 @@ spec fn Search.is_ready(self, routes: [Route], limit: Size) -> Bool {
   @is_whole() and @are_on_chip(routes) and @steps_taken <= limit
 }
 
-// The flow has the essential routes. This adds what it can of the others, and returns the rest.
-fn Search.place_optional(
+// The flow has the essential routes, unless they can't all be had. This adds what it can of the
+// others, and returns the rest.
+fn Search.place_in_turn(
   edit self,
   ranked: [Route],
-  current: Routing,
+  current: Current,
   max_steps: Size,
 ) -> List<Held> {
   proved require @is_ready(ranked, max_steps)
@@ -47,7 +48,7 @@ fn Search.place_optional(
   @restore_all(ranked)
 
   // One that was given up on may have come along with a later one.
-  @with_rivals(refused.filter(held => not @joins(held.route)), ranked, max_steps)
+  refused.filter(held => not @joins(held.route))
 }
 
 fn Search.limit_keeping_a_quarter(self, limit: Size) -> Size { limit - (limit - @steps_taken) / 4 }
@@ -74,29 +75,35 @@ fn Search.restore_all(edit self, routes: [Route]) {
   proved require @is_whole() and @are_on_chip(routes)
   claim @is_whole()
 
+  for route in routes { @restore(route, @previous) }
   for route in routes {
-    if not @is_new(route) and not @joins(route) { @restore(route) }
+    Route { source, output, .. } = route
+    if @last.path(source, output) != @previous.path(source, output) { @restore(route, @last) }
   }
 }
 
-// Puts a route that was playing on its old path, if that fits beside the flow as it is. There's no
+// Puts a route that isn't placed on its old path, if that fits beside the flow as it is. There's no
 // choice to try, so this takes no steps, and works when none are left.
-fn Search.restore(edit self, route: Route) {
+fn Search.restore(edit self, route: Route, old_flow: Flow) {
   proved require @is_whole() and are_ends(@layout, route.source, route.output)
   claim @is_whole()
 
+  if @joins(route) or not old_flow.joins(route.source, route.output) { return }
+
   found = copy @flow
-  if not @follow_old_path(route) or not can_balance(@layout, @flow, @demand) { @flow = found }
+  if not @follow_old_path(route, old_flow) or not can_balance(@layout, @flow, @demand) {
+    @flow = found
+  }
 }
 
 // Adds the wires of the route's old path, from its output back. It returns false at one that it
 // can't have.
-fn Search.follow_old_path(edit self, route: Route) -> Bool {
+fn Search.follow_old_path(edit self, route: Route, old_flow: Flow) -> Bool {
   proved require @is_whole() and are_ends(@layout, route.source, route.output)
   claim if result { @is_whole() }
   claim terminates
 
-  path = @previous.path(route.source, route.output)
+  path = old_flow.path(route.source, route.output)
   var node = route.output
   proof wiring.walk_can_start(@layout, @demand, @flow, node)
   while not @flow.joins(route.source, node) {
@@ -104,7 +111,7 @@ fn Search.follow_old_path(edit self, route: Route) -> Bool {
     invariant reaches_an_output(@layout, @flow, node) and is_fed(@layout, @flow.feeds, only(node))
     decreases node
 
-    inputs = @choices(node) & @previous.feeds[node] & path
+    inputs = @choices(node) & old_flow.feeds[node] & path
     if inputs == 0 { return false }
 
     input = lowest(inputs)
@@ -138,23 +145,22 @@ fn Search.add_beside(edit self, take routes: List<Route>, limit: Size) -> Bool {
   false
 }
 
-// Gives each route its turn, and returns those that were refused.
+// Gives each route its turn, after the essential ones that are placed, and returns those that were
+// refused.
 fn Search.admit_all(edit self, ranked: [Route], limit: Size) -> List<Held> {
   proved require @is_ready(ranked, limit)
   claim @is_whole() and @steps_taken <= limit
   claim tries() == @steps_taken - old @steps_taken
   claim terminates
 
-  var shares = Shares.new(limit - @steps_taken, ranked.count(route => route.priority is not none))
-  var held = List<Held>()
-  for at, route in ranked {
+  first = ranked.find_where(route => route.priority is not none or not @joins(route)) else return []
+  var shares = Shares.new(limit - @steps_taken, ranked.size - first), held = List<Held>()
+  for at in first..ranked.size {
     invariant tries() == @steps_taken - old @steps_taken and @steps_taken <= limit
-
-    if route.priority is none { continue }
 
     allowed = shares.next(limit - @steps_taken)
     if @admit(ranked, at, @steps_taken + allowed) is some(obstacle) {
-      held.push(Held { route, obstacle })
+      held.push(Held { route: ranked[at], obstacle })
     }
   }
 

@@ -8,7 +8,7 @@ import ./registers { Feeds, Registers }
 import ./safety { upstream }
 import ./sequence { is_goal }
 import ./sets { has, is_subset, lowest, members, only }
-import ./wiring { carries, carries_no_more, is_complete }
+import ./wiring { carries, carries_no_more, is_complete, is_fed }
 
 pub type Obstacle = no_path | too_loud | conflict | gave_up
 
@@ -20,6 +20,21 @@ pub data Routing {
   flow: Flow = Flow.new(),
   notches: [Notch; max_nodes] = [0; max_nodes],
   held: List<Held> = [],
+}
+
+// What a search starts from: what the chip plays, and the last routing that the driver aimed for.
+// They differ after a link failure or a reset.
+pub data Current { heard: Routing = Routing {}, last: Routing = Routing {} }
+
+// A route goes by where it's heard, and by the last routing only if it's silent.
+pub fn Current.routing_of(self, route: Route) -> read Routing {
+  if @last.joins(route) and not @heard.joins(route) { @last } else { @heard }
+}
+
+// The routes that a chip with these settings plays, apart from those that have one of these ends.
+pub fn Routing.heard_on(layout: Layout, registers: Registers, ends: u64) -> Routing {
+  wires = wires_without(registers.feeds, ends | ~registers.powered)
+  Routing { flow: flow_along(layout, wires), notches: registers.notches }
 }
 
 pub fn Routing.joins(self, route: Route) -> Bool { @flow.joins(route.source, route.output) }
@@ -48,9 +63,15 @@ pub fn Routing.drop_ends(edit self, layout: Layout, ends: u64) {
   claim is_complete(layout, @flow.feeds)
   claim carries_no_more(layout, @flow.feeds, old @flow.feeds)
 
+  @keep_only(layout, wires_without(@flow.feeds, ends))
+}
+
+fn wires_without(feeds: Feeds, nodes: u64) -> Feeds {
+  claim every node: Node { is_subset(result[node], feeds[node]) }
+
   var wires: Feeds = [0; max_nodes]
-  for node in members(~ends) { wires[node] = @flow.feeds[node] & ~ends }
-  @keep_only(layout, wires)
+  for node in members(~nodes) { wires[node] = feeds[node] & ~nodes }
+  wires
 }
 
 // Ends each of these routes that's there, by taking out one of its wires. One that shares them all
@@ -107,16 +128,27 @@ fn Routing.others_on(self, layout: Layout, input: Node, node: Node, ending: [Rou
 // can't fail.
 fn Routing.keep_only(edit self, layout: Layout, wires: Feeds) {
   proved require is_complete(layout, @flow.feeds)
+  proved require every node: Node { is_subset(wires[node], @flow.feeds[node]) }
 
   claim is_complete(layout, @flow.feeds)
   claim carries_no_more(layout, @flow.feeds, old @flow.feeds)
 
+  kept = flow_along(layout, wires)
+  proof wiring.fewer_wires_carry_no_more(layout, @flow.feeds, kept.feeds)
+  @flow = kept
+}
+
+// Those of the wires that are on a path from a source to an output.
+fn flow_along(layout: Layout, wires: Feeds) -> Flow {
+  claim every node: Node { is_subset(result.feeds[node], wires[node]) }
+  claim is_fed(layout, result.feeds, 0)
+
   needed = upstream(wires, layout.outputs)
   var kept = Flow.new(), sounding = layout.sources
   for node in 0..max_nodes {
-    // Only old wires are kept, and only from nodes that still have sound.
+    // Wires are only kept from nodes that have sound.
     invariant every other: Node {
-      is_subset(kept.feeds[other], @flow.feeds[other] & sounding)
+      is_subset(kept.feeds[other], wires[other] & sounding)
         and (other < node or kept.feeds[other] == 0)
     }
 
@@ -124,12 +156,11 @@ fn Routing.keep_only(edit self, layout: Layout, wires: Feeds) {
       if has_bit(sounding, other) { has_bit(layout.sources, other) or kept.feeds[other] != 0 }
     }
 
-    inputs = @flow.feeds[node] & wires[node] & sounding
+    inputs = wires[node] & sounding
     if inputs == 0 or not has(needed, node) { continue }
     kept.connect(inputs, node)
     sounding |= only(node)
   }
 
-  proof wiring.fewer_wires_carry_no_more(layout, @flow.feeds, kept.feeds)
-  @flow = kept
+  kept
 }

@@ -1,5 +1,4 @@
-import ./samples { layout_of, mixer, output, source }
-import ./search { find }
+import ./samples { find_within, layout_of, mixer, output, source }
 
 // Sources 0 and 1 are mixed for outputs 3 and 4.
 fn shared_mix() -> Layout {
@@ -11,7 +10,7 @@ fn shared_mix() -> Layout {
 fn left_after_drop(pairs: [(Node, Node)], live_wires: [(Node, Node)]) -> List<(Node, Node)> {
   chip = shared_mix()
   routes = pairs.map(((from, to)) => Route { source: from, output: to })
-  var found = find(chip, routes, Routing {}, 100), live: Feeds = [0; max_nodes]
+  var found = find_within(chip, routes, Routing {}, 100), live: Feeds = [0; max_nodes]
   for (node, input) in live_wires { live[node] |= only(input) }
 
   found.drop_routes(chip, routes.last_items(1), live)

@@ -3,7 +3,10 @@
 import random
 import ../protocol { Link, Node, Notch }
 import ../simulator { Part, Simulator }
+import ./demand { Route }
 import ./layout { Layout, discover }
+import ./routing { Current, Routing }
+import ./search
 
 pub fn source(range: Notch = 0) -> Part { Part { kind: :playback, range } }
 
@@ -21,6 +24,12 @@ pub fn output(input: Node, range: Notch = 0) -> Part {
 
 pub fn layout_of(parts: [Part]) -> Layout {
   with Link = Simulator.new(copy parts) { discover() }
+}
+
+// Searches on a chip that's playing the last routing.
+pub fn find_within(layout: Layout, routes: [Route], playing: Routing, max_steps: Size) -> Routing {
+  var steps = max_steps
+  search.find(layout, routes, Current { heard: playing, last: playing }, edit steps)
 }
 
 // Makes a chip whose sources come first and whose outputs come last. Each inner node has up to

@@ -12,7 +12,7 @@ import ./demand { Demand, Route }
 import ./flow { Flow, second_toggle_undoes }
 import ./layout { Layout, are_ends }
 import ./registers { Feeds }
-import ./routing { Held, Obstacle, Routing }
+import ./routing { Current, Held, Obstacle, Routing }
 import ./safety { upstream }
 import ./sets { below, has, is_subset, lowest, members, only }
 import ./volume { can_balance, spread }
@@ -29,33 +29,32 @@ pub data Unplaced { route: Route, obstacle: Obstacle }
 // were charged for it.
 spec fn tries() -> Int { Search.survey.calls.size + Search.best_input.calls.size }
 
-// Returns a routing for all of the essential routes, and as many of the others as fit. The routes'
-// ends have to be different pairs of a source and an output. Those that `current` already has a
-// path for are placed first, even if their volume is to change, and try that path first, so they
-// move only if nothing else works. A conflict names an essential route that doesn't fit beside the
-// others. That's one that is new or has a new volume, unless the trouble is a route that was
-// withdrawn or isn't essential.
-pub fn find(layout: Layout, routes: [Route], current: Routing, max_steps: Size) -> Routing
-    fails Unplaced {
-  proved require every route in routes { are_ends(layout, route.source, route.output) }
-
-  claim if succeeds { is_complete(layout, result.flow.feeds) }
-
-  // No output gets a source that it has no route from.
-  claim if succeeds {
-    every source: Node {
-      every output: Node {
-        if carries(layout, result.flow.feeds, source, output) {
-          any route in routes { route.source == source and route.output == output }
-        }
+// The chip can be set to the routing, and no output then gets a source that it has no route from.
+pub spec fn is_within(layout: Layout, routing: Routing, routes: [Route]) -> Bool {
+  is_complete(layout, routing.flow.feeds) and every source: Node {
+    every output: Node {
+      if carries(layout, routing.flow.feeds, source, output) {
+        any route in routes { route.source == source and route.output == output }
       }
     }
   }
+}
 
+// Returns a routing for all of the essential routes, and as many of the others as fit. The routes'
+// ends have to be different pairs of a source and an output. Those that are heard are placed first,
+// even if their volume is to change, and try their present path first, so they move only if nothing
+// else works. A conflict names an essential route that doesn't fit beside the others. That's one
+// that is new or has a new volume, unless the trouble is a route that was withdrawn or isn't
+// essential. It leaves in `steps` those that it didn't use.
+pub fn find(layout: Layout, routes: [Route], current: Current, edit steps: Size) -> Routing
+    fails Unplaced {
+  proved require every route in routes { are_ends(layout, route.source, route.output) }
+
+  claim if succeeds { is_within(layout, result, routes) }
   claim terminates
 
   // Each route is looked at once before the search starts.
-  claim tries() <= routes.size + max_steps
+  claim steps <= old steps and tries() <= routes.size + old steps - steps
 
   demand = Demand(routes)
   in_order = playing_first(routes, current)
@@ -63,7 +62,8 @@ pub fn find(layout: Layout, routes: [Route], current: Routing, max_steps: Size) 
     layout,
     demand,
     routes: in_order.filter(route => route.priority is none),
-    previous: current.flow,
+    previous: current.heard.flow,
+    last: current.last.flow,
   }
 
   proof wiring.silence_is_on_course(layout, demand, search.flow)
@@ -81,37 +81,87 @@ pub fn find(layout: Layout, routes: [Route], current: Routing, max_steps: Size) 
   }
 
   essential = routes.filter(route => route.priority is none)
-  playing = essential.count(route => current.joins(route))
-  if search.place_all(essential, playing, max_steps) is some(unplaced) {
-    fail Unplaced { ..unplaced, route: route_to_blame(unplaced.route, essential, current) }
+  playing = essential.count(route => current.heard.joins(route))
+  if search.place_all(essential, playing, steps) is some(unplaced) {
+    steps -= search.steps_taken
+    route = route_to_blame(unplaced.route, essential, current.routing_of(unplaced.route))
+    fail Unplaced { ..unplaced, route }
   }
 
   if optional.is_empty() {
-    search.spare_bystanders(playing, max_steps)
+    search.spare_bystanders(playing, steps)
   } else {
     // The sort is stable, so on a tie the playing routes stay ahead.
     ranked = (essential + optional).sorted_by(rank)
-    held.append(search.place_optional(ranked, current, max_steps))
+    refused = search.place_in_turn(ranked, current, steps)
+    held.append(search.with_rivals(refused, ranked, steps))
   }
 
-  proof wiring.carries_only_the_demand(layout, demand, search.flow)
-
-  var steady: u64 = 0
-  for route in routes {
-    path = search.flow.path(route.source, route.output)
-    if current.plays(route) and path == current.path(route) { steady |= path }
-  }
-
-  Routing {
-    flow: search.flow,
-    notches: spread(layout, search.flow, demand, steady, current.notches),
-    held,
-  }
+  steps -= search.steps_taken
+  Routing { ..search.routing(routes, current), held }
 }
 
-// Those that play at their volume go first, and then those that play at another.
-fn playing_first(routes: [Route], current: Routing) -> List<Route> {
-  routes.sorted_by(route => (not current.joins(route), not current.plays(route)))
+// Returns a routing for as many as fit of these routes, each of which is heard or in the last
+// routing. Unlike `find` it can't fail, since even an essential route is left out if it doesn't
+// fit. It starts from the last routing, which takes no steps, so it does no worse for having few.
+pub fn keep(layout: Layout, routes: [Route], current: Current, edit steps: Size) -> Routing {
+  proved require every route in routes { are_ends(layout, route.source, route.output) }
+
+  claim is_within(layout, result, routes)
+  claim terminates
+  claim steps <= old steps and tries() == old steps - steps
+
+  demand = Demand(routes)
+  var search = Search {
+    layout,
+    demand,
+    routes: [],
+    previous: current.heard.flow,
+    last: current.last.flow,
+  }
+
+  proof wiring.silence_is_on_course(layout, demand, search.flow)
+
+  ranked = playing_first(routes, current).sorted_by(rank)
+  for route in ranked { search.restore(route, current.last.flow) }
+  _ = search.place_in_turn(ranked, current, steps)
+  steps -= search.steps_taken
+  search.routing(routes, current)
+}
+
+// Sets the amplifiers for the flow. Those of a route that isn't changing stay as they are.
+fn Search.routing(self, routes: [Route], current: Current) -> Routing {
+  proved require @is_whole() and @demand.is_from(routes)
+  claim is_within(@layout, result, routes)
+  claim terminates
+
+  proof wiring.carries_only_the_demand(@layout, @demand, @flow)
+  as_heard = @steady_nodes(routes, current.heard)
+  var wishes = copy current.last.notches
+  for node in members(as_heard) { wishes[node] = current.heard.notches[node] }
+
+  steady = as_heard | @steady_nodes(routes, current.last)
+  Routing { flow: @flow, notches: spread(@layout, @flow, @demand, steady, wishes) }
+}
+
+// The paths of the routes that `was` has where they are now, and at their volume.
+fn Search.steady_nodes(self, routes: [Route], was: Routing) -> u64 {
+  var steady: u64 = 0
+  for route in routes {
+    path = @flow.path(route.source, route.output)
+    if path == was.path(route) and was.plays(route) { steady |= path }
+  }
+
+  steady
+}
+
+// Those that are heard go first, and then those that the last routing has. Within each of those,
+// the ones whose volume isn't changing are ahead.
+fn playing_first(routes: [Route], current: Current) -> List<Route> {
+  routes.sorted_by(route => {
+    was = current.routing_of(route)
+    (not current.heard.joins(route), not was.joins(route), not was.plays(route))
+  })
 }
 
 // What stops a route even on a silent chip. The flow has to be silent.
@@ -143,7 +193,11 @@ type Search {
   layout: read Layout,
   demand: read Demand,
   routes: List<Route>,
+
+  // Where routes are heard, which is where they should stay, and where the last routing has them,
+  // which is only a good place to try.
   previous: read Flow,
+  last: read Flow,
   flow: Flow = Flow.new(),
 
   // The steps that this run may still take, and those that all of the runs have taken.
@@ -206,7 +260,14 @@ fn Search.place_all(edit self, given: [Route], playing: Size, max_steps: Size) -
 
   silence = Flow.new()
   proof wiring.silence_is_on_course(@layout, @demand, silence)
-  var fresh = Search { layout: @layout, demand: @demand, routes: copy given, previous: silence }
+  var fresh = Search {
+    layout: @layout,
+    demand: @demand,
+    routes: copy given,
+    previous: silence,
+    last: silence,
+  }
+
   is_met = fresh.place_all(given, 0, tenth) is none
   @steps_taken += fresh.steps_taken
   if not is_met { return unplaced }
@@ -500,8 +561,10 @@ fn Search.choices(self, node: Node) -> u64 {
 fn Search.best_input(self, walk: Walk, node: Node, inputs: u64) -> Node {
   claim has_bit(inputs, result)
 
-  present = inputs & @previous.feeds[node] & @previous.down[walk.route.source]
-  guided = inputs & @guide.feeds[node] & @guide.down[walk.route.source]
+  Route { source, output, .. } = walk.route
+  was = if @last.joins(source, output) and @is_new(walk.route) { @last } else { @previous }
+  present = inputs & was.feeds[node] & was.down[source]
+  guided = inputs & @guide.feeds[node] & @guide.down[source]
 
   // The route that's being moved back is the last one.
   if guided != 0 and (present == 0 or walk.at < @routes.size - 1) { return lowest(guided) }

@@ -1,13 +1,13 @@
 import random
 import ../simulator { Part }
-import ./samples { layout_of, mixer, output, random_parts, selector, source }
+import ./samples { find_within, layout_of, mixer, output, random_parts, selector, source }
 
 fn route(from: Node, to: Node, attenuation: u16 = 0) -> Route {
   Route { source: from, output: to, attenuation }
 }
 
 fn find_in(parts: [Part], routes: [Route], current: Routing = Routing {}) -> Routing {
-  find(layout_of(parts), routes, current, 10_000)
+  find_within(layout_of(parts), routes, current, 10_000)
 }
 
 fn path_of(found: Routing, from: Node, to: Node) -> List<Node> {
@@ -66,7 +66,7 @@ test "unless a route is withdrawn, the one that's named is new or has a new volu
     }
 
     rng.shuffle(edit routes)
-    current = find(chip, routes, current, 10_000) catch e {
+    current = find_within(chip, routes, current, 10_000) catch e {
       expect routes.has(e.route) and not playing.has(e.route)
       continue
     }
@@ -107,8 +107,8 @@ test "one route too many is a conflict on a small chip, and uses up the budget o
 
 test "each route and each wire that's tried is a step, and one order gets only part of the steps" {
   chip = layout_of([source(), mixer([0]), output(1)])
-  expect find(chip, [route(0, 2)], Routing {}, 6) succeeds
-  expect find(chip, [route(0, 2)], Routing {}, 4) fails Unplaced { obstacle: :gave_up, .. }
+  expect find_within(chip, [route(0, 2)], Routing {}, 6) succeeds
+  expect find_within(chip, [route(0, 2)], Routing {}, 4) fails Unplaced { obstacle: :gave_up, .. }
 }
 
 // Adds a source and as many routes from it as there's room for. Each can go two ways.
@@ -127,7 +127,7 @@ test "a bad first choice is undone without trying every arrangement of the route
   add_bystanders(edit parts, edit routes)
   playing = find_in(parts, routes)
   routes.push(route(1, 5))
-  expect find(layout_of(parts), routes, playing, 600) succeeds
+  expect find_within(layout_of(parts), routes, playing, 600) succeeds
 }
 
 test "a first choice that leaves room for either of two later routes, but not both, is undone" {
@@ -184,7 +184,7 @@ test "a route that a search from silence moved goes back, if there are steps lef
   routes = [route(13, 16)] + routes + [route(1, 10), route(2, 11)]
 
   // With this budget, the searches in other orders are too short to place every route.
-  found = find(layout_of(parts), routes, playing, 1900)
+  found = find_within(layout_of(parts), routes, playing, 1900)
   expect routes.all(each => found.plays(each)) and path_of(found, 13, 16) == [13, 14, 15, 16]
 }
 
@@ -235,7 +235,7 @@ test "a routing isn't lost if the steps run out while the search looks for a qui
 
   var was_found = false
   for max_steps in 0..200 {
-    found = find(chip, routes, playing, max_steps) catch e {
+    found = find_within(chip, routes, playing, max_steps) catch e {
       expect e.obstacle == :gave_up and not was_found
       continue
     }
@@ -251,7 +251,7 @@ test "a search that gives up has used nearly all of its budget, and no more" {
   (parts, routes) = crossbar(16, 15)
   (chip, wanted, silence) = (layout_of(parts), Demand(routes), Flow.new())
   (playing, max_steps) = (each(0, 14, 15), each(999, 4000))
-  var stuck = Search { layout: chip, demand: wanted, routes, previous: silence }
+  var stuck = Search { layout: chip, demand: wanted, routes, previous: silence, last: silence }
   expect stuck.solve(playing, max_steps) is some(Unplaced { obstacle: :gave_up, .. })
   expect max_steps - 16 < stuck.steps_taken <= max_steps
 }
