@@ -1,11 +1,11 @@
 // Makes a call fail on the sample chip, and listens to what the next ones do.
 
-import soundroute { ChipError, Driver, Hold, Priority, Request, State }
+import soundroute { ChipError, Driver, Hold, Priority, Request, SeparationError, State, Unmet }
 import soundroute/protocol { Link, Node }
 import soundroute/simulator { Signal }
 import soundroute/station {
-  caller, earphone_a, earphone_b, microphone_a, microphone_b, office_headset, program, studio,
-  to_caller,
+  caller, desk_microphone, earphone_a, earphone_b, microphone_a, microphone_b, office_headset,
+  program, speaker, studio, studio_headphones, to_caller,
 }
 import ./desks { nothing }
 import ./recorder { Outage, Recorder }
@@ -68,4 +68,92 @@ test "a screener who was heard all along keeps the line in a tie" {
   expect driver.request([a_talks, b_talks]).is_empty()
   expect states_of(driver) == [:playing, :held(Hold { reason: :conflict, rival: a_talks })]
   expect Link.chip.signals(to_caller) == [Signal { source: microphone_a, attenuation: 0 }]
+}
+
+fn has_no_break(request: Request) -> Bool {
+  Link.volumes(request.source, request.output).all(volume => volume is not none)
+}
+
+fn is_never_heard(request: Request) -> Bool {
+  Link.volumes(request.source, request.output).all(volume => volume is none)
+}
+
+test "no later call puts a failed list's caller on the air" {
+  Link.plug(earphone_a, office_headset)
+  first: List<Request> = [show, wish(microphone_a, to_caller), wish(microphone_b, to_caller)]
+  var driver = playing(first)
+  fail_to_request(edit driver, first + [on_air], :commands_after(1))
+
+  Link.plug(earphone_b, office_headset)
+  expect driver.request(first) fails Unmet { request, .. } and request == first[2]
+  expect driver.handle_interrupt() fails Unmet { request, .. } and request == first[2]
+
+  Link.plug(earphone_b, nothing)
+  driver.handle_interrupt()
+  driver.keep_separate(caller, studio)
+  expect is_never_heard(on_air) and has_no_break(show) and has_no_break(first[1])
+}
+
+test "no later call takes the show off the air for a failed list" {
+  var driver = playing([show])
+  fail_to_request(edit driver, [wish(caller, speaker)], :writes_after(0))
+  match each(0..3) {
+    0 => expect driver.request([show, wish(desk_microphone, speaker)]) fails Unmet {
+      reason: :no_path,
+      ..,
+    }
+    1 => driver.keep_separate(microphone_a, studio)
+    else => driver.handle_interrupt()
+  }
+
+  expect Link.history.is_empty() and driver.standing == [show] and states_of(driver) == [:playing]
+}
+
+test "a caller whom a failed list took off the air stays off until a list asks again" {
+  var driver = playing([show, on_air])
+  fail_to_request(edit driver, [show], :commands_after(1))
+  driver.handle_interrupt()
+  expect has_no_break(show) and is_never_heard(on_air)
+  expect states_of(driver) == [:playing, :pending]
+  expect driver.keep_separate(caller, studio) fails SeparationError.still_requested(_)
+
+  driver.request([show, on_air])
+  expect states_of(driver) == [:playing, :playing] and Link.chip.signals(studio).size == 2
+}
+
+test "a caller whose withdrawal never reached the chip plays on, but not after a reset" {
+  var driver = playing([show, on_air])
+  fail_to_request(edit driver, [show], each(:commands_after(0), :writes_after(0)))
+  expect driver.handle_interrupt().is_empty() and states_of(driver) == [:playing, :playing]
+
+  Link.reset()
+  driver.handle_interrupt()
+  expect is_never_heard(on_air) and states_of(driver) == [:playing, :pending]
+}
+
+test "a route that a failed list left out ends if it would have to move" {
+  second = wish(microphone_a, studio, 6)
+  var driver = playing([show, second])
+  fail_to_request(edit driver, [second], :writes_after(0))
+  Link.plug(earphone_a, office_headset)
+  driver.handle_interrupt()
+  expect Link.chip.signals(studio) == [Signal { source: microphone_a, attenuation: 6 }]
+  expect states_of(driver) == [:pending, :playing]
+}
+
+test "the show comes back without the caller, though they shared every wire" {
+  Link.plug(earphone_a, studio_headphones)
+  others: List<Request> = [show, wish(program, earphone_a), wish(caller, earphone_a, 6)]
+  var driver = playing(others + [on_air])
+  fail_to_request(edit driver, others, :commands_after(1))
+  expect Link.chip.signals(studio).is_empty()
+
+  match each(0..3) {
+    0 => expect driver.request([wish(desk_microphone, speaker)]) fails Unmet { .. }
+    1 => driver.keep_separate(microphone_a, studio)
+    else => driver.handle_interrupt()
+  }
+
+  expect states_of(driver) == [:playing, :playing, :playing, :pending]
+  expect is_never_heard(on_air) and has_no_break(others[1]) and has_no_break(others[2])
 }
