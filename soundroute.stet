@@ -163,7 +163,7 @@ fn Driver.state_of(self, request: Request) -> State {
 pub fn Driver.request(edit self, wanted: [Request]) -> ignorable List<Write> fails ChipError | Unmet
     uses Link {
   claim if succeeds { @standing == wanted and @is_settled }
-  claim if fails Unmet { @standing == old @standing }
+  claim if fails { @standing == old @standing }
   claim @is_settled or fails ChipError or Sockets.measure never called
   claim @chip.separate == old @chip.separate
 

@@ -241,3 +241,84 @@ test "whatever failed before, a route that's heard isn't muted if it can stay, a
     expect muted.is_empty() or not call.could_keep(desk, muted)
   }
 }
+
+fn has_same_ends(a: Request, b: Request) -> Bool { a.source == b.source and a.output == b.output }
+
+fn Call.starts(self, request: Request) -> Bool {
+  silent = @chips.find_where(chip => not is_heard(chip, request)) else return false
+  @chips[silent..].any(chip => is_heard(chip, request))
+}
+
+// The test keeps its own account of what was accepted.
+test "until a list succeeds, no other call starts a route that a failed list added or left out" (
+  seed: u64,
+) {
+  set_time_limit(120s)
+  (desk, calls) = run_shift(seed)
+  var accepted = List<Request>(), added = List<Request>()
+  var left_out = List<Request>(), gone = List<Request>()
+  for call in calls {
+    gone.extend(left_out.filter(request => not is_heard(call.chips[0], request)))
+    match (call.action, call.outcome) {
+      (:list(wanted), :done) => (accepted, added, left_out, gone) = (wanted, [], [], [])
+      (:list(wanted), :chip_failed) => {
+        added.extend(wanted.filter(each => not accepted.any(other => has_same_ends(each, other))))
+        left_out.extend(
+          accepted.filter(each => not wanted.any(other => has_same_ends(each, other)))
+        )
+      }
+      else => expect not (added + left_out).any(request => call.starts(request))
+    }
+
+    expect call.states.map(status => status.request) == accepted
+    if call.states.any(status => status.state is :unknown) or call.outcome is :chip_failed {
+      continue
+    }
+
+    // A list that's refused as malformed, or a declaration, may not have got to the chip.
+    after = call.chips[call.chips.size - 1]
+    if call.outcome is not :done or call.action is :declaration(_, _) {
+      if call.commands.is_empty() { continue }
+    }
+
+    playing = call.states.filter(status => status.state is :playing).map(status => status.request)
+    expect desk.outputs().map(output => after.signals(output))
+      == desk.expected_sound(playing, call.plugged)
+    expect not gone.any(request => playing.has(request))
+    for status in call.states {
+      if left_out.has(status.request) {
+        expect status.state is :playing | :waiting | :pending
+      } else if call.outcome is :done and call.action is not :declaration(_, _) {
+        expect status.state is not :pending
+      }
+    }
+  }
+}
+
+test "what a failed list silenced comes back in any call, if the list kept it and no plug changed" (
+  seed: u64,
+) {
+  set_time_limit(120s)
+  (_, calls) = run_shift(seed)
+  for at in 2..calls.size {
+    (first, failed, next) = (calls[at - 2], calls[at - 1], calls[at])
+    :list(wanted) = failed.action else continue
+    if first.outcome is not :done or first.action is :declaration(_, _) { continue }
+    if failed.outcome is not :chip_failed
+        or first.plugs != failed.plugs
+        or first.plugs != next.plugs {
+      continue
+    }
+
+    if next.action is :list(_) and next.outcome is :done { continue }
+    if not first.states.all(status => wanted.any(each => has_same_ends(each, status.request))) {
+      continue
+    }
+
+    for i, status in next.states {
+      if first.states[i].state is :playing and status.request.priority is none {
+        expect status.state is :playing | :unknown
+      }
+    }
+  }
+}
