@@ -1,7 +1,9 @@
 # Notes
 
 ## Open questions
-None.
+- A route that a failed list left out "counts as not asked for" once it's silent, but its request
+  still stands. Should its ends then be allowed to be declared separate? They aren't now: that fails
+  as `still_requested` until a list without it succeeds, so no standing request is ever separate.
 
 ## Rules that must always hold
 1. A source and an output that I declared separate are never joined by an unmuted path, even midway
@@ -32,6 +34,8 @@ None.
     earphone had been silent already.
 15. Even after a link failure, any other route that's heard is muted only if it has to end or move,
     or the budget runs out.
+16. Until a list succeeds, no interrupt, declaration or refused list starts a route that a failed
+    list added or left out.
 
 ## Other rules
 - An output never carries a source that nobody asked for, even if the pair isn't declared separate.
@@ -53,7 +57,12 @@ None.
   It's only one that's playing as asked if it can't go on without a route that was withdrawn or that
   has a priority and a new volume, or the budget is too small to place the playing routes again.
 - A route counts as playing in a tie if its ends are joined on the chip, whatever its request was
-  called. Next come those of the last routing that a `ChipError` or a reset has kept silent.
+  called. Next come those of the last routing that a `ChipError` or a reset has kept silent. A
+  failed list's own routing isn't the last routing, but a failed interrupt's is.
+- Any list that fails with `ChipError` leaves routes out, even if no command of it arrived or it was
+  about to be refused. Such a route is never moved, since that would start it again. It ends if the
+  standing requests would move it, or if its headset is swapped, and is `pending` rather than held.
+  If a later list starts it and fails too, the next call ends it again.
 - After a `ChipError`, a refused list or a declaration goes on with the due routes that are heard or
   in the last routing. If they don't all fit, essential ones go first and then by priority. If that
   changes which play, the held requests become pending. It has the steps that its search left.

@@ -13,7 +13,7 @@ import ./core/requests {
   are_allowed, carries_only, check_all, explain, fallbacks_give_way, replaced_fallbacks, reason_for,
   request_behind, request_between, route_for, routes_for,
 }
-import ./core/routing { Current, Routing, complete_routing_is_a_goal }
+import ./core/routing { Current, Held, Routing, complete_routing_is_a_goal }
 import ./core/safety
 import ./core/search { is_within }
 import ./core/sequence { feeds_after_all, is_quiet_step, plays_part_of, writes_between }
@@ -21,6 +21,7 @@ import ./core/sets { has, lowest, members, only }
 import ./core/sockets { Sockets }
 import ./core/states
 import ./core/wiring { carries, is_complete }
+import ./core/withdrawals { Withdrawals }
 import ./protocol { Link, Node }
 
 pub type ChipError = link.ChipError
@@ -65,7 +66,7 @@ SeparationError is Shown {
 data Change { routes: List<Route>, routing: Routing }
 
 // A call that fails with a ChipError leaves the chip partway through a change, where separate pairs
-// are still apart. Its requests may or may not have been accepted, so make the call again.
+// are still apart. Its requests aren't accepted, and making the call again finishes the change.
 //
 // It can't be copied, since a copy's record of the chip would go stale.
 pub unique type Driver {
@@ -73,9 +74,10 @@ pub unique type Driver {
   options: Options,
   sockets: Sockets = Sockets {},
 
-  // The requests that were last accepted.
+  // The requests that were last accepted, and the last routing that was made for them.
   pub readonly standing: List<Request> = [],
   routing: Routing = Routing {},
+  withdrawals: Withdrawals = Withdrawals.new(),
 
   // The change that the link cut short, until a plug changes or another change begins.
   unfinished: Change? = none,
@@ -85,7 +87,7 @@ pub unique type Driver {
   replugged: u64 = 0,
 
   // This is false from when a call first talks to the chip until the chip has the routing. So after
-  // a ChipError, the next call reads the chip again and finishes the change.
+  // a ChipError, the next call reads the chip again.
   is_settled: Bool = false,
 }
   // The routing joins only pairs that are requested, and no requested pair is separate.
@@ -101,6 +103,9 @@ pub unique type Driver {
   claim if @is_settled { safety.keeps_separate(@chip.registers.feeds, @chip.separate) }
   claim if @is_settled {
     fallbacks_give_way(@chip.layout, @chip.registers.feeds, @standing, @sockets)
+  }
+  claim if @is_settled {
+    @withdrawals.stay_silent(@chip.layout, @chip.registers.feeds)
   }
 
 // Discovers the chip, and silences whatever it was playing.
@@ -150,6 +155,8 @@ fn Driver.state_of(self, request: Request) -> State {
   }
 
   route = route_for(request, @chip.layout, @sockets) else return :waiting
+  if @withdrawals.is_left_out(route) { return :pending }
+
   held = @routing.held.first_where(held => held.route == route) else return :pending
   :held(Hold {
     reason: reason_for(held.obstacle),
@@ -159,7 +166,8 @@ fn Driver.state_of(self, request: Request) -> State {
 
 // Replaces all of the standing requests with these, and returns the writes that it took. One with a
 // priority is held if it doesn't fit. If the essential ones can't all be met, it fails with Unmet,
-// and the old ones stand. They go on playing, apart from any that a change of plug has ended.
+// and the old ones stand. They go on playing, apart from any that a change of plug has ended. They
+// also stand after a ChipError, but those that it left out aren't started until a list succeeds.
 pub fn Driver.request(edit self, wanted: [Request]) -> ignorable List<Write> fails ChipError | Unmet
     uses Link {
   claim if succeeds { @standing == wanted and @is_settled }
@@ -168,8 +176,10 @@ pub fn Driver.request(edit self, wanted: [Request]) -> ignorable List<Write> fai
   claim @chip.separate == old @chip.separate
 
   check_all(wanted, @chip.layout, @chip.separate)
-  @catch_up()
-  @reroute(wanted)
+  @replace_standing(wanted) catch ChipError(e) {
+    @withdrawals.add(@standing, wanted)
+    fail e
+  }
 }
 
 // Call this when the chip raises its interrupt. It identifies what has been plugged in or pulled
@@ -182,7 +192,7 @@ pub fn Driver.handle_interrupt(edit self) -> ignorable List<Write> fails ChipErr
   claim @standing == old @standing and @chip.separate == old @chip.separate
 
   @catch_up()
-  @reroute(copy @standing)
+  @reroute()
 }
 
 // Declares that a source must never reach an output, until `allow` lifts that. It fails if a
@@ -202,8 +212,8 @@ pub fn Driver.keep_separate(edit self, source: Node, output: Node) fails Separat
     fail SeparationError.still_requested(request)
   }
 
-  // A request that joined them may have been withdrawn by a call that failed partway.
-  if not @is_settled { @finish_change() }
+  // A list that failed partway may have joined them.
+  if not @is_settled { @recover() }
   @chip.keep_separate(source, output)
 }
 
@@ -214,10 +224,10 @@ pub fn Driver.allow(edit self, source: Node, output: Node) {
   @chip.allow(source, output)
 }
 
-// Finishes a change that was cut short. New plugs are left for their interrupt to route. But
+// Settles a chip whose change was cut short. New plugs are left for their interrupt to route. But
 // other routes may only go silent with a fallback if no valid routing is found, so that case has to
 // search for one.
-fn Driver.finish_change(edit self) {
+fn Driver.recover(edit self) {
   claim @is_settled or fails
   claim @standing == old @standing and @chip.separate == old @chip.separate
 
@@ -226,30 +236,106 @@ fn Driver.finish_change(edit self) {
   if @routing.can_drop_alone(@chip.layout, replaced) {
     @carry_on(@options.max_steps)
   } else {
-    _ = @reroute(copy @standing) catch Unmet(_) {}
+    _ = @reroute() catch Unmet(_) {}
   }
 }
 
-// The caller has caught up with the chip.
-fn Driver.reroute(edit self, wanted: [Request]) -> List<Write> {
-  proved require not @is_settled and @chip.is_in_step
+fn Driver.replace_standing(edit self, wanted: [Request]) -> List<Write> {
   proved require are_allowed(wanted, @chip.layout, @chip.separate)
   claim @is_settled or fails ChipError
-  claim if succeeds { @standing == wanted }
-  claim @standing == old @standing or (@standing == wanted and not fails Unmet)
+  claim @standing == if succeeds { wanted } else { old @standing }
+  claim @chip.separate == old @chip.separate
 
-  routes = routes_for(wanted, @chip.layout, @sockets)
+  @catch_up()
   var steps = @options.max_steps
-  change = @plan(routes, edit steps) catch e {
+  change = @plan(routes_for(wanted, @chip.layout, @sockets), edit steps) catch e {
     @carry_on(steps)
     fail explain(e, wanted)
   }
 
-  @standing = copy wanted
+  old_standing = replace(edit @standing, copy wanted)
+  old_routing = replace(edit @routing, copy change.routing)
+  old_withdrawals = replace(edit @withdrawals, Withdrawals.new())
+  @make(change) catch e {
+    (@standing, @routing, @withdrawals) = (old_standing, old_routing, old_withdrawals)
+    fail e
+  }
+}
+
+// Routes the standing requests. The caller has caught up with the chip.
+fn Driver.reroute(edit self) -> List<Write> {
+  proved require not @is_settled and @chip.is_in_step
+  claim @is_settled or fails ChipError
+
+  var steps = @options.max_steps
+  change = @plan_standing(edit steps) catch e {
+    @carry_on(steps)
+    fail explain(e, @standing)
+  }
+
   @routing = copy change.routing
+  @make(change)
+}
+
+// The driver has just taken this change's routing as its own.
+fn Driver.make(edit self, take change: Change) -> List<Write> {
+  proved require not @is_settled and @chip.is_in_step
+  proved require is_within(@chip.layout, change.routing, change.routes)
+  proved require @withdrawals.stay_silent(@chip.layout, @routing.flow.feeds)
+  claim @is_settled == succeeds
+
   @replugged = 0
   @unfinished = change
   @settle()
+}
+
+spec fn Driver.asks_for(self, routes: [Route]) -> Bool {
+  every route in routes {
+    requests.is_requested(@standing, route.source, route.output)
+      and not @withdrawals.has_ended(route)
+  }
+}
+
+// The routes that the standing requests call for.
+fn Driver.asked_for(self) -> List<Route> {
+  claim @asks_for(result)
+
+  routes_for(@standing, @chip.layout, @sockets).filter(route => not @withdrawals.has_ended(route))
+}
+
+// A route that a failed list left out ends if it would have to move, and the rest are then planned
+// without it.
+fn Driver.plan_standing(self, edit steps: Size) -> Change {
+  claim if succeeds {
+    is_within(@chip.layout, result.routing, result.routes) and @asks_for(result.routes)
+  }
+
+  var change = @plan(@asked_for(), edit steps)
+  loop {
+    invariant is_within(@chip.layout, change.routing, change.routes)
+    invariant @asks_for(change.routes)
+
+    ending = @withdrawals.restarted_by(change.routing, change.routes, @heard())
+    if ending.is_empty() { return change }
+
+    routes = change.routes.filter(route => not ending.has(route))
+    change = @plan(routes, edit steps) catch e {
+      if e.obstacle is not :gave_up or not change.routing.can_drop_alone(@chip.layout, ending) {
+        fail e
+      }
+
+      // The answer so far will do, but what's held might have fitted.
+      var routing = copy change.routing
+      routing.drop_routes(@chip.layout, ending, @chip.registers.feeds)
+      routing.held = routing.held.map(held => if held.obstacle is :conflict {
+        Held { route: held.route, obstacle: :gave_up }
+      } else {
+        held
+      })
+
+      return Change { routes, routing }
+    }
+  }
 }
 
 // A change that was cut short is taken up as it is, since a search that starts from half of it
@@ -265,33 +351,55 @@ fn Driver.plan(self, routes: [Route], edit steps: Size) -> Change {
 }
 
 // An earphone that's about to be muted counts as silent already.
-fn Driver.current(self) -> Current {
-  heard = Routing.heard_on(@chip.layout, @chip.registers, @replugged | @sockets.too_loud)
-  Current { heard, last: @routing }
+fn Driver.heard(self) -> Routing {
+  Routing.heard_on(@chip.layout, @chip.registers, @replugged | @sockets.too_loud)
 }
 
-// Settles the chip in a call that has no new routing. If the chip doesn't have the last one, this
-// goes on with the due routes that are heard or in that routing, and leaves them where they're
-// heard if it can.
+fn Driver.current(self) -> Current {
+  var last = copy @routing
+  last.drop_routes(@chip.layout, @withdrawals.ended_routes(), @chip.registers.feeds)
+  Current { heard: @heard(), last }
+}
+
+// Settles the chip in a call that has no new routing.
 fn Driver.carry_on(edit self, max_steps: Size) {
   proved require not @is_settled and @chip.is_in_step
   claim @is_settled == succeeds
 
   @unfinished = none
-  if @current().heard.flow != @routing.flow {
+  if @heard().flow != @routing.flow
+      or not @withdrawals.are_silent_in(@chip.layout, @routing.flow.feeds) {
     @drop_fallbacks()
-    current = @current()
-    routes = routes_for(@standing, @chip.layout, @sockets)
-      .filter(route => current.routing_of(route).joins(route))
-    var steps = max_steps
-    var kept = search.keep(@chip.layout, routes, current, edit steps)
-
-    // The reasons for holding routes only stand while the same ones play.
-    if routes.all(route => kept.joins(route) == @routing.joins(route)) { kept.held = @routing.held }
-    @routing = kept
+    @routing = @what_can_be_kept(max_steps)
   }
 
   _ = @settle()
+}
+
+// The chip doesn't have the last routing. This goes on with the routes that are heard or in that
+// routing, if they're still asked for, and leaves them where they're heard if it can.
+fn Driver.what_can_be_kept(self, max_steps: Size) -> Routing {
+  claim is_complete(@chip.layout, result.flow.feeds)
+  claim carries_only(@chip.layout, result.flow.feeds, @standing)
+  claim @withdrawals.stay_silent(@chip.layout, result.flow.feeds)
+
+  current = @current()
+  var routes = @asked_for().filter(route => current.heard.joins(route) or @routing.joins(route))
+  var steps = max_steps
+  loop {
+    invariant @asks_for(routes)
+
+    var kept = search.keep(@chip.layout, routes, current, edit steps)
+    ending = @withdrawals.restarted_by(kept, routes, current.heard)
+    if ending.is_empty() {
+      // The reasons for holding routes only stand while the same ones play.
+      due = routes_for(@standing, @chip.layout, @sockets)
+      if due.all(route => kept.joins(route) == @routing.joins(route)) { kept.held = @routing.held }
+      return kept
+    }
+
+    routes.retain(route => not ending.has(route))
+  }
 }
 
 // Finds out what has happened to the chip since the last call. Each change starts with this, since
@@ -299,11 +407,13 @@ fn Driver.carry_on(edit self, max_steps: Size) {
 fn Driver.catch_up(edit self) {
   sockets = @chip.layout.sockets
   if replace(edit @is_settled, false) and changed_sockets(sockets) is some(changed) {
-    return @measure(changed)
+    @measure(changed)
+  } else {
+    @chip.read_back()
+    @measure(sockets)
   }
 
-  @chip.read_back()
-  @measure(sockets)
+  @withdrawals.end_silent(@heard())
 }
 
 // Returns none if the chip has been reset. It asks even a chip that has no sockets, to learn that.
@@ -332,7 +442,7 @@ fn Driver.measure(edit self, sockets: u64) {
 // plug's fallbacks, so they end here, whichever call this is and however its search went.
 fn Driver.settle(edit self) -> List<Write> {
   require not @is_settled
-  proved require @chip.is_in_step
+  proved require @chip.is_in_step and @withdrawals.stay_silent(@chip.layout, @routing.flow.feeds)
 
   claim @is_settled == succeeds
 
@@ -359,6 +469,7 @@ fn Driver.settle(edit self) -> List<Write> {
 }
 
 fn Driver.drop_fallbacks(edit self) {
+  claim wiring.carries_no_more(@chip.layout, @routing.flow.feeds, old @routing.flow.feeds)
   claim fallbacks_give_way(@chip.layout, @routing.flow.feeds, @standing, @sockets)
 
   replaced = replaced_fallbacks(@standing, @chip.layout, @sockets)

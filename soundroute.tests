@@ -279,14 +279,16 @@ test "the routes come back after the chip is reset" {
   expect Chip.open().registers == before
 }
 
-test "a declaration first finishes a withdrawal that the link cut short" {
+test "a pair can't be declared separate until a withdrawal that the link cut short is made again" {
   var driver = Driver.open()
   driver.request([wish(caller, studio)])
   Link.exchange.answer_next(:answer(0))
   for _ in 0..3 { Link.exchange.answer_next(:lost) }
   expect driver.request([]) fails ChipError.no_answer
   expect Link.signals(studio) == [signal(caller)]
+  expect driver.keep_separate(caller, studio) fails SeparationError.still_requested(_)
 
+  driver.request([])
   driver.keep_separate(caller, studio)
   expect Link.signals(studio).is_empty()
 }

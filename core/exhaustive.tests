@@ -292,6 +292,12 @@ test "if the chip doesn't have the last routing, what's heard goes first and sta
       edited(edit rng, if rng.below(2) == 0 { standing } else { other })
     }
 
+    // However few the steps, the essential routes of the last routing are kept.
+    var few: Size = rng.below(2) * rng.below(20)
+    in_last = standing.filter(route => last.joins(route))
+    kept = search.keep(chip, in_last, current, edit few)
+    expect in_last.all(route => route.priority is not none or kept.plays(route))
+
     var steps: Size = 50_000
     found = if is_keeping {
       search.keep(chip, routes, current, edit steps)

@@ -1,8 +1,10 @@
 // Makes a call fail on the sample chip, and listens to what the next ones do.
 
-import soundroute { ChipError, Driver, Hold, Priority, Request, SeparationError, State, Unmet }
+import soundroute {
+  ChipError, Driver, Hold, Options, Priority, Request, SeparationError, State, Unmet,
+}
 import soundroute/protocol { Link, Node }
-import soundroute/simulator { Signal }
+import soundroute/simulator { Part, Signal }
 import soundroute/station {
   caller, desk_microphone, earphone_a, earphone_b, microphone_a, microphone_b, office_headset,
   program, speaker, studio, studio_headphones, to_caller,
@@ -141,6 +143,18 @@ test "a route that a failed list left out ends if it would have to move" {
   expect states_of(driver) == [:pending, :playing]
 }
 
+test "a declaration doesn't restart a route that was left out, to finish a failed interrupt" {
+  second = wish(microphone_a, studio, 6)
+  var driver = playing([show, second])
+  Link.plug(earphone_a, office_headset)
+  Link.suffer(:writes_after(0))
+  expect driver.handle_interrupt() fails ChipError.no_answer
+
+  fail_to_request(edit driver, [second], :commands_after(0))
+  driver.keep_separate(caller, studio)
+  expect states_of(driver) == [:pending, :playing]
+}
+
 test "the show comes back without the caller, though they shared every wire" {
   Link.plug(earphone_a, studio_headphones)
   others: List<Request> = [show, wish(program, earphone_a), wish(caller, earphone_a, 6)]
@@ -156,4 +170,46 @@ test "the show comes back without the caller, though they shared every wire" {
 
   expect states_of(driver) == [:playing, :playing, :playing, :pending]
   expect is_never_heard(on_air) and has_no_break(others[1]) and has_no_break(others[2])
+}
+
+test "a declaration first mutes a pair that a failed list joined" {
+  var driver = playing([show])
+  fail_to_request(edit driver, [show, on_air], :answers_after(7))
+  Link.forget()
+  driver.keep_separate(caller, studio)
+  expect is_never_heard(on_air) and has_no_break(show) and Link.history.size == 2
+}
+
+// Nine sources share eight buses. Outputs 26 to 33 can each have any bus, and earphone 34 only the
+// first.
+fn crossbar() -> List<Part> {
+  List.filled(9, Part { kind: :playback })
+    + List.filled(8, Part { kind: :selector, inputs: List.filled_by(9, source => source) })
+    + List.filled(9, Part { kind: :selector, inputs: List.filled_by(8, bus => 9 + bus) })
+    + List.filled_by(7, seat => Part { kind: :line_out, inputs: [17 + seat] })
+    + [Part { kind: :earphone, inputs: [24] }, Part { kind: :earphone, inputs: [9] }]
+}
+
+// The search uses most of its steps on the request with a priority, before it ends the first seat.
+test "a headset that fits isn't given up because a route that was left out has to end" {
+  set_time_limit(120s)
+  max_steps = 10 * each(15..40)
+  requests =
+    List.filled_by(7, seat => wish(seat, 26 + seat)) + [wish(7, 33, priority: 1), wish(8, 34)]
+  states = [false, true].map(is_cut_short => {
+    Link.start_over(crossbar())
+    var driver = Driver.open(Options { max_steps })
+    driver.request(requests)
+    Link.forget()
+    if is_cut_short {
+      fail_to_request(edit driver, requests[1..], :commands_after(0))
+    }
+
+    for socket in [33, 34] { Link.plug(socket, studio_headphones) }
+    _ = driver.handle_interrupt() catch Unmet(_) {}
+    states_of(driver)
+  })
+
+  expect states[1][8] == states[0][8]
+  expect (states[1][0] is :pending) == (states[1][8] is :playing)
 }

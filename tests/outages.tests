@@ -24,6 +24,32 @@ data Call {
   // What the driver said afterward. There's a plug for each node.
   plugs: List<Plug?>,
   states: List<Status>,
+
+  account: Account,
+}
+
+// The test's own record of which list stands, and of what the failed ones since have changed.
+data Account {
+  accepted: List<Request> = [],
+  added: List<Request> = [],
+  left_out: List<Request> = [],
+
+  // Those that were left out, and have been silent as a call began.
+  gone: List<Request> = [],
+}
+
+fn Account.note(edit self, before: Simulator, action: Action, outcome: Outcome) {
+  @gone.extend(@left_out.filter(request => not is_heard(before, request)))
+  :list(wanted) = action else return
+  if outcome is :done { self = Account { accepted: wanted } }
+  if outcome is :chip_failed {
+    @added.extend(wanted.filter(request => not has_ends_of(@accepted, request)))
+    @left_out.extend(@accepted.filter(request => not has_ends_of(wanted, request)))
+  }
+}
+
+fn has_ends_of(requests: [Request], request: Request) -> Bool {
+  requests.any(each => each.source == request.source and each.output == request.output)
 }
 
 // Each of three outputs picks one of three sources or one of two mixers, so routes often move and
@@ -95,6 +121,7 @@ fn carry_out(edit driver: Driver, action: Action) {
 
 fn run_shift(seed: u64) -> (Desk, List<Call>) {
   var rng = random.new(seed), calls = List<Call>(), action = Action.interrupt, plugged = Plugs()
+  var account = Account {}
   desk = if rng.below(4) == 0 { Desk.random(edit rng) } else { crowded_desk(edit rng) }
   Link.start_over(desk.parts)
   Link.suffer(none)
@@ -120,6 +147,7 @@ fn run_shift(seed: u64) -> (Desk, List<Call>) {
       outcome = if e is ChipError(_) { :chip_failed } else { :refused }
     }
 
+    account.note(before, action, outcome)
     calls.push(Call {
       action,
       outcome,
@@ -128,6 +156,7 @@ fn run_shift(seed: u64) -> (Desk, List<Call>) {
       commands: Link.commands,
       plugs: List.filled_by(desk.parts.size, node => driver.plug(node)),
       states: driver.states(),
+      account,
     })
   }
 
@@ -233,41 +262,33 @@ test "whatever failed before, a route that's heard isn't muted if it can stay, a
     has_fallback = heard.any(status => status.state is :waiting)
     if has_fallback and (call.outcome is :refused or call.action is :declaration(_, _)) { continue }
 
-    muted = heard
-      .filter(status => status.state is not :waiting)
+    var muted = heard
+      .filter(status => status.state is not :waiting and not call.account.gone.has(status.request))
       .map(status => status.request)
       .filter(request => not call.chips.all(chip => is_heard(chip, request)))
+
+    // Routes that were left out end if they have to move, even for one another.
+    left_out = muted.filter(request => call.account.left_out.has(request))
+    if left_out.size > 1 { muted.retain(request => not left_out.has(request)) }
     expect muted.all(request => not call.could_keep(desk, [request]))
     expect muted.is_empty() or not call.could_keep(desk, muted)
   }
 }
-
-fn has_same_ends(a: Request, b: Request) -> Bool { a.source == b.source and a.output == b.output }
 
 fn Call.starts(self, request: Request) -> Bool {
   silent = @chips.find_where(chip => not is_heard(chip, request)) else return false
   @chips[silent..].any(chip => is_heard(chip, request))
 }
 
-// The test keeps its own account of what was accepted.
 test "until a list succeeds, no other call starts a route that a failed list added or left out" (
   seed: u64,
 ) {
   set_time_limit(120s)
   (desk, calls) = run_shift(seed)
-  var accepted = List<Request>(), added = List<Request>()
-  var left_out = List<Request>(), gone = List<Request>()
   for call in calls {
-    gone.extend(left_out.filter(request => not is_heard(call.chips[0], request)))
-    match (call.action, call.outcome) {
-      (:list(wanted), :done) => (accepted, added, left_out, gone) = (wanted, [], [], [])
-      (:list(wanted), :chip_failed) => {
-        added.extend(wanted.filter(each => not accepted.any(other => has_same_ends(each, other))))
-        left_out.extend(
-          accepted.filter(each => not wanted.any(other => has_same_ends(each, other)))
-        )
-      }
-      else => expect not (added + left_out).any(request => call.starts(request))
+    Account { accepted, added, left_out, gone } = call.account
+    if call.action is not :list(_) or call.outcome is :refused {
+      expect not (added + left_out).any(request => call.starts(request))
     }
 
     expect call.states.map(status => status.request) == accepted
@@ -303,7 +324,9 @@ test "what a failed list silenced comes back in any call, if the list kept it an
   for at in 2..calls.size {
     (first, failed, next) = (calls[at - 2], calls[at - 1], calls[at])
     :list(wanted) = failed.action else continue
-    if first.outcome is not :done or first.action is :declaration(_, _) { continue }
+
+    // An earlier list that failed could have left out a route that this one kept.
+    if first.outcome is not :done or first.action is not :list(_) { continue }
     if failed.outcome is not :chip_failed
         or first.plugs != failed.plugs
         or first.plugs != next.plugs {
@@ -311,9 +334,7 @@ test "what a failed list silenced comes back in any call, if the list kept it an
     }
 
     if next.action is :list(_) and next.outcome is :done { continue }
-    if not first.states.all(status => wanted.any(each => has_same_ends(each, status.request))) {
-      continue
-    }
+    if not first.states.all(status => has_ends_of(wanted, status.request)) { continue }
 
     for i, status in next.states {
       if first.states[i].state is :playing and status.request.priority is none {

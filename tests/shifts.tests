@@ -22,6 +22,9 @@ type Bench {
   swap: Swap? = none,
   commands: Int = 0,
 
+  // The standing requests that failed lists have left out, since a list last succeeded.
+  left_out: List<Request> = [],
+
   // What each output got after each command, since this was last cleared.
   history: List<Sound> = [],
 }
@@ -110,6 +113,22 @@ fn attempt(edit driver: Driver, requests: List<Request>?) -> Outcome {
   }
 
   :done
+}
+
+fn Bench.note(edit self, standing: [Request], wanted: List<Request>?, outcome: Outcome) {
+  list = wanted else return
+  if outcome == :done { @left_out.clear() }
+  if outcome != :chip_failed { return }
+  for request in standing {
+    is_kept = list.any(each => each.source == request.source and each.output == request.output)
+    if not is_kept { @left_out.push(request) }
+  }
+}
+
+// One that a failed list left out only counts while it's heard.
+fn Bench.is_asked_for(self, request: Request) -> Bool {
+  not @left_out.has(request)
+    or @chip.signals(request.output).any(each => each.source == request.source)
 }
 
 // Makes one random move, and returns what a call of the driver should ask for, if that changes.
@@ -229,8 +248,10 @@ test "wherever the link or the chip fails, nothing leaks and a later call recove
     outcome = with Link = edit bench { attempt(edit driver, wanted) }
     if bench.fault is none { expect outcome != :chip_failed }
     if outcome == :unmet and wanted is none { expect bench.plays_only(driver.standing) }
+    bench.note(driver.standing, wanted, outcome)
     if outcome == :done {
-      expect bench.sound() == bench.desk.expected_sound(driver.standing, bench.plugs)
+      asked = driver.standing.filter(request => bench.is_asked_for(request))
+      expect bench.sound() == bench.desk.expected_sound(asked, bench.plugs)
     }
   }
 }
@@ -250,9 +271,10 @@ test "whatever failed before, a call only starts what the plugs call for now" (s
     before = bench.sound()
     bench.history.clear()
     wanted = make_move(edit rng, edit bench, edit driver)
-    _ = with Link = edit bench { attempt(edit driver, wanted) }
+    outcome = with Link = edit bench { attempt(edit driver, wanted) }
 
-    due = [standing, driver.standing].map(requests => desk.expected_sound(requests, bench.plugs))
+    asked = if outcome == :unmet { standing } else { wanted else standing }
+    due = [standing, asked].map(requests => desk.expected_sound(requests, bench.plugs))
     for i in 0..before.size {
       allowed = before[i] + due[0][i] + due[1][i]
       expect bench.history.all(sound => sound[i].all(signal => is_no_louder(signal, allowed)))
@@ -337,9 +359,10 @@ fn Bench.expect_true_states(self, driver: Driver, is_routed: Bool) {
       :waiting => not is_due
       :held(Hold { rival, .. }) => is_due
         and is_routed
+        and not @left_out.has(request)
         and request.priority is not none
         and (rival is not some(other) or playing.has(other))
-      :pending => is_due and not is_routed
+      :pending => is_due and (not is_routed or @left_out.has(request))
       :unknown => false
     }
   }
@@ -363,6 +386,7 @@ test "through any shift with priorities and faults, the states say what's heard"
     bench.history.clear()
     outcome = with Link = edit bench { attempt(edit driver, wanted) }
     bench.fault = none
+    bench.note(driver.standing, wanted, outcome)
     if outcome == :chip_failed {
       expect driver.states().all(status => status.state is :unknown)
       has_failed = true
@@ -383,7 +407,8 @@ test "through any shift with priorities and faults, the states say what's heard"
 
     // A call that failed may have routed the list, or found a plug changed.
     if outcome == :unmet and has_failed {
-      is_routed = not driver.states().any(status => status.state is :pending)
+      is_routed = not driver.states()
+        .any(status => status.state is :pending and not bench.left_out.has(status.request))
     }
 
     bench.expect_true_states(driver, is_routed)
