@@ -1,9 +1,10 @@
 // Conferences, where everyone hears everyone else, on chips that have a mixer for each person.
 
 import random
-import soundroute { Driver, Priority, Request, State }
+import soundroute { Driver, Priority, Request }
 import soundroute/protocol { Link, Node, Resistance }
 import soundroute/simulator { Part, Signal, Simulator }
+import ./desks { pick }
 
 fn nodes(from: Int, count: Size) -> List<Node> { List.filled_by(count, i => from + i) }
 
@@ -89,4 +90,61 @@ test "twelve people join one at a time, and nobody is muted" with Link = headset
   }
 
   expect driver.standing.size == 144 and all_play(driver)
+}
+
+// Puts the requests in any order, and makes them all essential, all of one priority or a mixture.
+fn arranged(edit rng: random.Rng, take requests: List<Request>) -> List<Request> {
+  if rng.below(4) > 0 { rng.shuffle(edit requests) }
+  match rng.below(3) {
+    0 => requests.sort_by(request => request.source)
+    1 => requests.sort_by(request => request.output)
+    else => {}
+  }
+
+  priorities: List<Priority?> = pick(edit rng, [[none], [5], [1, 2, 3], [none, 1, 2]])
+  for edit request in requests { request.priority = pick(edit rng, priorities) }
+  requests
+}
+
+test "any conference is met, whatever was playing" (seed: u64) {
+  set_time_limit(120s)
+  var rng = random.new(seed)
+  people = 2 + rng.below(15)
+  with Link = conference_chip(people) {
+    var driver = Driver.open()
+
+    // Outputs that hear just the same few people can share a mixer, and will have to part.
+    (speakers, chance) = (rng.below(4), 1 + rng.below(4))
+    earlier =
+      conference(people).filter(request => request.source < speakers or rng.below(4) >= chance)
+    for requests in [earlier, conference(people)] {
+      driver.request(arranged(edit rng, requests))
+      expect all_play(driver)
+    }
+  }
+}
+
+test "however people come and go, nobody else is muted" (seed: u64) {
+  set_time_limit(120s)
+  var rng = random.new(seed), present = List<Node>()
+  people = 2 + rng.below(14)
+  with Link = headset_chip(people) {
+    var driver = Driver.open()
+    driver.request(arranged(edit rng, headset_conference(people)))
+    for _ in 0..2 * people {
+      socket: Node = 1 + 3 * people + rng.below(people)
+      if not present.has(socket) {
+        present.push(socket)
+        Link.plug(socket, broadcast_headset)
+        expect not driver.handle_interrupt().any(write => write is :mute(_, _))
+      } else if rng.below(3) == 0 {
+        present.retain(other => other != socket)
+        Link.unplug(socket)
+        expect not driver.handle_interrupt()
+          .any(write => write is :mute(output, _) and present.has(output))
+      }
+
+      expect present.all(output => Link.signals(output).size == present.size)
+    }
+  }
 }
