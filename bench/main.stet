@@ -29,6 +29,22 @@ fn crossbar(buses: Size) -> Case {
   Case { parts, requests: nodes(0, 16).map(source => request(source, 32 + buses + source, 30)) }
 }
 
+// Sixteen people each hear the other fifteen, and any mixer will do. They're listed source by
+// source.
+fn conference() -> Case {
+  parts = List.filled(16, Part { kind: :playback })
+    + List.filled(16, Part { kind: :mixer, inputs: nodes(0, 16) })
+    + List.filled(16, Part { kind: :selector, inputs: nodes(16, 16) })
+    + nodes(32, 16).map(input => Part { kind: :line_out, inputs: [input] })
+  requests = nodes(0, 16).flat_map(
+    source => nodes(48, 16)
+      .filter(output => output != 48 + source)
+      .map(output => request(source, output, 0))
+  )
+
+  Case { parts, requests }
+}
+
 fn tangle(seed: u64) -> Case {
   var rng = random.new(seed)
   parts = tangled_chip(edit rng)
@@ -121,6 +137,7 @@ fn main() {
   report("441 routes through 21 mixers", full_mesh())
   report("16 routes through 16 buses", crossbar(16))
   report("16 routes through 15 buses", crossbar(15))
+  report("a conference of 16", conference())
   report("899 routes moved to another mixer", mass_move())
   report_all("tangles", List.filled_by(1000, seed => tangle(u64(seed))))
   report_all("changes of setup", List.filled_by(1000, seed => tangle_in_use(u64(seed))))

@@ -30,6 +30,8 @@ pub spec fn Layout.has_wires(self, feeds: [u64; max_nodes]) -> Bool {
   every node: Node { is_subset(feeds[node], @inputs[node]) }
 }
 
+pub fn Layout.mixers(self) -> u64 { @all & ~(@sources | @outputs | @selectors) }
+
 pub fn are_ends(layout: Layout, source: Node, output: Node) -> Bool {
   has(layout.sources, source) and has(layout.outputs, output)
 }

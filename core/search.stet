@@ -200,6 +200,9 @@ type Search {
   last: read Flow,
   flow: Flow = Flow.new(),
 
+  // The sources that this run has to bring to each output. The demand may allow more.
+  required: [u64; max_nodes] = [0; max_nodes],
+
   // The steps that this run may still take, and those that all of the runs have taken.
   steps_left: Size = 0,
   steps_taken: Int = 0,
@@ -410,6 +413,8 @@ fn Search.run_from(edit self, start: Flow, max_steps: Size) -> Obstacle? {
   @steps_left = max_steps
   @furthest = 0
   @squeezed.clear()
+  @required = [0; max_nodes]
+  for route in @routes { @required[route.output] |= only(route.source) }
   loop {
     decreases @steps_left
     invariant @steps_taken + @steps_left == old @steps_taken + max_steps
@@ -558,9 +563,14 @@ fn Search.choices(self, node: Node) -> u64 {
 }
 
 // The input that carries the source now costs no writes. After that, shorter paths cost fewer.
-fn Search.best_input(self, walk: Walk, node: Node, inputs: u64) -> Node {
-  claim has_bit(inputs, result)
+//
+// But sharing a mixer that doesn't suit is a mistake that only shows many routes later, so a free
+// one is tried first. If only routes outside this run would suffer, a playing route isn't moved for
+// that.
+fn Search.best_input(self, walk: Walk, node: Node, untried: u64) -> Node {
+  claim has_bit(untried, result)
 
+  inputs = @without_misfits(node, untried, @required)
   Route { source, output, .. } = walk.route
   was = if @last.joins(source, output) and @is_new(walk.route) { @last } else { @previous }
   present = inputs & was.feeds[node] & was.down[source]
@@ -570,14 +580,53 @@ fn Search.best_input(self, walk: Walk, node: Node, inputs: u64) -> Node {
   if guided != 0 and (present == 0 or walk.at < @routes.size - 1) { return lowest(guided) }
   if present != 0 { return lowest(present) }
 
-  var best = lowest(inputs)
-  for input in members(inputs) {
-    invariant has_bit(inputs, best) and is_subset(_rest.rest, inputs)
+  suitable = @without_misfits(node, inputs, @demand.sources_of)
+  var best = lowest(suitable)
+  for input in members(suitable) {
+    invariant has_bit(suitable, best) and is_subset(_rest.rest, suitable)
 
     if walk.survey.new_wires[input] < walk.survey.new_wires[best] { best = input }
   }
 
   best
+}
+
+// Leaves out each mixer that wouldn't suit the outputs that shared it, if a free one has its
+// inputs.
+fn Search.without_misfits(self, node: Node, inputs: u64, needs: [u64; max_nodes]) -> u64 {
+  claim is_subset(result, inputs) and (result != 0 or inputs == 0)
+
+  mixers = inputs & @layout.mixers()
+  var free: u64 = 0
+  for mixer in members(mixers) {
+    invariant is_subset(free | _rest.rest, inputs)
+
+    if @flow.feeds[mixer] == 0 { free |= only(mixer) }
+  }
+
+  if free == 0 { return inputs }
+
+  var misfits: u64 = 0
+  for mixer in members(mixers & ~free) {
+    wires = @layout.inputs[mixer]
+    has_spare = members(free).any(other => wires & ~@layout.inputs[other] == 0)
+    if has_spare and not @can_share(mixer, node, needs) { misfits |= only(mixer) }
+  }
+
+  free | (inputs & ~misfits)
+}
+
+// An output with no later mixer has to get all that it `needs` through this one, and then so does
+// every other output that shares it.
+fn Search.can_share(self, mixer: Node, node: Node, needs: [u64; max_nodes]) -> Bool {
+  after = (@flow.down[mixer] & ~only(mixer)) | @flow.down[node]
+  var needed: u64 = 0, unwanted: u64 = 0
+  for output in members(after & @layout.outputs) {
+    unwanted |= ~@demand.sources_of[output]
+    if after & @flow.up[output] & @layout.mixers() == 0 { needed |= needs[output] }
+  }
+
+  needed & unwanted == 0
 }
 
 // Every output after the wire has to want every source before it, and not have it already.
