@@ -325,3 +325,84 @@ fn tier(route: Route, current: Current) -> Int {
   if current.last.plays(route) { return 2 }
   if current.last.joins(route) { 3 } else { 4 }
 }
+
+// Each set of the routes that can play together at their volumes, as a bit for each. The others may
+// be heard too, at any volume, but nothing else may.
+fn sets_that_fit(parts: [Part], settings: [Paths], routes: [Route]) -> List<u64> {
+  notches = combinations(parts.map(part => List.filled_by(Int(part.range) + 1, notch => notch)))
+  var found = Set<u64>()
+  for paths in settings {
+    played = paths.filter_map(path => routes.find_where(route => is_path_of(path, route)))
+    if Set.of(played).size != paths.size { continue }
+
+    for each in notches {
+      var set: u64 = 0
+      for i, at in played {
+        if paths[i].sum(node => each[node]) == routes[at].attenuation { set |= u64(1) << at }
+      }
+
+      found.add(set)
+    }
+  }
+
+  found.keys()
+}
+
+// Some of the other routes fit together, and don't if this one joins them.
+fn has_a_part(at: Size, fitting: [u64]) -> Bool {
+  fitting.any(set => {
+    with_it = set | (u64(1) << at)
+    not fitting.any(other => with_it & ~other == 0)
+  })
+}
+
+test "however many routes change at once, the one that's named has a part in the conflict" (
+  seed: u64,
+) {
+  set_time_limit(120s)
+  var rng = random.new(seed)
+  parts = random_parts(edit rng, 3, 4, 3, 2)
+  (chip, settings) = (layout_of(parts), all_settings(parts))
+
+  // The fullest settings share the most wires.
+  full = settings
+    .filter(paths => Set.of(paths.map(path => (path[0], path.last()))).size == paths.size)
+    .sorted_by(paths => -paths.size)
+  for _ in 0..10 {
+    playing = full[rng.below(min(full.size, 8))].map(path => Route {
+      source: path[0],
+      output: path[path.size - 1],
+    })
+
+    current = find_within(chip, playing, Routing {}, 50_000)
+
+    // Each change is to one route, or to all of a source's or an output's.
+    var routes = copy playing
+    for _ in 0..2 + rng.below(3) {
+      next = Route {
+        source: rng.below(3),
+        output: 7 + rng.below(3),
+        attenuation: u16(rng.below(3)),
+      }
+
+      kind = rng.below(8)
+      for edit route in routes {
+        is_alike = if kind == 0 { route.source == next.source } else { route.output == next.output }
+        if kind < 2 and is_alike { route.attenuation = next.attenuation }
+      }
+
+      if kind >= 2 { routes.retain(route => not has_same_ends(route, next)) }
+      if kind >= 3 { routes.push(next) }
+    }
+
+    rng.shuffle(edit routes)
+    routes.retain(route => find_within(chip, [route], Routing {}, 50_000).plays(route) catch _ {
+      false
+    })
+
+    _ = find_within(chip, routes, current, 50_000) catch e {
+      expect e.obstacle == :conflict
+      expect has_a_part(try routes.find(e.route), sets_that_fit(parts, settings, routes))
+    }
+  }
+}
