@@ -56,6 +56,11 @@
 - The request that the search names as unmet is an essential one that is new or has a new volume.
   It's only one that's playing as asked if it can't go on without a route that was withdrawn or that
   has a priority and a new volume, or the budget is too small to place the playing routes again.
+- In a conflict it has a part: some of the others fit together, and don't with it. If several new
+  volumes have a part, it's one whose old volume would let the list be met, if there is one. Finding
+  it takes up to three quarters of the steps that are left, and is a best guess if those run out.
+- Outputs that want different sources don't start to share a mixer while one with the same inputs is
+  free, even if they only differ by a request that's then held.
 - A route counts as playing in a tie if its ends are joined on the chip, whatever its request was
   called. Next come those of the last routing that a `ChipError` or a reset has kept silent. A
   failed list's own routing isn't the last routing, but a failed interrupt's is.

@@ -139,6 +139,10 @@ fn main() {
   report("16 routes through 15 buses", crossbar(15))
   report("a conference of 16", conference())
   report("899 routes moved to another mixer", mass_move())
+  for odd in [10, 500] {
+    report("992 routes through a mixer, {odd} changed", one_mixer(odd))
+  }
+
   report_all("tangles", List.filled_by(1000, seed => tangle(u64(seed))))
   report_all("changes of setup", List.filled_by(1000, seed => tangle_in_use(u64(seed))))
 

@@ -403,6 +403,15 @@ test "however many routes change at once, the one that's named has a part in the
     _ = find_within(chip, routes, current, 50_000) catch e {
       expect e.obstacle == :conflict
       expect has_a_part(try routes.find(e.route), sets_that_fit(parts, settings, routes))
+
+      // A new volume isn't named if putting back another would do, and putting back this wouldn't.
+      cures = routes.filter(route => current.joins(route)).filter(route => {
+        put_back =
+          routes.map(each => if each == route { Route { ..each, attenuation: 0 } } else { each })
+        fits(valid_settings(parts, settings, put_back), put_back)
+      })
+
+      expect cures.is_empty() or cures.has(e.route) or not current.joins(e.route)
     }
   }
 }

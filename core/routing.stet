@@ -40,11 +40,16 @@ pub fn Routing.heard_on(layout: Layout, registers: Registers, ends: u64) -> Rout
 pub fn Routing.joins(self, route: Route) -> Bool { @flow.joins(route.source, route.output) }
 pub fn Routing.path(self, route: Route) -> u64 { @flow.path(route.source, route.output) }
 
-// Whether the route's ends are joined, at its volume.
-pub fn Routing.plays(self, route: Route) -> Bool {
+// How far the route's ends are turned down, if they're joined.
+pub fn Routing.attenuation(self, route: Route) -> Int {
   var attenuation = 0
   for node in members(@path(route)) { attenuation += @notches[node] }
-  @joins(route) and attenuation == route.attenuation
+  attenuation
+}
+
+// Whether the route's ends are joined, at its volume.
+pub fn Routing.plays(self, route: Route) -> Bool {
+  @joins(route) and @attenuation(route) == route.attenuation
 }
 
 pub fn Routing.registers(self) -> Registers {

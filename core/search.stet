@@ -5,7 +5,7 @@
 // of a valid routing never breaks those rules, so a branch is dropped as soon as it does, and no
 // routing is missed unless the budget runs out.
 
-part priorities
+part blame, priorities
 
 import ../protocol { Node, max_nodes }
 import ./demand { Demand, Route }
@@ -43,9 +43,8 @@ pub spec fn is_within(layout: Layout, routing: Routing, routes: [Route]) -> Bool
 // Returns a routing for all of the essential routes, and as many of the others as fit. The routes'
 // ends have to be different pairs of a source and an output. Those that are heard are placed first,
 // even if their volume is to change, and try their present path first, so they move only if nothing
-// else works. A conflict names an essential route that doesn't fit beside the others. That's one
-// that is new or has a new volume, unless the trouble is a route that was withdrawn or isn't
-// essential. It leaves in `steps` those that it didn't use.
+// else works. A conflict names an essential route that has a part in it, unless the steps run out
+// before that's known. It leaves in `steps` those that it didn't use.
 pub fn find(layout: Layout, routes: [Route], current: Current, edit steps: Size) -> Routing
     fails Unplaced {
   proved require every route in routes { are_ends(layout, route.source, route.output) }
@@ -83,8 +82,12 @@ pub fn find(layout: Layout, routes: [Route], current: Current, edit steps: Size)
   essential = routes.filter(route => route.priority is none)
   playing = essential.count(route => current.heard.joins(route))
   if search.place_all(essential, playing, steps) is some(unplaced) {
+    var route = route_to_blame(unplaced.route, essential, current.routing_of(unplaced.route))
+    if unplaced.obstacle is :conflict {
+      route = search.blame(route, routes, current, search.limit_keeping_a_quarter(steps))
+    }
+
     steps -= search.steps_taken
-    route = route_to_blame(unplaced.route, essential, current.routing_of(unplaced.route))
     fail Unplaced { ..unplaced, route }
   }
 
