@@ -352,6 +352,8 @@ fn Driver.plan(self, routes: [Route], edit steps: Size) -> Change {
 
 // An earphone that's about to be muted counts as silent already.
 fn Driver.heard(self) -> Routing {
+  claim is_complete(@chip.layout, result.flow.feeds)
+
   Routing.heard_on(@chip.layout, @chip.registers, @replugged | @sockets.too_loud)
 }
 
@@ -383,9 +385,14 @@ fn Driver.what_can_be_kept(self, max_steps: Size) -> Routing {
   claim carries_only(@chip.layout, result.flow.feeds, @standing)
   claim @withdrawals.stay_silent(@chip.layout, result.flow.feeds)
 
-  current = @current()
-  var routes = @asked_for().filter(route => current.heard.joins(route) or @routing.joins(route))
+  // A fallback that's still heard takes the same routes with it as at any other time.
+  var heard = @heard()
+  replaced = replaced_fallbacks(@standing, @chip.layout, @sockets)
+  heard.drop_routes(@chip.layout, replaced, @chip.registers.feeds)
+
+  var routes = @asked_for().filter(route => heard.joins(route) or @routing.joins(route))
   var steps = max_steps
+  current = @current()
   loop {
     invariant @asks_for(routes)
 

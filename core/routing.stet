@@ -8,7 +8,7 @@ import ./registers { Feeds, Registers }
 import ./safety { upstream }
 import ./sequence { is_goal }
 import ./sets { has, is_subset, lowest, members, only }
-import ./wiring { carries, carries_no_more, is_complete, is_fed }
+import ./wiring { carries, carries_no_more, is_complete, is_fed, is_settable }
 
 pub type Obstacle = no_path | too_loud | conflict | gave_up
 
@@ -33,8 +33,28 @@ pub fn Current.routing_of(self, route: Route) -> read Routing {
 
 // The routes that a chip with these settings plays, apart from those that have one of these ends.
 pub fn Routing.heard_on(layout: Layout, registers: Registers, ends: u64) -> Routing {
-  wires = wires_without(registers.feeds, ends | ~registers.powered)
-  Routing { flow: flow_along(layout, wires), notches: registers.notches }
+  proved require layout.has_wires(registers.feeds)
+  claim is_complete(layout, result.flow.feeds)
+
+  // The driver never leaves two paths between two nodes, but the chip's answers could have them.
+  live = wires_without(registers.feeds, ends | ~registers.powered)
+  var wires: Feeds = [0; max_nodes], reaching = [u64(0); max_nodes]
+  for node in 0..max_nodes {
+    invariant is_settable(layout, wires)
+
+    reaching[node] = only(node)
+    for input in members(live[node]) {
+      invariant is_settable(layout, wires) and is_subset(_rest.rest, layout.inputs[node])
+
+      if reaching[input] & reaching[node] != 0 { continue }
+      wires[node] = only(input) | if has(layout.selectors, node) { 0 } else { wires[node] }
+      reaching[node] |= reaching[input]
+    }
+  }
+
+  flow = flow_along(layout, wires)
+  proof wiring.fewer_wires_carry_no_more(layout, wires, flow.feeds)
+  Routing { flow, notches: registers.notches }
 }
 
 pub fn Routing.joins(self, route: Route) -> Bool { @flow.joins(route.source, route.output) }

@@ -31,3 +31,10 @@ test "a route that shares every wire is dropped without any that the chip is pla
   // After a reset, the other outputs get all of their sources back.
   expect left_after_drop(all, []) == [(0, 3), (1, 3)]
 }
+
+test "a chip that says that a source has two paths to an output is heard by one of them" {
+  chip = layout_of([source(), mixer([0]), mixer([0, 1]), output(2)])
+  registers = Registers { feeds: chip.inputs, powered: chip.all }
+  heard = Routing.heard_on(chip, registers, 0)
+  expect members(heard.flow.path(0, 3)).list() == [0, 2, 3] and heard.flow.feeds[1] == 0
+}

@@ -110,6 +110,19 @@ fn cut_a_call_short(edit driver: Driver) {
   expect driver.handle_interrupt() fails ChipError.no_answer
 }
 
+test "a fallback takes the same routes with it if the link fails first" {
+  too_quiet = wish(program, earphone_a, 80)
+  var driver = shared_mix([too_quiet])
+  Link.chip.plug(earphone_a, earbuds)
+
+  // The call finds the earbuds, and its first write is lost.
+  Link.exchange.answer_next(:answer(1 << earphone_a))
+  Link.exchange.answer_next(:answer(u32(earbuds.earphone) | (u32(earbuds.microphone) << 16)))
+  cut_a_call_short(edit driver)
+  expect_unmet(edit driver, too_quiet, :too_loud)
+  expect Link.plays_on([(caller, earphone_b, 6), (program, earphone_b, 6)], powered: 5)
+}
+
 test "a declaration that finds a plug ends its fallback, and leaves the headset to the interrupt" {
   var driver = Driver.open()
   driver.request([

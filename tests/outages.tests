@@ -119,6 +119,11 @@ fn carry_out(edit driver: Driver, action: Action) {
   }
 }
 
+fn any_outage(edit rng: random.Rng) -> Outage {
+  writes = rng.below(pick(edit rng, [1, 4, 12]))
+  pick(edit rng, [:commands_after(writes), :writes_after(writes), :answers_after(writes)])
+}
+
 fn run_shift(seed: u64) -> (Desk, List<Call>) {
   var rng = random.new(seed), calls = List<Call>(), action = Action.interrupt, plugged = Plugs()
   var account = Account {}
@@ -135,9 +140,8 @@ fn run_shift(seed: u64) -> (Desk, List<Call>) {
 
     if rng.below(20) == 0 { Link.reset() }
 
-    writes = rng.below(pick(edit rng, [1, 4, 12]))
-    outages: List<Outage> = [:commands_after(writes), :writes_after(writes), :answers_after(writes)]
-    Link.suffer(if rng.below(2) == 0 { pick(edit rng, outages) } else { none })
+    outage = any_outage(edit rng)
+    Link.suffer(if rng.below(2) == 0 { outage } else { none })
     Link.forget()
 
     action = next_action(edit rng, desk, driver.standing, action)
@@ -342,4 +346,44 @@ test "what a failed list silenced comes back in any call, if the list kept it an
       }
     }
   }
+}
+
+// Returns the states at the end of a shift whose last call is cut short once, or isn't.
+fn states_after_retry(seed: u64, is_cut_short: Bool) -> List<Status>? {
+  var rng = random.new(seed), action = Action.interrupt
+  desk = if rng.below(4) == 0 { Desk.random(edit rng) } else { crowded_desk(edit rng) }
+  Link.start_over(desk.parts)
+  var driver = Driver.open(desk.options)
+  for _ in 0..=rng.below(20) {
+    carry_out(edit driver, action) catch _ {}
+    action = :interrupt
+    if rng.below(2) == 0 { action = :list(edited(edit rng, desk, copy driver.standing)) }
+    if rng.below(2) == 0 {
+      Link.plug(pick(edit rng, desk.sockets()), pick(edit rng, any_plug))
+    }
+  }
+
+  var is_unfinished = not is_cut_short
+  if is_cut_short {
+    Link.forget()
+    Link.suffer(any_outage(edit rng))
+    carry_out(edit driver, action) catch e { is_unfinished = e is ChipError(_) }
+    Link.suffer(none)
+  }
+
+  if is_unfinished {
+    // A list that's refused in the end has still left routes out by failing.
+    carry_out(edit driver, action) catch _ {
+      if action is :list(_) { return none }
+    }
+  }
+
+  driver.states()
+}
+
+test "a call that's made again ends as it would have if the link hadn't failed" (seed: u64) {
+  set_time_limit(120s)
+  expected = states_after_retry(seed, is_cut_short: false) else return
+  found = states_after_retry(seed, is_cut_short: true) else return
+  expect found == expected
 }
