@@ -20,6 +20,14 @@ fn full_mesh() -> Case {
   Case { parts, requests }
 }
 
+// The last route is to be so quiet that the others from its source would have to be too.
+fn mesh_with_odd_volume() -> Case {
+  var case = full_mesh()
+  case.playing = copy case.requests
+  case.requests[440].attenuation = 189
+  case
+}
+
 // Sixteen routes need a bus each, and any bus will do.
 fn crossbar(buses: Size) -> Case {
   parts = List.filled(16, Part { kind: :playback, range: 20 })
@@ -139,6 +147,7 @@ fn main() {
   report("16 routes through 15 buses", crossbar(15))
   report("a conference of 16", conference())
   report("899 routes moved to another mixer", mass_move())
+  report("441 routes through 21 mixers, 1 changed", mesh_with_odd_volume())
   for odd in [10, 500] {
     report("992 routes through a mixer, {odd} changed", one_mixer(odd))
   }

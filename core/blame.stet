@@ -12,7 +12,6 @@ fn Search.blame(edit self, guess: Route, routes: [Route], current: Current, limi
   claim @steps_taken <= limit and tries() == @steps_taken - old @steps_taken
   claim terminates
 
-  // In this order the conflict is known to be quick to show.
   whole = @routes + routes.filter(route => route.priority is not none)
   core = @narrow(whole, guess, limit)
 
@@ -48,11 +47,16 @@ fn Search.narrow(edit self, whole: [Route], guess: Route, limit: Size) -> List<R
   claim @steps_taken <= limit and tries() == @steps_taken - old @steps_taken
   claim terminates
 
+  // A conflict is usually quick to show once the guess and its neighbors are at the front.
+  guessed = ends_of([guess])
+  nearest_first = whole.sorted_by(route => -(ends_of([route]) & guessed).count_ones())
   var ends = ends_of(@routes[..@furthest + 1])
-  for end in members(ends).list().sorted_by(end => end == guess.source or end == guess.output) {
+  for end in members(ends).list().sorted_by(end => has(guessed, end)) {
     invariant @steps_taken <= limit and tries() == @steps_taken - old @steps_taken
 
-    if @try_alone(among(whole, ends & ~only(end)), limit) is some(:conflict) { ends &= ~only(end) }
+    if @try_alone(among(nearest_first, ends & ~only(end)), limit) is some(:conflict) {
+      ends &= ~only(end)
+    }
   }
 
   among(whole, ends)
