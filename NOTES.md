@@ -4,6 +4,9 @@
 - A route that a failed list left out "counts as not asked for" once it's silent, but its request
   still stands. Should its ends then be allowed to be declared separate? They aren't now: that fails
   as `still_requested` until a list without it succeeds, so no standing request is ever separate.
+- A failed list is dropped, but should a failed interrupt be too? It isn't now: a refused list or a
+  declaration still finishes its change. So such a call can start that headset's routes, and end one
+  that they displace. Rule 3 takes that as ended by the plug.
 
 ## Rules that must always hold
 1. A source and an output that I declared separate are never joined by an unmuted path, even midway
@@ -59,18 +62,19 @@
 - In a conflict it has a part: some of the others fit together, and don't with it. If several new
   volumes have a part, it's one whose old volume would let the list be met, if there is one. Finding
   it takes up to three quarters of the steps that are left, and is a best guess if those run out.
-- Outputs that want different sources don't start to share a mixer while one with the same inputs is
-  free, even if they only differ by a request that's then held.
+- Outputs that want different sources try a free mixer with the same inputs before they share one,
+  even if they only differ by a request that's then held.
 - A route counts as playing in a tie if its ends are joined on the chip, whatever its request was
   called. Next come those of the last routing that a `ChipError` or a reset has kept silent. A
   failed list's own routing isn't the last routing, but a failed interrupt's is.
-- Any list that fails with `ChipError` leaves routes out, even if no command of it arrived or it was
-  about to be refused. Such a route is never moved, since that would start it again. It ends if the
-  standing requests would move it, or if its headset is swapped, and is `pending` rather than held.
-  If a later list starts it and fails too, the next call ends it again.
+- A list that fails with `ChipError` counts as failed even if no command of it arrived, or it was
+  about to be refused. A route that it left out is never moved, since that would start it again. It
+  ends if the standing requests would move it, or if its headset is swapped, and is `pending` rather
+  than held. If a later list starts it and fails too, the next call ends it again.
 - After a `ChipError`, a refused list or a declaration goes on with the due routes that are heard or
   in the last routing. If they don't all fit, essential ones go first and then by priority. If that
-  changes which play, the held requests become pending. It has the steps that its search left.
+  changes which play, the held requests become pending. It has the steps that its search left, and
+  if those run out, a route may go back to its path in the last routing.
 - The routings that are tried for a conflict's rival may include any due request, even a held one.
   If two held requests could share a mixer but for a third route, that route is the rival of both.
 - A change of plug in any socket turns every held request that's still due into a pending one, until
@@ -100,8 +104,8 @@
   The driver never leaves one so.
 - Nodes that no route uses are muted and turned off.
 - A lost command is sent up to three times in all.
-- A step of the search's budget is one route or one wire that's tried. The essential requests may use
-  them all. Four tenths go to their given order, with the playing ones first, and half to other
+- A step of the search's budget is one route or one wire that's tried. The essential requests may
+  use them all. Four tenths go to their given order, with the playing ones first, and half to other
   orders. The last tenth, rounded down, goes to the search that a newly opened driver would make
   with it.
 - Requests with priorities share three quarters of the steps that the essential ones leave. Half of
@@ -111,7 +115,8 @@
 - What's left then goes to keeping routes where they were, and last to naming rivals. If there's a
   conflict, a quarter of it is kept for rivals.
 - Each call tries a given-up request again, so an interrupt that finds no plug changed may start it,
-  and hold one that's behind it.
+  and hold one that's behind it. But a call that's made again after a `ChipError` goes on with the
+  routing that it had found, unless a plug has changed.
 - If a routing moves playing routes, the steps that are left go to keeping each one that can stay.
   If those run out, that routing is used as it is. Unless another order had to be tried, routes
   whose volume isn't changing have first call on staying, and then those that are ahead.

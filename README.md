@@ -61,28 +61,42 @@ A request without a priority is *essential*. If there's no valid routing for tho
 with `Unmet`, which holds the request and the reason, and the old routing stays. But a headset's
 routes still end when it goes, and a fallback still ends when something is plugged in in its place.
 If that fallback shares every wire with routes that should go on, those on its least shared wire go
-silent with it, until the requests are met. If the link or the chip fails, the call fails with
-`ChipError`, and making it again finishes the change.
+silent with it, until the requests are met. For a conflict, the request that's named has a part in
+it, unless the search's steps ran out before that was known.
 
 A routing is valid if each output gets just the sources that were requested for it, each at exactly
 its volume. A request with an end on a headset socket waits until a known headset is there.
+
+If a playing headset is swapped for one that's played more quietly, the first write mutes that
+earphone, and its routes come back at their new volume. The rest of the change goes as if the
+earphone had already been silent.
+
+## When the link fails
+If the link or the chip fails, the call fails with `ChipError`, and making it again finishes the
+change. Whichever call comes next reads the chip again, and leaves each route that's heard on the
+path that it's heard on, if it can.
+
+A list that fails this way isn't accepted. The old requests stand, and later calls go by them, so
+the routes that it added end. But a caller who has gone off the air mustn't come back unasked. Until
+a list succeeds, a route that a failed list left out only plays on while it's still heard. Once it's
+silent, or would have to move, it counts as not asked for.
 
 ## Priorities and states
 A priority runs from 1 to 255, and higher wins. A request is *due* when the plugs call for it. Each
 call that routes takes the essential ones first, and then the others by priority. On a tie, those
 playing at the volume now asked go first, then those playing at another, then the rest, each in the
-list's order. A request plays if some valid routing has it together with those ahead of it that
-play. That routing may also have due requests that are behind it. Otherwise the request is held, and
-the call still succeeds. A malformed, duplicate or separate request refuses the whole list, whatever
-its priority.
+list's order. After a failure, one that's heard goes ahead of one that isn't. A request plays if
+some valid routing has it together with those ahead of it that play. That routing may also have due
+requests that are behind it. Otherwise the request is held, and the call still succeeds. A
+malformed, duplicate or separate request refuses the whole list, whatever its priority.
 
 | State | What it means |
 |-|-|
 | `playing` | It's heard, at its volume. |
 | `waiting` | It isn't due. |
 | `held(hold)` | It's silent until a request or an interrupt has room for it. `hold.reason` is `no_path`, `too_loud`, `conflict` or `gave_up`. |
-| `pending` | It's due but silent, and no call has routed the list since a plug was found changed. |
-| `unknown` | The link or the chip has failed, and no call has finished the change yet. |
+| `pending` | It's due but silent. A failed list left it out, or no call has routed the list since a plug was found changed or a failure changed what plays. |
+| `unknown` | The link or the chip has failed, and no call has settled the chip yet. |
 
 For a conflict, `hold.rival` is the request at which it stops fitting, going in order through the
 playing ones ahead of it. It's none if the steps ran out before that was known.
@@ -109,8 +123,10 @@ of calls:
 - A request that's reported as waiting, held or pending has no unmuted path, and one that's reported
   as playing has one. A waiting one isn't due, and a held or pending one is. States are unknown just
   while a change is unfinished.
-- A call that fails with `Unmet` leaves the standing requests as they were. It may still write to
-  the chip, after a change of plug, a reset or a `ChipError`.
+- A call that fails, with `Unmet` or `ChipError`, leaves the standing requests as they were. A
+  refused one may still write to the chip, after a change of plug, a reset or a `ChipError`.
+- When a change is finished, no route that's recorded as left out and since silent has an unmuted
+  path. Keeping that record is only tested.
 - Only `allow` lifts a separation, and only for the pair that it's given.
 
 That the record matches the real chip is partly proved. Each write is encoded as CHIP.md says, the
@@ -125,10 +141,13 @@ answer, is only tested. So is noticing each plug.
   selector moves and unmutes. This assumes that every node with an unmuted path to an output has
   power, as the driver always leaves it.
 - *Planning any change.* A path that has power, and is the same before and after, is never muted.
-  Its volume can still dip, even for the whole of another route's move.
-- *Searching.* The search ends. After one look at each route, it tries at most `max_steps` routes
-  and wires, for the essential requests, the others and their rivals together. Putting a playing
-  route back on its own path isn't counted, since there's no choice to try.
+  Its volume can still dip, even for the whole of another route's move. The mutes for a quieter
+  headset come before the plan, and aren't part of it.
+- *Searching.* A search ends. After one look at each route, it tries no more routes and wires than
+  it has steps, for the essential requests, the others, their rivals and naming a conflict together.
+  Putting a playing route back on its own path isn't counted, since there's no choice to try. After
+  a link failure a call may search more than once, and each search takes what it tries out of the
+  call's `max_steps`.
 - *Identifying a plug.* A plug is identified just when both of its resistances are in a model's
   ranges. If several models match, it's taken for the one that's played most quietly.
 - *Picking the requests that are due.* These are just the ones whose ends are wired in or on a known
@@ -162,8 +181,15 @@ code that spreads volume panics if its amplifiers turn out not to balance.
 - A change gets ready first just if it moves a route and ends none, and an amplifier is left until
   after the unmutes only if it would have made a route too loud.
 - Volumes are exact, and nothing is louder midway through a change than at one of its ends.
-- After an unmet request, the old routes that no plug has ended play on, and the right request is
-  named. A fallback takes just the routes on its least shared wire with it.
+- After an unmet request, the old routes that no plug has ended play on, and the request that's
+  named has a part in the conflict. A fallback takes just the routes on its least shared wire with
+  it.
+- A conference of up to 16 people, on a chip with a mixer of all its sources for each, is met in any
+  order and with any priorities, and someone who joins moves nobody.
+- Once a playing headset is found swapped for a quieter one, its mute is the next write.
+- After a link failure, no interrupt, declaration or refused list starts a route that a failed list
+  added or left out. A route that's heard wins a tie, and isn't muted if it can stay. A call that's
+  made again ends as it would have without the failure.
 - A headset's routes end when it's pulled out or swapped, and no fallback starts beside a plug.
 - Discovery, and recovery from lost commands, timeouts and resets.
 
@@ -172,8 +198,9 @@ and a program's own. They include faults, and plugs that are swapped partway thr
 
 ## Speed
 bench/main.stet times 64-node chips, without the link's delays. 16 routes take about 0.1 ms, and 441
-routes about 2.5 ms. A search that uses up the default budget takes about 25 ms. On 1,000 tangled
-chips whose requests can all be met, it gives up on 3 from silence, and on 11 when a wholly
-different setup is playing. If every request has a priority, it holds some as given up on 6 from
-silence. test/tangles.sh checks that those stay rare. 992 requests with priorities, most of them in
-conflict, take under 10 ms. Moving 899 routes at once takes about 20 ms.
+routes about 2.5 ms. A conference of 16 takes under 1 ms. A search that uses up the default budget
+takes about 25 ms. On 1,000 tangled chips whose requests can all be met, it gives up on 3 from
+silence, and on 11 when a wholly different setup is playing. If every request has a priority, it
+holds some as given up on 6 from silence. test/tangles.sh checks that those stay rare. 992 requests
+with priorities, most of them in conflict, take under 10 ms. Moving 899 routes at once takes about
+20 ms.

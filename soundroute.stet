@@ -79,7 +79,7 @@ pub unique type Driver {
   routing: Routing = Routing {},
   withdrawals: Withdrawals = Withdrawals.new(),
 
-  // The change that the link cut short, until a plug changes or another change begins.
+  // The change that's under way, or that the link cut short. It's forgotten when a plug changes.
   unfinished: Change? = none,
 
   // The contacts whose plug has changed since the last routing was made. Whatever is heard there
@@ -206,6 +206,7 @@ pub fn Driver.keep_separate(edit self, source: Node, output: Node) fails Separat
 
   claim every node: Node { old @chip.separate[node] & ~@chip.separate[node] == 0 }
   claim @is_settled or fails ChipError or Sockets.measure never called
+  claim @standing == old @standing
 
   if not are_ends(@chip.layout, source, output) { fail SeparationError.wrong_ends }
   if request_between(@standing, source, output) is some(request) {

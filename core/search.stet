@@ -106,7 +106,7 @@ pub fn find(layout: Layout, routes: [Route], current: Current, edit steps: Size)
 
 // Returns a routing for as many as fit of these routes, each of which is heard or in the last
 // routing. Unlike `find` it can't fail, since even an essential route is left out if it doesn't
-// fit. It starts from the last routing, which takes no steps, so it does no worse for having few.
+// fit. It starts from the last routing, whose essential routes it can keep without any steps.
 pub fn keep(layout: Layout, routes: [Route], current: Current, edit steps: Size) -> Routing {
   proved require every route in routes { are_ends(layout, route.source, route.output) }
 

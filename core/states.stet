@@ -11,10 +11,11 @@ pub type State =
   // It has a priority, and was left out. It starts in the first request or interrupt that has room.
   | held(Hold)
 
-  // It's due but silent, and no call has routed the list since a plug was found changed.
+  // It's due but silent. A failed list left it out, or no call has routed the list since a plug was
+  // found changed or a failure changed what plays.
   | pending
 
-  // The link or the chip has failed, and no call has finished the change yet.
+  // The link or the chip has failed, and no call has settled the chip yet.
   | unknown
 
 pub data Hold {

@@ -17,5 +17,7 @@ test "$(given_up tangles)" -le 3
 test "$(given_up 'changes of setup')" -le 14
 test "$(given_up 'tangles with priorities')" -le 6
 
+grep -q '^a conference of 16: [0-9]* writes' "$folder/report"
+
 # The longest lists are settled without running out of steps.
 test "$(grep -cE '^992 priorities .*: (0 writes|[0-9]+ held \(0 given up\))' "$folder/report")" -eq 3
