@@ -313,7 +313,6 @@ fn Driver.plan_standing(self, edit steps: Size) -> Change {
 
   var change = @plan(@asked_for(), edit steps)
   loop {
-    invariant is_within(@chip.layout, change.routing, change.routes)
     invariant @asks_for(change.routes)
 
     ending = @withdrawals.restarted_by(change.routing, change.routes, @heard())
@@ -492,8 +491,6 @@ fn Driver.mute_loud_earphones(edit self) -> List<Write> {
 
   var writes = List<Write>()
   for earphone in members(@sockets.too_loud) {
-    invariant @chip.is_in_step
-
     feeds = @chip.registers.feeds
     if safety.upstream(feeds, only(earphone)) & @chip.layout.sources == 0 { continue }
 

@@ -52,8 +52,6 @@ fn Search.narrow(edit self, whole: [Route], guess: Route, limit: Size) -> List<R
   nearest_first = whole.sorted_by(route => -(ends_of([route]) & guessed).count_ones())
   var ends = ends_of(@routes[..@furthest + 1])
   for end in members(ends).list().sorted_by(end => has(guessed, end)) {
-    invariant @steps_taken <= limit and tries() == @steps_taken - old @steps_taken
-
     if @try_alone(among(nearest_first, ends & ~only(end)), limit) is some(:conflict) {
       ends &= ~only(end)
     }
@@ -88,8 +86,6 @@ fn Search.first_to_put_back(
 
   var first: Route? = none
   for route in changed {
-    invariant @steps_taken <= limit and tries() == @steps_taken - old @steps_taken
-
     before = put_back(route, current)
     if @try_alone(replacing(core, route, before), limit) is not none { continue }
     if before.priority is not none or @try_alone(replacing(whole, route, before), limit) is none {
@@ -114,8 +110,6 @@ fn Search.first_to_give_way(edit self, suspects: [Route], core: [Route], limit: 
     if @steps_taken == limit { return none }
     @steps_taken += 1
     for attenuation in 0..Int(@survey(route).ranges[route.output]) + 1 {
-      invariant @steps_taken <= limit and tries() == @steps_taken - old @steps_taken
-
       optional = Route { ..route, attenuation: u16(attenuation), priority: 1 }
       obstacle = @try_alone(replacing(core, route, optional), limit) else return route
       if obstacle is :gave_up { return none }

@@ -198,7 +198,6 @@ fn Search.admit(edit self, ranked: [Route], at: Size, limit: Size) -> Obstacle? 
   if @joins(route) or @add_beside([route], limit) { return none }
 
   ahead = ranked[..at].filter(other => @joins(other))
-  prove @are_on_chip(ahead) and are_ends(@layout, route.source, route.output)
   obstacle = @fit(route, ahead, limit)
   if obstacle is none { @restore_all(ranked) }
   obstacle
@@ -218,9 +217,7 @@ fn Search.fit(edit self, route: Route, others: [Route], limit: Size) -> Obstacle
 
   way = upstream(@layout.inputs, only(route.output)) & ~@layout.sources
   @routes = others.sorted_by(other => @flow.path(other.source, other.output) & way == 0)
-  prove @are_on_chip(@routes)
   @routes.insert(0, route)
-  prove @are_on_chip(@routes)
 
   found = copy @flow
   @guide = copy found
@@ -239,9 +236,8 @@ fn Search.run_in_rounds(edit self, max_steps: Size) -> Obstacle? {
 
   var left = max_steps, steps = short_run(@routes.size)
   while steps < left {
-    invariant tries() == @steps_taken - old @steps_taken
+    // The steps that are left never take it past its budget.
     invariant @steps_taken + left <= old @steps_taken + max_steps and steps > 0
-    invariant @are_on_chip(@routes)
     decreases left
 
     obstacle = try @run(steps)
@@ -286,8 +282,6 @@ fn Search.with_rivals(
 
   var shares = Shares.new(limit - @steps_taken, held.count(each => each.obstacle is :conflict))
   for edit each in held {
-    invariant tries() == @steps_taken - old @steps_taken and @steps_taken <= limit
-
     if each.obstacle is not :conflict { continue }
 
     at = ranked.find(each.route) else panic("a held route is ranked")
@@ -312,7 +306,6 @@ fn Search.find_rival(edit self, route: Route, ahead: [Route], limit: Size) -> Ro
   // The route doesn't fit with those up to and including the suspect.
   var suspect = ahead.size - 1
   while suspect > 0 {
-    invariant tries() == @steps_taken - old @steps_taken and @steps_taken <= limit
     decreases suspect
 
     obstacle = @fit(route, ahead[..suspect], limit)

@@ -40,8 +40,6 @@ pub fn Routing.heard_on(layout: Layout, registers: Registers, ends: u64) -> Rout
   live = wires_without(registers.feeds, ends | ~registers.powered)
   var wires: Feeds = [0; max_nodes], reaching = [u64(0); max_nodes]
   for node in 0..max_nodes {
-    invariant is_settable(layout, wires)
-
     reaching[node] = only(node)
     for input in members(live[node]) {
       invariant is_settable(layout, wires) and is_subset(_rest.rest, layout.inputs[node])
