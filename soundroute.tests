@@ -1,3 +1,4 @@
+import ./protocol { Resistance }
 import ./simulator { Part, Signal, Simulator }
 import ./station {
   caller, desk_microphone, program, speaker, studio, to_caller, earphone_a, earphone_b,
@@ -202,6 +203,21 @@ test "a cable in a headset's place gets nothing, and the call doesn't go to the 
   expect driver.plug(earphone_a) == :unknown(station.line_cable)
   expect [earphone_a, speaker, to_caller].all(output => Link.signals(output).is_empty())
   expect Link.signals(studio) == [signal(program, 6)]
+}
+
+test "a cable to a 600 ohm line input is taken for studio headphones, and one of 701 ohms isn't" {
+  var driver = Driver.open()
+  driver.request([wish(caller, earphone_a)])
+  Link.plug(earphone_a, Resistance { earphone: 600, microphone: 0 })
+  driver.handle_interrupt()
+  expect driver.plug(earphone_a) is some(:headset(found)) and found.name == "studio headphones"
+  expect Link.signals(earphone_a) == [signal(caller)]
+
+  cable = Resistance { earphone: 701, microphone: 0 }
+  Link.plug(earphone_a, cable)
+  driver.handle_interrupt()
+  expect driver.plug(earphone_a) == :unknown(cable) and driver.states()[0].state == :waiting
+  expect Link.signals(earphone_a).is_empty() and Link.powered_count() == 0
 }
 
 test "a second headset that doesn't fit is named, and is routed once there's room" {

@@ -213,3 +213,63 @@ test "a headset that fits isn't given up because a route that was left out has t
   expect states[1][8] == states[0][8]
   expect (states[1][0] is :pending) == (states[1][8] is :playing)
 }
+
+// The link works again afterward.
+fn fail_to_handle_interrupt(edit driver: Driver, outage: Outage) {
+  Link.suffer(outage)
+  expect driver.handle_interrupt() fails ChipError.no_answer
+  Link.suffer(none)
+}
+
+test "a refused list finishes an interrupt that failed" {
+  var driver = playing([show, wish(microphone_a, studio, 6, priority: 5)])
+  Link.plug(earphone_a, office_headset)
+  fail_to_handle_interrupt(edit driver, :writes_after(0))
+
+  expect driver.request([show, wish(desk_microphone, speaker)]) fails Unmet { reason: :no_path, .. }
+  expect Link.chip.signals(studio)
+    == [Signal { source: program, attenuation: 0 }, Signal { source: microphone_a, attenuation: 6 }]
+  expect states_of(driver) == [:playing, :playing]
+}
+
+test "a route that a failed list left out plays on until its headset is swapped" {
+  listens = wish(caller, earphone_a)
+  Link.plug(earphone_a, office_headset)
+  var driver = playing([show, listens])
+  fail_to_request(edit driver, [show], :writes_after(0))
+  expect driver.handle_interrupt().is_empty()
+  expect Link.chip.signals(earphone_a) == [Signal { source: caller, attenuation: 9 }]
+
+  Link.plug(earphone_a, studio_headphones)
+  driver.handle_interrupt()
+  expect Link.chip.signals(earphone_a).is_empty() and states_of(driver) == [:playing, :pending]
+
+  driver.request([show, listens])
+  expect Link.chip.signals(earphone_a) == [Signal { source: caller, attenuation: 0 }]
+  expect has_no_break(show)
+}
+
+test "a caller who was left out ends again, if the list that brought them back fails too" {
+  var driver = playing([show, on_air])
+  fail_to_request(edit driver, [show], :commands_after(1))
+  expect Link.commands == [0o10_06_00]  // This mutes the caller's input of mixer 6.
+
+  fail_to_request(edit driver, [show, on_air], :answers_after(1))
+  expect Link.volumes(caller, studio) == [none, 6]
+
+  expect driver.handle_interrupt() == [:mute(6, caller), :power_off(caller)]
+  expect states_of(driver) == [:playing, :pending] and has_no_break(show)
+}
+
+test "a microphone that a failed list silenced doesn't keep the other off the line" {
+  both: List<Request> = [wish(microphone_a, to_caller), wish(microphone_b, to_caller)]
+  Link.plug(earphone_a, office_headset)
+  var driver = playing(both)
+  fail_to_request(edit driver, both[1..], :commands_after(1))
+  expect Link.chip.signals(to_caller).is_empty()
+
+  Link.plug(earphone_b, office_headset)
+  driver.handle_interrupt()
+  expect Link.chip.signals(to_caller) == [Signal { source: microphone_b, attenuation: 0 }]
+  expect states_of(driver) == [:pending, :playing]
+}

@@ -64,6 +64,29 @@ test "headphones end the speaker's fallback, and leave the microphone's playing"
   expect Link.plays_on([(program, studio, 6), (desk_microphone, to_caller, 0)], powered: 7)
 }
 
+test "a fallback doesn't start until an essential request that's unmet has room" {
+  var driver = Driver.open()
+  driver.request([
+    wish(caller, earphone_a),
+    wish(caller, speaker, fallback_for: earphone_a),
+    wish(desk_microphone, to_caller),
+    b_talks,
+  ])
+
+  Link.chip.plug(earphone_a, office_headset)
+  driver.handle_interrupt()
+  Link.chip.plug(earphone_b, office_headset)
+  expect_unmet(edit driver, b_talks, :conflict)
+  Link.chip.unplug(earphone_a)
+  expect_unmet(edit driver, b_talks, :conflict)
+  expect Link.sound() == [(desk_microphone, to_caller, 0)]
+  expect driver.states().map(status => status.state) == [:waiting, :pending, :playing, :pending]
+
+  Link.chip.unplug(earphone_b)
+  driver.handle_interrupt()
+  expect Link.sound() == [(desk_microphone, to_caller, 0), (caller, speaker, 0)]
+}
+
 test "an unidentified plug ends a fallback too" {
   var driver = Driver.open()
   too_quiet = wish(program, earphone_b, 80)

@@ -243,3 +243,15 @@ test "essential requests may need one with a priority to complete a shared mix" 
   driver.request(essential + [Request { ..show, priority: 1 }])
   expect_states(driver, List.filled(6, State.playing))
 }
+
+test "a list that only withdraws a route can be refused, unless a priority lets another go too" {
+  Link.chip.plug(earphone_a, studio_headphones)
+  on_air = wish("on air", caller, studio, 6, none)
+  var driver = started(two_mixes() + [on_air, show])
+  writes = Link.writes
+  expect driver.request(two_mixes() + [on_air]) fails Unmet { reason: :conflict, .. }
+  expect Link.writes == writes
+
+  driver.request(two_mixes() + [Request { ..on_air, priority: 1 }])
+  expect_states(driver, [:playing, :playing, :playing, :playing, beaten_by(two_mixes()[3])])
+}

@@ -62,6 +62,21 @@ test "if the link fails before earbuds are muted, the next interrupt mutes them 
   expect starts_at_18(caller)
 }
 
+test "earbuds are muted first, even if a failed interrupt found the socket empty in between" {
+  Link.plug(earphone_a, studio_headphones)
+  var driver = Driver.open()
+  driver.request([listens])
+  Link.chip.unplug(earphone_a)
+  Link.forget()
+  Link.suffer(:writes_after(0))
+  expect driver.handle_interrupt() fails ChipError.no_answer
+
+  Link.suffer(none)
+  Link.plug(earphone_a, earbuds)
+  expect driver.handle_interrupt()[0] == mute_a
+  expect starts_at_18(caller)
+}
+
 test "two earphones are both muted before either is turned down" {
   Link.plug(earphone_b, studio_headphones)
   var driver = swapped([listens, wish(program, earphone_b)])
