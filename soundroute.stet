@@ -3,25 +3,25 @@
 
 pub module
 
+import ./core/backlog { Change }
+import ./core/board { Board }
 import ./core/chip { Chip }
 import ./core/demand { Route }
 import ./core/headsets
 import ./core/layout { are_ends }
 import ./core/link
-import ./core/registers { Feeds, feeds_after }
+import ./core/registers
 import ./core/requests {
   are_allowed, carries_only, check_all, explain, fallbacks_give_way, replaced_fallbacks, reason_for,
   request_behind, request_between, route_for, routes_for,
 }
-import ./core/routing { Current, Held, Routing, complete_routing_is_a_goal }
+import ./core/routing { Current, Held, Routing }
 import ./core/safety
 import ./core/search { is_within }
-import ./core/sequence { feeds_after_all, is_quiet_step, plays_part_of, writes_between }
-import ./core/sets { has, lowest, members, only }
+import ./core/sets { has, only }
 import ./core/sockets { Sockets }
 import ./core/states
 import ./core/wiring { carries, is_complete }
-import ./core/withdrawals { Withdrawals }
 import ./protocol { Link, Node }
 
 pub type ChipError = link.ChipError
@@ -62,68 +62,51 @@ SeparationError is Shown {
   }
 }
 
-// A routing, and the routes that it was found for.
-data Change { routes: List<Route>, routing: Routing }
-
 // A call that fails with a ChipError leaves the chip partway through a change, where separate pairs
 // are still apart. Its requests aren't accepted, and making the call again finishes the change.
 //
 // It can't be copied, since a copy's record of the chip would go stale.
 pub unique type Driver {
-  chip: Chip,
-  options: Options,
-  sockets: Sockets = Sockets {},
+  board: Board,
+  max_steps: Size,
 
   // The requests that were last accepted, and the last routing that was made for them.
   pub readonly standing: List<Request> = [],
   routing: Routing = Routing {},
-  withdrawals: Withdrawals = Withdrawals.new(),
-
-  // The change that's under way, or that the link cut short. It's forgotten when a plug changes.
-  unfinished: Change? = none,
-
-  // The contacts whose plug has changed since the last routing was made. Whatever is heard there
-  // was meant for another plug.
-  replugged: u64 = 0,
-
-  // This is false from when a call first talks to the chip until the chip has the routing. So after
-  // a ChipError, the next call reads the chip again.
-  is_settled: Bool = false,
 }
   // The routing joins only pairs that are requested, and no requested pair is separate.
-  claim are_allowed(@standing, @chip.layout, @chip.separate)
-  claim is_complete(@chip.layout, @routing.flow.feeds)
-  claim carries_only(@chip.layout, @routing.flow.feeds, @standing)
-  claim if @unfinished is some(change) { is_within(@chip.layout, change.routing, change.routes) }
+  claim @board.may_play(@routing, @standing)
+  claim if @board.backlog.unfinished is some(change) {
+    is_within(@board.layout(), change.routing, change.routes)
+  }
   // Once a change is finished, that's true of the chip too.
-  claim if @is_settled {
-    @chip.is_in_step and carries_only(@chip.layout, @chip.registers.feeds, @standing)
+  claim if @board.is_settled() {
+    @board.chip.is_in_step and carries_only(@board.layout(), @board.feeds(), @standing)
   }
-  claim if @is_settled { safety.is_separated(@chip.registers.feeds, @chip.separate) }
-  claim if @is_settled { safety.keeps_separate(@chip.registers.feeds, @chip.separate) }
-  claim if @is_settled {
-    fallbacks_give_way(@chip.layout, @chip.registers.feeds, @standing, @sockets)
+  claim if @board.is_settled() { safety.is_separated(@board.feeds(), @board.chip.separate) }
+  claim if @board.is_settled() { safety.keeps_separate(@board.feeds(), @board.chip.separate) }
+  claim if @board.is_settled() {
+    fallbacks_give_way(@board.layout(), @board.feeds(), @standing, @board.sockets)
   }
-  claim if @is_settled {
-    @withdrawals.stay_silent(@chip.layout, @chip.registers.feeds)
+  claim if @board.is_settled() {
+    @board.backlog.withdrawals.stay_silent(@board.layout(), @board.feeds())
   }
 
 // Discovers the chip, and silences whatever it was playing.
 pub fn Driver.open(take options: Options = Options {}) -> Driver fails ChipError uses Link {
-  claim if succeeds { result.is_settled and result.standing.is_empty() }
+  claim if succeeds { result.board.is_settled() and result.standing.is_empty() }
 
-  var driver = Driver { chip: Chip.open(), options }
-  driver.measure(driver.chip.layout.sockets)
-  _ = driver.settle()
-  driver
+  Driver { board: Board.open(options.headsets), max_steps: options.max_steps }
 }
 
 // A node's number is its position here.
-pub fn Driver.nodes(self) -> [NodeInfo] { @chip.layout.nodes }
+pub fn Driver.nodes(self) -> [NodeInfo] { @board.layout().nodes }
 
 // What was in the socket of an earphone or a microphone node when it was last measured. It's none
 // for any other node.
-pub fn Driver.plug(self, node: Node) -> Plug? { @sockets.plug(try @nodes().get(node)?.socket) }
+pub fn Driver.plug(self, node: Node) -> Plug? {
+  @board.sockets.plug(try @nodes().get(node)?.socket)
+}
 
 // What each standing request is doing, in the list's order.
 pub fn Driver.states(self) -> List<Status> uses nothing {
@@ -136,26 +119,26 @@ pub fn Driver.states(self) -> List<Status> uses nothing {
 
 // The state agrees with the driver's record of the chip and its plugs.
 spec fn Driver.is_truthful(self, request: Request, state: State) -> Bool {
-  is_heard = carries(@chip.layout, @chip.registers.feeds, request.source, request.output)
-  is_due = requests.is_due(request, @chip.layout, @sockets)
+  is_heard = carries(@board.layout(), @board.feeds(), request.source, request.output)
+  is_due = requests.is_due(request, @board.layout(), @board.sockets)
   match state {
-    :unknown => not @is_settled
-    :playing => @is_settled and is_heard
-    :waiting => @is_settled and not is_heard and not is_due
-    :held(_) | :pending => @is_settled and not is_heard and is_due
+    :unknown => not @board.is_settled()
+    :playing => @board.is_settled() and is_heard
+    :waiting => @board.is_settled() and not is_heard and not is_due
+    :held(_) | :pending => @board.is_settled() and not is_heard and is_due
   }
 }
 
 fn Driver.state_of(self, request: Request) -> State {
-  claim if are_ends(@chip.layout, request.source, request.output) { @is_truthful(request, result) }
-
-  if not @is_settled { return :unknown }
-  if has(safety.upstream(@chip.registers.feeds, only(request.output)), request.source) {
-    return :playing
+  claim if are_ends(@board.layout(), request.source, request.output) {
+    @is_truthful(request, result)
   }
 
-  route = route_for(request, @chip.layout, @sockets) else return :waiting
-  if @withdrawals.is_left_out(route) { return :pending }
+  if not @board.is_settled() { return :unknown }
+  if has(safety.upstream(@board.feeds(), only(request.output)), request.source) { return :playing }
+
+  route = route_for(request, @board.layout(), @board.sockets) else return :waiting
+  if @board.backlog.withdrawals.is_left_out(route) { return :pending }
 
   held = @routing.held.first_where(held => held.route == route) else return :pending
   :held(Hold {
@@ -170,14 +153,14 @@ fn Driver.state_of(self, request: Request) -> State {
 // also stand after a ChipError, but those that it left out aren't started until a list succeeds.
 pub fn Driver.request(edit self, wanted: [Request]) -> ignorable List<Write> fails ChipError | Unmet
     uses Link {
-  claim if succeeds { @standing == wanted and @is_settled }
+  claim if succeeds { @standing == wanted and @board.is_settled() }
   claim if fails { @standing == old @standing }
-  claim @is_settled or fails ChipError or Sockets.measure never called
-  claim @chip.separate == old @chip.separate
+  claim @board.is_settled() or fails ChipError or Sockets.measure never called
+  claim @board.chip.separate == old @board.chip.separate
 
-  check_all(wanted, @chip.layout, @chip.separate)
+  check_all(wanted, @board.layout(), @board.chip.separate)
   @replace_standing(wanted) catch ChipError(e) {
-    @withdrawals.add(@standing, wanted)
+    @board.backlog.note_list_failed(@standing, wanted)
     fail e
   }
 }
@@ -188,10 +171,10 @@ pub fn Driver.request(edit self, wanted: [Request]) -> ignorable List<Write> fai
 // the fallbacks for a contact that's no longer vacant, and the rest play on.
 pub fn Driver.handle_interrupt(edit self) -> ignorable List<Write> fails ChipError | Unmet
     uses Link {
-  claim @is_settled or fails ChipError
-  claim @standing == old @standing and @chip.separate == old @chip.separate
+  claim @board.is_settled() or fails ChipError
+  claim @standing == old @standing and @board.chip.separate == old @board.chip.separate
 
-  @catch_up()
+  @board.inspect(edit @routing)
   @reroute()
 }
 
@@ -200,100 +183,94 @@ pub fn Driver.handle_interrupt(edit self) -> ignorable List<Write> fails ChipErr
 pub fn Driver.keep_separate(edit self, source: Node, output: Node) fails SeparationError | ChipError
     uses Link {
   claim if succeeds {
-    has_bit(@chip.separate[output], source)
-      and safety.keeps_separate(@chip.registers.feeds, @chip.separate)
+    has_bit(@board.chip.separate[output], source)
+      and safety.keeps_separate(@board.feeds(), @board.chip.separate)
   }
 
-  claim every node: Node { old @chip.separate[node] & ~@chip.separate[node] == 0 }
-  claim @is_settled or fails ChipError or Sockets.measure never called
+  claim every node: Node {
+    old @board.chip.separate[node] & ~@board.chip.separate[node] == 0
+  }
+
+  claim @board.is_settled() or fails ChipError or Sockets.measure never called
   claim @standing == old @standing
 
-  if not are_ends(@chip.layout, source, output) { fail SeparationError.wrong_ends }
+  if not are_ends(@board.layout(), source, output) { fail SeparationError.wrong_ends }
   if request_between(@standing, source, output) is some(request) {
     fail SeparationError.still_requested(request)
   }
 
   // A list that failed partway may have joined them.
-  if not @is_settled { @recover() }
-  @chip.keep_separate(source, output)
+  if not @board.is_settled() { @recover() }
+  @board.chip.keep_separate(source, output)
 }
 
 // Lets a later request join a pair that was declared separate.
 pub fn Driver.allow(edit self, source: Node, output: Node) {
-  claim safety.lifts_only(old @chip.separate, @chip.separate, source, output)
+  claim safety.lifts_only(old @board.chip.separate, @board.chip.separate, source, output)
 
-  @chip.allow(source, output)
+  @board.chip.allow(source, output)
 }
 
 // Settles a chip whose change was cut short. New plugs are left for their interrupt to route. But
 // other routes may only go silent with a fallback if no valid routing is found, so that case has to
 // search for one.
 fn Driver.recover(edit self) {
-  claim @is_settled or fails
-  claim @standing == old @standing and @chip.separate == old @chip.separate
+  claim @board.is_settled() or fails
+  claim @standing == old @standing and @board.chip.separate == old @board.chip.separate
 
-  @catch_up()
-  replaced = replaced_fallbacks(@standing, @chip.layout, @sockets)
-  if @routing.can_drop_alone(@chip.layout, replaced) {
-    @carry_on(@options.max_steps)
+  @board.inspect(edit @routing)
+  replaced = replaced_fallbacks(@standing, @board.layout(), @board.sockets)
+  if @routing.can_drop_alone(@board.layout(), replaced) {
+    @carry_on(@max_steps)
   } else {
     _ = @reroute() catch Unmet(_) {}
   }
 }
 
 fn Driver.replace_standing(edit self, wanted: [Request]) -> List<Write> {
-  proved require are_allowed(wanted, @chip.layout, @chip.separate)
-  claim @is_settled or fails ChipError
+  proved require are_allowed(wanted, @board.layout(), @board.chip.separate)
+  claim @board.is_settled() or fails ChipError
   claim @standing == if succeeds { wanted } else { old @standing }
-  claim @chip.separate == old @chip.separate
+  claim @board.chip.separate == old @board.chip.separate
 
-  @catch_up()
-  var steps = @options.max_steps
-  change = @plan(routes_for(wanted, @chip.layout, @sockets), edit steps) catch e {
+  @board.inspect(edit @routing)
+  var steps = @max_steps
+  change = @plan(routes_for(wanted, @board.layout(), @board.sockets), edit steps) catch e {
     @carry_on(steps)
     fail explain(e, wanted)
   }
 
-  old_standing = replace(edit @standing, copy wanted)
-  old_routing = replace(edit @routing, copy change.routing)
-  old_withdrawals = replace(edit @withdrawals, Withdrawals.new())
-  @make(change) catch e {
-    (@standing, @routing, @withdrawals) = (old_standing, old_routing, old_withdrawals)
-    fail e
-  }
+  var routing = copy change.routing
+  @board.backlog.begin_change(change)
+  writes = @board.settle(edit routing, wanted)
+
+  // The list is only accepted now that the chip has it.
+  @standing = copy wanted
+  @routing = routing
+  @board.backlog.note_list_accepted()
+  writes
 }
 
 // Routes the standing requests. The caller has caught up with the chip.
 fn Driver.reroute(edit self) -> List<Write> {
-  proved require not @is_settled and @chip.is_in_step
-  claim @is_settled or fails ChipError
+  proved require @board.is_inspected()
+  claim @board.is_settled() or fails ChipError
 
-  var steps = @options.max_steps
+  var steps = @max_steps
   change = @plan_standing(edit steps) catch e {
     @carry_on(steps)
     fail explain(e, @standing)
   }
 
   @routing = copy change.routing
-  @make(change)
-}
-
-// The driver has just taken this change's routing as its own.
-fn Driver.make(edit self, take change: Change) -> List<Write> {
-  proved require not @is_settled and @chip.is_in_step
-  proved require is_within(@chip.layout, change.routing, change.routes)
-  proved require @withdrawals.stay_silent(@chip.layout, @routing.flow.feeds)
-  claim @is_settled == succeeds
-
-  @replugged = 0
-  @unfinished = change
-  @settle()
+  @board.backlog.begin_change(change)
+  @board.settle(edit @routing, @standing)
 }
 
 spec fn Driver.asks_for(self, routes: [Route]) -> Bool {
   every route in routes {
     requests.is_requested(@standing, route.source, route.output)
-      and not @withdrawals.has_ended(route)
+      and not @board.backlog.withdrawals.has_ended(route)
   }
 }
 
@@ -301,32 +278,33 @@ spec fn Driver.asks_for(self, routes: [Route]) -> Bool {
 fn Driver.asked_for(self) -> List<Route> {
   claim @asks_for(result)
 
-  routes_for(@standing, @chip.layout, @sockets).filter(route => not @withdrawals.has_ended(route))
+  routes_for(@standing, @board.layout(), @board.sockets)
+    .filter(route => not @board.backlog.withdrawals.has_ended(route))
 }
 
 // A route that a failed list left out ends if it would have to move, and the rest are then planned
 // without it.
 fn Driver.plan_standing(self, edit steps: Size) -> Change {
   claim if succeeds {
-    is_within(@chip.layout, result.routing, result.routes) and @asks_for(result.routes)
+    is_within(@board.layout(), result.routing, result.routes) and @asks_for(result.routes)
   }
 
   var change = @plan(@asked_for(), edit steps)
   loop {
     invariant @asks_for(change.routes)
 
-    ending = @withdrawals.restarted_by(change.routing, change.routes, @heard())
+    ending = @board.backlog.withdrawals.restarted_by(change.routing, change.routes, @board.heard())
     if ending.is_empty() { return change }
 
     routes = change.routes.filter(route => not ending.has(route))
     change = @plan(routes, edit steps) catch e {
-      if e.obstacle is not :gave_up or not change.routing.can_drop_alone(@chip.layout, ending) {
+      if e.obstacle is not :gave_up or not change.routing.can_drop_alone(@board.layout(), ending) {
         fail e
       }
 
       // The answer so far will do, but what's held might have fitted.
       var routing = copy change.routing
-      routing.drop_routes(@chip.layout, ending, @chip.registers.feeds)
+      routing.drop_routes(@board.layout(), ending, @board.feeds())
       routing.held = routing.held.map(held => if held.obstacle is :conflict {
         Held { route: held.route, obstacle: :gave_up }
       } else {
@@ -341,54 +319,50 @@ fn Driver.plan_standing(self, edit steps: Size) -> Change {
 // A change that was cut short is taken up as it is, since a search that starts from half of it
 // might run out of steps.
 fn Driver.plan(self, routes: [Route], edit steps: Size) -> Change {
-  proved require every route in routes { are_ends(@chip.layout, route.source, route.output) }
+  proved require every route in routes { are_ends(@board.layout(), route.source, route.output) }
   claim if succeeds {
-    result.routes == routes and is_within(@chip.layout, result.routing, routes)
+    result.routes == routes and is_within(@board.layout(), result.routing, routes)
   }
 
-  if @unfinished is some(change) and change.routes == routes { return change }
-  Change { routes: copy routes, routing: search.find(@chip.layout, routes, @current(), edit steps) }
-}
-
-// An earphone that's about to be muted counts as silent already.
-fn Driver.heard(self) -> Routing {
-  claim is_complete(@chip.layout, result.flow.feeds)
-
-  Routing.heard_on(@chip.layout, @chip.registers, @replugged | @sockets.too_loud)
+  if @board.backlog.unfinished is some(change) and change.routes == routes { return change }
+  Change {
+    routes: copy routes,
+    routing: search.find(@board.layout(), routes, @current(), edit steps),
+  }
 }
 
 fn Driver.current(self) -> Current {
   var last = copy @routing
-  last.drop_routes(@chip.layout, @withdrawals.ended_routes(), @chip.registers.feeds)
-  Current { heard: @heard(), last }
+  last.drop_routes(@board.layout(), @board.backlog.withdrawals.ended_routes(), @board.feeds())
+  Current { heard: @board.heard(), last }
 }
 
 // Settles the chip in a call that has no new routing.
 fn Driver.carry_on(edit self, max_steps: Size) {
-  proved require not @is_settled and @chip.is_in_step
-  claim @is_settled == succeeds
+  proved require @board.is_inspected()
+  claim @board.is_settled() == succeeds
 
-  @unfinished = none
-  if @heard().flow != @routing.flow
-      or not @withdrawals.are_silent_in(@chip.layout, @routing.flow.feeds) {
-    @drop_fallbacks()
+  @board.backlog.drop_change()
+  if @board.heard().flow != @routing.flow
+      or not @board.backlog.withdrawals.are_silent_in(@board.layout(), @routing.flow.feeds) {
+    @board.drop_fallbacks(edit @routing, @standing)
     @routing = @what_can_be_kept(max_steps)
   }
 
-  _ = @settle()
+  _ = @board.settle(edit @routing, @standing)
 }
 
 // The chip doesn't have the last routing. This goes on with the routes that are heard or in that
 // routing, if they're still asked for, and leaves them where they're heard if it can.
 fn Driver.what_can_be_kept(self, max_steps: Size) -> Routing {
-  claim is_complete(@chip.layout, result.flow.feeds)
-  claim carries_only(@chip.layout, result.flow.feeds, @standing)
-  claim @withdrawals.stay_silent(@chip.layout, result.flow.feeds)
+  claim is_complete(@board.layout(), result.flow.feeds)
+  claim carries_only(@board.layout(), result.flow.feeds, @standing)
+  claim @board.backlog.withdrawals.stay_silent(@board.layout(), result.flow.feeds)
 
   // A fallback that's still heard takes the same routes with it as at any other time.
-  var heard = @heard()
-  replaced = replaced_fallbacks(@standing, @chip.layout, @sockets)
-  heard.drop_routes(@chip.layout, replaced, @chip.registers.feeds)
+  var heard = @board.heard()
+  replaced = replaced_fallbacks(@standing, @board.layout(), @board.sockets)
+  heard.drop_routes(@board.layout(), replaced, @board.feeds())
 
   var routes = @asked_for().filter(route => heard.joins(route) or @routing.joins(route))
   var steps = max_steps
@@ -396,135 +370,15 @@ fn Driver.what_can_be_kept(self, max_steps: Size) -> Routing {
   loop {
     invariant @asks_for(routes)
 
-    var kept = search.keep(@chip.layout, routes, current, edit steps)
-    ending = @withdrawals.restarted_by(kept, routes, current.heard)
+    var kept = search.keep(@board.layout(), routes, current, edit steps)
+    ending = @board.backlog.withdrawals.restarted_by(kept, routes, current.heard)
     if ending.is_empty() {
       // The reasons for holding routes only stand while the same ones play.
-      due = routes_for(@standing, @chip.layout, @sockets)
+      due = routes_for(@standing, @board.layout(), @board.sockets)
       if due.all(route => kept.joins(route) == @routing.joins(route)) { kept.held = @routing.held }
       return kept
     }
 
     routes.retain(route => not ending.has(route))
-  }
-}
-
-// Finds out what has happened to the chip since the last call. Each change starts with this, since
-// an interrupt may be on its way, and nothing should be unmuted for a headset that has gone.
-fn Driver.catch_up(edit self) {
-  sockets = @chip.layout.sockets
-  if replace(edit @is_settled, false) and changed_sockets(sockets) is some(changed) {
-    @measure(changed)
-  } else {
-    @chip.read_back()
-    @measure(sockets)
-  }
-
-  @withdrawals.end_silent(@heard())
-}
-
-// Returns none if the chip has been reset. It asks even a chip that has no sockets, to learn that.
-fn changed_sockets(sockets: u64) -> u64? {
-  changed = link.ask_for_set(:changes, 0, max(sockets, 1)) catch :was_reset { return none }
-  changed & sockets
-}
-
-// A route was made for the headset that was there, so it ends when that headset does. Any change
-// of plug may also make room, so the reasons for holding routes no longer stand.
-fn Driver.measure(edit self, sockets: u64) {
-  proved require not @is_settled
-
-  for socket in members(sockets) {
-    changed = @sockets.measure(@chip.layout, @options.headsets, socket)
-    @routing.drop_ends(@chip.layout, changed)
-    if changed == 0 { continue }
-
-    @routing.held.clear()
-    @replugged |= changed
-    @unfinished = none
-  }
-}
-
-// Brings the chip to the routing. A routing that was made before a plug went in can still have that
-// plug's fallbacks, so they end here, whichever call this is and however its search went.
-fn Driver.settle(edit self) -> List<Write> {
-  require not @is_settled
-  proved require @chip.is_in_step and @withdrawals.stay_silent(@chip.layout, @routing.flow.feeds)
-
-  claim @is_settled == succeeds
-
-  mutes = @mute_loud_earphones()
-  spec start = @chip.registers.feeds
-  @drop_fallbacks()
-
-  proof complete_routing_is_a_goal(@chip.layout, @routing)
-  writes = writes_between(@chip.layout, @chip.registers, @routing.registers())
-  for at, write in writes {
-    invariant @chip.is_in_step
-    invariant @chip.registers.feeds == feeds_after_all(start, writes[..at])
-
-    proof quiet_step_is_safe(self, write)
-    @chip.write(write)
-  }
-
-  proof part_of_routing_is_separated(self, @chip.registers.feeds)
-  @chip.confirm_separated()
-  @unfinished = none
-  @replugged = 0
-  @is_settled = true
-  mutes + writes
-}
-
-fn Driver.drop_fallbacks(edit self) {
-  claim wiring.carries_no_more(@chip.layout, @routing.flow.feeds, old @routing.flow.feeds)
-  claim fallbacks_give_way(@chip.layout, @routing.flow.feeds, @standing, @sockets)
-
-  replaced = replaced_fallbacks(@standing, @chip.layout, @sockets)
-  @routing.drop_routes(@chip.layout, replaced, @chip.registers.feeds)
-}
-
-// A headset that's played more quietly than the last one is too loud until it's muted, so that
-// comes before any other write.
-fn Driver.mute_loud_earphones(edit self) -> List<Write> {
-  proved require not @is_settled and @chip.is_in_step
-  claim if succeeds { @chip.is_in_step }
-
-  var writes = List<Write>()
-  for earphone in members(@sockets.too_loud) {
-    feeds = @chip.registers.feeds
-    if safety.upstream(feeds, only(earphone)) & @chip.layout.sources == 0 { continue }
-
-    write = Write.mute(earphone, lowest(feeds[earphone]))
-    @chip.write(write)
-    writes.push(write)
-  }
-
-  @sockets.too_loud = 0
-  writes
-}
-
-proof fn part_of_routing_is_separated(driver: Driver, feeds: Feeds) {
-  require plays_part_of(feeds, driver.routing.flow.feeds, driver.chip.layout.outputs)
-  claim carries_only(driver.chip.layout, feeds, driver.standing)
-  claim safety.is_separated(feeds, driver.chip.separate)
-
-  prove every output: Node {
-    safety.upstream(feeds, only(output)) & driver.chip.separate[output] == 0
-  } by {
-    prove sets.are_apart(safety.upstream(feeds, only(output)), driver.chip.separate[output])
-  }
-}
-
-proof fn quiet_step_is_safe(driver: Driver, write: Write) {
-  spec record = driver.chip
-
-  require is_quiet_step(
-    driver.chip.layout, driver.chip.registers.feeds, driver.routing.flow.feeds, write,
-  )
-
-  claim safety.is_safe(record.registers.feeds, record.layout.outputs, record.separate, write)
-
-  if write is :unmute(_, _) | :select(_, _) {
-    part_of_routing_is_separated(driver, feeds_after(record.registers.feeds, write))
   }
 }

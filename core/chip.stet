@@ -25,6 +25,8 @@ pub type Chip {
   }
 
 pub fn Chip.open() -> Chip {
+  claim if succeeds { result.is_in_step }
+
   var chip = Chip { layout: discover() }
   chip.read_back()
   chip

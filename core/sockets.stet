@@ -16,27 +16,34 @@ pub data Sockets {
   // The attenuation of the last headset that each socket had. It outlasts the headset, since that
   // one's routes can still be playing if the link failed when it was pulled out.
   last_attenuations: Map<Node, u8> = Map(),
+}
 
-  // The sockets whose headset has been swapped for one that's played more quietly, until the driver
-  // has seen to it that they're silent.
-  too_loud: u64 = 0,
+// A socket has something else in it.
+pub data PlugChange {
+  // The socket's earphone node, and its microphone node if it has one.
+  contacts: u64,
+
+  // Whether it's a headset that's played more quietly than the socket's last one.
+  is_quieter: Bool,
 }
 
 pub fn Sockets.plug(self, socket: Node) -> Plug { @plugs.get(socket) else :empty }
 
-// Measures a socket. If it now has something else in it, this returns the socket's nodes, and
-// otherwise an empty set.
-pub fn Sockets.measure(edit self, layout: Layout, headsets: [Headset], socket: Node) -> u64 {
+// Measures a socket. Returns none if it has what it had before.
+pub fn Sockets.measure(
+  edit self,
+  layout: Layout,
+  headsets: [Headset],
+  socket: Node,
+) -> PlugChange? {
   answer = ask(:measure, socket)
   plug =
     identify(headsets, Resistance { earphone: u16(answer & 0xffff), microphone: u16(answer >> 16) })
-  if plug == @plug(socket) { return 0 }
+  if plug == @plug(socket) { return none }
 
+  var is_quieter = false
   if plug is :headset(headset) {
-    if @last_attenuations.get(socket) is some(last) and last < headset.attenuation {
-      @too_loud |= only(socket)
-    }
-
+    is_quieter = @last_attenuations.get(socket) is some(last) and last < headset.attenuation
     @last_attenuations[socket] = headset.attenuation
   }
 
@@ -46,7 +53,7 @@ pub fn Sockets.measure(edit self, layout: Layout, headsets: [Headset], socket: N
     if info.socket == socket { contacts |= only(node) }
   }
 
-  contacts
+  PlugChange { contacts, is_quieter }
 }
 
 pub fn Sockets.contact(self, layout: Layout, node: Node) -> Contact {

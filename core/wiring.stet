@@ -92,6 +92,17 @@ pub proof fn silence_is_on_course(layout: Layout, demand: Demand, flow: Flow) {
   }
 }
 
+pub proof fn silence_carries_nothing(layout: Layout, flow: Flow) {
+  require flow.is_silent()
+  claim every source: Node {
+    every output: Node { not carries(layout, flow.feeds, source, output) }
+  }
+
+  prove every output: Node { is_subset(upstream(flow.feeds, only(output)), only(output)) } by {
+    prove is_closed(flow.feeds, only(output))
+  }
+}
+
 pub proof fn walk_can_start(layout: Layout, demand: Demand, flow: Flow, output: Node) {
   require is_on_course(layout, demand, flow) and is_fed(layout, flow.feeds, 0)
   require has_bit(layout.outputs, output)
