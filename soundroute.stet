@@ -3,25 +3,24 @@
 
 pub module
 
-import ./core/backlog { Change }
 import ./core/board { Board }
 import ./core/chip { Chip }
-import ./core/demand { Route }
+import ./core/demand
 import ./core/headsets
 import ./core/layout { are_ends }
 import ./core/link
+import ./core/plans
 import ./core/registers
 import ./core/requests {
-  are_allowed, carries_only, check_all, explain, fallbacks_give_way, replaced_fallbacks, reason_for,
-  request_behind, request_between, route_for, routes_for,
+  are_allowed, carries_only, check_all, explain, fallbacks_give_way, reason_for, request_behind,
+  request_between, route_for,
 }
-import ./core/routing { Current, Held, Routing }
+import ./core/routing { Routing }
 import ./core/safety
-import ./core/search { is_within }
 import ./core/sets { has, only }
 import ./core/sockets { Sockets }
 import ./core/states
-import ./core/wiring { carries, is_complete }
+import ./core/wiring { carries }
 import ./protocol { Link, Node }
 
 pub type ChipError = link.ChipError
@@ -76,9 +75,7 @@ pub unique type Driver {
 }
   // The routing joins only pairs that are requested, and no requested pair is separate.
   claim @board.may_play(@routing, @standing)
-  claim if @board.backlog.unfinished is some(change) {
-    is_within(@board.layout(), change.routing, change.routes)
-  }
+  claim plans.can_plan(@board, @routing)
   // Once a change is finished, that's true of the chip too.
   claim if @board.is_settled() {
     @board.chip.is_in_step and carries_only(@board.layout(), @board.feeds(), @standing)
@@ -159,7 +156,10 @@ pub fn Driver.request(edit self, wanted: [Request]) -> ignorable List<Write> fai
   claim @board.chip.separate == old @board.chip.separate
 
   check_all(wanted, @board.layout(), @board.chip.separate)
-  @replace_standing(wanted) catch ChipError(e) {
+  {
+    @board.inspect(edit @routing)
+    @route_new_list(wanted)
+  } catch ChipError(e) {
     @board.backlog.note_list_failed(@standing, wanted)
     fail e
   }
@@ -175,7 +175,7 @@ pub fn Driver.handle_interrupt(edit self) -> ignorable List<Write> fails ChipErr
   claim @standing == old @standing and @board.chip.separate == old @board.chip.separate
 
   @board.inspect(edit @routing)
-  @reroute()
+  @route_standing()
 }
 
 // Declares that a source must never reach an output, until `allow` lifts that. It fails if a
@@ -199,8 +199,17 @@ pub fn Driver.keep_separate(edit self, source: Node, output: Node) fails Separat
     fail SeparationError.still_requested(request)
   }
 
-  // A list that failed partway may have joined them.
-  if not @board.is_settled() { @recover() }
+  // A list that failed partway may have joined them. New plugs are left for their interrupt to
+  // route, but other routes may only go silent with a fallback if no valid routing is found.
+  if not @board.is_settled() {
+    @board.inspect(edit @routing)
+    if @board.can_drop_fallbacks_alone(@routing, @standing) {
+      @keep_old_routes(@max_steps)
+    } else {
+      _ = @route_standing() catch Unmet(_) {}
+    }
+  }
+
   @board.chip.keep_separate(source, output)
 }
 
@@ -211,54 +220,40 @@ pub fn Driver.allow(edit self, source: Node, output: Node) {
   @board.chip.allow(source, output)
 }
 
-// Settles a chip whose change was cut short. New plugs are left for their interrupt to route. But
-// other routes may only go silent with a fallback if no valid routing is found, so that case has to
-// search for one.
-fn Driver.recover(edit self) {
-  claim @board.is_settled() or fails
-  claim @standing == old @standing and @board.chip.separate == old @board.chip.separate
+// The three functions below each settle an inspected board, on a routing from core/plans.stet.
 
-  @board.inspect(edit @routing)
-  replaced = replaced_fallbacks(@standing, @board.layout(), @board.sockets)
-  if @routing.can_drop_alone(@board.layout(), replaced) {
-    @carry_on(@max_steps)
-  } else {
-    _ = @reroute() catch Unmet(_) {}
-  }
-}
-
-fn Driver.replace_standing(edit self, wanted: [Request]) -> List<Write> {
-  proved require are_allowed(wanted, @board.layout(), @board.chip.separate)
+// The list is only accepted once the chip has it.
+fn Driver.route_new_list(edit self, wanted: [Request]) -> List<Write> {
+  proved require @board.is_inspected()
+    and are_allowed(wanted, @board.layout(), @board.chip.separate)
   claim @board.is_settled() or fails ChipError
   claim @standing == if succeeds { wanted } else { old @standing }
   claim @board.chip.separate == old @board.chip.separate
 
-  @board.inspect(edit @routing)
   var steps = @max_steps
-  change = @plan(routes_for(wanted, @board.layout(), @board.sockets), edit steps) catch e {
-    @carry_on(steps)
+  change = plans.for_new_list(@board, @routing, wanted, edit steps) catch e {
+    @keep_old_routes(steps)
     fail explain(e, wanted)
   }
 
   var routing = copy change.routing
   @board.backlog.begin_change(change)
   writes = @board.settle(edit routing, wanted)
-
-  // The list is only accepted now that the chip has it.
   @standing = copy wanted
   @routing = routing
   @board.backlog.note_list_accepted()
   writes
 }
 
-// Routes the standing requests. The caller has caught up with the chip.
-fn Driver.reroute(edit self) -> List<Write> {
+// The new routing is kept even if the link then fails, so that any later call finishes it.
+fn Driver.route_standing(edit self) -> List<Write> {
   proved require @board.is_inspected()
   claim @board.is_settled() or fails ChipError
+  claim @standing == old @standing and @board.chip.separate == old @board.chip.separate
 
   var steps = @max_steps
-  change = @plan_standing(edit steps) catch e {
-    @carry_on(steps)
+  change = plans.for_standing(@board, @routing, @standing, edit steps) catch e {
+    @keep_old_routes(steps)
     fail explain(e, @standing)
   }
 
@@ -267,118 +262,11 @@ fn Driver.reroute(edit self) -> List<Write> {
   @board.settle(edit @routing, @standing)
 }
 
-spec fn Driver.asks_for(self, routes: [Route]) -> Bool {
-  every route in routes {
-    requests.is_requested(@standing, route.source, route.output)
-      and not @board.backlog.withdrawals.has_ended(route)
-  }
-}
-
-// The routes that the standing requests call for.
-fn Driver.asked_for(self) -> List<Route> {
-  claim @asks_for(result)
-
-  routes_for(@standing, @board.layout(), @board.sockets)
-    .filter(route => not @board.backlog.withdrawals.has_ended(route))
-}
-
-// A route that a failed list left out ends if it would have to move, and the rest are then planned
-// without it.
-fn Driver.plan_standing(self, edit steps: Size) -> Change {
-  claim if succeeds {
-    is_within(@board.layout(), result.routing, result.routes) and @asks_for(result.routes)
-  }
-
-  var change = @plan(@asked_for(), edit steps)
-  loop {
-    invariant @asks_for(change.routes)
-
-    ending = @board.backlog.withdrawals.restarted_by(change.routing, change.routes, @board.heard())
-    if ending.is_empty() { return change }
-
-    routes = change.routes.filter(route => not ending.has(route))
-    change = @plan(routes, edit steps) catch e {
-      if e.obstacle is not :gave_up or not change.routing.can_drop_alone(@board.layout(), ending) {
-        fail e
-      }
-
-      // The answer so far will do, but what's held might have fitted.
-      var routing = copy change.routing
-      routing.drop_routes(@board.layout(), ending, @board.feeds())
-      routing.held = routing.held.map(held => if held.obstacle is :conflict {
-        Held { route: held.route, obstacle: :gave_up }
-      } else {
-        held
-      })
-
-      return Change { routes, routing }
-    }
-  }
-}
-
-// A change that was cut short is taken up as it is, since a search that starts from half of it
-// might run out of steps.
-fn Driver.plan(self, routes: [Route], edit steps: Size) -> Change {
-  proved require every route in routes { are_ends(@board.layout(), route.source, route.output) }
-  claim if succeeds {
-    result.routes == routes and is_within(@board.layout(), result.routing, routes)
-  }
-
-  if @board.backlog.unfinished is some(change) and change.routes == routes { return change }
-  Change {
-    routes: copy routes,
-    routing: search.find(@board.layout(), routes, @current(), edit steps),
-  }
-}
-
-fn Driver.current(self) -> Current {
-  var last = copy @routing
-  last.drop_routes(@board.layout(), @board.backlog.withdrawals.ended_routes(), @board.feeds())
-  Current { heard: @board.heard(), last }
-}
-
-// Settles the chip in a call that has no new routing.
-fn Driver.carry_on(edit self, max_steps: Size) {
+fn Driver.keep_old_routes(edit self, steps: Size) {
   proved require @board.is_inspected()
   claim @board.is_settled() == succeeds
 
+  @routing = plans.for_old_routes(@board, @routing, @standing, steps)
   @board.backlog.drop_change()
-  if @board.heard().flow != @routing.flow
-      or not @board.backlog.withdrawals.are_silent_in(@board.layout(), @routing.flow.feeds) {
-    @board.drop_fallbacks(edit @routing, @standing)
-    @routing = @what_can_be_kept(max_steps)
-  }
-
   _ = @board.settle(edit @routing, @standing)
-}
-
-// The chip doesn't have the last routing. This goes on with the routes that are heard or in that
-// routing, if they're still asked for, and leaves them where they're heard if it can.
-fn Driver.what_can_be_kept(self, max_steps: Size) -> Routing {
-  claim is_complete(@board.layout(), result.flow.feeds)
-  claim carries_only(@board.layout(), result.flow.feeds, @standing)
-  claim @board.backlog.withdrawals.stay_silent(@board.layout(), result.flow.feeds)
-
-  // A fallback that's still heard takes the same routes with it as at any other time.
-  var heard = @board.heard()
-  replaced = replaced_fallbacks(@standing, @board.layout(), @board.sockets)
-  heard.drop_routes(@board.layout(), replaced, @board.feeds())
-
-  var routes = @asked_for().filter(route => heard.joins(route) or @routing.joins(route))
-  var steps = max_steps
-  current = @current()
-  loop {
-    invariant @asks_for(routes)
-
-    var kept = search.keep(@board.layout(), routes, current, edit steps)
-    ending = @board.backlog.withdrawals.restarted_by(kept, routes, current.heard)
-    if ending.is_empty() {
-      // The reasons for holding routes only stand while the same ones play.
-      due = routes_for(@standing, @board.layout(), @board.sockets)
-      if due.all(route => kept.joins(route) == @routing.joins(route)) { kept.held = @routing.held }
-      return kept
-    }
-
-    routes.retain(route => not ending.has(route))
-  }
 }

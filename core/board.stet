@@ -154,13 +154,19 @@ pub fn Board.settle(edit self, edit routing: Routing, requests: [Request]) -> Li
 
 // Takes the fallbacks whose contacts aren't vacant out of the routing.
 pub fn Board.drop_fallbacks(self, edit routing: Routing, requests: [Request]) {
-  proved require @may_play(routing, requests)
-  claim @may_play(routing, requests)
+  proved require is_complete(@layout(), routing.flow.feeds)
+  proved require are_allowed(requests, @layout(), @chip.separate)
+  claim is_complete(@layout(), routing.flow.feeds)
   claim carries_no_more(@layout(), routing.flow.feeds, old routing.flow.feeds)
   claim fallbacks_give_way(@layout(), routing.flow.feeds, requests, @sockets)
 
   replaced = replaced_fallbacks(requests, @layout(), @sockets)
   routing.drop_routes(@layout(), replaced, @feeds())
+}
+
+// Whether `drop_fallbacks` would end no other route.
+pub fn Board.can_drop_fallbacks_alone(self, routing: Routing, requests: [Request]) -> Bool {
+  routing.can_drop_alone(@layout(), replaced_fallbacks(requests, @layout(), @sockets))
 }
 
 // A headset that's played more quietly than the last one is too loud until it's muted, so that
