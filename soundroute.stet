@@ -9,7 +9,7 @@ import ./core/demand
 import ./core/headsets
 import ./core/layout { are_ends }
 import ./core/link
-import ./core/plans
+import ./core/planner { Planner }
 import ./core/registers
 import ./core/requests {
   are_allowed, carries_only, check_all, explain, fallbacks_give_way, reason_for, request_behind,
@@ -75,7 +75,7 @@ pub unique type Driver {
 }
   // The routing joins only pairs that are requested, and no requested pair is separate.
   claim @board.may_play(@routing, @standing)
-  claim plans.can_plan(@board, @routing)
+  claim @board.can_resume()
   // Once a change is finished, that's true of the chip too.
   claim if @board.is_settled() {
     @board.chip.is_in_step and carries_only(@board.layout(), @board.feeds(), @standing)
@@ -220,7 +220,7 @@ pub fn Driver.allow(edit self, source: Node, output: Node) {
   @board.chip.allow(source, output)
 }
 
-// The three functions below each settle an inspected board, on a routing from core/plans.stet.
+// The three functions below each settle an inspected board, on one of the planner's routings.
 
 // The list is only accepted once the chip has it.
 fn Driver.route_new_list(edit self, wanted: [Request]) -> List<Write> {
@@ -231,7 +231,7 @@ fn Driver.route_new_list(edit self, wanted: [Request]) -> List<Write> {
   claim @board.chip.separate == old @board.chip.separate
 
   var steps = @max_steps
-  change = plans.for_new_list(@board, @routing, wanted, edit steps) catch e {
+  change = @planner().for_new_list(wanted, edit steps) catch e {
     @keep_old_routes(steps)
     fail explain(e, wanted)
   }
@@ -252,7 +252,7 @@ fn Driver.route_standing(edit self) -> List<Write> {
   claim @standing == old @standing and @board.chip.separate == old @board.chip.separate
 
   var steps = @max_steps
-  change = plans.for_standing(@board, @routing, @standing, edit steps) catch e {
+  change = @planner().for_standing(edit steps) catch e {
     @keep_old_routes(steps)
     fail explain(e, @standing)
   }
@@ -266,7 +266,9 @@ fn Driver.keep_old_routes(edit self, steps: Size) {
   proved require @board.is_inspected()
   claim @board.is_settled() == succeeds
 
-  @routing = plans.for_old_routes(@board, @routing, @standing, steps)
+  @routing = @planner().for_old_routes(steps)
   @board.backlog.drop_change()
   _ = @board.settle(edit @routing, @standing)
 }
+
+fn Driver.planner(self) -> Planner { Planner(@board, @standing, @routing) }

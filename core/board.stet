@@ -11,6 +11,7 @@ import ./registers { Feeds, Write, feeds_after }
 import ./requests { Request, are_allowed, carries_only, fallbacks_give_way, replaced_fallbacks }
 import ./routing { Routing, complete_routing_is_a_goal }
 import ./safety { is_safe, is_separated, keeps_separate, upstream }
+import ./search { is_within }
 import ./sequence { feeds_after_all, is_quiet_step, plays_part_of, writes_between }
 import ./sets { are_apart, lowest, members, only }
 import ./sockets { Sockets }
@@ -31,6 +32,11 @@ pub spec fn Board.may_play(self, routing: Routing, requests: [Request]) -> Bool 
   are_allowed(requests, @chip.layout, @chip.separate)
     and is_complete(@chip.layout, routing.flow.feeds)
     and carries_only(@chip.layout, routing.flow.feeds, requests)
+}
+
+// A change that was cut short can be taken up as it is.
+pub spec fn Board.can_resume(self) -> Bool {
+  if @backlog.unfinished is some(change) { is_within(@chip.layout, change.routing, change.routes) }
 }
 
 // A call has inspected the board, and has yet to settle it.
