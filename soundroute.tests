@@ -1,5 +1,6 @@
 import ./protocol { Resistance }
 import ./simulator { Part, Signal, Simulator }
+import ./tests/support/recorder { Fault, Recorder }
 import ./station {
   caller, desk_microphone, program, speaker, studio, to_caller, earphone_a, earphone_b,
   microphone_a, microphone_b,
@@ -254,7 +255,8 @@ test "a fallback ends even if the headset that should replace it can't be routed
   expect Link.signals(speaker).is_empty() and Link.signals(earphone_a).is_empty()
 }
 
-test "a fallback that the link cut short doesn't start once something is plugged in" {
+test "a fallback that the link cut short doesn't start once something is plugged in"
+    with Link = Recorder {} {
   Link.plug(earphone_a, station.studio_headphones)
   var driver = Driver.open()
   driver.request([
@@ -265,11 +267,10 @@ test "a fallback that the link cut short doesn't start once something is plugged
 
   // The link fails after the socket is measured, and before the speaker takes over.
   Link.unplug(earphone_a)
-  Link.exchange.answer_next(:answer(1 << earphone_a))
-  Link.exchange.answer_next(:answer(0xffff_ffff))
-  for _ in 0..3 { Link.exchange.answer_next(:lost) }
+  Link.suffer(Fault(:lost_writes))
   expect driver.handle_interrupt() fails ChipError.no_answer
-  expect Link.signals(speaker) == [signal(program)]
+  Link.mend()
+  expect Link.chip.signals(speaker) == [signal(program)]
 
   // No path can turn the call down far enough for earbuds.
   Link.plug(earphone_a, station.earbuds)
@@ -279,11 +280,11 @@ test "a fallback that the link cut short doesn't start once something is plugged
     else => driver.keep_separate(caller, studio)
   }
 
-  expect Link.signals(speaker) == [signal(program)]
+  expect Link.chip.signals(speaker) == [signal(program)]
 
   Link.unplug(earphone_a)
   driver.handle_interrupt()
-  expect Link.signals(speaker) == [signal(caller), signal(program)]
+  expect Link.chip.signals(speaker) == [signal(caller), signal(program)]
 }
 
 test "the routes come back after the chip is reset" {
@@ -295,18 +296,19 @@ test "the routes come back after the chip is reset" {
   expect Chip.open().registers == before
 }
 
-test "a pair can't be declared separate until a withdrawal that the link cut short is made again" {
+test "a pair can't be declared separate until a withdrawal that the link cut short is made again"
+    with Link = Recorder {} {
   var driver = Driver.open()
   driver.request([wish(caller, studio)])
-  Link.exchange.answer_next(:answer(0))
-  for _ in 0..3 { Link.exchange.answer_next(:lost) }
+  Link.suffer(Fault(:lost_writes))
   expect driver.request([]) fails ChipError.no_answer
-  expect Link.signals(studio) == [signal(caller)]
+  Link.mend()
+  expect Link.chip.signals(studio) == [signal(caller)]
   expect driver.keep_separate(caller, studio) fails SeparationError.still_requested(_)
 
   driver.request([])
   driver.keep_separate(caller, studio)
-  expect Link.signals(studio).is_empty()
+  expect Link.chip.signals(studio).is_empty()
 }
 
 test "a program's own models take the place of the common ones" {

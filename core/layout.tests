@@ -1,6 +1,6 @@
 import random
 import ../protocol { Link }
-import ../simulator { Part, Simulator }
+import ../simulator { Part }
 import ./samples { layout_of, mixer, output, random_parts, selector, source }
 
 test "discovery finds every node and wire of the largest chip" (seed: u64) {

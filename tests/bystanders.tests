@@ -1,12 +1,16 @@
 // Changes plugs and requests where routes compete for a few buses, and listens to the other routes
-// after every command. Whether a route had to move is decided by trying every choice of buses.
+// after every write. Whether a route had to move is decided by trying every choice of buses.
 
 import random
 import soundroute { Driver, Request, Unmet }
 import soundroute/protocol { Link, Node }
 import soundroute/simulator { Part, Simulator }
 import soundroute/station { earbuds, office_headset, studio_headphones }
-import ./desks { pick }
+import ./support/desks { pick }
+import ./support/probes { paths_on }
+import ./support/recorder { Recorder }
+
+with Link = Recorder {}
 
 // Seat n hears source n through one of its buses, a selector of its own, and its earphone. A desk
 // has as many buses as seats, and most of these tests use a small one.
@@ -18,15 +22,13 @@ fn earphone_of(seat: Int, size: Size = seats) -> Node { 3 * size + seat }
 // For each seat, the buses that it may use. A seat that has no headset has none.
 type Choices = List<List<Node>>
 
-fn chip_for(choices: Choices) -> Simulator {
+fn chip_for(choices: Choices) -> List<Part> {
   size = choices.size
   sources = List<Node>.filled_by(size, seat => seat)
-  Simulator.new(
-    List.filled(size, Part { kind: :playback, range: 12 })
-      + List.filled(size, Part { kind: :selector, inputs: sources, range: 12 })
-      + choices.map(inputs => Part { kind: :selector, inputs })
-      + sources.map(seat => Part { kind: :earphone, inputs: [selector_of(seat, size)], range: 12 })
-  )
+  List.filled(size, Part { kind: :playback, range: 12 })
+    + List.filled(size, Part { kind: :selector, inputs: sources, range: 12 })
+    + choices.map(inputs => Part { kind: :selector, inputs })
+    + sources.map(seat => Part { kind: :earphone, inputs: [selector_of(seat, size)], range: 12 })
 }
 
 // Whether each seat that has a choice can get a bus to itself.
@@ -45,30 +47,21 @@ fn had_to_move(silenced: [Int], before: Choices, choices: Choices) -> Bool {
   })
 }
 
-type Listener { chip: Simulator, size: Size = seats, silenced: Set<Int> = Set() }
-
-Listener is Link {
-  fn exchange(edit self, command: u16) -> Link.exchange {
-    answer = @chip.run(command) else return :refused
-    for seat in 0..@size {
-      if not @is_playing(seat) { @silenced.add(seat) }
-    }
-
-    :answer(answer)
-  }
+fn is_playing(chip: Simulator, seat: Int) -> Bool {
+  earphone = earphone_of(seat, chip.parts.size / 4)
+  chip.signals(earphone).any(signal => signal.source == seat and signal.is_powered)
 }
 
-fn Listener.is_playing(self, seat: Int) -> Bool {
-  @chip.signals(earphone_of(seat, @size)).any(signal => signal.source == seat and signal.is_powered)
+// Whether the seat has been silent at any time since the record began.
+fn was_silent(seat: Int) -> Bool {
+  not is_playing(Link.start, seat) or Link.history.any(chip => not is_playing(chip, seat))
 }
 
 // The bus that each playing seat is on, as its only choice.
-fn Listener.buses_in_use(edit self) -> Choices {
-  var in_use = Choices()
-  for seat in 0..@size {
-    feeds =
-      @chip.run(u16(0o03_00_00 + 64 * selector_of(seat, @size))) else panic("the chip was greeted")
-    in_use.push(if @is_playing(seat) { [feeds.trailing_zeros()] } else { [] })
+fn buses_in_use(chip: Simulator) -> Choices {
+  var in_use = List.filled(chip.parts.size / 4, List<Node>())
+  for path in paths_on(chip) {
+    if is_playing(chip, path[0]) { in_use[path[0]] = [path[1]] }
   }
 
   in_use
@@ -94,25 +87,22 @@ test "a plug silences another route only if that route has to move" (seed: u64) 
   var rng = random.new(seed)
   wired = random_wiring(edit rng)
   requests = List.filled_by(seats, seat => request_for(seat))
-  var listener = Listener { chip: chip_for(wired) }
-  var driver = with Link = edit listener { Driver.open() }
-  with Link = edit listener { driver.request(requests) }
+  Link.start_over(chip_for(wired))
+  var driver = Driver.open()
+  driver.request(requests)
   for _ in 0..40 {
     seat = rng.below(seats)
-    before = listener.buses_in_use()
+    before = buses_in_use(Link.chip)
     is_plugged = rng.below(3) > 0
     if is_plugged {
-      listener.chip.plug(
-        earphone_of(seat),
-        pick(edit rng, [earbuds, office_headset, studio_headphones]),
-      )
+      Link.plug(earphone_of(seat), pick(edit rng, [earbuds, office_headset, studio_headphones]))
     } else {
-      listener.chip.unplug(earphone_of(seat))
+      Link.unplug(earphone_of(seat))
     }
 
-    listener.silenced.clear()
+    Link.forget()
     var is_met = true
-    _ = with Link = edit listener { driver.handle_interrupt() } catch Unmet(unmet) {
+    _ = driver.handle_interrupt() catch Unmet(unmet) {
       expect unmet.request == requests[seat] and unmet.reason == :conflict
       is_met = false
     }
@@ -120,17 +110,17 @@ test "a plug silences another route only if that route has to move" (seed: u64) 
     others = List
       .filled_by(seats, other => other)
       .filter(other => other != seat and not before[other].is_empty())
-    silenced = others.filter(other => listener.silenced.has(other))
+    silenced = others.filter(other => was_silent(other))
     var choices = copy before
     choices[seat] = if is_plugged { wired[seat] } else { [] }
     if not is_met {
       for other in others { choices[other] = wired[other] }
       expect silenced.is_empty() and not can_fit(choices)
-      listener.chip.unplug(earphone_of(seat))
+      Link.unplug(earphone_of(seat))
       continue
     }
 
-    expect listener.is_playing(seat) == is_plugged
+    expect is_playing(Link.chip, seat) == is_plugged
     for other in silenced { choices[other] = wired[other] }
     expect had_to_move(silenced, before, choices)
   }
@@ -140,9 +130,9 @@ test "several changes at once silence a route only if that route has to move" (s
   set_time_limit(120s)
   var rng = random.new(seed)
   wired = random_wiring(edit rng)
-  var listener = Listener { chip: chip_for(wired) }
-  for seat in 0..seats { listener.chip.plug(earphone_of(seat), studio_headphones) }
-  var driver = with Link = edit listener { Driver.open() }
+  Link.start_over(chip_for(wired))
+  for seat in 0..seats { Link.plug(earphone_of(seat), studio_headphones) }
+  var driver = Driver.open()
   for _ in 0..20 {
     // Any of the seats are wanted, in any order, and each at its last volume or another.
     var wanted = List.filled_by(seats, seat => seat)
@@ -150,18 +140,18 @@ test "several changes at once silence a route only if that route has to move" (s
     wanted.truncate(rng.below(seats + 1))
     requests = wanted.map(seat => request_for(seat, u8(rng.below(2))))
 
-    before = listener.buses_in_use()
-    listener.silenced.clear()
-    _ = with Link = edit listener { driver.request(requests) } catch Unmet(_) {
+    before = buses_in_use(Link.chip)
+    Link.forget()
+    _ = driver.request(requests) catch Unmet(_) {
       expect not can_fit(wanted.map(seat => wired[seat]))
       continue
     }
 
-    expect wanted.all(seat => listener.is_playing(seat))
-    silenced = wanted.filter(seat => not before[seat].is_empty() and listener.silenced.has(seat))
+    expect wanted.all(seat => is_playing(Link.chip, seat))
+    silenced = wanted.filter(seat => not before[seat].is_empty() and was_silent(seat))
     var choices = List.filled(seats, List<Node>())
     for seat in wanted {
-      choices[seat] = if listener.silenced.has(seat) { wired[seat] } else { before[seat] }
+      choices[seat] = if was_silent(seat) { wired[seat] } else { before[seat] }
     }
 
     expect had_to_move(silenced, before, choices)
@@ -184,17 +174,17 @@ test "the largest desks fill up one headset at a time, and nobody is silenced ne
     requests.push(Request { name: "seat {seat}", source: seat, output: earphone_of(seat, size) })
   }
 
-  var listener = Listener { chip: chip_for(wired), size }
-  var driver = with Link = edit listener { Driver.open() }
-  with Link = edit listener { driver.request(requests) }
+  Link.start_over(chip_for(wired))
+  var driver = Driver.open()
+  driver.request(requests)
   for seat in 0..size {
-    before = listener.buses_in_use()
-    listener.chip.plug(earphone_of(seat, size), studio_headphones)
-    listener.silenced.clear()
-    with Link = edit listener { driver.handle_interrupt() }
-    expect listener.is_playing(seat)
+    before = buses_in_use(Link.chip)
+    Link.plug(earphone_of(seat, size), studio_headphones)
+    Link.forget()
+    driver.handle_interrupt()
+    expect is_playing(Link.chip, seat)
 
-    silenced = listener.silenced.keys().filter(other => other < seat)
+    silenced = List.filled_by(seat, other => other).filter(other => was_silent(other))
     var choices = copy before
     for other in silenced + [seat] { choices[other] = wired[other] }
     expect had_to_move(silenced, before, choices)

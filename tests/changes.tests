@@ -5,7 +5,7 @@ import soundroute { Driver, Options, Request, Unmet }
 import soundroute/protocol { Link, Node }
 import soundroute/simulator { Part, Signal, Simulator }
 import ../bench/tangles { random_setup, request, tangled_chip }
-import ./recorder { Recorder }
+import ./support/recorder { Fault, Recorder }
 
 // There are so many ways through this chip that a bad start can use up the default budget.
 fn dense_chip() -> List<Part> {
@@ -117,11 +117,11 @@ test "however hard a change was to find, making a failed call again finishes it"
 
   wanted = random_setup(edit rng, parts)
   Link.forget()
-  Link.suffer(:commands_after(1 + rng.below(60)))
+  Link.suffer(Fault(:lost_commands, after_writes: 1 + rng.below(60)))
   _ = driver.request(wanted) catch e {
     if e is Unmet(_) { return }
   }
 
-  Link.suffer(none)
+  Link.mend()
   expect driver.request(wanted) succeeds
 }

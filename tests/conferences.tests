@@ -4,7 +4,7 @@ import random
 import soundroute { Driver, Priority, Request }
 import soundroute/protocol { Link, Node, Resistance }
 import soundroute/simulator { Part, Signal, Simulator }
-import ./desks { pick }
+import ./support/desks { pick }
 
 fn nodes(from: Int, count: Size) -> List<Node> { List.filled_by(count, i => from + i) }
 

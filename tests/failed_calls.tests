@@ -9,8 +9,8 @@ import soundroute/station {
   caller, desk_microphone, earphone_a, earphone_b, microphone_a, microphone_b, office_headset,
   program, speaker, studio, studio_headphones, to_caller,
 }
-import ./desks { nothing }
-import ./recorder { Outage, Recorder }
+import ./support/probes { command }
+import ./support/recorder { Fault, Recorder }
 
 with Link = Recorder {}
 
@@ -31,23 +31,23 @@ fn playing(requests: [Request]) -> Driver {
 }
 
 // The link works again afterward.
-fn fail_to_request(edit driver: Driver, requests: [Request], outage: Outage) {
-  Link.suffer(outage)
+fn fail_to_request(edit driver: Driver, requests: [Request], fault: Fault) {
+  Link.suffer(fault)
   expect driver.request(requests) fails ChipError.no_answer
-  Link.suffer(none)
+  Link.mend()
 }
 
 fn states_of(driver: Driver) -> List<State> { driver.states().map(status => status.state) }
 
 test "taking back a list that changed nothing takes no writes" {
   var driver = playing([show])
-  fail_to_request(edit driver, [show, on_air], :writes_after(0))
+  fail_to_request(edit driver, [show, on_air], Fault(:lost_writes))
   expect driver.request([show]).is_empty()
 }
 
 test "taking back a list whose writes all arrived leaves the show on its new path" {
   var driver = playing([show])
-  fail_to_request(edit driver, [show, on_air], :answers_after(7))
+  fail_to_request(edit driver, [show, on_air], Fault(:lost_write_answers, after_writes: 7))
   expect Link.chip.signals(studio).size == 2
   expect driver.request([show]) == [:mute(6, caller), :power_off(caller)]
 }
@@ -55,18 +55,18 @@ test "taking back a list whose writes all arrived leaves the show on its new pat
 test "a headset that goes in and out around a failed interrupt takes no writes" {
   var driver = playing([show, wish(microphone_a, studio, 6, priority: 5)])
   Link.plug(earphone_a, office_headset)
-  Link.suffer(:writes_after(0))
+  Link.suffer(Fault(:lost_writes))
   expect driver.handle_interrupt() fails ChipError.no_answer
 
-  Link.suffer(none)
-  Link.plug(earphone_a, nothing)
+  Link.mend()
+  Link.unplug(earphone_a)
   expect driver.handle_interrupt().is_empty()
 }
 
 test "a screener who was heard all along keeps the line in a tie" {
   for socket in [earphone_a, earphone_b] { Link.plug(socket, office_headset) }
   var driver = playing([a_talks, b_talks])
-  fail_to_request(edit driver, [b_talks], :writes_after(0))
+  fail_to_request(edit driver, [b_talks], Fault(:lost_writes))
   expect driver.request([a_talks, b_talks]).is_empty()
   expect states_of(driver) == [:playing, :held(Hold { reason: :conflict, rival: a_talks })]
   expect Link.chip.signals(to_caller) == [Signal { source: microphone_a, attenuation: 0 }]
@@ -84,13 +84,13 @@ test "no later call puts a failed list's caller on the air" {
   Link.plug(earphone_a, office_headset)
   first: List<Request> = [show, wish(microphone_a, to_caller), wish(microphone_b, to_caller)]
   var driver = playing(first)
-  fail_to_request(edit driver, first + [on_air], :commands_after(1))
+  fail_to_request(edit driver, first + [on_air], Fault(:lost_commands, after_writes: 1))
 
   Link.plug(earphone_b, office_headset)
   expect driver.request(first) fails Unmet { request, .. } and request == first[2]
   expect driver.handle_interrupt() fails Unmet { request, .. } and request == first[2]
 
-  Link.plug(earphone_b, nothing)
+  Link.unplug(earphone_b)
   driver.handle_interrupt()
   driver.keep_separate(caller, studio)
   expect is_never_heard(on_air) and has_no_break(show) and has_no_break(first[1])
@@ -98,7 +98,7 @@ test "no later call puts a failed list's caller on the air" {
 
 test "no later call takes the show off the air for a failed list" {
   var driver = playing([show])
-  fail_to_request(edit driver, [wish(caller, speaker)], :writes_after(0))
+  fail_to_request(edit driver, [wish(caller, speaker)], Fault(:lost_writes))
   match each(0..3) {
     0 => expect driver.request([show, wish(desk_microphone, speaker)]) fails Unmet {
       reason: :no_path,
@@ -113,7 +113,7 @@ test "no later call takes the show off the air for a failed list" {
 
 test "a caller whom a failed list took off the air stays off until a list asks again" {
   var driver = playing([show, on_air])
-  fail_to_request(edit driver, [show], :commands_after(1))
+  fail_to_request(edit driver, [show], Fault(:lost_commands, after_writes: 1))
   driver.handle_interrupt()
   expect has_no_break(show) and is_never_heard(on_air)
   expect states_of(driver) == [:playing, :pending]
@@ -125,7 +125,7 @@ test "a caller whom a failed list took off the air stays off until a list asks a
 
 test "a caller whose withdrawal never reached the chip plays on, but not after a reset" {
   var driver = playing([show, on_air])
-  fail_to_request(edit driver, [show], each(:commands_after(0), :writes_after(0)))
+  fail_to_request(edit driver, [show], each(Fault(:lost_commands), Fault(:lost_writes)))
   expect driver.handle_interrupt().is_empty() and states_of(driver) == [:playing, :playing]
 
   Link.reset()
@@ -136,7 +136,7 @@ test "a caller whose withdrawal never reached the chip plays on, but not after a
 test "a route that a failed list left out ends if it would have to move" {
   second = wish(microphone_a, studio, 6)
   var driver = playing([show, second])
-  fail_to_request(edit driver, [second], :writes_after(0))
+  fail_to_request(edit driver, [second], Fault(:lost_writes))
   Link.plug(earphone_a, office_headset)
   driver.handle_interrupt()
   expect Link.chip.signals(studio) == [Signal { source: microphone_a, attenuation: 6 }]
@@ -147,10 +147,10 @@ test "a declaration doesn't restart a route that was left out, to finish a faile
   second = wish(microphone_a, studio, 6)
   var driver = playing([show, second])
   Link.plug(earphone_a, office_headset)
-  Link.suffer(:writes_after(0))
+  Link.suffer(Fault(:lost_writes))
   expect driver.handle_interrupt() fails ChipError.no_answer
 
-  fail_to_request(edit driver, [second], :commands_after(0))
+  fail_to_request(edit driver, [second], Fault(:lost_commands))
   driver.keep_separate(caller, studio)
   expect states_of(driver) == [:pending, :playing]
 }
@@ -159,7 +159,7 @@ test "the show comes back without the caller, though they shared every wire" {
   Link.plug(earphone_a, studio_headphones)
   others: List<Request> = [show, wish(program, earphone_a), wish(caller, earphone_a, 6)]
   var driver = playing(others + [on_air])
-  fail_to_request(edit driver, others, :commands_after(1))
+  fail_to_request(edit driver, others, Fault(:lost_commands, after_writes: 1))
   expect Link.chip.signals(studio).is_empty()
 
   match each(0..3) {
@@ -174,7 +174,7 @@ test "the show comes back without the caller, though they shared every wire" {
 
 test "a declaration first mutes a pair that a failed list joined" {
   var driver = playing([show])
-  fail_to_request(edit driver, [show, on_air], :answers_after(7))
+  fail_to_request(edit driver, [show, on_air], Fault(:lost_write_answers, after_writes: 7))
   Link.forget()
   driver.keep_separate(caller, studio)
   expect is_never_heard(on_air) and has_no_break(show) and Link.history.size == 2
@@ -202,7 +202,7 @@ test "a headset that fits isn't given up because a route that was left out has t
     driver.request(requests)
     Link.forget()
     if is_cut_short {
-      fail_to_request(edit driver, requests[1..], :commands_after(0))
+      fail_to_request(edit driver, requests[1..], Fault(:lost_commands))
     }
 
     for socket in [33, 34] { Link.plug(socket, studio_headphones) }
@@ -215,16 +215,16 @@ test "a headset that fits isn't given up because a route that was left out has t
 }
 
 // The link works again afterward.
-fn fail_to_handle_interrupt(edit driver: Driver, outage: Outage) {
-  Link.suffer(outage)
+fn fail_to_handle_interrupt(edit driver: Driver, fault: Fault) {
+  Link.suffer(fault)
   expect driver.handle_interrupt() fails ChipError.no_answer
-  Link.suffer(none)
+  Link.mend()
 }
 
 test "a refused list finishes an interrupt that failed" {
   var driver = playing([show, wish(microphone_a, studio, 6, priority: 5)])
   Link.plug(earphone_a, office_headset)
-  fail_to_handle_interrupt(edit driver, :writes_after(0))
+  fail_to_handle_interrupt(edit driver, Fault(:lost_writes))
 
   expect driver.request([show, wish(desk_microphone, speaker)]) fails Unmet { reason: :no_path, .. }
   expect Link.chip.signals(studio)
@@ -236,7 +236,7 @@ test "a route that a failed list left out plays on until its headset is swapped"
   listens = wish(caller, earphone_a)
   Link.plug(earphone_a, office_headset)
   var driver = playing([show, listens])
-  fail_to_request(edit driver, [show], :writes_after(0))
+  fail_to_request(edit driver, [show], Fault(:lost_writes))
   expect driver.handle_interrupt().is_empty()
   expect Link.chip.signals(earphone_a) == [Signal { source: caller, attenuation: 9 }]
 
@@ -251,10 +251,10 @@ test "a route that a failed list left out plays on until its headset is swapped"
 
 test "a caller who was left out ends again, if the list that brought them back fails too" {
   var driver = playing([show, on_air])
-  fail_to_request(edit driver, [show], :commands_after(1))
-  expect Link.commands == [0o10_06_00]  // This mutes the caller's input of mixer 6.
+  fail_to_request(edit driver, [show], Fault(:lost_commands, after_writes: 1))
+  expect Link.writes == [command(:mute, 6, caller)]
 
-  fail_to_request(edit driver, [show, on_air], :answers_after(1))
+  fail_to_request(edit driver, [show, on_air], Fault(:lost_write_answers))
   expect Link.volumes(caller, studio) == [none, 6]
 
   expect driver.handle_interrupt() == [:mute(6, caller), :power_off(caller)]
@@ -265,7 +265,7 @@ test "a microphone that a failed list silenced doesn't keep the other off the li
   both: List<Request> = [wish(microphone_a, to_caller), wish(microphone_b, to_caller)]
   Link.plug(earphone_a, office_headset)
   var driver = playing(both)
-  fail_to_request(edit driver, both[1..], :commands_after(1))
+  fail_to_request(edit driver, both[1..], Fault(:lost_commands, after_writes: 1))
   expect Link.chip.signals(to_caller).is_empty()
 
   Link.plug(earphone_b, office_headset)

@@ -1,18 +1,19 @@
 // Plugs something in while a fallback plays and a request is unmet, and listens after every
-// command.
+// write.
 
 import random
 import soundroute { ChipError, Driver, Reason, Request, Unmet }
 import soundroute/protocol { Link, Node }
-import soundroute/simulator { Part, Simulator }
+import soundroute/simulator { Part }
 import soundroute/station {
   caller, desk_microphone, earbuds, earphone_a, earphone_b, line_cable, microphone_a, microphone_b,
   office_headset, program, speaker, studio, studio_headphones, to_caller,
 }
-import ./desks { Path, left_without, pick }
-import ./listener { Listener }
+import ./support/desks { left_without, pick }
+import ./support/probes { Heard, Path }
+import ./support/recorder { Fault, Recorder }
 
-with Link = Listener {}
+with Link = Recorder {}
 
 fn wish(source: Node, output: Node, attenuation: u8 = 0, fallback_for: Node? = none) -> Request {
   Request { name: "{source} to {output}", source, output, attenuation, fallback_for }
@@ -22,6 +23,11 @@ fn expect_unmet(edit driver: Driver, named: Request, reason: Reason) {
   standing = copy driver.standing
   expect driver.handle_interrupt() fails Unmet(unmet) and unmet == Unmet { request: named, reason }
   expect driver.standing == standing
+}
+
+// Just these routes play, none has had a break, and just this many nodes have power.
+fn plays_on(heard: [Heard], powered: Size) -> Bool {
+  Link.heard() == heard and Link.unbroken() == heard and Link.chip.powered_count() == powered
 }
 
 const b_talks = wish(microphone_b, to_caller)
@@ -38,30 +44,30 @@ fn screening_with_b_unmet() -> Driver {
     wish(desk_microphone, to_caller, fallback_for: microphone_a),
   ])
 
-  Link.listen()
-  Link.chip.plug(earphone_b, office_headset)
+  Link.forget()
+  Link.plug(earphone_b, office_headset)
   expect_unmet(edit driver, b_talks, :conflict)
   driver
 }
 
 test "a headset ends both fallbacks while another is unmet, and plays once there's room" {
   var driver = screening_with_b_unmet()
-  Link.chip.plug(earphone_a, office_headset)
+  Link.plug(earphone_a, office_headset)
   expect_unmet(edit driver, b_talks, :conflict)
-  expect Link.plays_on([(program, studio, 6)], powered: 3)
+  expect plays_on([(program, studio, 6)], powered: 3)
 
-  Link.chip.unplug(earphone_b)
+  Link.unplug(earphone_b)
   driver.handle_interrupt()
-  expect Link.sound()
+  expect Link.heard()
     == [(program, studio, 6), (microphone_a, to_caller, 0), (caller, earphone_a, 15)]
   expect Link.chip.powered_count() == 10
 }
 
 test "headphones end the speaker's fallback, and leave the microphone's playing" {
   var driver = screening_with_b_unmet()
-  Link.chip.plug(earphone_a, studio_headphones)
+  Link.plug(earphone_a, studio_headphones)
   expect_unmet(edit driver, b_talks, :conflict)
-  expect Link.plays_on([(program, studio, 6), (desk_microphone, to_caller, 0)], powered: 7)
+  expect plays_on([(program, studio, 6), (desk_microphone, to_caller, 0)], powered: 7)
 }
 
 test "a fallback doesn't start until an essential request that's unmet has room" {
@@ -73,37 +79,37 @@ test "a fallback doesn't start until an essential request that's unmet has room"
     b_talks,
   ])
 
-  Link.chip.plug(earphone_a, office_headset)
+  Link.plug(earphone_a, office_headset)
   driver.handle_interrupt()
-  Link.chip.plug(earphone_b, office_headset)
+  Link.plug(earphone_b, office_headset)
   expect_unmet(edit driver, b_talks, :conflict)
-  Link.chip.unplug(earphone_a)
+  Link.unplug(earphone_a)
   expect_unmet(edit driver, b_talks, :conflict)
-  expect Link.sound() == [(desk_microphone, to_caller, 0)]
+  expect Link.heard() == [(desk_microphone, to_caller, 0)]
   expect driver.states().map(status => status.state) == [:waiting, :pending, :playing, :pending]
 
-  Link.chip.unplug(earphone_b)
+  Link.unplug(earphone_b)
   driver.handle_interrupt()
-  expect Link.sound() == [(desk_microphone, to_caller, 0), (caller, speaker, 0)]
+  expect Link.heard() == [(desk_microphone, to_caller, 0), (caller, speaker, 0)]
 }
 
 test "an unidentified plug ends a fallback too" {
   var driver = Driver.open()
   too_quiet = wish(program, earphone_b, 80)
   driver.request([too_quiet, wish(caller, speaker, 18, fallback_for: earphone_a)])
-  Link.listen()
-  Link.chip.plug(earphone_b, earbuds)
+  Link.forget()
+  Link.plug(earphone_b, earbuds)
   expect_unmet(edit driver, too_quiet, :too_loud)
-  expect Link.plays_on([(caller, speaker, 18)], powered: 3)
+  expect plays_on([(caller, speaker, 18)], powered: 3)
 
-  Link.chip.plug(earphone_a, line_cable)
+  Link.plug(earphone_a, line_cable)
   expect_unmet(edit driver, too_quiet, :too_loud)
-  expect Link.plays_on([], powered: 0)
+  expect plays_on([], powered: 0)
 }
 
 // The speaker and earphone B both get the caller and the program, through mixer 7.
 fn shared_mix(others: [Request]) -> Driver {
-  Link.chip.plug(earphone_b, studio_headphones)
+  Link.plug(earphone_b, studio_headphones)
   var driver = Driver.open()
   driver.request(
     [
@@ -114,36 +120,35 @@ fn shared_mix(others: [Request]) -> Driver {
     ] + others
   )
 
-  expect Link.sound().size == 4 and Link.chip.powered_count() == 7
-  Link.listen()
+  expect Link.heard().size == 4 and Link.chip.powered_count() == 7
+  Link.forget()
   driver
 }
 
 test "a fallback that shares every wire takes the routes on the one nearest its output" {
   too_quiet = wish(program, earphone_a, 80)
   var driver = shared_mix([too_quiet])
-  Link.chip.plug(earphone_a, earbuds)
+  Link.plug(earphone_a, earbuds)
   expect_unmet(edit driver, too_quiet, :too_loud)
-  expect Link.plays_on([(caller, earphone_b, 6), (program, earphone_b, 6)], powered: 5)
+  expect plays_on([(caller, earphone_b, 6), (program, earphone_b, 6)], powered: 5)
 }
 
 // Makes a call fail, so that the next one reads the chip again, even if it's a declaration.
-fn cut_a_call_short(edit driver: Driver) {
-  for _ in 0..3 { Link.exchange.answer_next(:lost) }
+fn cut_a_call_short(edit driver: Driver, fault: Fault = Fault(:lost_commands)) {
+  Link.suffer(fault)
   expect driver.handle_interrupt() fails ChipError.no_answer
+  Link.mend()
 }
 
 test "a fallback takes the same routes with it if the link fails first" {
   too_quiet = wish(program, earphone_a, 80)
   var driver = shared_mix([too_quiet])
-  Link.chip.plug(earphone_a, earbuds)
+  Link.plug(earphone_a, earbuds)
 
   // The call finds the earbuds, and its first write is lost.
-  Link.exchange.answer_next(:answer(1 << earphone_a))
-  Link.exchange.answer_next(:answer(u32(earbuds.earphone) | (u32(earbuds.microphone) << 16)))
-  cut_a_call_short(edit driver)
+  cut_a_call_short(edit driver, Fault(:lost_writes))
   expect_unmet(edit driver, too_quiet, :too_loud)
-  expect Link.plays_on([(caller, earphone_b, 6), (program, earphone_b, 6)], powered: 5)
+  expect plays_on([(caller, earphone_b, 6), (program, earphone_b, 6)], powered: 5)
 }
 
 test "a declaration that finds a plug ends its fallback, and leaves the headset to the interrupt" {
@@ -154,19 +159,19 @@ test "a declaration that finds a plug ends its fallback, and leaves the headset 
     wish(caller, speaker, 18, fallback_for: earphone_a),
   ])
 
-  Link.listen()
-  Link.chip.plug(earphone_a, office_headset)
+  Link.forget()
+  Link.plug(earphone_a, office_headset)
   cut_a_call_short(edit driver)
   driver.keep_separate(caller, studio)
-  expect Link.plays_on([(program, studio, 6)], powered: 3)
+  expect plays_on([(program, studio, 6)], powered: 3)
 
   driver.handle_interrupt()
-  expect Link.sound() == [(program, studio, 6), (caller, earphone_a, 15)]
+  expect Link.heard() == [(program, studio, 6), (caller, earphone_a, 15)]
 }
 
 test "the routes that share a fallback's wires go on if there's a valid routing, in any call" {
   var driver = shared_mix([])
-  Link.chip.plug(earphone_a, earbuds)
+  Link.plug(earphone_a, earbuds)
   if each(true, false) {
     driver.handle_interrupt()
   } else {
@@ -174,7 +179,7 @@ test "the routes that share a fallback's wires go on if there's a valid routing,
     driver.keep_separate(caller, studio)
   }
 
-  expect Link.sound() == [(program, speaker, 6), (caller, earphone_b, 6), (program, earphone_b, 6)]
+  expect Link.heard() == [(program, speaker, 6), (caller, earphone_b, 6), (program, earphone_b, 6)]
 }
 
 // Makes a chip with one path at most between any two nodes, and returns it with its paths to the
@@ -211,10 +216,10 @@ test "whichever call finds the plugs, their fallbacks end, with no more than the
   var driver = Driver.open()
   driver.request(requests + [wish(0, 13, 80)])
 
-  Link.listen()
+  Link.forget()
   plugged: List<Node> = pick(edit rng, [[13], [13, 14]])
-  Link.chip.plug(13, earbuds)
-  if plugged.has(14) { Link.chip.plug(14, line_cable) }
+  Link.plug(13, earbuds)
+  if plugged.has(14) { Link.plug(14, line_cable) }
   match rng.below(3) {
     0 => expect driver.handle_interrupt() fails Unmet { reason: :too_loud, .. }
     1 => expect driver.request([wish(0, 13, 70)]) fails Unmet { reason: :too_loud, .. }
@@ -231,7 +236,7 @@ test "whichever call finds the plugs, their fallbacks end, with no more than the
   }
 
   left = left_without(ending, going_on)
-  expect Link.plays_on(
+  expect plays_on(
     left.map(path => (path[0], path[path.size - 1], 0)),
     powered: Set.of(left.flat_map(path => path)).size,
   )

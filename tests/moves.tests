@@ -1,12 +1,13 @@
 // Moves routes from one path to another, and listens after every write.
 
 import random
-import soundroute { ChipError, Driver, Request, Unmet, Write }
+import soundroute { ChipError, Driver, Request, Write }
 import soundroute/protocol { Link, Node }
 import soundroute/simulator { Part, Signal, Simulator }
 import soundroute/station { caller, earphone_a, microphone_a, program, speaker, studio }
-import ./desks { Desk, Path, Swaps, any_plug, paths_to, pick }
-import ./recorder { Recorder }
+import ./support/desks { Desk, Swaps, any_plug, pick }
+import ./support/probes { Path, paths_on }
+import ./support/recorder { Fault, Recorder }
 
 with Link = Recorder {}
 
@@ -54,7 +55,7 @@ test "withdrawing the caller doesn't break the show" {
 
 test "a plug that moves the show gets ready first too" {
   var driver = playing([show, Request { ..wish(microphone_a, studio, 6), priority: 5 }])
-  Link.chip.plug(earphone_a, station.office_headset)
+  Link.plug(earphone_a, station.office_headset)
   writes = driver.handle_interrupt()
   expect writes[..4]
     == [:power_on(microphone_a), :power_on(5), :power_on(6), :attenuate(microphone_a, 6)]
@@ -102,11 +103,11 @@ test "a change that ends a route mutes before it turns anything on" {
 
 test "the show plays on if the link fails while a change gets ready" {
   var driver = playing([show])
-  Link.outage = :commands_after(1)
+  Link.suffer(Fault(:lost_commands, after_writes: 1))
   expect driver.request(on_air) fails ChipError.no_answer
   expect Link.chip.signals(studio) == [signal(program)]
 
-  Link.outage = none
+  Link.mend()
   driver.request(on_air)
   expect Link.volumes(program, studio) == [0, 0, 0, none, none, none, none, 0]
   expect Link.chip.signals(studio) == [signal(caller, 6), signal(program)]
@@ -146,10 +147,6 @@ fn is_in_order(steps: [Step], order: [Step]) -> Bool {
     and steps.map(step => order.find(step) else panic("it's in the order")).is_sorted()
 }
 
-fn paths_of(take chip: Simulator, outputs: [Node]) -> List<Path> {
-  outputs.flat_map(output => paths_to(edit chip, output))
-}
-
 fn joins_ends(chip: Simulator, path: Path) -> Bool {
   chip.signals(path[path.size - 1]).any(each => each.source == path[0])
 }
@@ -164,16 +161,17 @@ fn is_too_loud(chip: Simulator, before: Simulator, after: Simulator, outputs: [N
 }
 
 // Checks a finished change against the rules for moves, and returns whether it had to get ready.
-fn Recorder.expect_right_order(self, before: Simulator, outputs: [Node]) -> Bool {
+fn Recorder.expect_right_order(self, outputs: [Node]) -> Bool {
+  before = @start
   expect not @history.any(chip => is_too_loud(chip, before, @chip, outputs))
 
   // No write is sent twice, and no amplifier is set twice.
-  settings = @commands.map(each => if step_of(each) is :attenuate { each & ~63 } else { each })
+  settings = @writes.map(each => if step_of(each) is :attenuate { each & ~63 } else { each })
   expect Set.of(settings).size == settings.size
 
-  (old_paths, new_paths) = (paths_of(before, outputs), paths_of(@chip, outputs))
+  (old_paths, new_paths) = (paths_on(before), paths_on(@chip))
   left = old_paths.filter(path => not new_paths.has(path))
-  steps = @commands.map(step_of)
+  steps = @writes.map(step_of)
   if left.is_empty() or not left.all(path => joins_ends(@chip, path)) {
     expect is_in_order(steps, Step.all)
     return false
@@ -185,13 +183,13 @@ fn Recorder.expect_right_order(self, before: Simulator, outputs: [Node]) -> Bool
   expect is_in_order(steps[first_mute..back], [:mute, :select, :unmute])
   expect is_in_order(steps[back..], [:attenuate, :power_off])
   for at, chip in @history {
-    paths = paths_of(chip, outputs)
+    paths = paths_on(chip)
     expect old_paths.all(path => paths.has(path) or (left.has(path) and at >= first_mute))
     expect at < back - 1 or paths == new_paths
   }
 
   // An amplifier is only left for later if it would have made something too loud.
-  for command in @commands[back..].filter(each => step_of(each) is :attenuate) {
+  for command in @writes[back..].filter(each => step_of(each) is :attenuate) {
     var early = copy if first_mute == 0 { before } else { @history[first_mute - 1] }
     _ = early.run(command)
     expect is_too_loud(early, before, @chip, outputs)
@@ -244,25 +242,26 @@ fn run_shift(seed: u64) -> Int {
 
     wanted = if rng.below(10) == 0 { [] } else { edited(edit rng, desk, driver.standing) }
 
-    var before = copy Link.chip, is_finished = true
+    var is_finished = true
     Link.forget()
-    Link.suffer(if rng.below(5) == 0 { :commands_after(1 + rng.below(8)) } else { none })
+    Link.suffer(
+      if rng.below(5) == 0 { Fault(:lost_commands, after_writes: 1 + rng.below(8)) } else { none }
+    )
     _ = (if is_plugging { driver.handle_interrupt() } else { driver.request(wanted) }) catch e {
       is_finished = e is not ChipError(_)
     }
 
     // The change goes as if an earphone that's too loud had already been silent.
     for socket in desk.sockets() { swaps.note(socket, driver.plug(socket)) }
-    swaps.listen(before)
+    swaps.listen(Link.start)
     while not swaps.too_loud.is_empty() and not Link.history.is_empty() {
-      before = Link.forget_first()
-      swaps.listen(before)
+      Link.forget_first()
+      swaps.listen(Link.start)
     }
 
-    if is_finished and Link.expect_right_order(before, desk.outputs()) { prepared += 1 }
+    if is_finished and Link.expect_right_order(desk.outputs()) { prepared += 1 }
   }
 
-  Link.suffer(none)
   prepared
 }
 

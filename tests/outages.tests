@@ -4,8 +4,9 @@ import random
 import soundroute { ChipError, Driver, Hold, Plug, Request, Status }
 import soundroute/protocol { Link, Node }
 import soundroute/simulator { Part, Simulator }
-import ./desks { Desk, Path, Plugs, Swaps, any_plug, paths_to, pick }
-import ./recorder { Outage, Recorder }
+import ./support/desks { Desk, Plugs, Swaps, any_plug, pick }
+import ./support/probes { Path, command, paths_on, volume_of }
+import ./support/recorder { Fault, Recorder }
 
 with Link = Recorder {}
 
@@ -19,7 +20,7 @@ data Call {
 
   // The chip as the call found it, and then as each write left it.
   chips: List<Simulator>,
-  commands: List<u16>,
+  writes: List<u16>,
 
   // What the driver said afterward. There's a plug for each node.
   plugs: List<Plug?>,
@@ -119,9 +120,9 @@ fn carry_out(edit driver: Driver, action: Action) {
   }
 }
 
-fn any_outage(edit rng: random.Rng) -> Outage {
-  writes = rng.below(pick(edit rng, [1, 4, 12]))
-  pick(edit rng, [:commands_after(writes), :writes_after(writes), :answers_after(writes)])
+fn any_fault(edit rng: random.Rng) -> Fault {
+  after_writes = rng.below(pick(edit rng, [1, 4, 12]))
+  Fault(pick(edit rng, [:lost_commands, :lost_writes, :lost_write_answers]), after_writes)
 }
 
 fn run_shift(seed: u64) -> (Desk, List<Call>) {
@@ -129,7 +130,6 @@ fn run_shift(seed: u64) -> (Desk, List<Call>) {
   var account = Account {}
   desk = if rng.below(4) == 0 { Desk.random(edit rng) } else { crowded_desk(edit rng) }
   Link.start_over(desk.parts)
-  Link.suffer(none)
   var driver = Driver.open(desk.options)
   for _ in 0..40 {
     while rng.below(4) == 0 {
@@ -140,24 +140,23 @@ fn run_shift(seed: u64) -> (Desk, List<Call>) {
 
     if rng.below(20) == 0 { Link.reset() }
 
-    outage = any_outage(edit rng)
-    Link.suffer(if rng.below(2) == 0 { outage } else { none })
+    fault = any_fault(edit rng)
+    Link.suffer(if rng.below(2) == 0 { fault } else { none })
     Link.forget()
 
     action = next_action(edit rng, desk, driver.standing, action)
-    before = copy Link.chip
     var outcome = Outcome.done
     carry_out(edit driver, action) catch e {
       outcome = if e is ChipError(_) { :chip_failed } else { :refused }
     }
 
-    account.note(before, action, outcome)
+    account.note(Link.start, action, outcome)
     calls.push(Call {
       action,
       outcome,
       plugged,
-      chips: [before] + Link.history,
-      commands: Link.commands,
+      chips: [Link.start] + Link.history,
+      writes: Link.writes,
       plugs: List.filled_by(desk.parts.size, node => driver.plug(node)),
       states: driver.states(),
       account,
@@ -177,8 +176,10 @@ test "once a playing headset is found swapped for a quieter one, its mute is the
     for socket in desk.sockets() { swaps.note(socket, call.plugs[socket]) }
     for at, chip in call.chips {
       swaps.listen(chip)
-      if not swaps.too_loud.is_empty() and call.commands.get(at) is some(command) {
-        expect swaps.too_loud.any(socket => Int(command) / 64 == 0o10_00 + socket)
+      if not swaps.too_loud.is_empty() and call.writes.get(at) is some(write) {
+        expect swaps.too_loud.any(
+          socket => write == command(:mute, socket, desk.parts[socket].inputs[0])
+        )
       }
     }
 
@@ -186,15 +187,12 @@ test "once a playing headset is found swapped for a quieter one, its mute is the
   }
 }
 
-fn volume_of(chip: Simulator, request: Request) -> Int? {
-  chip.signals(request.output).first_where(each => each.source == request.source)?.attenuation
+fn is_heard(chip: Simulator, request: Request) -> Bool {
+  volume_of(chip, request.source, request.output) is not none
 }
 
-fn is_heard(chip: Simulator, request: Request) -> Bool { volume_of(chip, request) is not none }
-
-fn path_of(take chip: Simulator, request: Request) -> Path {
-  _ = chip.run(0)
-  paths_to(edit chip, request.output).first_where(path => path[0] == request.source)
+fn path_of(paths: [Path], request: Request) -> Path {
+  paths.first_where(path => path[0] == request.source and path.last() == request.output)
     else panic("the route is heard")
 }
 
@@ -220,14 +218,16 @@ fn Call.could_keep(self, desk: Desk, staying: [Request]) -> Bool {
   others = @states
     .map(each => each.request)
     .filter(each => is_heard(after, each) and not staying.has(each))
-  paths = staying.map(each => path_of(before, each)) + others.map(each => path_of(after, each))
+  (old_paths, new_paths) = (paths_on(before), paths_on(after))
+  paths =
+    staying.map(each => path_of(old_paths, each)) + others.map(each => path_of(new_paths, each))
   all = staying + others
   volumes = all.map(each => desk.signal_for(each, @plugged)?.attenuation)
   var were_right = true, are_even = true
   for i, request in all {
     were_right = were_right
-      and volume_of(before, request) == volumes[i]
-      and path_of(before, request) == paths[i]
+      and volume_of(before, request.source, request.output) == volumes[i]
+      and path_of(old_paths, request) == paths[i]
     are_even = are_even
       and volumes[i] is some(volume)
       and volume <= desk.parts[request.output].range
@@ -303,7 +303,7 @@ test "until a list succeeds, no other call starts a route that a failed list add
     // A list that's refused as malformed, or a declaration, may not have got to the chip.
     after = call.chips[call.chips.size - 1]
     if call.outcome is not :done or call.action is :declaration(_, _) {
-      if call.commands.is_empty() { continue }
+      if call.writes.is_empty() { continue }
     }
 
     playing = call.states.filter(status => status.state is :playing).map(status => status.request)
@@ -366,9 +366,9 @@ fn states_after_retry(seed: u64, is_cut_short: Bool) -> List<Status>? {
   var is_unfinished = not is_cut_short
   if is_cut_short {
     Link.forget()
-    Link.suffer(any_outage(edit rng))
+    Link.suffer(any_fault(edit rng))
     carry_out(edit driver, action) catch e { is_unfinished = e is ChipError(_) }
-    Link.suffer(none)
+    Link.mend()
   }
 
   if is_unfinished {

@@ -1,4 +1,4 @@
-// Gives requests priorities on the sample chip, and listens after every command.
+// Gives requests priorities on the sample chip, and listens after every write.
 
 import soundroute { ChipError, Driver, Hold, Priority, Request, SeparationError, State, Unmet }
 import soundroute/protocol { Link, Node }
@@ -6,9 +6,10 @@ import soundroute/station {
   caller, desk_microphone, earbuds, earphone_a, earphone_b, microphone_a, microphone_b,
   office_headset, program, speaker, studio, studio_headphones, to_caller,
 }
-import ./listener { Heard, Listener }
+import ./support/probes { Heard, powers_only_what_plays }
+import ./support/recorder { Fault, Recorder }
 
-with Link = Listener {}
+with Link = Recorder {}
 
 fn wish(name: Str, source: Node, output: Node, attenuation: u8, priority: Priority?) -> Request {
   Request { name, source, output, attenuation, priority }
@@ -49,24 +50,24 @@ fn expect_states(driver: Driver, states: [State], extra: Int = 0) {
   playing = driver.states().filter(status => status.state is :playing).map(status => status.request)
   sound =
     playing.map(request => heard(request, if request.output == earphone_a { extra } else { 0 }))
-  expect Link.sound().sorted() == sound.sorted()
-  expect Link.powers_only_what_plays()
+  expect Link.heard().sorted() == sound.sorted()
+  expect powers_only_what_plays(Link.chip)
 }
 
 fn plug(edit driver: Driver, socket: Node, headset: protocol.Resistance) {
-  Link.chip.plug(socket, headset)
+  Link.plug(socket, headset)
   driver.handle_interrupt()
 }
 
 fn unplug(edit driver: Driver, socket: Node) {
-  Link.chip.unplug(socket)
+  Link.unplug(socket)
   driver.handle_interrupt()
 }
 
 fn started(requests: [Request]) -> Driver {
   var driver = Driver.open()
   driver.request(requests)
-  Link.listen()
+  Link.forget()
   driver
 }
 
@@ -99,7 +100,7 @@ fn both_plugged_in() -> List<State> {
 
 test "the line goes to the microphone with the highest priority, and the show is never muted" {
   _ = after_a_shift()
-  expect Link.unbroken == [heard(show)]
+  expect Link.unbroken() == [heard(show)]
 }
 
 test "a held request still stands, and states are unknown while the link is down" {
@@ -117,10 +118,11 @@ test "a held request still stands, and states are unknown while the link is down
 
   expect Link.writes == writes and driver.states() == states
 
-  for _ in 0..3 { Link.exchange.answer_next(:lost) }
+  Link.suffer(Fault(:lost_commands))
   expect plug(edit driver, earphone_a, office_headset) fails ChipError.no_answer
   expect driver.states().map(status => status.state) == List.filled(6, State.unknown)
 
+  Link.mend()
   driver.handle_interrupt()
   expect_states(driver, both_plugged_in(), extra: 9)
 }
@@ -129,9 +131,9 @@ test "on a tie the playing request keeps the line, even at a new volume" {
   equal = Request { ..b_talks, priority: 5 }
   var driver = started(desk_list([equal]))
   plug(edit driver, earphone_b, office_headset)
-  Link.listen()
+  Link.forget()
   plug(edit driver, earphone_a, office_headset)
-  expect Link.unbroken.has(heard(equal))
+  expect Link.unbroken().has(heard(equal))
   expect_states(driver, [:playing, :playing, beaten_by(equal), :playing, :waiting, :waiting], 9)
   expect driver.handle_interrupt().is_empty()
 
@@ -160,7 +162,7 @@ fn two_mixes() -> List<Request> {
 }
 
 test "a request plays if one that's behind it lets it share a mixer" {
-  Link.chip.plug(earphone_a, studio_headphones)
+  Link.plug(earphone_a, studio_headphones)
   five = two_mixes() + [wish("on air", caller, studio, 6, 9)]
   var driver = started(five)
   expect_states(driver, [:playing, :playing, :playing, :playing, beaten_by(five[3])])
@@ -170,14 +172,14 @@ test "a request plays if one that's behind it lets it share a mixer" {
 }
 
 test "on a tie a request that plays as asked goes ahead of one whose volume changes" {
-  Link.chip.plug(earphone_a, office_headset)
+  Link.plug(earphone_a, office_headset)
   second = wish("A hears the show", program, earphone_a, 12, 5)
   var driver = started([a_listens, second, show])
   expect_states(driver, [:playing, :playing, :playing], extra: 9)
 
   driver.request([Request { ..a_listens, attenuation: 40 }, second, show])
   expect_states(driver, [beaten_by(second), :playing, :playing], extra: 9)
-  expect Link.unbroken == [heard(show), heard(second, 9)]
+  expect Link.unbroken() == [heard(show), heard(second, 9)]
 }
 
 test "a headset that's held as too loud doesn't bring its fallback back" {
@@ -213,7 +215,7 @@ test "a held request stays held after a refused list, and is pending once a plug
   expect driver.request(refused) fails Unmet { reason: :no_path, .. }
   expect_states(driver, [:held(Hold { reason: :no_path }), :playing])
 
-  Link.chip.plug(earphone_b, earbuds)
+  Link.plug(earphone_b, earbuds)
   expect driver.request(refused) fails Unmet { reason: :no_path, .. }
   expect_states(driver, [:pending, :playing])
 
@@ -236,7 +238,7 @@ test "a malformed request refuses the whole list, whatever its priority" {
 }
 
 test "essential requests may need one with a priority to complete a shared mix" {
-  Link.chip.plug(earphone_a, studio_headphones)
+  Link.plug(earphone_a, studio_headphones)
   essential = two_mixes() + [wish("on air", caller, studio, 6, none)]
   var driver = Driver.open()
   expect driver.request(essential) fails Unmet { reason: :conflict, .. }
@@ -245,7 +247,7 @@ test "essential requests may need one with a priority to complete a shared mix" 
 }
 
 test "a list that only withdraws a route can be refused, unless a priority lets another go too" {
-  Link.chip.plug(earphone_a, studio_headphones)
+  Link.plug(earphone_a, studio_headphones)
   on_air = wish("on air", caller, studio, 6, none)
   var driver = started(two_mixes() + [on_air, show])
   writes = Link.writes

@@ -5,7 +5,8 @@ import random
 import soundroute { ChipError, Driver, Hold, Priority, Request, Unmet }
 import soundroute/protocol { Link, Node, Resistance }
 import soundroute/simulator { Signal, Simulator }
-import ./desks { Desk, Path, Plugs, Sound, any_plug, left_without, nothing, paths_to, pick }
+import ./support/desks { Desk, Plugs, Sound, any_plug, left_without, nothing, pick }
+import ./support/probes { Path, Verb, command, paths_on }
 
 type Fault = lost_commands | lost_answers | reset
 
@@ -40,7 +41,7 @@ fn open(edit bench: Bench) -> Driver {
 }
 
 Bench is Link {
-  fn exchange(edit self, command: u16) -> Link.exchange {
+  fn exchange(edit self, word: u16) -> Link.exchange {
     @commands += 1
     if @swap.take() is some(next) {
       if next.countdown == 0 {
@@ -58,8 +59,8 @@ Bench is Link {
 
     if fault == :lost_commands { return :lost }
     if fault == :reset { @chip.reset() }
-    answer = @chip.run(command) else return :refused
-    if command >= 0x8000 { @watch() }
+    answer = @chip.run(word) else return :refused
+    if word >= 0x8000 { @watch() }
     if fault == :lost_answers { :lost } else { :answer(answer) }
   }
 }
@@ -182,7 +183,7 @@ test "through any shift, the outputs get what was asked for and nothing else" (s
     old_plugs = copy bench.plugs
     wanted = make_move(edit rng, edit bench, edit driver)
     before = bench.sound()
-    paths = desk.outputs().flat_map(output => paths_to(edit bench.chip, output))
+    paths = paths_on(bench.chip)
     asked = wanted else driver.standing
     bench.history.clear()
     outcome = with Link = edit bench { attempt(edit driver, wanted) }
@@ -325,12 +326,12 @@ test "whatever a chip was left playing, opening it only takes sound away" (seed:
   var rng = random.new(seed), bench = Bench.random(edit rng)
 
   // In signal order, each node is set before anything after it is unmuted, so nothing clicks.
-  _ = bench.chip.run(0)
+  _ = bench.chip.run(command(:hello))
   for node, part in bench.desk.parts {
-    _ = bench.chip.run(u16(0o13_00_00 + 64 * node + rng.below(2)))
-    verb = if part.kind is :selector { 0o12_00_00 } else { 0o11_00_00 }
+    _ = bench.chip.run(command(:power, node, rng.below(2)))
+    verb: Verb = if part.kind is :selector { :select } else { :unmute }
     for input in part.inputs {
-      if rng.below(3) > 0 { _ = bench.chip.run(u16(verb + 64 * node + input)) }
+      if rng.below(3) > 0 { _ = bench.chip.run(command(verb, node, input)) }
     }
   }
 

@@ -6,8 +6,9 @@ import soundroute/station {
   caller, desk_microphone, earphone_a, earphone_b, microphone_a, microphone_b, office_headset,
   program, speaker, studio, to_caller,
 }
+import ./support/recorder { Fault, Recorder }
 
-with Link = station.chip()
+with Link = Recorder {}
 
 const requests: List<Request> = [
   Request { name: "the show", source: program, output: studio },
@@ -55,8 +56,9 @@ test "a refused list changes no state, unless it finds a plug changed" {
 test "every state is unknown from when the link fails until a call finishes the change" {
   var driver = started()
   Link.plug(earphone_b, office_headset)
-  for _ in 0..3 { Link.exchange.answer_next(:lost) }
+  Link.suffer(Fault(:lost_commands))
   expect driver.handle_interrupt() fails ChipError.no_answer
+  Link.mend()
   expect driver.states().all(status => "{status.state}" == "unknown")
 
   // This is refused before it gets to the chip.

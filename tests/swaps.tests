@@ -6,7 +6,7 @@ import soundroute/simulator { Signal }
 import soundroute/station {
   caller, earbuds, earphone_a, earphone_b, microphone_a, program, studio, studio_headphones,
 }
-import ./recorder { Recorder }
+import ./support/recorder { Fault, Recorder }
 
 with Link = Recorder {}
 
@@ -54,10 +54,10 @@ test "a route that moves while earbuds are muted still gets ready first" {
 
 test "if the link fails before earbuds are muted, the next interrupt mutes them first" {
   var driver = swapped(each(with_sidetone, with_show))
-  Link.suffer(:writes_after(0))
+  Link.suffer(Fault(:lost_writes))
   expect driver.handle_interrupt() fails ChipError.no_answer
 
-  Link.suffer(none)
+  Link.mend()
   expect driver.handle_interrupt()[0] == mute_a
   expect starts_at_18(caller)
 }
@@ -66,12 +66,12 @@ test "earbuds are muted first, even if a failed interrupt found the socket empty
   Link.plug(earphone_a, studio_headphones)
   var driver = Driver.open()
   driver.request([listens])
-  Link.chip.unplug(earphone_a)
+  Link.unplug(earphone_a)
   Link.forget()
-  Link.suffer(:writes_after(0))
+  Link.suffer(Fault(:lost_writes))
   expect driver.handle_interrupt() fails ChipError.no_answer
 
-  Link.suffer(none)
+  Link.mend()
   Link.plug(earphone_a, earbuds)
   expect driver.handle_interrupt()[0] == mute_a
   expect starts_at_18(caller)

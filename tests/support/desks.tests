@@ -6,6 +6,7 @@ import soundroute { Headset, Ohms, Options, Plug, Request }
 import soundroute/protocol { Kind, Node, Resistance, max_nodes, open_circuit }
 import soundroute/simulator { Part, Signal, Simulator }
 import soundroute/station { earbuds, line_cable, office_headset, studio_headphones }
+import ./probes { Path }
 
 pub const nothing: Resistance = Resistance { earphone: open_circuit, microphone: open_circuit }
 
@@ -176,22 +177,6 @@ pub fn Swaps.note(edit self, socket: Node, found: Plug?) {
 
 pub fn Swaps.listen(edit self, chip: Simulator) {
   @too_loud.retain(socket => not chip.signals(socket).is_empty())
-}
-
-// The nodes from a source to an output.
-pub type Path = List<Node>
-
-// The unmuted paths that reach a node.
-pub fn paths_to(edit chip: Simulator, node: Node) -> List<Path> {
-  if chip.parts[node].kind.role is :source { return [[node]] }
-
-  var paths = List<Path>()
-  for input in copy chip.parts[node].inputs {
-    feeds = chip.run(u16(0o03_00_00 + 64 * node + input / 32)) else panic("the chip was greeted")
-    if (feeds >> (input % 32)) & 1 == 1 { paths.append(paths_to(edit chip, input)) }
-  }
-
-  paths.map(path => path + [node])
 }
 
 // The routes that go on, once each fallback in turn has lost its least shared wire. Of wires that
