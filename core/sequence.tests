@@ -1,6 +1,7 @@
 import random
 import ../protocol { Link, Node }
 import ../simulator { Part, Simulator }
+import ../tests/support/probes { is_no_louder, sound_of }
 import ./chip { Chip }
 import ./samples { layout_of, mixer, output, random_parts, selector, source }
 
@@ -76,16 +77,8 @@ test "between any two states, nothing is heard that isn't as loud in one of them
       states.push(simulator)
     }
 
-    for out in 9..12 {
-      ends = states[0].signals(out) + finished.signals(out)
-      for state in states {
-        expect state.signals(out).all(
-          signal => ends.any(
-            end => end.source == signal.source and end.attenuation <= signal.attenuation
-          )
-        )
-      }
-    }
+    ends = [sound_of(states[0]), sound_of(finished)]
+    expect states.all(state => is_no_louder(sound_of(state), ends))
 
     reached = with Link = edit finished { Chip.open().registers }
     expect reached.powered == goal.powered

@@ -6,7 +6,7 @@ import soundroute/protocol { Link, Node }
 import soundroute/simulator { Part, Signal, Simulator }
 import soundroute/station { caller, earphone_a, microphone_a, program, speaker, studio }
 import ./support/desks { Desk, Swaps, any_plug, pick }
-import ./support/probes { Path, paths_on }
+import ./support/probes { Path, is_no_louder, paths_on, sound_of }
 import ./support/recorder { Fault, Recorder }
 
 with Link = Recorder {}
@@ -151,25 +151,16 @@ fn joins_ends(chip: Simulator, path: Path) -> Bool {
   chip.signals(path[path.size - 1]).any(each => each.source == path[0])
 }
 
-fn is_too_loud(chip: Simulator, before: Simulator, after: Simulator, outputs: [Node]) -> Bool {
-  outputs.any(output => {
-    ends = before.signals(output) + after.signals(output)
-    chip.signals(output).any(
-      each => not ends.any(end => end.source == each.source and end.attenuation <= each.attenuation)
-    )
-  })
-}
-
 // Checks a finished change against the rules for moves, and returns whether it had to get ready.
-fn Recorder.expect_right_order(self, outputs: [Node]) -> Bool {
-  before = @start
-  expect not @history.any(chip => is_too_loud(chip, before, @chip, outputs))
+fn Recorder.expect_right_order(self) -> Bool {
+  ends = [sound_of(@start), @sound()]
+  expect @sounds().all(sound => is_no_louder(sound, ends))
 
   // No write is sent twice, and no amplifier is set twice.
   settings = @writes.map(each => if step_of(each) is :attenuate { each & ~63 } else { each })
   expect Set.of(settings).size == settings.size
 
-  (old_paths, new_paths) = (paths_on(before), paths_on(@chip))
+  (old_paths, new_paths) = (paths_on(@start), paths_on(@chip))
   left = old_paths.filter(path => not new_paths.has(path))
   steps = @writes.map(step_of)
   if left.is_empty() or not left.all(path => joins_ends(@chip, path)) {
@@ -190,9 +181,9 @@ fn Recorder.expect_right_order(self, outputs: [Node]) -> Bool {
 
   // An amplifier is only left for later if it would have made something too loud.
   for command in @writes[back..].filter(each => step_of(each) is :attenuate) {
-    var early = copy if first_mute == 0 { before } else { @history[first_mute - 1] }
+    var early = copy if first_mute == 0 { @start } else { @history[first_mute - 1] }
     _ = early.run(command)
-    expect is_too_loud(early, before, @chip, outputs)
+    expect not is_no_louder(sound_of(early), ends)
   }
 
   true
@@ -259,7 +250,7 @@ fn run_shift(seed: u64) -> Int {
       swaps.listen(Link.start)
     }
 
-    if is_finished and Link.expect_right_order(desk.outputs()) { prepared += 1 }
+    if is_finished and Link.expect_right_order() { prepared += 1 }
   }
 
   prepared

@@ -1,17 +1,15 @@
 // Runs random shifts in which the link often fails, and checks what each call then did.
 
 import random
-import soundroute { ChipError, Driver, Hold, Plug, Request, Status }
+import soundroute { Driver, Hold, Plug, Request, Status }
 import soundroute/protocol { Link, Node }
 import soundroute/simulator { Part, Simulator }
-import ./support/desks { Desk, Plugs, Swaps, any_plug, pick }
-import ./support/probes { Path, command, paths_on, volume_of }
-import ./support/recorder { Fault, Recorder }
+import ./support/calls { Account, Action, Outcome, attempt, has_ends_of, is_heard }
+import ./support/desks { Desk, Swaps, any_plug, pick }
+import ./support/probes { Path, command, paths_on, sound_of, volume_of }
+import ./support/recorder { Fault, Plugs, Recorder }
 
 with Link = Recorder {}
-
-type Action = list(List<Request>) | interrupt | declaration(Node, Node)
-type Outcome = done | refused | chip_failed
 
 data Call {
   action: Action,
@@ -27,30 +25,6 @@ data Call {
   states: List<Status>,
 
   account: Account,
-}
-
-// The test's own record of which list stands, and of what the failed ones since have changed.
-data Account {
-  accepted: List<Request> = [],
-  added: List<Request> = [],
-  left_out: List<Request> = [],
-
-  // Those that were left out, and have been silent as a call began.
-  gone: List<Request> = [],
-}
-
-fn Account.note(edit self, before: Simulator, action: Action, outcome: Outcome) {
-  @gone.extend(@left_out.filter(request => not is_heard(before, request)))
-  :list(wanted) = action else return
-  if outcome is :done { self = Account { accepted: wanted } }
-  if outcome is :chip_failed {
-    @added.extend(wanted.filter(request => not has_ends_of(@accepted, request)))
-    @left_out.extend(@accepted.filter(request => not has_ends_of(wanted, request)))
-  }
-}
-
-fn has_ends_of(requests: [Request], request: Request) -> Bool {
-  requests.any(each => each.source == request.source and each.output == request.output)
 }
 
 // Each of three outputs picks one of three sources or one of two mixers, so routes often move and
@@ -109,15 +83,11 @@ fn next_action(edit rng: random.Rng, desk: Desk, standing: [Request], last: Acti
   }
 }
 
-fn carry_out(edit driver: Driver, action: Action) {
-  match action {
-    :list(wanted) => _ = driver.request(wanted)
-    :interrupt => _ = driver.handle_interrupt()
-    :declaration(source, output) => {
-      driver.keep_separate(source, output)
-      driver.allow(source, output)
-    }
-  }
+// A declaration is lifted again, so that it refuses no later list.
+fn carry_out(edit driver: Driver, action: Action) -> Outcome {
+  outcome = attempt(edit driver, action)
+  if action is :declaration(source, output) { driver.allow(source, output) }
+  outcome
 }
 
 fn any_fault(edit rng: random.Rng) -> Fault {
@@ -126,16 +96,14 @@ fn any_fault(edit rng: random.Rng) -> Fault {
 }
 
 fn run_shift(seed: u64) -> (Desk, List<Call>) {
-  var rng = random.new(seed), calls = List<Call>(), action = Action.interrupt, plugged = Plugs()
+  var rng = random.new(seed), calls = List<Call>(), action = Action.interrupt
   var account = Account {}
   desk = if rng.below(4) == 0 { Desk.random(edit rng) } else { crowded_desk(edit rng) }
   Link.start_over(desk.parts)
   var driver = Driver.open(desk.options)
   for _ in 0..40 {
     while rng.below(4) == 0 {
-      (socket, plug) = (pick(edit rng, desk.sockets()), pick(edit rng, any_plug))
-      Link.plug(socket, plug)
-      plugged[socket] = plug
+      Link.plug(pick(edit rng, desk.sockets()), pick(edit rng, any_plug))
     }
 
     if rng.below(20) == 0 { Link.reset() }
@@ -145,16 +113,12 @@ fn run_shift(seed: u64) -> (Desk, List<Call>) {
     Link.forget()
 
     action = next_action(edit rng, desk, driver.standing, action)
-    var outcome = Outcome.done
-    carry_out(edit driver, action) catch e {
-      outcome = if e is ChipError(_) { :chip_failed } else { :refused }
-    }
-
+    outcome = carry_out(edit driver, action)
     account.note(Link.start, action, outcome)
     calls.push(Call {
       action,
       outcome,
-      plugged,
+      plugged: Link.plugs,
       chips: [Link.start] + Link.history,
       writes: Link.writes,
       plugs: List.filled_by(desk.parts.size, node => driver.plug(node)),
@@ -185,10 +149,6 @@ test "once a playing headset is found swapped for a quieter one, its mute is the
 
     expect swaps.too_loud.is_empty() or call.states.all(status => status.state is :unknown)
   }
-}
-
-fn is_heard(chip: Simulator, request: Request) -> Bool {
-  volume_of(chip, request.source, request.output) is not none
 }
 
 fn path_of(paths: [Path], request: Request) -> Path {
@@ -307,8 +267,7 @@ test "until a list succeeds, no other call starts a route that a failed list add
     }
 
     playing = call.states.filter(status => status.state is :playing).map(status => status.request)
-    expect desk.outputs().map(output => after.signals(output))
-      == desk.expected_sound(playing, call.plugged)
+    expect sound_of(after) == desk.expected_sound(playing, call.plugged)
     expect not gone.any(request => playing.has(request))
     for status in call.states {
       if left_out.has(status.request) {
@@ -355,7 +314,7 @@ fn states_after_retry(seed: u64, is_cut_short: Bool) -> List<Status>? {
   Link.start_over(desk.parts)
   var driver = Driver.open(desk.options)
   for _ in 0..=rng.below(20) {
-    carry_out(edit driver, action) catch _ {}
+    _ = carry_out(edit driver, action)
     action = :interrupt
     if rng.below(2) == 0 { action = :list(edited(edit rng, desk, copy driver.standing)) }
     if rng.below(2) == 0 {
@@ -367,15 +326,13 @@ fn states_after_retry(seed: u64, is_cut_short: Bool) -> List<Status>? {
   if is_cut_short {
     Link.forget()
     Link.suffer(any_fault(edit rng))
-    carry_out(edit driver, action) catch e { is_unfinished = e is ChipError(_) }
+    is_unfinished = carry_out(edit driver, action) is :chip_failed
     Link.mend()
   }
 
   if is_unfinished {
     // A list that's refused in the end has still left routes out by failing.
-    carry_out(edit driver, action) catch _ {
-      if action is :list(_) { return none }
-    }
+    if carry_out(edit driver, action) is not :done and action is :list(_) { return none }
   }
 
   driver.states()

@@ -1,85 +1,52 @@
 // Runs the driver through random shifts at a desk, as a user of the package would, and watches the
-// simulated chip after every command. The simulator itself panics at a click.
+// simulated chip after every write. The simulator itself panics at a click.
 
 import random
-import soundroute { ChipError, Driver, Hold, Priority, Request, Unmet }
-import soundroute/protocol { Link, Node, Resistance }
-import soundroute/simulator { Signal, Simulator }
-import ./support/desks { Desk, Plugs, Sound, any_plug, left_without, nothing, pick }
-import ./support/probes { Path, Verb, command, paths_on }
+import soundroute { Driver, Hold, Priority, Request }
+import soundroute/protocol { Link, Node }
+import soundroute/simulator { Simulator }
+import ./support/calls { Account, Action, Outcome, attempt, is_heard }
+import ./support/desks { Desk, any_plug, left_without, nothing, pick }
+import ./support/probes { Path, Sound, Verb, command, is_no_louder, paths_on, volume_of }
+import ./support/recorder { Fault, Recorder, Swap }
 
-type Fault = lost_commands | lost_answers | reset
+with Link = Recorder {}
 
-// A plug that goes in after this many more commands.
-data Swap { countdown: Int, socket: Node, plug: Resistance }
-
-// The chip on a link that can be told to fail from a given command on.
-type Bench {
+// A driver at a desk, with the test's own record of its declarations and its lists.
+type Shift {
   desk: Desk,
-  chip: Simulator,
-  plugs: Plugs = Map(),
+  driver: Driver,
   separate: List<(Node, Node)> = [],
-  fault: (Int, Fault)? = none,
-  swap: Swap? = none,
-  commands: Int = 0,
-
-  // The standing requests that failed lists have left out, since a list last succeeded.
-  left_out: List<Request> = [],
-
-  // What each output got after each command, since this was last cleared.
-  history: List<Sound> = [],
+  account: Account = Account {},
 }
 
-fn Bench.random(edit rng: random.Rng) -> Bench {
+fn Shift.random(edit rng: random.Rng) -> Shift {
   desk = Desk.random(edit rng)
-  Bench { chip: Simulator.new(desk.parts), desk }
+  Link.start_over(desk.parts)
+  Shift { driver: Driver.open(desk.options), desk }
 }
 
-fn open(edit bench: Bench) -> Driver {
-  options = copy bench.desk.options
-  with Link = edit bench { Driver.open(options) }
+// Makes a call, and checks that none of its writes joined a separate pair.
+fn Shift.call(edit self, action: Action) -> Outcome {
+  (before, writes) = (copy Link.chip, Link.history.size)
+  outcome = attempt(edit @driver, action)
+  for chip in Link.history[writes..] { @expect_no_leak(chip) }
+  @account.note(before, action, outcome)
+  outcome
 }
 
-Bench is Link {
-  fn exchange(edit self, word: u16) -> Link.exchange {
-    @commands += 1
-    if @swap.take() is some(next) {
-      if next.countdown == 0 {
-        @plug(next.socket, next.plug)
-      } else {
-        @swap = Swap { ..next, countdown: next.countdown - 1 }
-      }
-    }
-
-    var fault: Fault? = none
-    if @fault is some((countdown, kind)) {
-      @fault = (countdown - 1, kind)
-      if countdown == 0 or (countdown < 0 and kind != :reset) { fault = kind }
-    }
-
-    if fault == :lost_commands { return :lost }
-    if fault == :reset { @chip.reset() }
-    answer = @chip.run(word) else return :refused
-    if word >= 0x8000 { @watch() }
-    if fault == :lost_answers { :lost } else { :answer(answer) }
-  }
+fn Shift.expect_no_leak(self, chip: Simulator) {
+  for (source, output) in @separate { expect volume_of(chip, source, output) is none }
 }
 
-fn Bench.plug(edit self, socket: Node, plug: Resistance) {
-  @plugs[socket] = plug
-  @chip.plug(socket, plug)
+// The list that the call is to route.
+fn Shift.list_for(self, action: Action) -> List<Request> {
+  if action is :list(wanted) { wanted } else { @driver.standing }
 }
 
-fn Bench.sound(self) -> Sound { @desk.outputs().map(output => @chip.signals(output)) }
-
-fn Bench.watch(edit self) {
-  for (source, output) in @separate {
-    if @chip.signals(output).any(signal => signal.source == source) {
-      panic("{source} leaked to {output}")
-    }
-  }
-
-  @history.push(@sound())
+// What these requests call for, with the plugs as they are now.
+fn Shift.due_sound(self, requests: [Request]) -> Sound {
+  @desk.expected_sound(requests, Link.plugs)
 }
 
 // Adds, changes or withdraws one request.
@@ -99,76 +66,36 @@ fn edited(
   others + [Request { name: "any", source, output, attenuation, fallback_for, priority }]
 }
 
-type Outcome = done | unmet | chip_failed
-
-fn attempt(edit driver: Driver, requests: List<Request>?) -> Outcome {
-  _ = (if requests is some(wanted) {
-    driver.request(wanted)
-  } else {
-    driver.handle_interrupt()
-  }) catch e {
-    return match e {
-      Unmet(_) => :unmet
-      ChipError(_) => :chip_failed
-    }
-  }
-
-  :done
-}
-
-fn Bench.note(edit self, standing: [Request], wanted: List<Request>?, outcome: Outcome) {
-  list = wanted else return
-  if outcome == :done { @left_out.clear() }
-  if outcome != :chip_failed { return }
-  for request in standing {
-    is_kept = list.any(each => each.source == request.source and each.output == request.output)
-    if not is_kept { @left_out.push(request) }
-  }
-}
-
-// One that a failed list left out only counts while it's heard.
-fn Bench.is_asked_for(self, request: Request) -> Bool {
-  not @left_out.has(request)
-    or @chip.signals(request.output).any(each => each.source == request.source)
-}
-
-// Makes one random move, and returns what a call of the driver should ask for, if that changes.
-fn make_move(
-  edit rng: random.Rng,
-  edit bench: Bench,
-  edit driver: Driver,
-  with_priorities: Bool = false,
-) -> List<Request>? {
-  (source, output) = bench.desk.random_ends(edit rng)
+// Makes one random move, and returns the call that should follow it.
+fn Shift.make_move(edit self, edit rng: random.Rng, with_priorities: Bool = false) -> Action {
+  (source, output) = @desk.random_ends(edit rng)
   match rng.below(8) {
-    0 | 1 => bench.plug(pick(edit rng, bench.desk.sockets()), pick(edit rng, any_plug))
-    2 => {
-      commands = bench.commands
-      with Link = edit bench { driver.keep_separate(source, output) } catch _ { return none }
-
-      // If it talks to the chip at all, it measures every socket.
-      if bench.commands > commands { expect bench.plays_only(driver.standing) }
-      bench.separate.push((source, output))
-      bench.watch()
-    }
+    0 | 1 => Link.plug(pick(edit rng, @desk.sockets()), pick(edit rng, any_plug))
+    2 => @declare(source, output)
     3 => {
-      driver.allow(source, output)
-      bench.separate.retain(pair => pair != (source, output))
+      @driver.allow(source, output)
+      @separate.retain(pair => pair != (source, output))
     }
-    else => return edited(edit rng, bench.desk, driver.standing, with_priorities)
+    else => return :list(edited(edit rng, @desk, @driver.standing, with_priorities))
   }
 
-  none
+  :interrupt
 }
 
-fn is_no_louder(signal: Signal, others: [Signal]) -> Bool {
-  others.any(other => other.source == signal.source and other.attenuation <= signal.attenuation)
+fn Shift.declare(edit self, source: Node, output: Node) {
+  commands = Link.commands
+  if @call(:declaration(source, output)) != :done { return }
+
+  // If it talks to the chip at all, it measures every socket.
+  if Link.commands > commands { expect @plays_only_standing() }
+  @separate.push((source, output))
+  @expect_no_leak(Link.chip)
 }
 
 // Everything that plays is a standing request that the plugs call for, at the volume for them.
-fn Bench.plays_only(self, standing: [Request]) -> Bool {
-  due = @desk.expected_sound(standing, @plugs)
-  for i, signals in @sound() {
+fn Shift.plays_only_standing(self) -> Bool {
+  due = @due_sound(@driver.standing)
+  for i, signals in Link.sound() {
     if not signals.all(signal => due[i].has(signal)) { return false }
   }
 
@@ -177,37 +104,37 @@ fn Bench.plays_only(self, standing: [Request]) -> Bool {
 
 test "through any shift, the outputs get what was asked for and nothing else" (seed: u64) {
   set_time_limit(120s)
-  var rng = random.new(seed), bench = Bench.random(edit rng), driver = open(edit bench)
-  desk = copy bench.desk
+  var rng = random.new(seed), shift = Shift.random(edit rng)
+  desk = copy shift.desk
   for _ in 0..60 {
-    old_plugs = copy bench.plugs
-    wanted = make_move(edit rng, edit bench, edit driver)
-    before = bench.sound()
-    paths = paths_on(bench.chip)
-    asked = wanted else driver.standing
-    bench.history.clear()
-    outcome = with Link = edit bench { attempt(edit driver, wanted) }
-    after = bench.sound()
+    old_plugs = copy Link.plugs
+    action = shift.make_move(edit rng)
+    before = Link.sound()
+    paths = paths_on(Link.chip)
+    asked = shift.list_for(action)
+    Link.forget()
+    outcome = shift.call(action)
+    after = Link.sound()
 
     if outcome == :done {
-      expect after == desk.expected_sound(asked, bench.plugs)
+      expect after == shift.due_sound(asked)
     } else {
       // All that an unmet request may do is to end the routes of a headset that has gone, and the
       // fallbacks of one that has come.
-      expect outcome == :unmet
+      expect outcome == :refused
       gone = desk.contacts().filter(
         node => desk.socket_of(node) is some(socket)
-          and bench.plugs.get(socket) != old_plugs.get(socket)
+          and Link.plugs.get(socket) != old_plugs.get(socket)
       )
 
-      if gone.is_empty() { expect bench.history.is_empty() }
+      if gone.is_empty() { expect Link.history.is_empty() }
       var going_on = List<Path>(), ending = List<Path>()
-      for request in driver.standing {
+      for request in shift.driver.standing {
         path = paths.first_where(
           path => path[0] == request.source and path.last() == request.output
         ) else continue
         if gone.has(request.source) or gone.has(request.output) { continue }
-        if desk.is_replaced(request, bench.plugs) { ending.push(path) } else { going_on.push(path) }
+        if desk.is_replaced(request, Link.plugs) { ending.push(path) } else { going_on.push(path) }
       }
 
       left = left_without(ending, going_on)
@@ -218,152 +145,152 @@ test "through any shift, the outputs get what was asked for and nothing else" (s
       }
     }
 
-    for sound in bench.history {
-      for i, signals in sound {
-        expect signals.all(
-          signal => signal.is_powered and is_no_louder(signal, before[i] + after[i])
-        )
-      }
+    for sound in Link.sounds() {
+      expect is_no_louder(sound, [before, after])
+      expect sound.all(signals => signals.all(signal => signal.is_powered))
     }
   }
 }
 
 // How many commands a call sends before its first write, if it has to read the chip again.
-fn commands_to_read(edit bench: Bench, edit driver: Driver) -> Int {
-  bench.chip.reset()
-  bench.commands = 0
-  with Link = edit bench { driver.handle_interrupt() }
-  bench.commands
+fn Shift.commands_to_read(edit self) -> Int {
+  Link.reset()
+  Link.forget()
+  @driver.handle_interrupt()
+  Link.commands
+}
+
+// A fault among a call's first commands, or around its first write if it has `reading` to do.
+fn any_fault(edit rng: random.Rng, reading: Int) -> Fault {
+  after_commands = pick(edit rng, [0, reading - 3]) + rng.below(10)
+  Fault(pick(edit rng, [:lost_commands, :lost_answers, :reset]), after_commands: after_commands)
 }
 
 test "wherever the link or the chip fails, nothing leaks and a later call recovers" (seed: u64) {
   set_time_limit(120s)
-  var rng = random.new(seed), bench = Bench.random(edit rng), driver = open(edit bench)
-  reading = commands_to_read(edit bench, edit driver)
+  var rng = random.new(seed), shift = Shift.random(edit rng)
+  reading = shift.commands_to_read()
   for _ in 0..60 {
-    countdown = pick(edit rng, [0, reading - 3]) + rng.below(10)
-    bench.fault = (countdown, pick(edit rng, Fault.all))
-    wanted = make_move(edit rng, edit bench, edit driver)
-    if rng.below(3) == 0 { bench.fault = none }
+    Link.forget()
+    Link.suffer(any_fault(edit rng, reading))
+    action = shift.make_move(edit rng)
+    is_mended = rng.below(3) == 0
+    if is_mended { Link.mend() }
 
-    outcome = with Link = edit bench { attempt(edit driver, wanted) }
-    if bench.fault is none { expect outcome != :chip_failed }
-    if outcome == :unmet and wanted is none { expect bench.plays_only(driver.standing) }
-    bench.note(driver.standing, wanted, outcome)
+    outcome = shift.call(action)
+    if is_mended { expect outcome != :chip_failed }
+    if outcome == :refused and action is :interrupt { expect shift.plays_only_standing() }
     if outcome == :done {
-      asked = driver.standing.filter(request => bench.is_asked_for(request))
-      expect bench.sound() == bench.desk.expected_sound(asked, bench.plugs)
+      // One that a failed list left out only counts while it's heard.
+      asked = shift.driver.standing.filter(
+        request => not shift.account.left_out.has(request) or is_heard(Link.chip, request)
+      )
+      expect Link.sound() == shift.due_sound(asked)
     }
   }
 }
 
 test "whatever failed before, a call only starts what the plugs call for now" (seed: u64) {
   set_time_limit(120s)
-  var rng = random.new(seed), bench = Bench.random(edit rng), driver = open(edit bench)
-  desk = copy bench.desk
-  reading = commands_to_read(edit bench, edit driver)
+  var rng = random.new(seed), shift = Shift.random(edit rng)
+  desk = copy shift.desk
+  reading = shift.commands_to_read()
   for _ in 0..60 {
-    bench.plug(pick(edit rng, desk.sockets()), pick(edit rng, [nothing, pick(edit rng, any_plug)]))
-    countdown = pick(edit rng, [0, reading - 3]) + rng.below(10)
-    bench.fault = if rng.below(2) == 0 { none } else { (countdown, pick(edit rng, Fault.all)) }
-    if rng.below(4) == 0 { bench.chip.reset() }
+    Link.plug(pick(edit rng, desk.sockets()), pick(edit rng, [nothing, pick(edit rng, any_plug)]))
+    Link.suffer(if rng.below(2) == 0 { none } else { any_fault(edit rng, reading) })
+    if rng.below(4) == 0 { Link.reset() }
 
-    standing = copy driver.standing
-    before = bench.sound()
-    bench.history.clear()
-    wanted = make_move(edit rng, edit bench, edit driver)
-    outcome = with Link = edit bench { attempt(edit driver, wanted) }
+    standing = copy shift.driver.standing
+    before = Link.sound()
+    Link.forget()
+    action = shift.make_move(edit rng)
+    outcome = shift.call(action)
 
-    asked = if outcome == :unmet { standing } else { wanted else standing }
-    due = [standing, asked].map(requests => desk.expected_sound(requests, bench.plugs))
-    for i in 0..before.size {
-      allowed = before[i] + due[0][i] + due[1][i]
-      expect bench.history.all(sound => sound[i].all(signal => is_no_louder(signal, allowed)))
-    }
+    asked = if outcome != :refused and action is :list(wanted) { wanted } else { standing }
+    allowed = [before, shift.due_sound(standing), shift.due_sound(asked)]
+    expect Link.sounds().all(sound => is_no_louder(sound, allowed))
   }
 }
 
 test "a plug that's swapped partway through a call is put right by its interrupt" (seed: u64) {
   set_time_limit(120s)
-  var rng = random.new(seed), bench = Bench.random(edit rng), driver = open(edit bench)
-  desk = copy bench.desk
+  var rng = random.new(seed), shift = Shift.random(edit rng)
+  desk = copy shift.desk
   for _ in 0..60 {
-    wanted = make_move(edit rng, edit bench, edit driver)
-    asked = wanted else driver.standing
-    var allowed: List<Sound> = [bench.sound(), desk.expected_sound(asked, bench.plugs)]
+    action = shift.make_move(edit rng)
+    asked = shift.list_for(action)
+    var allowed: List<Sound> = [Link.sound(), shift.due_sound(asked)]
 
     // A call starts with its questions about the sockets, so half of the swaps come among those.
-    bench.swap = Swap {
-      countdown: rng.below(pick(edit rng, [4, 16])),
+    Link.swap_later(Swap {
+      after_commands: rng.below(pick(edit rng, [4, 16])),
       socket: pick(edit rng, desk.sockets()),
       plug: pick(edit rng, any_plug),
-    }
+    })
 
-    bench.history.clear()
-    disturbed = with Link = edit bench { attempt(edit driver, wanted) }
+    Link.forget()
+    disturbed = shift.call(action)
     expect disturbed != :chip_failed
-    bench.swap = none
+    Link.swap_later(none)
 
     // The call may have seen either plug, but it plays nothing that neither calls for.
-    allowed.push(desk.expected_sound(asked, bench.plugs))
-    for sound in bench.history {
-      for i, signals in sound {
-        expect signals.all(signal => allowed.any(each => is_no_louder(signal, each[i])))
-      }
-    }
+    allowed.push(shift.due_sound(asked))
+    expect Link.sounds().all(sound => is_no_louder(sound, allowed))
 
-    outcome = with Link = edit bench { attempt(edit driver, none) }
+    outcome = shift.call(:interrupt)
     if outcome == :done {
-      expect bench.sound() == desk.expected_sound(driver.standing, bench.plugs)
+      expect Link.sound() == shift.due_sound(shift.driver.standing)
     } else {
-      expect outcome == :unmet and bench.plays_only(driver.standing)
+      expect outcome == :refused and shift.plays_only_standing()
     }
   }
 }
 
 test "whatever a chip was left playing, opening it only takes sound away" (seed: u64) {
   set_time_limit(120s)
-  var rng = random.new(seed), bench = Bench.random(edit rng)
+  var rng = random.new(seed)
+  desk = Desk.random(edit rng)
+  Link.start_over(desk.parts)
 
   // In signal order, each node is set before anything after it is unmuted, so nothing clicks.
-  _ = bench.chip.run(command(:hello))
-  for node, part in bench.desk.parts {
-    _ = bench.chip.run(command(:power, node, rng.below(2)))
+  _ = Link.chip.run(command(:hello))
+  for node, part in desk.parts {
+    _ = Link.chip.run(command(:power, node, rng.below(2)))
     verb: Verb = if part.kind is :selector { :select } else { :unmute }
     for input in part.inputs {
-      if rng.below(3) > 0 { _ = bench.chip.run(command(verb, node, input)) }
+      if rng.below(3) > 0 { _ = Link.chip.run(command(verb, node, input)) }
     }
   }
 
-  var earlier = bench.sound()
-  _ = open(edit bench)
-  for sound in bench.history {
+  var earlier = Link.sound()
+  _ = Driver.open(desk.options)
+  for sound in Link.sounds() {
     for i, signals in sound { expect signals.all(signal => earlier[i].has(signal)) }
     earlier = sound
   }
 
-  expect bench.sound().all(signals => signals.is_empty()) and bench.chip.powered_count() == 0
+  expect Link.sound().all(signals => signals.is_empty()) and Link.chip.powered_count() == 0
 }
 
 // Each state agrees with the plugs, and just the playing requests are heard, each at its volume.
-fn Bench.expect_true_states(self, driver: Driver, is_routed: Bool) {
-  states = driver.states()
-  expect states.map(status => status.request) == driver.standing
+fn Shift.expect_true_states(self, is_routed: Bool) {
+  states = @driver.states()
+  expect states.map(status => status.request) == @driver.standing
   playing = states.filter(status => status.state is :playing).map(status => status.request)
-  expect @sound() == @desk.expected_sound(playing, @plugs)
+  expect Link.sound() == @due_sound(playing)
   for status in states {
     request = status.request
-    is_due =
-      not @desk.is_replaced(request, @plugs) and @desk.signal_for(request, @plugs) is not none
+    is_due = not @desk.is_replaced(request, Link.plugs)
+      and @desk.signal_for(request, Link.plugs) is not none
     expect match status.state {
       :playing => is_due
       :waiting => not is_due
       :held(Hold { rival, .. }) => is_due
         and is_routed
-        and not @left_out.has(request)
+        and not @account.left_out.has(request)
         and request.priority is not none
         and (rival is not some(other) or playing.has(other))
-      :pending => is_due and (not is_routed or @left_out.has(request))
+      :pending => is_due and (not is_routed or @account.left_out.has(request))
       :unknown => false
     }
   }
@@ -371,55 +298,46 @@ fn Bench.expect_true_states(self, driver: Driver, is_routed: Bool) {
 
 test "through any shift with priorities and faults, the states say what's heard" (seed: u64) {
   set_time_limit(120s)
-  var rng = random.new(seed), bench = Bench.random(edit rng), driver = open(edit bench)
-  sockets = bench.desk.sockets()
-  reading = commands_to_read(edit bench, edit driver)
+  var rng = random.new(seed), shift = Shift.random(edit rng)
+  sockets = shift.desk.sockets()
+  reading = shift.commands_to_read()
   var is_routed = true, has_failed = false
   for _ in 0..60 {
-    plugs = sockets.map(socket => driver.plug(socket))
-    wanted = make_move(edit rng, edit bench, edit driver, with_priorities: true)
-    if rng.below(6) == 0 {
-      bench.fault = (pick(edit rng, [0, reading - 3]) + rng.below(10), pick(edit rng, Fault.all))
-    }
+    plugs = sockets.map(socket => shift.driver.plug(socket))
+    action = shift.make_move(edit rng, with_priorities: true)
+    if rng.below(6) == 0 { Link.suffer(any_fault(edit rng, reading)) }
 
-    (states, before) = (driver.states(), bench.sound())
-    bench.commands = 0
-    bench.history.clear()
-    outcome = with Link = edit bench { attempt(edit driver, wanted) }
-    bench.fault = none
-    bench.note(driver.standing, wanted, outcome)
+    (states, before) = (shift.driver.states(), Link.sound())
+    Link.forget()
+    outcome = shift.call(action)
+    Link.mend()
     if outcome == :chip_failed {
-      expect driver.states().all(status => status.state is :unknown)
+      expect shift.driver.states().all(status => status.state is :unknown)
       has_failed = true
       continue
     }
 
     // This list was refused before it got to the chip.
-    if bench.commands == 0 {
-      expect driver.states() == states
+    if Link.commands == 0 {
+      expect shift.driver.states() == states
       continue
     }
 
-    is_replugged = sockets.map(socket => driver.plug(socket)) != plugs
+    is_replugged = sockets.map(socket => shift.driver.plug(socket)) != plugs
     is_routed = outcome == :done or (is_routed and not is_replugged)
-    if outcome == :unmet and not is_replugged and not has_failed {
-      expect driver.states() == states
+    if outcome == :refused and not is_replugged and not has_failed {
+      expect shift.driver.states() == states
     }
 
     // A call that failed may have routed the list, or found a plug changed.
-    if outcome == :unmet and has_failed {
-      is_routed = not driver.states()
-        .any(status => status.state is :pending and not bench.left_out.has(status.request))
+    if outcome == :refused and has_failed {
+      is_routed = not shift.driver.states()
+        .any(status => status.state is :pending and not shift.account.left_out.has(status.request))
     }
 
-    bench.expect_true_states(driver, is_routed)
-    after = bench.sound()
-    for sound in bench.history {
-      for i, signals in sound {
-        expect signals.all(signal => is_no_louder(signal, before[i] + after[i]))
-      }
-    }
-
+    shift.expect_true_states(is_routed)
+    after = Link.sound()
+    expect Link.sounds().all(sound => is_no_louder(sound, [before, after]))
     has_failed = false
   }
 }

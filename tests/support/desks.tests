@@ -6,7 +6,8 @@ import soundroute { Headset, Ohms, Options, Plug, Request }
 import soundroute/protocol { Kind, Node, Resistance, max_nodes, open_circuit }
 import soundroute/simulator { Part, Signal, Simulator }
 import soundroute/station { earbuds, line_cable, office_headset, studio_headphones }
-import ./probes { Path }
+import ./probes { Path, Sound }
+import ./recorder { Plugs }
 
 pub const nothing: Resistance = Resistance { earphone: open_circuit, microphone: open_circuit }
 
@@ -17,11 +18,6 @@ pub const any_plug: List<Resistance> = [
   studio_headphones,
   line_cable,
 ]
-
-pub type Plugs = Map<Node, Resistance>
-
-// What each output gets, in the order of the outputs.
-pub type Sound = List<List<Signal>>
 
 // A plug that the driver should identify, and how many more dB it needs.
 pub data Known { plug: Resistance, extra: Int, has_microphone: Bool }

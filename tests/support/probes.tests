@@ -1,7 +1,35 @@
 // Ways to find out what a simulated chip is doing, without asking the driver.
 
 import soundroute/protocol { Node }
-import soundroute/simulator { Simulator }
+import soundroute/simulator { Signal, Simulator }
+
+// What each output gets, in the order of the outputs.
+pub type Sound = List<List<Signal>>
+
+pub fn sound_of(chip: Simulator) -> Sound {
+  var sound = Sound()
+  for node, part in chip.parts {
+    if part.kind.role is :output { sound.push(chip.signals(node)) }
+  }
+
+  sound
+}
+
+// Each output gets only sources that it gets at least as loudly in one of the `allowed` sounds.
+pub fn is_no_louder(sound: Sound, allowed: [Sound]) -> Bool {
+  for i, signals in sound {
+    others = allowed.flat_map(each => each[i])
+    for signal in signals {
+      if not others.any(
+        other => other.source == signal.source and other.attenuation <= signal.attenuation
+      ) {
+        return false
+      }
+    }
+  }
+
+  true
+}
 
 // A source, an output that it reaches, and its attenuation there.
 pub type Heard = (Node, Node, Int)
