@@ -7,7 +7,7 @@ part of search
 
 // The search has just ended in a conflict. Of the routes that have a part in it, this prefers those
 // that are new or have a new volume, and then the `guess`.
-fn Search.blame(edit self, guess: Route, routes: [Route], current: Current, limit: Size) -> Route {
+fn Search.blame(edit self, guess: Route, routes: [Route], limit: Size) -> Route {
   proved require @are_on_chip(routes) and @steps_taken <= limit
   claim @steps_taken <= limit and tries() == @steps_taken - old @steps_taken
   claim terminates
@@ -18,12 +18,12 @@ fn Search.blame(edit self, guess: Route, routes: [Route], current: Current, limi
   // Of two that don't fit together, the later is named.
   essential =
     core.filter(route => route.priority is none).reversed().sorted_by(route => route != guess)
-  changed = essential.filter(route => not current.routing_of(route).plays(route))
-  if @first_to_put_back(changed, core, whole, current, limit) is some(route) { return route }
+  changed = essential.filter(route => not @current.routing_of(route).plays(route))
+  if @first_to_put_back(changed, core, whole, limit) is some(route) { return route }
   if @first_to_give_way(changed, core, limit) is some(route) { return route }
 
   // One that's playing as asked is only named if the trouble is none of those changes.
-  as_before = core.map(route => put_back(route, current))
+  as_before = core.map(route => put_back(route, @current))
   if changed.is_empty() or @try_alone(as_before, limit) is some(:conflict) {
     unchanged = essential.filter(route => not changed.has(route))
     if @first_to_give_way(unchanged, core, limit) is some(route) { return route }
@@ -77,7 +77,6 @@ fn Search.first_to_put_back(
   changed: [Route],
   core: [Route],
   whole: [Route],
-  current: Current,
   limit: Size,
 ) -> Route? {
   proved require @are_on_chip(core) and @are_on_chip(whole) and @steps_taken <= limit
@@ -86,7 +85,7 @@ fn Search.first_to_put_back(
 
   var first: Route? = none
   for route in changed {
-    before = put_back(route, current)
+    before = put_back(route, @current)
     if @try_alone(replacing(core, route, before), limit) is not none { continue }
     if before.priority is not none or @try_alone(replacing(whole, route, before), limit) is none {
       return route
@@ -130,16 +129,7 @@ fn Search.try_alone(edit self, routes: [Route], limit: Size) -> Obstacle? {
   claim terminates
 
   demand = Demand(routes)
-  essential = routes.filter(route => route.priority is none)
-  var trial = Search {
-    layout: @layout,
-    demand,
-    routes: essential,
-    previous: @previous,
-    last: @last,
-  }
-
-  proof wiring.silence_is_on_course(@layout, demand, trial.flow)
+  var trial = Search(@layout, demand, routes.filter(route => route.priority is none), @current)
   obstacle = trial.run_in_rounds((limit - @steps_taken) / 2)
   @steps_taken += trial.steps_taken
   obstacle

@@ -20,31 +20,25 @@ spec fn Search.are_on_chip(self, routes: [Route]) -> Bool {
   every route in routes { are_ends(@layout, route.source, route.output) }
 }
 
-// Here and below, a limit is on the steps that the whole call has taken.
 spec fn Search.is_ready(self, routes: [Route], limit: Size) -> Bool {
   @is_whole() and @are_on_chip(routes) and @steps_taken <= limit
 }
 
 // The flow has the essential routes, unless they can't all be had. This adds what it can of the
 // others, and returns the rest.
-fn Search.place_in_turn(
-  edit self,
-  ranked: [Route],
-  current: Current,
-  max_steps: Size,
-) -> List<Held> {
-  proved require @is_ready(ranked, max_steps)
-  claim @is_whole() and @steps_taken <= max_steps
+fn Search.place_in_turn(edit self, ranked: [Route], limit: Size) -> List<Held> {
+  proved require @is_ready(ranked, limit)
+  claim @is_whole() and @steps_taken <= limit
   claim tries() == @steps_taken - old @steps_taken
   claim terminates
 
-  @make_way_for_playing(ranked, max_steps)
+  @make_way_for_playing(ranked, limit)
 
   // Each of these may use all that it's given, so it's given only part of what's left.
-  refused = @admit_all(ranked, @limit_keeping_a_quarter(max_steps))
+  refused = @admit_all(ranked, @limit_keeping_a_quarter(limit))
   has_conflict = refused.any(held => held.obstacle is :conflict)
-  limit = if has_conflict { @limit_keeping_a_quarter(max_steps) } else { max_steps }
-  @move_least(playing_first(ranked, current), limit)
+  moving_limit = if has_conflict { @limit_keeping_a_quarter(limit) } else { limit }
+  @move_least(playing_first(ranked, @current), moving_limit)
   @restore_all(ranked)
 
   // One that was given up on may have come along with a later one.
@@ -75,10 +69,10 @@ fn Search.restore_all(edit self, routes: [Route]) {
   proved require @is_whole() and @are_on_chip(routes)
   claim @is_whole()
 
-  for route in routes { @restore(route, @previous) }
+  Current { heard, last } = @current
+  for route in routes { @restore(route, heard.flow) }
   for route in routes {
-    Route { source, output, .. } = route
-    if @last.path(source, output) != @previous.path(source, output) { @restore(route, @last) }
+    if last.path(route) != heard.path(route) { @restore(route, last.flow) }
   }
 }
 
@@ -228,16 +222,16 @@ fn Search.fit(edit self, route: Route, others: [Route], limit: Size) -> Obstacle
 }
 
 // Each run that's stuck moves that route to the front, and the next has a quarter more steps.
-fn Search.run_in_rounds(edit self, max_steps: Size) -> Obstacle? {
+fn Search.run_in_rounds(edit self, allowance: Size) -> Obstacle? {
   claim if result is none { @is_whole() }
   claim tries() == @steps_taken - old @steps_taken
-  claim @steps_taken <= old @steps_taken + max_steps
+  claim @steps_taken <= old @steps_taken + allowance
   claim terminates
 
-  var left = max_steps, steps = short_run(@routes.size)
+  var left = allowance, steps = short_run(@routes.size)
   while steps < left {
-    // The steps that are left never take it past its budget.
-    invariant @steps_taken + left <= old @steps_taken + max_steps and steps > 0
+    // The steps that are left never take it past its allowance.
+    invariant @steps_taken + left <= old @steps_taken + allowance and steps > 0
     decreases left
 
     obstacle = try @run(steps)
@@ -264,7 +258,8 @@ fn Search.move_least(edit self, in_order: [Route], limit: Size) {
   @routes = in_order.filter(route => @joins(route))
   if not @routes.any(route => not @is_new(route) and @has_moved(route)) { return }
 
-  @is_afresh = not @run_again(limit - (limit - @steps_taken) / 2)
+  // If this run fails, the flow is still the one from those searches, whose moves prove nothing.
+  @may_move_needlessly = not @run_again(limit - (limit - @steps_taken) / 2)
   @spare_bystanders(@routes.count(route => not @is_new(route)), limit)
 }
 

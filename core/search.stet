@@ -4,6 +4,9 @@
 // its own volume. The routes are placed one at a time, each by walking back from its output. Part
 // of a valid routing never breaks those rules, so a branch is dropped as soon as it does, and no
 // routing is missed unless the budget runs out.
+//
+// Steps are bounded in two ways. A `limit` is on `steps_taken`, which counts all that the search
+// has taken so far. An `allowance` is how many more one function may take.
 
 part blame, priorities
 
@@ -57,19 +60,12 @@ pub fn find(layout: Layout, routes: [Route], current: Current, edit steps: Size)
 
   demand = Demand(routes)
   in_order = playing_first(routes, current)
-  var search = Search {
-    layout,
-    demand,
-    routes: in_order.filter(route => route.priority is none),
-    previous: current.heard.flow,
-    last: current.last.flow,
-  }
-
-  proof wiring.silence_is_on_course(layout, demand, search.flow)
+  var search = Search(layout, demand, in_order.filter(route => route.priority is none), current)
   var optional = List<Route>(), held = List<Held>()
   for at, route in in_order {
     // These first looks aren't charged to the budget.
     invariant tries() == at
+    invariant search.are_on_chip(optional)
 
     if search.first_look(route) is some(obstacle) {
       if route.priority is none { fail Unplaced { route, obstacle } }
@@ -84,7 +80,7 @@ pub fn find(layout: Layout, routes: [Route], current: Current, edit steps: Size)
   if search.place_all(essential, playing, steps) is some(unplaced) {
     var route = route_to_blame(unplaced.route, essential, current.routing_of(unplaced.route))
     if unplaced.obstacle is :conflict {
-      route = search.blame(route, routes, current, search.limit_keeping_a_quarter(steps))
+      route = search.blame(route, routes, search.limit_keeping_a_quarter(steps))
     }
 
     steps -= search.steps_taken
@@ -96,12 +92,12 @@ pub fn find(layout: Layout, routes: [Route], current: Current, edit steps: Size)
   } else {
     // The sort is stable, so on a tie the playing routes stay ahead.
     ranked = (essential + optional).sorted_by(rank)
-    refused = search.place_in_turn(ranked, current, steps)
+    refused = search.place_in_turn(ranked, steps)
     held.append(search.with_rivals(refused, ranked, steps))
   }
 
   steps -= search.steps_taken
-  Routing { ..search.routing(routes, current), held }
+  Routing { ..search.routing(routes), held }
 }
 
 // Returns a routing for as many as fit of these routes, each of which is heard or in the last
@@ -115,35 +111,26 @@ pub fn keep(layout: Layout, routes: [Route], current: Current, edit steps: Size)
   claim steps <= old steps and tries() == old steps - steps
 
   demand = Demand(routes)
-  var search = Search {
-    layout,
-    demand,
-    routes: [],
-    previous: current.heard.flow,
-    last: current.last.flow,
-  }
-
-  proof wiring.silence_is_on_course(layout, demand, search.flow)
-
+  var search = Search(layout, demand, [], current)
   ranked = playing_first(routes, current).sorted_by(rank)
   for route in ranked { search.restore(route, current.last.flow) }
-  _ = search.place_in_turn(ranked, current, steps)
+  _ = search.place_in_turn(ranked, steps)
   steps -= search.steps_taken
-  search.routing(routes, current)
+  search.routing(routes)
 }
 
 // Sets the amplifiers for the flow. Those of a route that isn't changing stay as they are.
-fn Search.routing(self, routes: [Route], current: Current) -> Routing {
+fn Search.routing(self, routes: [Route]) -> Routing {
   proved require @is_whole() and @demand.is_from(routes)
   claim is_within(@layout, result, routes)
   claim terminates
 
   proof wiring.carries_only_the_demand(@layout, @demand, @flow)
-  as_heard = @steady_nodes(routes, current.heard)
-  var wishes = copy current.last.notches
-  for node in members(as_heard) { wishes[node] = current.heard.notches[node] }
+  as_heard = @steady_nodes(routes, @current.heard)
+  var wishes = copy @current.last.notches
+  for node in members(as_heard) { wishes[node] = @current.heard.notches[node] }
 
-  steady = as_heard | @steady_nodes(routes, current.last)
+  steady = as_heard | @steady_nodes(routes, @current.last)
   Routing { flow: @flow, notches: spread(@layout, @flow, @demand, steady, wishes) }
 }
 
@@ -197,11 +184,10 @@ type Search {
   demand: read Demand,
   routes: List<Route>,
 
-  // Where routes are heard, which is where they should stay, and where the last routing has them,
-  // which is only a good place to try.
-  previous: read Flow,
-  last: read Flow,
-  flow: Flow = Flow.new(),
+  // Routes should stay where they're heard. Where the last routing has them is only a good place to
+  // try.
+  current: read Current,
+  flow: Flow,
 
   // The sources that this run has to bring to each output. The demand may allow more.
   required: [u64; max_nodes] = [0; max_nodes],
@@ -220,8 +206,9 @@ type Search {
   // The number of times that a route has been placed.
   placements: Int = 0,
 
-  // Whether the flow came from a search that ignored what's playing.
-  is_afresh: Bool = false,
+  // A run that places the playing routes first only moves one if it has to. This is true if the
+  // flow came from some other search, such as one that ignored what's playing.
+  may_move_needlessly: Bool = false,
 
   // While a route is being moved back or fitted in, this is the last answer, which the others keep
   // to.
@@ -229,6 +216,21 @@ type Search {
 }
   claim is_on_course(@layout, @demand, @flow)
   claim every route in @routes { are_ends(@layout, route.source, route.output) }
+
+// Starts from silence, with these routes to place.
+fn Search.new(
+  layout: Layout,
+  demand: Demand,
+  take routes: List<Route>,
+  current: Current,
+) -> Search {
+  proved require every route in routes { are_ends(layout, route.source, route.output) }
+  claim result.is_whole()
+
+  flow = Flow.new()
+  proof wiring.silence_is_on_course(layout, demand, flow)
+  Search { layout, demand, routes, current, flow }
+}
 
 // No route is half placed.
 spec fn Search.is_whole(self) -> Bool { is_fed(@layout, @flow.feeds, 0) }
@@ -252,50 +254,42 @@ data Walk { at: Size, route: Route, survey: Survey, is_trial: Bool }
 // that ignores them. That has to be just the search that a new driver would make with that tenth,
 // with the routes as they were `given`, so that whatever such a driver meets is always met. A
 // larger share wouldn't do, since the budget decides which orders are tried.
-fn Search.place_all(edit self, given: [Route], playing: Size, max_steps: Size) -> Unplaced? {
+fn Search.place_all(edit self, given: [Route], playing: Size, allowance: Size) -> Unplaced? {
   proved require every route in given { are_ends(@layout, route.source, route.output) }
   claim if result is none { @is_whole() }
-  claim tries() <= max_steps
+  claim tries() <= allowance
   claim tries() == @steps_taken - old @steps_taken
-  claim @steps_taken <= old @steps_taken + max_steps
-  decreases max_steps
+  claim @steps_taken <= old @steps_taken + allowance
+  decreases allowance
 
-  tenth = max_steps / 10
-  unplaced = try @solve(playing, max_steps - tenth)
+  tenth = allowance / 10
+  unplaced = try @solve(playing, allowance - tenth)
   if unplaced.obstacle is :conflict or tenth == 0 { return unplaced }
 
-  silence = Flow.new()
-  proof wiring.silence_is_on_course(@layout, @demand, silence)
-  var fresh = Search {
-    layout: @layout,
-    demand: @demand,
-    routes: copy given,
-    previous: silence,
-    last: silence,
-  }
-
+  silence = Current {}
+  var fresh = Search(@layout, @demand, copy given, silence)
   is_met = fresh.place_all(given, 0, tenth) is none
   @steps_taken += fresh.steps_taken
   if not is_met { return unplaced }
 
   @flow = fresh.flow
-  @is_afresh = true
+  @may_move_needlessly = true
   none
 }
 
-// Four ninths of these steps go to the routes in their present order. A search that needs more has
-// usually boxed a route in with choices made long before. So the rest go to short searches, each of
-// which moves the route that was stuck ahead of all but the first `playing` routes. It goes ahead
-// of those too if it's stuck even there, or if a few such orders haven't helped, since several new
-// routes can take turns at being stuck.
-fn Search.solve(edit self, playing: Size, max_steps: Size) -> Unplaced? {
+// Four ninths of the allowance go to the routes in their present order. A search that needs more
+// has usually boxed a route in with choices made long before. So the rest go to short searches,
+// each of which moves the route that was stuck ahead of all but the first `playing` routes. It goes
+// ahead of those too if it's stuck even there, or if a few such orders haven't helped, since
+// several new routes can take turns at being stuck.
+fn Search.solve(edit self, playing: Size, allowance: Size) -> Unplaced? {
   claim if result is none { @is_whole() }
-  claim tries() <= max_steps
+  claim tries() <= allowance
   claim tries() == @steps_taken - old @steps_taken
-  claim @steps_taken <= old @steps_taken + max_steps
+  claim @steps_taken <= old @steps_taken + allowance
 
-  first_share = (4 * max_steps).ceil_div(9)
-  share = (max_steps - first_share) / other_orders
+  first_share = (4 * allowance).ceil_div(9)
+  share = (allowance - first_share) / other_orders
   var obstacle = try @run(first_share)
   first_stuck = @routes[@furthest]
   var front = playing
@@ -322,105 +316,105 @@ fn Search.solve(edit self, playing: Size, max_steps: Size) -> Unplaced? {
 // Of the first `playing` routes, the first that was moved had to be, but it may have taken a later
 // one's path when it had others to choose from. So it goes behind the rest, and the search runs
 // again. If that uses up the budget, the last answer stands.
-fn Search.spare_bystanders(edit self, playing: Size, max_steps: Size) {
-  proved require @steps_taken <= max_steps and @is_whole()
+fn Search.spare_bystanders(edit self, playing: Size, limit: Size) {
+  proved require @steps_taken <= limit and @is_whole()
   claim @is_whole()
   claim terminates
-  claim tries() == @steps_taken - old @steps_taken and @steps_taken <= max_steps
-  claim tries() <= max_steps - old @steps_taken
+  claim tries() == @steps_taken - old @steps_taken and @steps_taken <= limit
+  claim tries() <= limit - old @steps_taken
 
-  if @is_afresh { @move_back(max_steps) }
+  if @may_move_needlessly { @move_back(limit) }
 
   // New routes that went ahead of the playing ones go back behind them. This time there's less to
-  // search, since the routes that didn't move for them go first, and are known to fit. A search
-  // that ignored the playing routes hasn't shown that any had to move, so it needs this too.
-  if @routes[..playing].any(route => @is_afresh or @is_new(route)) {
+  // search, since the routes that didn't move for them go first, and are known to fit. A flow
+  // that may move routes needlessly hasn't shown that any had to move, so it needs this too.
+  if @routes[..playing].any(route => @may_move_needlessly or @is_new(route)) {
     var reordered = copy @routes
     reordered.sort_by(route => (@is_new(route), @has_moved(route)))
     @routes = reordered
-    if not @run_again(max_steps) { return }
+    if not @run_again(limit) { return }
   }
 
   for last in reverse 0..playing {
-    invariant tries() == @steps_taken - old @steps_taken and @steps_taken <= max_steps
+    invariant tries() == @steps_taken - old @steps_taken and @steps_taken <= limit
 
     first = @routes[..last].find_where(route => @has_moved(route)) else return
     if not @routes[first + 1..last + 1].any(route => @has_moved(route)) { return }
 
     moved = @routes.remove(first)
     @routes.insert(last, moved)
-    if not @run_again(max_steps) { return }
+    if not @run_again(limit) { return }
   }
 }
 
 // Puts each route that has moved back on its old path, if that fits beside the others as they are.
 // This takes few steps, where a search that's free to move them all would likely go astray again.
-fn Search.move_back(edit self, max_steps: Size) {
-  proved require @steps_taken <= max_steps and @is_whole()
-  claim @is_whole() and @steps_taken <= max_steps
+fn Search.move_back(edit self, limit: Size) {
+  proved require @steps_taken <= limit and @is_whole()
+  claim @is_whole() and @steps_taken <= limit
   claim tries() == @steps_taken - old @steps_taken
 
   for _ in 0..@routes.size {
-    invariant tries() == @steps_taken - old @steps_taken and @steps_taken <= max_steps
+    invariant tries() == @steps_taken - old @steps_taken and @steps_taken <= limit
 
     route = @routes.remove(0)
     @routes.push(route)
     if @is_new(route) or not @has_moved(route) { continue }
 
     @guide = copy @flow
-    if not @run_again(max_steps) { break }
+    if not @run_again(limit) { break }
   }
 
   @guide = Flow.new()
 }
 
 // Returns false, and keeps the last answer, if what's left of the budget isn't enough.
-fn Search.run_again(edit self, max_steps: Size) -> Bool {
-  proved require @steps_taken <= max_steps and @is_whole()
-  claim @is_whole() and @steps_taken <= max_steps
+fn Search.run_again(edit self, limit: Size) -> Bool {
+  proved require @steps_taken <= limit and @is_whole()
+  claim @is_whole() and @steps_taken <= limit
   claim tries() == @steps_taken - old @steps_taken
-  claim tries() <= max_steps - old @steps_taken
+  claim tries() <= limit - old @steps_taken
 
   found = copy @flow
-  if @run(max_steps - @steps_taken) is none { return true }
+  if @run(limit - @steps_taken) is none { return true }
   @flow = found
   false
 }
 
-fn Search.is_new(self, route: Route) -> Bool { not @previous.joins(route.source, route.output) }
+fn Search.is_new(self, route: Route) -> Bool { not @current.heard.joins(route) }
 
 fn Search.has_moved(self, route: Route) -> Bool {
-  @flow.path(route.source, route.output) != @previous.path(route.source, route.output)
+  @flow.path(route.source, route.output) != @current.heard.path(route)
 }
 
 // Returns none if it has placed every route.
-fn Search.run(edit self, max_steps: Size) -> Obstacle? {
+fn Search.run(edit self, allowance: Size) -> Obstacle? {
   claim if result is none { @is_whole() }
-  claim tries() <= max_steps
+  claim tries() <= allowance
   claim tries() == @steps_taken - old @steps_taken
-  claim @steps_taken <= old @steps_taken + max_steps
+  claim @steps_taken <= old @steps_taken + allowance
 
   silence = Flow.new()
   proof wiring.silence_is_on_course(@layout, @demand, silence)
-  @run_from(silence, max_steps)
+  @run_from(silence, allowance)
 }
 
 // Adds the routes to those that `start` has, which stay where they are.
-fn Search.run_from(edit self, start: Flow, max_steps: Size) -> Obstacle? {
+fn Search.run_from(edit self, start: Flow, allowance: Size) -> Obstacle? {
   proved require is_on_course(@layout, @demand, start) and is_fed(@layout, start.feeds, 0)
   claim if result is none { @is_whole() }
-  claim tries() <= max_steps
+  claim tries() <= allowance
   claim tries() == @steps_taken - old @steps_taken
-  claim @steps_taken <= old @steps_taken + max_steps
+  claim @steps_taken <= old @steps_taken + allowance
 
-  @steps_left = max_steps
+  @steps_left = allowance
   @furthest = 0
   @squeezed.clear()
   @required = [0; max_nodes]
   for route in @routes { @required[route.output] |= only(route.source) }
   loop {
     decreases @steps_left
-    invariant @steps_taken + @steps_left == old @steps_taken + max_steps
+    invariant @steps_taken + @steps_left == old @steps_taken + allowance
 
     @flow = copy start
     is_done = @place_from(0) catch e {
@@ -574,8 +568,8 @@ fn Search.best_input(self, walk: Walk, node: Node, untried: u64) -> Node {
   claim has_bit(untried, result)
 
   inputs = @without_misfits(node, untried, @required)
-  Route { source, output, .. } = walk.route
-  was = if @last.joins(source, output) and @is_new(walk.route) { @last } else { @previous }
+  source = walk.route.source
+  was = @current.routing_of(walk.route).flow
   present = inputs & was.feeds[node] & was.down[source]
   guided = inputs & @guide.feeds[node] & @guide.down[source]
 

@@ -249,9 +249,9 @@ test "a routing isn't lost if the steps run out while the search looks for a qui
 
 test "a search that gives up has used nearly all of its budget, and no more" {
   (parts, routes) = crossbar(16, 15)
-  (chip, wanted, silence) = (layout_of(parts), Demand(routes), Flow.new())
+  (chip, wanted, silence) = (layout_of(parts), Demand(routes), Current {})
   (playing, max_steps) = (each(0, 14, 15), each(999, 4000))
-  var stuck = Search { layout: chip, demand: wanted, routes, previous: silence, last: silence }
+  var stuck = Search(chip, wanted, routes, silence)
   expect stuck.solve(playing, max_steps) is some(Unplaced { obstacle: :gave_up, .. })
   expect max_steps - 16 < stuck.steps_taken <= max_steps
 }
