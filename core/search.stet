@@ -46,8 +46,8 @@ pub spec fn is_within(layout: Layout, routing: Routing, routes: [Route]) -> Bool
 // Returns a routing for all of the essential routes, and as many of the others as fit. The routes'
 // ends have to be different pairs of a source and an output. Those that are heard are placed first,
 // even if their volume is to change, and try their present path first, so they move only if nothing
-// else works. A conflict names an essential route that has a part in it, unless the steps run out
-// before that's known. It leaves in `steps` those that it didn't use.
+// else works. It leaves in `steps` those that it didn't use. If the essential routes don't all fit,
+// blame.stet picks the one to name.
 pub fn find(layout: Layout, routes: [Route], current: Current, edit steps: Size) -> Routing
     fails Unplaced {
   proved require every route in routes { are_ends(layout, route.source, route.output) }
@@ -77,14 +77,10 @@ pub fn find(layout: Layout, routes: [Route], current: Current, edit steps: Size)
 
   essential = routes.filter(route => route.priority is none)
   playing = essential.count(route => current.heard.joins(route))
-  if search.place_all(essential, playing, steps) is some(unplaced) {
-    var route = route_to_blame(unplaced.route, essential, current.routing_of(unplaced.route))
-    if unplaced.obstacle is :conflict {
-      route = search.blame(route, routes, search.limit_keeping_a_quarter(steps))
-    }
-
+  if search.place_all(essential, playing, steps) is some(stuck) {
+    route = search.blame(stuck, routes, search.limit_keeping_a_quarter(steps))
     steps -= search.steps_taken
-    fail Unplaced { ..unplaced, route }
+    fail Unplaced { ..stuck, route }
   }
 
   if optional.is_empty() {
@@ -159,24 +155,6 @@ fn Search.first_look(self, route: Route) -> Obstacle? {
   survey = @survey(route)
   if not has(survey.reachable, route.output) { return :no_path }
   if survey.ranges[route.output] < route.attenuation { :too_loud } else { none }
-}
-
-// The wires of the routes that aren't changing can also join one whose volume is. If that can't be
-// balanced, the search is stuck before it gets to it. This picks the nearest such route.
-fn route_to_blame(stuck: Route, routes: [Route], current: Routing) -> Route {
-  if not current.plays(stuck) { return stuck }
-
-  var wires: Feeds = [0; max_nodes]
-  for route in routes.filter(route => current.plays(route)) {
-    path = current.path(route)
-    for node in members(path) { wires[node] |= current.flow.feeds[node] & path }
-  }
-
-  tied = routes.filter(
-    route => not current.plays(route) and has(upstream(wires, only(route.output)), route.source)
-  )
-
-  tied.max_by(route => (current.path(route) & current.path(stuck)).count_ones()) else stuck
 }
 
 type Search {
@@ -281,7 +259,8 @@ fn Search.place_all(edit self, given: [Route], playing: Size, allowance: Size) -
 // has usually boxed a route in with choices made long before. So the rest go to short searches,
 // each of which moves the route that was stuck ahead of all but the first `playing` routes. It goes
 // ahead of those too if it's stuck even there, or if a few such orders haven't helped, since
-// several new routes can take turns at being stuck.
+// several new routes can take turns at being stuck. If none succeeds, this returns the route at
+// which the first was stuck, and what stopped the last.
 fn Search.solve(edit self, playing: Size, allowance: Size) -> Unplaced? {
   claim if result is none { @is_whole() }
   claim tries() <= allowance
@@ -304,13 +283,7 @@ fn Search.solve(edit self, playing: Size, allowance: Size) -> Unplaced? {
     obstacle = try @run(share)
   }
 
-  if obstacle is not :conflict { return Unplaced { route: first_stuck, obstacle } }
-
-  // If it's a playing route that doesn't fit, the cause is the last new one to go ahead of it.
-  last_stuck = @routes[@furthest]
-  if @is_new(last_stuck) { return Unplaced { route: last_stuck, obstacle } }
-  newcomer = @routes[..@furthest].first_where(route => @is_new(route))
-  Unplaced { route: newcomer else first_stuck, obstacle }
+  Unplaced { route: first_stuck, obstacle }
 }
 
 // Of the first `playing` routes, the first that was moved had to be, but it may have taken a later
