@@ -1,5 +1,7 @@
+import ./fixtures/builders { wish }
 import ./protocol { Resistance }
-import ./simulator { Part, Signal, Simulator }
+import ./simulator { Part, Simulator }
+import ./tests/support/probes { signal }
 import ./tests/support/recorder { Fault, Recorder }
 import ./station {
   caller, desk_microphone, program, speaker, studio, to_caller, earphone_a, earphone_b,
@@ -7,12 +9,6 @@ import ./station {
 }
 
 with Link = station.chip()
-
-fn wish(source: Node, output: Node, attenuation: u8 = 0) -> Request {
-  Request { name: "{source} to {output}", source, output, attenuation }
-}
-
-fn signal(source: Node, attenuation: Int = 0) -> Signal { Signal { source, attenuation } }
 
 fn screening() -> List<Request> {
   [wish(program, studio, 6), wish(caller, speaker, 18), wish(desk_microphone, to_caller)]
@@ -74,8 +70,8 @@ test "a request that can't be met is named, and the chip stays as it was" {
   (bad, expected): (Request, Reason) = each(
     (wish(studio, caller), :wrong_ends),
     (wish(caller, 63), :wrong_ends),
-    (Request { ..wish(program, speaker), fallback_for: studio }, :not_a_socket),
-    (Request { ..wish(program, speaker), fallback_for: 63 }, :not_a_socket),
+    (wish(program, speaker, fallback_for: studio), :not_a_socket),
+    (wish(program, speaker, fallback_for: 63), :not_a_socket),
     (wish(program, studio, 9), :duplicate),
     (wish(caller, studio), :declared_separate),
     (wish(desk_microphone, speaker), :no_path),
@@ -147,8 +143,8 @@ fn with_headset() -> List<Request> {
     wish(program, studio, 6),
     wish(caller, earphone_a, 6),
     wish(microphone_a, to_caller),
-    Request { ..wish(caller, speaker, 18), fallback_for: earphone_a },
-    Request { ..wish(desk_microphone, to_caller), fallback_for: microphone_a },
+    wish(caller, speaker, 18, fallback_for: earphone_a),
+    wish(desk_microphone, to_caller, fallback_for: microphone_a),
   ]
 }
 
@@ -249,7 +245,7 @@ test "earbuds that can't be turned down enough don't get the last headset's volu
 test "a fallback ends even if the headset that should replace it can't be routed" {
   var driver = Driver.open()
   too_quiet = wish(caller, earphone_a, 80)
-  driver.request([too_quiet, Request { ..wish(caller, speaker), fallback_for: earphone_a }])
+  driver.request([too_quiet, wish(caller, speaker, fallback_for: earphone_a)])
   Link.plug(earphone_a, station.earbuds)
   expect driver.handle_interrupt() fails Unmet { request, .. } and request == too_quiet
   expect Link.signals(speaker).is_empty() and Link.signals(earphone_a).is_empty()
@@ -262,7 +258,7 @@ test "a fallback that the link cut short doesn't start once something is plugged
   driver.request([
     wish(program, speaker),
     wish(caller, earphone_a, 70),
-    Request { ..wish(caller, speaker), fallback_for: earphone_a },
+    wish(caller, speaker, fallback_for: earphone_a),
   ])
 
   // The link fails after the socket is measured, and before the speaker takes over.

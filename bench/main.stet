@@ -2,13 +2,12 @@
 
 import random
 import soundroute { Driver, Hold, Request, Unmet }
-import soundroute/protocol { Link, Node }
+import soundroute/protocol { Link }
 import soundroute/simulator { Part, Simulator }
-import ./tangles { random_setup, request, tangled_chip }
+import ../fixtures/builders { crossbar, nodes, wish }
+import ../fixtures/tangles { random_setup, tangled_chip }
 
 data Case { parts: List<Part>, requests: List<Request>, playing: List<Request> = [] }
-
-fn nodes(from: Int, count: Size) -> List<Node> { List.filled_by(count, i => from + i) }
 
 // Each of 21 outputs has a mixer of its own, and wants all 21 sources.
 fn full_mesh() -> Case {
@@ -16,7 +15,7 @@ fn full_mesh() -> Case {
     + List.filled(21, Part { kind: :mixer, inputs: nodes(0, 21), range: 63 })
     + nodes(21, 21).map(mixer => Part { kind: :line_out, inputs: [mixer], range: 63 })
   requests = nodes(0, 21)
-    .flat_map(source => nodes(42, 21).map(output => request(source, output, source + output)))
+    .flat_map(source => nodes(42, 21).map(output => wish(source, output, u8(source + output))))
   Case { parts, requests }
 }
 
@@ -28,13 +27,12 @@ fn mesh_with_odd_volume() -> Case {
   case
 }
 
-// Sixteen routes need a bus each, and any bus will do.
-fn crossbar(buses: Size) -> Case {
-  parts = List.filled(16, Part { kind: :playback, range: 20 })
-    + List.filled(buses, Part { kind: :selector, inputs: nodes(0, 16), range: 20 })
-    + List.filled(16, Part { kind: :selector, inputs: nodes(16, buses) })
-    + nodes(16 + buses, 16).map(input => Part { kind: :line_out, inputs: [input], range: 20 })
-  Case { parts, requests: nodes(0, 16).map(source => request(source, 32 + buses + source, 30)) }
+// Sixteen routes need a bus each.
+fn sixteen_seats(buses: Size) -> Case {
+  Case {
+    parts: crossbar(16, buses, range: 20),
+    requests: nodes(0, 16).map(source => wish(source, 32 + buses + source, 30)),
+  }
 }
 
 // Sixteen people each hear the other fifteen, and any mixer will do. They're listed source by
@@ -47,7 +45,7 @@ fn conference() -> Case {
   requests = nodes(0, 16).flat_map(
     source => nodes(48, 16)
       .filter(output => output != 48 + source)
-      .map(output => request(source, output, 0))
+      .map(output => wish(source, output))
   )
 
   Case { parts, requests }
@@ -81,7 +79,7 @@ fn one_mixer(odd_volumes: Size) -> Case {
   parts = List.filled(31, Part { kind: :playback, range: 63 })
     + [Part { kind: :mixer, inputs: nodes(0, 31) }]
     + List.filled(32, Part { kind: :line_out, inputs: [31], range: 63 })
-  playing = nodes(0, 31).flat_map(source => nodes(32, 32).map(output => request(source, output, 9)))
+  playing = nodes(0, 31).flat_map(source => nodes(32, 32).map(output => wish(source, output, 9)))
   var rng = random.new(1), requests = copy playing
   for _ in 0..odd_volumes {
     requests[rng.below(requests.size)].attenuation = u8(rng.below(9))
@@ -100,9 +98,9 @@ fn mass_move() -> Case {
   Case { parts, requests: to_every_output(30, 20), playing: to_every_output(29, 60) }
 }
 
-fn to_every_output(sources: Size, attenuation: Int) -> List<Request> {
+fn to_every_output(sources: Size, attenuation: u8) -> List<Request> {
   nodes(0, sources)
-    .flat_map(source => nodes(33, 31).map(output => request(source, output, attenuation)))
+    .flat_map(source => nodes(33, 31).map(output => wish(source, output, attenuation)))
 }
 
 // Returns how the request ended, and how long it took.
@@ -143,8 +141,8 @@ fn report_all(title: Str, cases: [Case]) {
 
 fn main() {
   report("441 routes through 21 mixers", full_mesh())
-  report("16 routes through 16 buses", crossbar(16))
-  report("16 routes through 15 buses", crossbar(15))
+  report("16 routes through 16 buses", sixteen_seats(16))
+  report("16 routes through 15 buses", sixteen_seats(15))
   report("a conference of 16", conference())
   report("899 routes moved to another mixer", mass_move())
   report("441 routes through 21 mixers, 1 changed", mesh_with_odd_volume())
@@ -156,7 +154,7 @@ fn main() {
   report_all("changes of setup", List.filled_by(1000, seed => tangle_in_use(u64(seed))))
 
   report("441 priorities through 21 mixers", with_priorities(0, full_mesh()))
-  report("16 priorities through 15 buses", with_priorities(0, crossbar(15)))
+  report("16 priorities through 15 buses", with_priorities(0, sixteen_seats(15)))
   for odd in [0, 10, 500] {
     report("992 priorities through a mixer, {odd} changed", with_priorities(0, one_mixer(odd)))
   }

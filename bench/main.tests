@@ -21,6 +21,6 @@ test "the largest chips play just what was asked for" {
   set_time_limit(120s)
   expect_exact_sound(full_mesh())
   expect_exact_sound(with_priorities(0, full_mesh()))
-  expect_exact_sound(crossbar(16))
+  expect_exact_sound(sixteen_seats(16))
   for seed in 0..20 { expect_exact_sound(tangle(u64(seed))) }
 }

@@ -1,4 +1,5 @@
 import random
+import ../fixtures/builders { crossbar }
 import ../simulator { Part }
 import ./samples { find_within, layout_of, mixer, output, random_parts, selector, source }
 
@@ -87,18 +88,14 @@ test "ends that no wires join have no path" {
   expect find_in(chip, [route(2, 1)]) fails Unplaced { obstacle: :no_path, .. }
 }
 
-// Any source can reach any output, through any of the buses.
-fn crossbar(ends: Size, buses: Size) -> (List<Part>, List<Route>) {
-  parts = List.filled(ends, source())
-    + List.filled(buses, selector(List.filled_by(ends, i => i)))
-    + List.filled(ends, selector(List.filled_by(buses, i => ends + i)))
-    + List.filled_by(ends, i => output(ends + buses + i))
-  (parts, List.filled_by(ends, i => route(i, 2 * ends + buses + i)))
+// A crossbar with one bus too few, and a route for each of its seats.
+fn overbooked(seats: Size) -> (List<Part>, List<Route>) {
+  (crossbar(seats, seats - 1), List.filled_by(seats, seat => route(seat, 3 * seats - 1 + seat)))
 }
 
 test "one route too many is a conflict on a small chip, and uses up the budget on a large one" {
   (ends, expected) = each((4, Obstacle.conflict), (16, Obstacle.gave_up))
-  (parts, routes) = crossbar(ends, ends - 1)
+  (parts, routes) = overbooked(ends)
   expect find_in(parts, routes[..ends - 1]) succeeds
   expect find_in(parts, routes) fails Unplaced { route: named, obstacle }
     and named == routes[ends - 1]
@@ -248,7 +245,7 @@ test "a routing isn't lost if the steps run out while the search looks for a qui
 }
 
 test "a search that gives up has used nearly all of its budget, and no more" {
-  (parts, routes) = crossbar(16, 15)
+  (parts, routes) = overbooked(16)
   (chip, wanted, silence) = (layout_of(parts), Demand(routes), Current {})
   (playing, max_steps) = (each(0, 14, 15), each(999, 4000))
   var stuck = Search(chip, wanted, routes, silence)

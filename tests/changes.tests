@@ -2,9 +2,11 @@
 
 import random
 import soundroute { Driver, Options, Request, Unmet }
-import soundroute/protocol { Link, Node }
-import soundroute/simulator { Part, Signal, Simulator }
-import ../bench/tangles { random_setup, request, tangled_chip }
+import soundroute/protocol { Link }
+import soundroute/simulator { Part, Simulator }
+import ../fixtures/builders { wish }
+import ../fixtures/tangles { random_setup, tangled_chip }
+import ./support/probes { signal }
 import ./support/recorder { Fault, Recorder }
 
 // There are so many ways through this chip that a bad start can use up the default budget.
@@ -33,21 +35,19 @@ fn dense_chip() -> List<Part> {
 
 fn six_requests() -> List<Request> {
   [
-    request(0, 15, 27),
-    request(0, 16, 18),
-    request(0, 17, 30),
-    request(1, 17, 25),
-    request(2, 15, 30),
-    request(2, 17, 33),
+    wish(0, 15, 27),
+    wish(0, 16, 18),
+    wish(0, 17, 30),
+    wish(1, 17, 25),
+    wish(2, 15, 30),
+    wish(2, 17, 33),
   ]
 }
-
-fn signal(source: Node, attenuation: Int) -> Signal { Signal { source, attenuation } }
 
 test "six requests are met with one of them playing at another volume"
     with Link = Simulator.new(dense_chip()) {
   var driver = Driver.open()
-  driver.request([request(0, 17, 16)])
+  driver.request([wish(0, 17, 16)])
   driver.request(six_requests())
   expect Link.signals(15) == [signal(0, 27), signal(2, 30)]
   expect Link.signals(16) == [signal(0, 18)]
@@ -82,7 +82,7 @@ test "what a new driver meets with a tenth of the budget is met whatever is play
   if not is_met(parts, [], wanted, Options { max_steps: max_steps / 10 }) { return }
 
   // These are some of the wanted routes, in another order and at full volume.
-  var some_of_them = wanted.map(each => request(each.source, each.output, 0))
+  var some_of_them = wanted.map(each => wish(each.source, each.output))
   rng.shuffle(edit some_of_them)
   some_of_them.truncate(rng.below(wanted.size))
 

@@ -3,14 +3,10 @@
 import random
 import soundroute { Driver, Priority, Request }
 import soundroute/protocol { Link, Node, Resistance }
-import soundroute/simulator { Part, Signal, Simulator }
+import soundroute/simulator { Part, Simulator }
+import ../fixtures/builders { nodes, wish }
 import ./support/desks { pick }
-
-fn nodes(from: Int, count: Size) -> List<Node> { List.filled_by(count, i => from + i) }
-
-fn wish(source: Node, output: Node, priority: Priority? = none) -> Request {
-  Request { name: "{source} to {output}", source, output, priority }
-}
+import ./support/probes { signal }
 
 // The sources come first, and then a mixer and a selector for each person. The outputs are to
 // follow.
@@ -33,7 +29,7 @@ fn conference(people: Size, priority: Priority? = none) -> List<Request> {
   nodes(0, people).flat_map(
     source => nodes(3 * people, people)
       .filter(output => output != 3 * people + source)
-      .map(output => wish(source, output, priority))
+      .map(output => wish(source, output, priority: priority))
   )
 }
 
@@ -55,8 +51,7 @@ test "a conference is met in any order, with or without priorities" {
   expect all_play(driver)
   for person in 0..people {
     others = nodes(0, people).filter(source => source != person)
-    expect chip.signals(3 * people + person)
-      == others.map(source => Signal { source, attenuation: 0 })
+    expect chip.signals(3 * people + person) == others.map(source => signal(source))
   }
 }
 

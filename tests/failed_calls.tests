@@ -1,22 +1,18 @@
 // Makes a call fail on the sample chip, and listens to what the next ones do.
 
-import soundroute {
-  ChipError, Driver, Hold, Options, Priority, Request, SeparationError, State, Unmet,
-}
-import soundroute/protocol { Link, Node }
-import soundroute/simulator { Part, Signal }
+import soundroute { ChipError, Driver, Hold, Options, Request, SeparationError, Unmet }
+import soundroute/protocol { Link }
+import soundroute/simulator { Part }
 import soundroute/station {
   caller, desk_microphone, earphone_a, earphone_b, microphone_a, microphone_b, office_headset,
   program, speaker, studio, studio_headphones, to_caller,
 }
-import ./support/probes { command }
+import ../fixtures/builders { crossbar, wish }
+import ./support/calls { states_of }
+import ./support/probes { command, signal }
 import ./support/recorder { Fault, Recorder }
 
 with Link = Recorder {}
-
-fn wish(source: Node, output: Node, attenuation: u8 = 0, priority: Priority? = none) -> Request {
-  Request { name: "{source} to {output}", source, output, attenuation, priority }
-}
 
 const show = wish(program, studio)
 const on_air = wish(caller, studio, 6)
@@ -36,8 +32,6 @@ fn fail_to_request(edit driver: Driver, requests: [Request], fault: Fault) {
   expect driver.request(requests) fails ChipError.no_answer
   Link.mend()
 }
-
-fn states_of(driver: Driver) -> List<State> { driver.states().map(status => status.state) }
 
 test "taking back a list that changed nothing takes no writes" {
   var driver = playing([show])
@@ -69,7 +63,7 @@ test "a screener who was heard all along keeps the line in a tie" {
   fail_to_request(edit driver, [b_talks], Fault(:lost_writes))
   expect driver.request([a_talks, b_talks]).is_empty()
   expect states_of(driver) == [:playing, :held(Hold { reason: :conflict, rival: a_talks })]
-  expect Link.chip.signals(to_caller) == [Signal { source: microphone_a, attenuation: 0 }]
+  expect Link.chip.signals(to_caller) == [signal(microphone_a)]
 }
 
 fn has_no_break(request: Request) -> Bool {
@@ -139,7 +133,7 @@ test "a route that a failed list left out ends if it would have to move" {
   fail_to_request(edit driver, [second], Fault(:lost_writes))
   Link.plug(earphone_a, office_headset)
   driver.handle_interrupt()
-  expect Link.chip.signals(studio) == [Signal { source: microphone_a, attenuation: 6 }]
+  expect Link.chip.signals(studio) == [signal(microphone_a, 6)]
   expect states_of(driver) == [:pending, :playing]
 }
 
@@ -180,14 +174,13 @@ test "a declaration first mutes a pair that a failed list joined" {
   expect is_never_heard(on_air) and has_no_break(show) and Link.history.size == 2
 }
 
-// Nine sources share eight buses. Outputs 26 to 33 can each have any bus, and earphone 34 only the
-// first.
-fn crossbar() -> List<Part> {
-  List.filled(9, Part { kind: :playback })
-    + List.filled(8, Part { kind: :selector, inputs: List.filled_by(9, source => source) })
-    + List.filled(9, Part { kind: :selector, inputs: List.filled_by(8, bus => 9 + bus) })
-    + List.filled_by(7, seat => Part { kind: :line_out, inputs: [17 + seat] })
-    + [Part { kind: :earphone, inputs: [24] }, Part { kind: :earphone, inputs: [9] }]
+// Nine sources share eight buses. Outputs 26 to 33 can each have any bus, and 34 only the first.
+// The last two are earphones.
+fn crossbar_with_earphones() -> List<Part> {
+  var parts = crossbar(9, 8)
+  parts[33].kind = :earphone
+  parts[34] = Part { kind: :earphone, inputs: [9] }
+  parts
 }
 
 // The search uses most of its steps on the request with a priority, before it ends the first seat.
@@ -197,7 +190,7 @@ test "a headset that fits isn't given up because a route that was left out has t
   requests =
     List.filled_by(7, seat => wish(seat, 26 + seat)) + [wish(7, 33, priority: 1), wish(8, 34)]
   states = [false, true].map(is_cut_short => {
-    Link.start_over(crossbar())
+    Link.start_over(crossbar_with_earphones())
     var driver = Driver.open(Options { max_steps })
     driver.request(requests)
     Link.forget()
@@ -227,8 +220,7 @@ test "a refused list finishes an interrupt that failed" {
   fail_to_handle_interrupt(edit driver, Fault(:lost_writes))
 
   expect driver.request([show, wish(desk_microphone, speaker)]) fails Unmet { reason: :no_path, .. }
-  expect Link.chip.signals(studio)
-    == [Signal { source: program, attenuation: 0 }, Signal { source: microphone_a, attenuation: 6 }]
+  expect Link.chip.signals(studio) == [signal(program), signal(microphone_a, 6)]
   expect states_of(driver) == [:playing, :playing]
 }
 
@@ -238,14 +230,14 @@ test "a route that a failed list left out plays on until its headset is swapped"
   var driver = playing([show, listens])
   fail_to_request(edit driver, [show], Fault(:lost_writes))
   expect driver.handle_interrupt().is_empty()
-  expect Link.chip.signals(earphone_a) == [Signal { source: caller, attenuation: 9 }]
+  expect Link.chip.signals(earphone_a) == [signal(caller, 9)]
 
   Link.plug(earphone_a, studio_headphones)
   driver.handle_interrupt()
   expect Link.chip.signals(earphone_a).is_empty() and states_of(driver) == [:playing, :pending]
 
   driver.request([show, listens])
-  expect Link.chip.signals(earphone_a) == [Signal { source: caller, attenuation: 0 }]
+  expect Link.chip.signals(earphone_a) == [signal(caller)]
   expect has_no_break(show)
 }
 
@@ -270,6 +262,6 @@ test "a microphone that a failed list silenced doesn't keep the other off the li
 
   Link.plug(earphone_b, office_headset)
   driver.handle_interrupt()
-  expect Link.chip.signals(to_caller) == [Signal { source: microphone_b, attenuation: 0 }]
+  expect Link.chip.signals(to_caller) == [signal(microphone_b)]
   expect states_of(driver) == [:pending, :playing]
 }

@@ -9,15 +9,13 @@ import soundroute/station {
   caller, desk_microphone, earbuds, earphone_a, earphone_b, line_cable, microphone_a, microphone_b,
   office_headset, program, speaker, studio, studio_headphones, to_caller,
 }
+import ../fixtures/builders { wish }
+import ./support/calls { states_of }
 import ./support/desks { left_without, pick }
 import ./support/probes { Heard, Path }
 import ./support/recorder { Fault, Recorder }
 
 with Link = Recorder {}
-
-fn wish(source: Node, output: Node, attenuation: u8 = 0, fallback_for: Node? = none) -> Request {
-  Request { name: "{source} to {output}", source, output, attenuation, fallback_for }
-}
 
 fn expect_unmet(edit driver: Driver, named: Request, reason: Reason) {
   standing = copy driver.standing
@@ -86,7 +84,7 @@ test "a fallback doesn't start until an essential request that's unmet has room"
   Link.unplug(earphone_a)
   expect_unmet(edit driver, b_talks, :conflict)
   expect Link.heard() == [(desk_microphone, to_caller, 0)]
-  expect driver.states().map(status => status.state) == [:waiting, :pending, :playing, :pending]
+  expect states_of(driver) == [:waiting, :pending, :playing, :pending]
 
   Link.unplug(earphone_b)
   driver.handle_interrupt()
@@ -211,8 +209,12 @@ test "whichever call finds the plugs, their fallbacks end, with no more than the
   var rng = random.new(seed)
   (parts, paths) = chip_of_shared_wires(edit rng)
   Link.start_over(parts)
-  requests =
-    paths.map(path => wish(path[0], path[path.size - 1], 0, pick(edit rng, [none, none, 13, 14])))
+  requests = paths.map(path => wish(path[0], path[path.size - 1], fallback_for: pick(edit rng, [
+    none,
+    none,
+    13,
+    14,
+  ])))
   var driver = Driver.open()
   driver.request(requests + [wish(0, 13, 80)])
 

@@ -3,19 +3,15 @@
 import random
 import soundroute { ChipError, Driver, Request, Write }
 import soundroute/protocol { Link, Node }
-import soundroute/simulator { Part, Signal, Simulator }
+import soundroute/simulator { Part, Simulator }
 import soundroute/station { caller, earphone_a, microphone_a, program, speaker, studio }
+import ../fixtures/builders { wish }
+import ./support/calls { states_of }
 import ./support/desks { Desk, Swaps, any_plug, pick }
-import ./support/probes { Path, is_no_louder, paths_on, sound_of }
+import ./support/probes { Path, is_no_louder, paths_on, signal, sound_of }
 import ./support/recorder { Fault, Recorder }
 
 with Link = Recorder {}
-
-fn wish(source: Node, output: Node, attenuation: u8 = 0) -> Request {
-  Request { name: "{source} to {output}", source, output, attenuation }
-}
-
-fn signal(source: Node, attenuation: Int = 0) -> Signal { Signal { source, attenuation } }
 
 // Opens a driver that plays these requests, and starts the history from there.
 fn playing(requests: [Request]) -> Driver {
@@ -54,14 +50,14 @@ test "withdrawing the caller doesn't break the show" {
 }
 
 test "a plug that moves the show gets ready first too" {
-  var driver = playing([show, Request { ..wish(microphone_a, studio, 6), priority: 5 }])
+  var driver = playing([show, wish(microphone_a, studio, 6, priority: 5)])
   Link.plug(earphone_a, station.office_headset)
   writes = driver.handle_interrupt()
   expect writes[..4]
     == [:power_on(microphone_a), :power_on(5), :power_on(6), :attenuate(microphone_a, 6)]
   expect Link.volumes(program, studio) == [0, 0, 0, 0, none, none, none, none, none, 0]
   expect Link.chip.signals(studio) == [signal(program), signal(microphone_a, 6)]
-  expect driver.states().map(status => status.state) == [:playing, :playing]
+  expect states_of(driver) == [:playing, :playing]
 }
 
 // Node 0 reaches the output with or without a mixer, which node 1 needs.

@@ -1,12 +1,9 @@
 // Changes several requests at once, and looks at which one a conflict names.
 
 import soundroute { Driver, Request, Unmet }
-import soundroute/protocol { Link, Node }
+import soundroute/protocol { Link }
 import soundroute/simulator { Part, Simulator }
-
-fn wish(source: Node, output: Node, attenuation: u8 = 0) -> Request {
-  Request { name: "{source} to {output}", source, output, attenuation }
-}
+import ../fixtures/builders { wish }
 
 // Outputs 6 and 7 share every amplifier, and output 8 can have one of its own for source 1.
 fn nine_nodes() -> Simulator {

@@ -1,33 +1,31 @@
 // Gives requests priorities on the sample chip, and listens after every write.
 
-import soundroute { ChipError, Driver, Hold, Priority, Request, SeparationError, State, Unmet }
+import soundroute { ChipError, Driver, Hold, Request, SeparationError, State, Unmet }
 import soundroute/protocol { Link, Node }
 import soundroute/station {
   caller, desk_microphone, earbuds, earphone_a, earphone_b, microphone_a, microphone_b,
   office_headset, program, speaker, studio, studio_headphones, to_caller,
 }
+import ../fixtures/builders { wish }
+import ./support/calls { states_of }
 import ./support/probes { Heard, powers_only_what_plays }
 import ./support/recorder { Fault, Recorder }
 
 with Link = Recorder {}
 
-fn wish(name: Str, source: Node, output: Node, attenuation: u8, priority: Priority?) -> Request {
-  Request { name, source, output, attenuation, priority }
-}
-
-const show = wish("the show", program, studio, 6, none)
-const a_listens = wish("A listens", caller, earphone_a, 6, 5)
-const a_talks = wish("A talks", microphone_a, to_caller, 0, 5)
-const b_talks = wish("B talks", microphone_b, to_caller, 0, 3)
+const show = Request { name: "the show", source: program, output: studio, attenuation: 6 }
+const a_listens = Request { ..wish(caller, earphone_a, 6, priority: 5), name: "A listens" }
+const a_talks = Request { ..wish(microphone_a, to_caller, priority: 5), name: "A talks" }
+const b_talks = Request { ..wish(microphone_b, to_caller, priority: 3), name: "B talks" }
 
 const desk_listens = Request {
-  ..wish("the desk listens", caller, speaker, 18, 1),
-  fallback_for: earphone_a,
+  ..wish(caller, speaker, 18, priority: 1, fallback_for: earphone_a),
+  name: "the desk listens",
 }
 
 const desk_talks = Request {
-  ..wish("the desk talks", desk_microphone, to_caller, 0, 1),
-  fallback_for: microphone_a,
+  ..wish(desk_microphone, to_caller, priority: 1, fallback_for: microphone_a),
+  name: "the desk talks",
 }
 
 // The desk list, with these in place of the requests that have their names.
@@ -45,7 +43,7 @@ fn heard(request: Request, extra: Int = 0) -> Heard {
 // `extra` dB more, and only their nodes have power.
 fn expect_states(driver: Driver, states: [State], extra: Int = 0) {
   expect driver.states().map(status => status.request) == driver.standing
-  expect driver.states().map(status => status.state) == states
+  expect states_of(driver) == states
 
   playing = driver.states().filter(status => status.state is :playing).map(status => status.request)
   sound =
@@ -111,7 +109,7 @@ test "a held request still stands, and states are unknown while the link is down
   ) and request == desk_talks
 
   driver.keep_separate(caller, studio)
-  expect driver.request(desk_list() + [wish("on air", caller, studio, 6, 1)]) fails Unmet {
+  expect driver.request(desk_list() + [wish(caller, studio, 6, priority: 1)]) fails Unmet {
     reason: :declared_separate,
     ..,
   }
@@ -120,7 +118,7 @@ test "a held request still stands, and states are unknown while the link is down
 
   Link.suffer(Fault(:lost_commands))
   expect plug(edit driver, earphone_a, office_headset) fails ChipError.no_answer
-  expect driver.states().map(status => status.state) == List.filled(6, State.unknown)
+  expect states_of(driver) == List.filled(6, State.unknown)
 
   Link.mend()
   driver.handle_interrupt()
@@ -156,14 +154,12 @@ test "a swapped headset's route counts as not playing in a tie" {
 
 // These take both mixers.
 fn two_mixes() -> List<Request> {
-  [speaker, earphone_a].flat_map(
-    output => [caller, program].map(source => wish("{source} to {output}", source, output, 6, none))
-  )
+  [speaker, earphone_a].flat_map(output => [caller, program].map(source => wish(source, output, 6)))
 }
 
 test "a request plays if one that's behind it lets it share a mixer" {
   Link.plug(earphone_a, studio_headphones)
-  five = two_mixes() + [wish("on air", caller, studio, 6, 9)]
+  five = two_mixes() + [wish(caller, studio, 6, priority: 9)]
   var driver = started(five)
   expect_states(driver, [:playing, :playing, :playing, :playing, beaten_by(five[3])])
 
@@ -173,7 +169,7 @@ test "a request plays if one that's behind it lets it share a mixer" {
 
 test "on a tie a request that plays as asked goes ahead of one whose volume changes" {
   Link.plug(earphone_a, office_headset)
-  second = wish("A hears the show", program, earphone_a, 12, 5)
+  second = wish(program, earphone_a, 12, priority: 5)
   var driver = started([a_listens, second, show])
   expect_states(driver, [:playing, :playing, :playing], extra: 9)
 
@@ -209,7 +205,7 @@ test "an essential request that doesn't fit still fails the call, and is pending
 }
 
 test "a held request stays held after a refused list, and is pending once a plug has changed" {
-  intercom = wish("intercom", desk_microphone, speaker, 0, 255)
+  intercom = wish(desk_microphone, speaker, priority: 255)
   refused = [Request { ..intercom, priority: none }]
   var driver = started([intercom, show])
   expect driver.request(refused) fails Unmet { reason: :no_path, .. }
@@ -226,9 +222,9 @@ test "a held request stays held after a refused list, and is pending once a plug
 test "a malformed request refuses the whole list, whatever its priority" {
   var driver = started(desk_list())
   (bad, expected): (Request, soundroute.Reason) = each(
-    (wish("bad", studio, caller, 0, 1), :wrong_ends),
-    (Request { ..wish("bad", program, speaker, 0, 1), fallback_for: studio }, :not_a_socket),
-    (wish("bad", program, studio, 0, 255), :duplicate),
+    (wish(studio, caller, priority: 1), :wrong_ends),
+    (wish(program, speaker, priority: 1, fallback_for: studio), :not_a_socket),
+    (wish(program, studio, priority: 255), :duplicate),
   )
 
   expect driver.request(desk_list() + [bad]) fails Unmet { request, reason }
@@ -239,7 +235,7 @@ test "a malformed request refuses the whole list, whatever its priority" {
 
 test "essential requests may need one with a priority to complete a shared mix" {
   Link.plug(earphone_a, studio_headphones)
-  essential = two_mixes() + [wish("on air", caller, studio, 6, none)]
+  essential = two_mixes() + [wish(caller, studio, 6)]
   var driver = Driver.open()
   expect driver.request(essential) fails Unmet { reason: :conflict, .. }
   driver.request(essential + [Request { ..show, priority: 1 }])
@@ -248,7 +244,7 @@ test "essential requests may need one with a priority to complete a shared mix" 
 
 test "a list that only withdraws a route can be refused, unless a priority lets another go too" {
   Link.plug(earphone_a, studio_headphones)
-  on_air = wish("on air", caller, studio, 6, none)
+  on_air = wish(caller, studio, 6)
   var driver = started(two_mixes() + [on_air, show])
   writes = Link.writes
   expect driver.request(two_mixes() + [on_air]) fails Unmet { reason: :conflict, .. }

@@ -3,8 +3,9 @@
 import sim
 import soundroute { Driver, Request }
 import soundroute/protocol { Link }
-import soundroute/simulator { Signal, Simulator }
+import soundroute/simulator { Simulator }
 import soundroute/station { caller, earphone_a, program, studio }
+import ./support/probes { signal }
 
 type SlowLink { chip: Simulator = station.chip() }
 
@@ -30,7 +31,7 @@ test "a headset plays six commands after its interrupt" with Link = SlowLink {} 
   start = Clock.monotonic()
   driver.handle_interrupt()
   expect Clock.monotonic() - start == 12ms
-  expect Link.chip.signals(earphone_a) == [Signal { source: caller, attenuation: 0 }]
+  expect Link.chip.signals(earphone_a) == [signal(caller)]
 }
 
 // The data sheet rules out a command that arrives after a later one.
@@ -43,6 +44,6 @@ test "after any fault, making the call again finishes the change" with Link = Sl
   })
 
   driver.request(requests)
-  expect Link.chip.signals(studio) == [Signal { source: program, attenuation: 0 }]
-  expect Link.chip.signals(earphone_a) == [Signal { source: caller, attenuation: 0 }]
+  expect Link.chip.signals(studio) == [signal(program)]
+  expect Link.chip.signals(earphone_a) == [signal(caller)]
 }

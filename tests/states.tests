@@ -6,6 +6,7 @@ import soundroute/station {
   caller, desk_microphone, earphone_a, earphone_b, microphone_a, microphone_b, office_headset,
   program, speaker, studio, to_caller,
 }
+import ./support/calls { states_of }
 import ./support/recorder { Fault, Recorder }
 
 with Link = Recorder {}
@@ -16,8 +17,6 @@ const requests: List<Request> = [
   Request { name: "B talks", source: microphone_b, output: to_caller },
   Request { name: "the desk listens", source: caller, output: speaker, fallback_for: earphone_a },
 ]
-
-fn states_of(driver: Driver) -> List<State> { driver.states().map(status => status.state) }
 
 fn started() -> Driver {
   var driver = Driver.open()

@@ -2,17 +2,14 @@
 
 import soundroute { ChipError, Driver, Request, Write }
 import soundroute/protocol { Link, Node }
-import soundroute/simulator { Signal }
 import soundroute/station {
   caller, earbuds, earphone_a, earphone_b, microphone_a, program, studio, studio_headphones,
 }
+import ../fixtures/builders { wish }
+import ./support/probes { signal }
 import ./support/recorder { Fault, Recorder }
 
 with Link = Recorder {}
-
-fn wish(source: Node, output: Node, attenuation: u8 = 0) -> Request {
-  Request { name: "{source} to {output}", source, output, attenuation }
-}
 
 const listens = wish(caller, earphone_a)
 const with_sidetone: List<Request> = [listens, wish(microphone_a, earphone_a)]
@@ -49,7 +46,7 @@ test "a route that moves while earbuds are muted still gets ready first" {
 
   // With its unmute, that's six writes.
   expect Link.volumes(program, studio).count(volume => volume is none) == 5
-  expect Link.chip.signals(studio)[0] == Signal { source: program, attenuation: 0 }
+  expect Link.chip.signals(studio)[0] == signal(program)
 }
 
 test "if the link fails before earbuds are muted, the next interrupt mutes them first" {

@@ -1,6 +1,6 @@
-// The calls that a random shift makes, and the tests' own account of where they leave the requests.
+// Makes the driver's calls, and keeps the tests' own account of where they leave the requests.
 
-import soundroute { ChipError, Driver, Request }
+import soundroute { ChipError, Driver, Request, State }
 import soundroute/protocol { Node }
 import soundroute/simulator { Simulator }
 import ./probes { volume_of }
@@ -21,6 +21,8 @@ pub fn attempt(edit driver: Driver, action: Action) -> Outcome {
 
   :done
 }
+
+pub fn states_of(driver: Driver) -> List<State> { driver.states().map(status => status.state) }
 
 // Which list stands, and what the failed ones since have changed.
 pub data Account {

@@ -3,6 +3,8 @@
 import soundroute/protocol { Node }
 import soundroute/simulator { Signal, Simulator }
 
+pub fn signal(source: Node, attenuation: Int = 0) -> Signal { Signal { source, attenuation } }
+
 // What each output gets, in the order of the outputs.
 pub type Sound = List<List<Signal>>
 
@@ -18,10 +20,10 @@ pub fn sound_of(chip: Simulator) -> Sound {
 // Each output gets only sources that it gets at least as loudly in one of the `allowed` sounds.
 pub fn is_no_louder(sound: Sound, allowed: [Sound]) -> Bool {
   for i, signals in sound {
-    others = allowed.flat_map(each => each[i])
-    for signal in signals {
+    others = allowed.flat_map(other => other[i])
+    for each in signals {
       if not others.any(
-        other => other.source == signal.source and other.attenuation <= signal.attenuation
+        other => other.source == each.source and other.attenuation <= each.attenuation
       ) {
         return false
       }
@@ -38,7 +40,7 @@ pub fn heard_on(chip: Simulator) -> List<Heard> {
   var heard = List<Heard>()
   for node, part in chip.parts {
     if part.kind.role is not :output { continue }
-    for signal in chip.signals(node) { heard.push((signal.source, node, signal.attenuation)) }
+    for each in chip.signals(node) { heard.push((each.source, node, each.attenuation)) }
   }
 
   heard
@@ -46,7 +48,7 @@ pub fn heard_on(chip: Simulator) -> List<Heard> {
 
 // A route's attenuation, which is none if it's silent.
 pub fn volume_of(chip: Simulator, source: Node, output: Node) -> Int? {
-  chip.signals(output).first_where(signal => signal.source == source)?.attenuation
+  chip.signals(output).first_where(each => each.source == source)?.attenuation
 }
 
 // The nodes from a source to an output.
