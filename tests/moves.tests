@@ -2,12 +2,13 @@
 
 import random
 import soundroute { ChipError, Driver, Request, Write }
-import soundroute/protocol { Link, Node }
+import soundroute/protocol { Link }
 import soundroute/simulator { Part, Simulator }
 import soundroute/station { caller, earphone_a, microphone_a, program, speaker, studio }
 import ../fixtures/builders { wish }
 import ./support/calls { states_of }
 import ./support/desks { Desk, Swaps, any_plug, pick }
+import ./support/edits { Habits, edited }
 import ./support/probes { Path, is_no_louder, paths_on, signal, sound_of }
 import ./support/recorder { Fault, Recorder }
 
@@ -185,40 +186,18 @@ fn Recorder.expect_right_order(self) -> Bool {
   true
 }
 
-// Each of three outputs picks one of four sources or one of three mixers, so routes often move.
-fn mixing_desk(edit rng: random.Rng) -> Desk {
-  var parts = List.filled(4, Part { kind: :playback })
-  for node in 4..10 {
-    inputs = List<Node>
-      .filled_by(min(node, 7), input => input)
-      .filter(input => input == node % 4 or rng.below(3) > 0)
-    parts.push(Part { kind: if node < 7 { :mixer } else { :selector }, inputs })
-  }
-
-  for input in 7..10 { parts.push(Part { kind: :line_out, inputs: [input] }) }
-  for edit part in parts { part.range = u8(6 * rng.below(4)) }
-  Desk { parts }
-}
-
-// Adds a request or changes its volume, and now and then withdraws another. Most are for an output
-// that's in use, since those are the ones that move routes.
-fn edited(edit rng: random.Rng, desk: Desk, requests: [Request]) -> List<Request> {
-  var ends = desk.random_ends(edit rng)
-  for _ in 0..rng.below(8) {
-    if not requests.any(each => each.output == ends.1) { ends = desk.random_ends(edit rng) }
-  }
-
-  var others = requests.filter(each => (each.source, each.output) != ends)
-  if not others.is_empty() and rng.below(4) == 0 { _ = others.remove(rng.below(others.size)) }
-  others + [
-    Request { ..wish(ends.0, ends.1, u8(rng.below(19))), priority: pick(edit rng, [none, 1, 2]) },
-  ]
+// Most new requests are for an output that's in use, since those are the ones that move routes.
+const habits = Habits {
+  max_repicks: 7,
+  edits: [:request, :request, :request, :request_for_another],
+  attenuations: List.filled_by(19, attenuation => u8(attenuation)),
+  priorities: [none, 1, 2],
 }
 
 // Runs a shift in which some calls are cut short, and returns how many changes had to get ready.
 fn run_shift(seed: u64) -> Int {
   var rng = random.new(seed), prepared = 0, swaps = Swaps {}
-  desk = if rng.below(3) == 0 { Desk.random(edit rng) } else { mixing_desk(edit rng) }
+  desk = if rng.below(3) == 0 { Desk.random(edit rng) } else { Desk.without_sockets(edit rng) }
   Link.start_over(desk.parts)
   var driver = Driver.open(desk.options)
   for _ in 0..30 {
@@ -227,7 +206,7 @@ fn run_shift(seed: u64) -> Int {
       Link.plug(pick(edit rng, desk.sockets()), pick(edit rng, any_plug))
     }
 
-    wanted = if rng.below(10) == 0 { [] } else { edited(edit rng, desk, driver.standing) }
+    wanted = if rng.below(10) == 0 { [] } else { edited(edit rng, desk, driver.standing, habits) }
 
     var is_finished = true
     Link.forget()

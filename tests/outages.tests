@@ -3,9 +3,10 @@
 import random
 import soundroute { Driver, Hold, Plug, Request, Status }
 import soundroute/protocol { Link, Node }
-import soundroute/simulator { Part, Simulator }
+import soundroute/simulator { Simulator }
 import ./support/calls { Account, Action, Outcome, attempt, has_ends_of, is_heard }
 import ./support/desks { Desk, Swaps, any_plug, pick }
+import ./support/edits { Habits, edited }
 import ./support/probes { Path, command, paths_on, sound_of, volume_of }
 import ./support/recorder { Fault, Plugs, Recorder }
 
@@ -27,46 +28,12 @@ data Call {
   account: Account,
 }
 
-// Each of three outputs picks one of three sources or one of two mixers, so routes often move and
-// share wires. Two of the outputs are earphones, and one of those has a microphone.
-fn crowded_desk(edit rng: random.Rng) -> Desk {
-  var parts = List.filled(2, Part { kind: :playback }) + [Part { kind: :microphone, socket: 9 }]
-  for node in 3..8 {
-    inputs = List<Node>
-      .filled_by(min(node, 5), input => input)
-      .filter(input => input == node % 3 or rng.below(4) > 0)
-    parts.push(Part { kind: if node < 5 { :mixer } else { :selector }, inputs })
-  }
-
-  for edit part in parts { part.range = u8(6 * rng.below(3)) }
-  parts.push(Part { kind: :line_out, inputs: [5], range: 6 })
-  for input in 6..8 {
-    parts.push(Part { kind: :earphone, inputs: [input], range: 24 })
-  }
-
-  Desk { parts }
-}
-
-// Adds, changes or withdraws up to three requests.
-fn edited(edit rng: random.Rng, desk: Desk, take requests: List<Request>) -> List<Request> {
-  for _ in 0..=rng.below(3) {
-    (source, output) = desk.random_ends(edit rng)
-    requests.retain(each => (each.source, each.output) != (source, output))
-    if rng.below(4) == 0 { continue }
-
-    request = Request {
-      name: "{source} to {output}",
-      source,
-      output,
-      attenuation: pick(edit rng, [0, 0, 6]),
-      fallback_for: if rng.below(8) == 0 { pick(edit rng, desk.contacts()) } else { none },
-      priority: pick(edit rng, [none, none, 1, 1, 2]),
-    }
-
-    requests.insert(rng.below(requests.size + 1), request)
-  }
-
-  requests
+const habits = Habits {
+  max_edits: 3,
+  edits: [:request, :request, :request, :withdraw],
+  attenuations: [0, 0, 6],
+  priorities: [none, none, 1, 1, 2],
+  fallback_odds: 8,
 }
 
 fn next_action(edit rng: random.Rng, desk: Desk, standing: [Request], last: Action) -> Action {
@@ -79,7 +46,7 @@ fn next_action(edit rng: random.Rng, desk: Desk, standing: [Request], last: Acti
 
     // No chip here can turn a route down this far.
     5 => :list([Request { name: "too quiet", source, output, attenuation: 255 }])
-    else => :list(edited(edit rng, desk, copy standing))
+    else => :list(edited(edit rng, desk, copy standing, habits))
   }
 }
 
@@ -98,7 +65,7 @@ fn any_fault(edit rng: random.Rng) -> Fault {
 fn run_shift(seed: u64) -> (Desk, List<Call>) {
   var rng = random.new(seed), calls = List<Call>(), action = Action.interrupt
   var account = Account {}
-  desk = if rng.below(4) == 0 { Desk.random(edit rng) } else { crowded_desk(edit rng) }
+  desk = if rng.below(4) == 0 { Desk.random(edit rng) } else { Desk.crowded(edit rng) }
   Link.start_over(desk.parts)
   var driver = Driver.open(desk.options)
   for _ in 0..40 {
@@ -310,13 +277,16 @@ test "what a failed list silenced comes back in any call, if the list kept it an
 // Returns the states at the end of a shift whose last call is cut short once, or isn't.
 fn states_after_retry(seed: u64, is_cut_short: Bool) -> List<Status>? {
   var rng = random.new(seed), action = Action.interrupt
-  desk = if rng.below(4) == 0 { Desk.random(edit rng) } else { crowded_desk(edit rng) }
+  desk = if rng.below(4) == 0 { Desk.random(edit rng) } else { Desk.crowded(edit rng) }
   Link.start_over(desk.parts)
   var driver = Driver.open(desk.options)
   for _ in 0..=rng.below(20) {
     _ = carry_out(edit driver, action)
     action = :interrupt
-    if rng.below(2) == 0 { action = :list(edited(edit rng, desk, copy driver.standing)) }
+    if rng.below(2) == 0 {
+      action = :list(edited(edit rng, desk, copy driver.standing, habits))
+    }
+
     if rng.below(2) == 0 {
       Link.plug(pick(edit rng, desk.sockets()), pick(edit rng, any_plug))
     }

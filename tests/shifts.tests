@@ -2,11 +2,12 @@
 // simulated chip after every write. The simulator itself panics at a click.
 
 import random
-import soundroute { Driver, Hold, Priority, Request }
+import soundroute { Driver, Hold, Request }
 import soundroute/protocol { Link, Node }
 import soundroute/simulator { Simulator }
 import ./support/calls { Account, Action, Outcome, attempt, is_heard }
 import ./support/desks { Desk, any_plug, left_without, nothing, pick }
+import ./support/edits { Habits, edited }
 import ./support/probes { Path, Sound, Verb, command, is_no_louder, paths_on, volume_of }
 import ./support/recorder { Fault, Recorder, Swap }
 
@@ -49,25 +50,16 @@ fn Shift.due_sound(self, requests: [Request]) -> Sound {
   @desk.expected_sound(requests, Link.plugs)
 }
 
-// Adds, changes or withdraws one request.
-fn edited(
-  edit rng: random.Rng,
-  desk: Desk,
-  requests: [Request],
-  with_priorities: Bool,
-) -> List<Request> {
-  (source, output) = desk.random_ends(edit rng)
-  others = requests.filter(request => request.source != source or request.output != output)
-  if rng.below(4) == 0 { return copy others[min(1, others.size)..] }
-
-  fallback_for: Node? = if rng.below(2) == 0 { none } else { pick(edit rng, desk.contacts()) }
-  attenuation = u8(6 * rng.below(4))
-  priority: Priority? = if with_priorities { pick(edit rng, [none, 1, 1, 255]) } else { none }
-  others + [Request { name: "any", source, output, attenuation, fallback_for, priority }]
+const essentials = Habits {
+  edits: [:request, :request, :request, :withdraw_two],
+  attenuations: [0, 6, 12, 18],
+  fallback_odds: 2,
 }
 
+const with_priorities = Habits { ..essentials, priorities: [none, 1, 1, 255] }
+
 // Makes one random move, and returns the call that should follow it.
-fn Shift.make_move(edit self, edit rng: random.Rng, with_priorities: Bool = false) -> Action {
+fn Shift.make_move(edit self, edit rng: random.Rng, habits: Habits = essentials) -> Action {
   (source, output) = @desk.random_ends(edit rng)
   match rng.below(8) {
     0 | 1 => Link.plug(pick(edit rng, @desk.sockets()), pick(edit rng, any_plug))
@@ -76,7 +68,7 @@ fn Shift.make_move(edit self, edit rng: random.Rng, with_priorities: Bool = fals
       @driver.allow(source, output)
       @separate.retain(pair => pair != (source, output))
     }
-    else => return :list(edited(edit rng, @desk, @driver.standing, with_priorities))
+    else => return :list(edited(edit rng, @desk, @driver.standing, habits))
   }
 
   :interrupt
@@ -304,7 +296,7 @@ test "through any shift with priorities and faults, the states say what's heard"
   var is_routed = true, has_failed = false
   for _ in 0..60 {
     plugs = sockets.map(socket => shift.driver.plug(socket))
-    action = shift.make_move(edit rng, with_priorities: true)
+    action = shift.make_move(edit rng, with_priorities)
     if rng.below(6) == 0 { Link.suffer(any_fault(edit rng, reading)) }
 
     (states, before) = (shift.driver.states(), Link.sound())

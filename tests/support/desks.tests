@@ -6,6 +6,7 @@ import soundroute { Headset, Ohms, Options, Plug, Request }
 import soundroute/protocol { Kind, Node, Resistance, max_nodes, open_circuit }
 import soundroute/simulator { Part, Signal, Simulator }
 import soundroute/station { earbuds, line_cable, office_headset, studio_headphones }
+import ../../fixtures/builders { nodes }
 import ./probes { Path, Sound }
 import ./recorder { Plugs }
 
@@ -97,8 +98,43 @@ fn large_chip(edit rng: random.Rng) -> List<Part> {
   parts
 }
 
+// Three outputs share three sources and two mixers. Two of the outputs are earphones, and one of
+// those has a microphone.
+pub fn Desk.crowded(edit rng: random.Rng) -> Desk {
+  sources = List.filled(2, Part { kind: :playback }) + [Part { kind: :microphone, socket: 9 }]
+  outputs = [Part { kind: :line_out, inputs: [5], range: 6 }]
+    + [6, 7].map(input => Part { kind: :earphone, inputs: [input], range: 24 })
+  Desk { parts: with_any_ranges(edit rng, mixing(edit rng, sources, 2, 4), 12) + outputs }
+}
+
+// Three line outputs share four sources and three mixers, with fewer wires and more amplifiers.
+pub fn Desk.without_sockets(edit rng: random.Rng) -> Desk {
+  parts = mixing(edit rng, List.filled(4, Part { kind: :playback }), 3, 3)
+    + nodes(7, 3).map(input => Part { kind: :line_out, inputs: [input] })
+  Desk { parts: with_any_ranges(edit rng, parts, 18) }
+}
+
+// Adds mixers to the sources, and then three selectors that each pick one of either, so routes
+// often move and share wires. About one wire in `missing_odds` is left out.
+fn mixing(edit rng: random.Rng, sources: [Part], mixers: Size, missing_odds: Size) -> List<Part> {
+  var parts = copy sources
+  first_selector = sources.size + mixers
+  for node in sources.size..first_selector + 3 {
+    inputs = nodes(0, min(node, first_selector))
+      .filter(input => input == node % sources.size or rng.below(missing_odds) > 0)
+    parts.push(Part { kind: if node < first_selector { :mixer } else { :selector }, inputs })
+  }
+
+  parts
+}
+
+fn with_any_ranges(edit rng: random.Rng, take parts: List<Part>, most: Int) -> List<Part> {
+  for edit part in parts { part.range = u8(6 * rng.below(most / 6 + 1)) }
+  parts
+}
+
 fn Desk.nodes_where(self, is_wanted: fn(Kind) -> Bool) -> List<Node> {
-  List<Node>.filled_by(@parts.size, node => node).filter(node => is_wanted(@parts[node].kind))
+  nodes(0, @parts.size).filter(node => is_wanted(@parts[node].kind))
 }
 
 pub fn Desk.outputs(self) -> List<Node> { @nodes_where(kind => kind.role is :output) }
