@@ -9,6 +9,7 @@ import ./core/demand
 import ./core/headsets
 import ./core/layout { are_ends }
 import ./core/link
+import ./core/pairs { Pair }
 import ./core/planner { Planner }
 import ./core/registers
 import ./core/requests {
@@ -80,7 +81,7 @@ pub unique type Driver {
   claim if @board.is_settled() {
     @board.chip.is_in_step and carries_only(@board.layout(), @board.feeds(), @standing)
   }
-  claim if @board.is_settled() { safety.is_separated(@board.feeds(), @board.chip.separate) }
+  claim if @board.is_settled() { safety.joins_none(@board.feeds(), @board.chip.separate) }
   claim if @board.is_settled() { safety.keeps_separate(@board.feeds(), @board.chip.separate) }
   claim if @board.is_settled() {
     fallbacks_give_way(@board.layout(), @board.feeds(), @standing, @board.sockets)
@@ -195,7 +196,7 @@ pub fn Driver.keep_separate(edit self, source: Node, output: Node) fails Separat
   claim @standing == old @standing
 
   if not are_ends(@board.layout(), source, output) { fail SeparationError.wrong_ends }
-  if request_between(@standing, source, output) is some(request) {
+  if request_between(@standing, Pair { source, output }) is some(request) {
     fail SeparationError.still_requested(request)
   }
 

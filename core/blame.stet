@@ -126,14 +126,14 @@ fn Search.narrow(edit self, whole: Experiment, guess: Route, limit: Size) -> Exp
   claim terminates
 
   // A conflict is usually quick to show once the guess and its neighbors are at the front.
-  guessed = ends_of([guess])
+  guessed = end_nodes([guess])
   nearest_first = Experiment {
     ..whole,
-    required: whole.required.sorted_by(route => -(ends_of([route]) & guessed).count_ones()),
+    required: whole.required.sorted_by(route => -(end_nodes([route]) & guessed).count_ones()),
   }
 
   // The guess's own ends are the last to be taken out.
-  var ends = ends_of(@routes[..@furthest + 1])
+  var ends = end_nodes(@routes[..@furthest + 1])
   for group in [ends & ~guessed, ends & guessed] {
     for end in members(group) {
       if @try_alone(nearest_first.among(ends & ~only(end)), limit) is some(:conflict) {
@@ -145,7 +145,7 @@ fn Search.narrow(edit self, whole: Experiment, guess: Route, limit: Size) -> Exp
   whole.among(ends)
 }
 
-fn ends_of(routes: [Route]) -> u64 {
+fn end_nodes(routes: [Route]) -> u64 {
   var ends: u64 = 0
   for route in routes { ends |= only(route.source) | only(route.output) }
   ends

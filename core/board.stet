@@ -10,7 +10,7 @@ import ./link
 import ./registers { Feeds, Write, feeds_after }
 import ./requests { Request, are_allowed, carries_only, fallbacks_give_way, replaced_fallbacks }
 import ./routing { Routing, complete_routing_is_a_goal }
-import ./safety { is_safe, is_separated, keeps_separate, upstream }
+import ./safety { is_safe, joins_none, keeps_separate, upstream }
 import ./search { is_within }
 import ./sequence { feeds_after_all, is_quiet_step, plays_part_of, writes_between }
 import ./sets { are_apart, lowest, members, only }
@@ -47,7 +47,7 @@ pub spec fn Board.plays_only(self, routing: Routing, requests: [Request]) -> Boo
   @is_settled()
     and @chip.is_in_step
     and carries_no_more(@layout(), @feeds(), routing.flow.feeds)
-    and is_separated(@feeds(), @chip.separate)
+    and joins_none(@feeds(), @chip.separate)
     and keeps_separate(@feeds(), @chip.separate)
     and fallbacks_give_way(@layout(), @feeds(), requests, @sockets)
 }
@@ -204,7 +204,7 @@ proof fn part_of_routing_is_separated(
   require board.may_play(routing, requests)
   require plays_part_of(feeds, routing.flow.feeds, board.layout().outputs)
   claim carries_only(board.layout(), feeds, requests)
-  claim is_separated(feeds, board.chip.separate)
+  claim joins_none(feeds, board.chip.separate)
 
   prove every output: Node {
     upstream(feeds, only(output)) & board.chip.separate[output] == 0

@@ -1,18 +1,19 @@
 // The driver's record of the chip, and the only code that writes to it. The record saves reading
 // over the slow link, and lets each write be checked before it's sent.
 
-import ../protocol { Node, max_nodes }
+import ../protocol { Node }
 import ./layout { Layout, are_ends, discover, greet }
 import ./link { ChipError, ask, ask_for_set, send }
+import ./pairs { Pairs, no_pairs }
 import ./registers { Feeds, Registers, Write, encode, feeds_after }
-import ./safety { Separations, is_safe, keeps_separate, lifts_only, makes_no_click, makes_no_leak }
+import ./safety { is_safe, keeps_separate, lifts_only, makes_no_click, makes_no_leak }
 import ./sets { has, is_subset, members, only }
 import ./wiring { carries }
 
 pub type Chip {
   pub readonly layout: Layout,
   pub readonly registers: Registers = Registers {},
-  pub readonly separate: Separations = [0; max_nodes],
+  pub readonly separate: Pairs = no_pairs,
 
   // This is false while `registers` may differ from the chip's own, as after a write that failed.
   pub readonly is_in_step: Bool = false,
@@ -123,7 +124,7 @@ pub fn Chip.write(edit self, write: Write) {
 pub fn Chip.keep_separate(edit self, source: Node, output: Node) {
   proved require are_ends(@layout, source, output)
     and not carries(@layout, @registers.feeds, source, output)
-  proved require safety.is_separated(@registers.feeds, @separate)
+  proved require safety.joins_none(@registers.feeds, @separate)
 
   claim has_bit(@separate[output], source) and keeps_separate(@registers.feeds, @separate)
   claim every node: Node { old @separate[node] & ~@separate[node] == 0 }
@@ -134,9 +135,9 @@ pub fn Chip.keep_separate(edit self, source: Node, output: Node) {
 
 // Like the check on each write, this is proved never to fail.
 pub fn Chip.confirm_separated(self) {
-  proved require safety.is_separated(@registers.feeds, @separate)
+  proved require safety.joins_none(@registers.feeds, @separate)
 
-  if not safety.is_separated(@registers.feeds, @separate) { panic("a separate pair is joined") }
+  if not safety.joins_none(@registers.feeds, @separate) { panic("a separate pair is joined") }
 }
 
 pub fn Chip.allow(edit self, source: Node, output: Node) {

@@ -1,6 +1,7 @@
 // The routes that are wanted at one moment, as tables for the search and the amplifiers.
 
 import ../protocol { Node, max_nodes }
+import ./pairs { Pair, Pairs, no_pairs }
 import ./sets { only }
 
 // Higher wins.
@@ -10,9 +11,11 @@ pub type Priority = Int where 1 <= it <= 255
 // is essential.
 pub data Route { source: Node, output: Node, attenuation: u16 = 0, priority: Priority? = none }
 
+pub fn Route.ends(self) -> Pair { Pair { source: @source, output: @output } }
+
 pub type Demand {
   // The sources that each output wants, and the outputs that want each source.
-  pub readonly sources_of: [u64; max_nodes] = [0; max_nodes],
+  pub readonly sources_of: Pairs = no_pairs,
   pub readonly outputs_of: [u64; max_nodes] = [0; max_nodes],
   attenuations: [[u16; max_nodes]; max_nodes] = [[0; max_nodes]; max_nodes],
 }

@@ -5,6 +5,7 @@ import ./backlog { Change }
 import ./board { Board }
 import ./demand { Route }
 import ./layout { are_ends }
+import ./pairs { Pair, list_pairs }
 import ./requests { Request, are_allowed, is_requested, routes_for }
 import ./routing { Current, Held, Routing }
 import ./search { Unplaced, is_within }
@@ -27,7 +28,7 @@ pub fn Planner.new(board: Board, standing: [Request], last: Routing) -> Planner 
   proved require board.may_play(last, standing) and board.can_resume()
 
   var unended = copy last
-  unended.drop_routes(board.layout(), board.backlog.withdrawals.ended_routes(), board.feeds())
+  unended.drop_routes(board.layout(), list_pairs(board.backlog.withdrawals.ended), board.feeds())
   Planner { board, standing, last, current: Current { heard: board.heard(), last: unended } }
 }
 
@@ -105,7 +106,7 @@ fn Planner.salvage(self, take steps: Size) -> Routing {
 fn Planner.end_restarts<E>(
   self,
   take change: Change,
-  replan: fn(Planner, Change, [Route], edit Size) -> Change fails E,
+  replan: fn(Planner, Change, [Pair], edit Size) -> Change fails E,
   edit steps: Size,
 ) -> Change fails E {
   proved require @may_make(change)
@@ -122,7 +123,7 @@ fn Planner.end_restarts<E>(
 
 // Searches again for a change's routes, apart from those that are ending. If the steps run out, the
 // answer so far will do, so long as those can be taken out of it alone.
-fn Planner.find_without(self, change: Change, ending: [Route], edit steps: Size) -> Change
+fn Planner.find_without(self, change: Change, ending: [Pair], edit steps: Size) -> Change
     fails Unplaced {
   proved require @may_make(change)
   claim if succeeds { @may_make(result) }
@@ -145,15 +146,15 @@ fn Planner.find_without(self, change: Change, ending: [Route], edit steps: Size)
   }
 }
 
-fn Planner.keep_without(self, change: Change, ending: [Route], edit steps: Size) -> Change {
+fn Planner.keep_without(self, change: Change, ending: [Pair], edit steps: Size) -> Change {
   proved require @may_make(change)
   claim @may_make(result)
 
   @keep(without(change.routes, ending), edit steps)
 }
 
-fn without(routes: [Route], ending: [Route]) -> List<Route> {
-  routes.filter(route => not ending.has(route))
+fn without(routes: [Route], ending: [Pair]) -> List<Route> {
+  routes.filter(route => not ending.has(route.ends()))
 }
 
 // The routes that the standing requests call for, apart from those that a failed list has ended.

@@ -1,13 +1,13 @@
 // What a program asks the driver for, and why it may not get it.
 
-import ../protocol { Node, max_nodes }
+import ../protocol { Node }
 import ./demand { Priority, Route }
 import ./layout { Layout, are_ends }
+import ./pairs { Pair, Pairs, add_pair, no_pairs }
 import ./registers { Feeds }
 import ./routing { Obstacle }
-import ./safety { Separations }
 import ./search { Unplaced }
-import ./sets { has, only }
+import ./sets { has }
 import ./sockets { Sockets }
 import ./wiring { carries }
 
@@ -28,6 +28,8 @@ pub data Request {
   priority: Priority? = none,
 }
 
+pub fn ends_of(request: Request) -> Pair { Pair { source: request.source, output: request.output } }
+
 pub table Reason    | words: Str {
   wrong_ends        | "it doesn't run from one of the chip's sources to one of its outputs"
   not_a_socket      | "it's a fallback for a node that isn't an earphone or a microphone"
@@ -47,7 +49,7 @@ Unmet is Shown {
 
 // Each request runs from a source to an output that isn't declared separate from it, and a fallback
 // is for one of the chip's nodes.
-pub spec fn are_allowed(requests: [Request], layout: Layout, separate: Separations) -> Bool {
+pub spec fn are_allowed(requests: [Request], layout: Layout, separate: Pairs) -> Bool {
   every request in requests {
     are_ends(layout, request.source, request.output)
       and not has_bit(separate[request.output], request.source)
@@ -84,20 +86,23 @@ pub spec fn fallbacks_give_way(
 }
 
 // Refuses a request that no routing could meet.
-pub fn check_all(requests: [Request], layout: Layout, separate: Separations) fails Unmet {
+pub fn check_all(requests: [Request], layout: Layout, separate: Pairs) fails Unmet {
   claim if succeeds { are_allowed(requests, layout, separate) }
 
-  var seen = [u64(0); max_nodes]
+  var seen = no_pairs
   for request in requests {
-    Request { source, output, .. } = request
-    if not are_ends(layout, source, output) { fail Unmet { request, reason: :wrong_ends } }
+    ends = ends_of(request)
+    if not are_ends(layout, ends.source, ends.output) {
+      fail Unmet { request, reason: :wrong_ends }
+    }
+
     if request.fallback_for is some(node) and layout.nodes.get(node)?.socket is none {
       fail Unmet { request, reason: :not_a_socket }
     }
 
-    if has(seen[output], source) { fail Unmet { request, reason: :duplicate } }
-    if has(separate[output], source) { fail Unmet { request, reason: :declared_separate } }
-    seen[output] |= only(source)
+    if ends.is_in(seen) { fail Unmet { request, reason: :duplicate } }
+    if ends.is_in(separate) { fail Unmet { request, reason: :declared_separate } }
+    add_pair(edit seen, ends)
   }
 }
 
@@ -151,10 +156,10 @@ pub fn route_for(request: Request, layout: Layout, sockets: Sockets) -> Route? {
 }
 
 // Returns the ends of the fallbacks whose contacts aren't vacant.
-pub fn replaced_fallbacks(requests: [Request], layout: Layout, sockets: Sockets) -> List<Route> {
+pub fn replaced_fallbacks(requests: [Request], layout: Layout, sockets: Sockets) -> List<Pair> {
   claim every request in requests {
     if request.fallback_for is some(node) and sockets.contact(layout, node) is not :vacant {
-      result.has(Route { source: request.source, output: request.output })
+      result.has(Pair { source: request.source, output: request.output })
     }
   }
 
@@ -162,11 +167,11 @@ pub fn replaced_fallbacks(requests: [Request], layout: Layout, sockets: Sockets)
     .filter(
       request => request.fallback_for is some(node) and sockets.contact(layout, node) is not :vacant
     )
-    .map(request => Route { source: request.source, output: request.output })
+    .map(ends_of)
 }
 
-pub fn request_between(requests: [Request], source: Node, output: Node) -> Request? {
-  try requests.first_where(request => request.source == source and request.output == output)
+pub fn request_between(requests: [Request], ends: Pair) -> Request? {
+  try requests.first_where(request => ends_of(request) == ends)
 }
 
 // Names the request behind a route that the search couldn't place.
@@ -175,8 +180,7 @@ pub fn explain(unplaced: Unplaced, requests: [Request]) -> Unmet {
 }
 
 pub fn request_behind(route: Route, requests: [Request]) -> Request {
-  request_between(requests, route.source, route.output)
-    else panic("every route comes from a request")
+  request_between(requests, route.ends()) else panic("every route comes from a request")
 }
 
 pub table reason_for(obstacle: Obstacle) -> Reason {

@@ -4,6 +4,7 @@ import ../protocol { Node, Notch, max_nodes }
 import ./demand { Route }
 import ./flow { Flow }
 import ./layout { Layout }
+import ./pairs { Pair }
 import ./registers { Feeds, Registers }
 import ./safety { upstream }
 import ./sequence { is_goal }
@@ -97,18 +98,18 @@ fn wires_without(feeds: Feeds, nodes: u64) -> Feeds {
   wires
 }
 
-// Ends each of these routes that's there, by taking out one of its wires. One that shares them all
-// takes as few of the other routes with it as it can. If some of its wires aren't `live` on the
-// chip, it loses one of those, since the routes on them aren't playing anyway.
-pub fn Routing.drop_routes(edit self, layout: Layout, ending: [Route], live: Feeds) {
+// Ends the route between each of these pairs, if it's there, by taking out one of its wires. One
+// that shares them all takes as few of the other routes with it as it can. If some of its wires
+// aren't `live` on the chip, it loses one of those, since the routes on them aren't playing anyway.
+pub fn Routing.drop_routes(edit self, layout: Layout, ending: [Pair], live: Feeds) {
   proved require is_complete(layout, @flow.feeds)
 
   claim is_complete(layout, @flow.feeds)
   claim carries_no_more(layout, @flow.feeds, old @flow.feeds)
-  claim every route in ending { not carries(layout, @flow.feeds, route.source, route.output) }
+  claim every pair in ending { not carries(layout, @flow.feeds, pair.source, pair.output) }
 
-  for route in ending {
-    cut = @wires_of(route).min_by(((input, node)) => {
+  for pair in ending {
+    cut = @wires_of(pair).min_by(((input, node)) => {
       others = @others_on(layout, input, node, ending)
       (others > 0 and has(live[node], input), others, -node)
     })
@@ -119,32 +120,32 @@ pub fn Routing.drop_routes(edit self, layout: Layout, ending: [Route], live: Fee
       @keep_only(layout, wires)
     }
 
-    if has(upstream(@flow.feeds, only(route.output)), route.source) {
+    if has(upstream(@flow.feeds, only(pair.output)), pair.source) {
       panic("a route has only one path")
     }
   }
 }
 
 // Whether `drop_routes` would end just these routes.
-pub fn Routing.can_drop_alone(self, layout: Layout, ending: [Route]) -> Bool {
+pub fn Routing.can_drop_alone(self, layout: Layout, ending: [Pair]) -> Bool {
   ending.all(
-    route => not @joins(route)
-      or @wires_of(route).any(((input, node)) => @others_on(layout, input, node, ending) == 0)
+    pair => not @flow.joins(pair.source, pair.output)
+      or @wires_of(pair).any(((input, node)) => @others_on(layout, input, node, ending) == 0)
   )
 }
 
 // Each wire is an input and the node that it feeds.
-fn Routing.wires_of(self, route: Route) -> List<(Node, Node)> {
-  path = @path(route)
-  members(path & ~only(route.source)).map(node => (lowest(@flow.feeds[node] & path), node))
+fn Routing.wires_of(self, pair: Pair) -> List<(Node, Node)> {
+  path = @flow.path(pair.source, pair.output)
+  members(path & ~only(pair.source)).map(node => (lowest(@flow.feeds[node] & path), node))
 }
 
 // How many routes use a wire, apart from those that are ending.
-fn Routing.others_on(self, layout: Layout, input: Node, node: Node, ending: [Route]) -> Int {
+fn Routing.others_on(self, layout: Layout, input: Node, node: Node, ending: [Pair]) -> Int {
   sources = @flow.up[input] & layout.sources
   outputs = @flow.down[node] & layout.outputs
   sources.count_ones() * outputs.count_ones()
-    - ending.count(route => has(sources, route.source) and has(outputs, route.output))
+    - ending.count(pair => has(sources, pair.source) and has(outputs, pair.output))
 }
 
 // Ends every route that needs any other wire. What's left is still valid, so unlike a search this

@@ -13,7 +13,7 @@ fn left_after_drop(pairs: [(Node, Node)], live_wires: [(Node, Node)]) -> List<(N
   var found = find_within(chip, routes, Routing {}, 100), live: Feeds = [0; max_nodes]
   for (node, input) in live_wires { live[node] |= only(input) }
 
-  found.drop_routes(chip, routes.last_items(1), live)
+  found.drop_routes(chip, routes.last_items(1).map(route => route.ends()), live)
   routes.filter(route => found.plays(route)).map(route => (route.source, route.output))
 }
 

@@ -2,14 +2,12 @@
 // states them, and the checks on sets of nodes are proved to imply them.
 
 import ../protocol { Node, max_nodes }
+import ./pairs { Pairs }
 import ./registers { Feeds, Write, feeds_after }
 import ./sets { has, is_subset, only }
 
-// For each output, the set of sources that mustn't reach it.
-pub type Separations = [u64; max_nodes]
-
 // This pair is no longer separate, and every other pair is as it was.
-pub spec fn lifts_only(was: Separations, now: Separations, source: Node, output: Node) -> Bool {
+pub spec fn lifts_only(was: Pairs, now: Pairs, source: Node, output: Node) -> Bool {
   every from: Node {
     every to: Node {
       has_bit(now[to], from) == (has_bit(was[to], from) and (from != source or to != output))
@@ -22,11 +20,11 @@ pub spec fn is_unmuted_path(feeds: Feeds, path: [Node]) -> Bool {
   path.size >= 1 and every i in 1..path.size { has_bit(feeds[path[i]], path[i - 1]) }
 }
 
-pub spec fn joins_separate_pair(feeds: Feeds, separate: Separations, path: [Node]) -> Bool {
+pub spec fn joins_separate_pair(feeds: Feeds, separate: Pairs, path: [Node]) -> Bool {
   is_unmuted_path(feeds, path) and has_bit(separate[path[path.size - 1]], path[0])
 }
 
-pub spec fn keeps_separate(feeds: Feeds, separate: Separations) -> Bool {
+pub spec fn keeps_separate(feeds: Feeds, separate: Pairs) -> Bool {
   every path: List<Node> { not joins_separate_pair(feeds, separate, path) }
 }
 
@@ -41,7 +39,7 @@ pub spec fn is_muted_downstream(feeds: Feeds, outputs: u64, node: Node) -> Bool 
 
 // The write makes no path between a separate pair. It may leave one that was already there, so that
 // a chip which was found leaking can be muted one input at a time.
-pub spec fn makes_no_leak(feeds: Feeds, separate: Separations, write: Write) -> Bool {
+pub spec fn makes_no_leak(feeds: Feeds, separate: Pairs, write: Write) -> Bool {
   every path: List<Node> {
     if joins_separate_pair(feeds_after(feeds, write), separate, path) {
       is_unmuted_path(feeds, path)
@@ -71,28 +69,27 @@ pub spec fn holds_all_sound(feeds: Feeds, outputs: u64, set: u64) -> Bool {
   }
 }
 
-pub fn is_safe(feeds: Feeds, outputs: u64, separate: Separations, write: Write) -> Bool {
+pub fn is_safe(feeds: Feeds, outputs: u64, separate: Pairs, write: Write) -> Bool {
   claim if result { makes_no_leak(feeds, separate, write) }
   claim if result { makes_no_click(feeds, outputs, write) }
   claim if write is :mute(_, _) { result }
 
   match write {
     :mute(_, _) | :attenuate(_, _) => true
-    :unmute(_, _) => is_separated(feeds_after(feeds, write), separate)
+    :unmute(_, _) => joins_none(feeds_after(feeds, write), separate)
     :select(node, _) =>
-      not has(audible(feeds, outputs), node) and is_separated(feeds_after(feeds, write), separate)
+      not has(audible(feeds, outputs), node) and joins_none(feeds_after(feeds, write), separate)
     :power_on(node) | :power_off(node) => not has(audible(feeds, outputs), node)
   }
 }
 
-pub fn is_separated(feeds: Feeds, separate: Separations) -> Bool {
-  claim if result { keeps_separate(feeds, separate) }
-  claim result == every output: Node { upstream(feeds, only(output)) & separate[output] == 0 }
+// None of the pairs has an unmuted path.
+pub fn joins_none(feeds: Feeds, pairs: Pairs) -> Bool {
+  claim if result { keeps_separate(feeds, pairs) }
+  claim result == every output: Node { upstream(feeds, only(output)) & pairs[output] == 0 }
 
   for output in 0..max_nodes {
-    if separate[output] != 0 and upstream(feeds, only(output)) & separate[output] != 0 {
-      return false
-    }
+    if pairs[output] != 0 and upstream(feeds, only(output)) & pairs[output] != 0 { return false }
   }
 
   true

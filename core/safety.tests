@@ -7,8 +7,8 @@ fn feeds_from(writes: [Write]) -> Feeds {
   feeds
 }
 
-fn source_1_is_private() -> Separations {
-  var separate: Separations = [0; max_nodes]
+fn source_1_is_private() -> Pairs {
+  var separate: Pairs = [0; max_nodes]
   separate[4] = only(1)
   separate
 }

@@ -14,6 +14,7 @@ import ../protocol { Node, max_nodes }
 import ./demand { Demand, Route }
 import ./flow { Flow, second_toggle_undoes }
 import ./layout { Layout, are_ends }
+import ./pairs { Pairs, add_pair, no_pairs }
 import ./registers { Feeds }
 import ./routing { Current, Held, Obstacle, Routing }
 import ./safety { upstream }
@@ -168,7 +169,7 @@ type Search {
   flow: Flow,
 
   // The sources that this run has to bring to each output. The demand may allow more.
-  required: [u64; max_nodes] = [0; max_nodes],
+  required: Pairs = no_pairs,
 
   // The steps that this run may still take, and those that all of the runs have taken.
   steps_left: Size = 0,
@@ -383,8 +384,8 @@ fn Search.run_from(edit self, start: Flow, allowance: Size) -> Obstacle? {
   @steps_left = allowance
   @furthest = 0
   @squeezed.clear()
-  @required = [0; max_nodes]
-  for route in @routes { @required[route.output] |= only(route.source) }
+  @required = no_pairs
+  for route in @routes { add_pair(edit @required, route.ends()) }
   loop {
     decreases @steps_left
     invariant @steps_taken + @steps_left == old @steps_taken + allowance
@@ -563,7 +564,7 @@ fn Search.best_input(self, walk: Walk, node: Node, untried: u64) -> Node {
 
 // Leaves out each mixer that wouldn't suit the outputs that shared it, if a free one has its
 // inputs.
-fn Search.without_misfits(self, node: Node, inputs: u64, needs: [u64; max_nodes]) -> u64 {
+fn Search.without_misfits(self, node: Node, inputs: u64, needs: Pairs) -> u64 {
   claim is_subset(result, inputs) and (result != 0 or inputs == 0)
 
   mixers = inputs & @layout.mixers()
@@ -588,7 +589,7 @@ fn Search.without_misfits(self, node: Node, inputs: u64, needs: [u64; max_nodes]
 
 // An output with no later mixer has to get all that it `needs` through this one, and then so does
 // every other output that shares it.
-fn Search.can_share(self, mixer: Node, node: Node, needs: [u64; max_nodes]) -> Bool {
+fn Search.can_share(self, mixer: Node, node: Node, needs: Pairs) -> Bool {
   after = (@flow.down[mixer] & ~only(mixer)) | @flow.down[node]
   var needed: u64 = 0, unwanted: u64 = 0
   for output in members(after & @layout.outputs) {

@@ -4,30 +4,27 @@
 import ../protocol { Node, max_nodes }
 import ./demand { Route }
 import ./layout { Layout }
+import ./pairs { Pair, Pairs, add_pair, no_pairs }
 import ./registers { Feeds }
-import ./requests { Request }
+import ./requests { Request, ends_of }
 import ./routing { Routing }
-import ./sets { has, members, only }
 import ./safety
 import ./wiring { carries }
 
-// For each output, a set of sources.
-pub type Pairs = [u64; max_nodes]
-
 pub type Withdrawals {
-  left_out: Pairs = [0; max_nodes],
+  left_out: Pairs = no_pairs,
 
   // Those that have since been found silent.
-  pub readonly ended: Pairs = [0; max_nodes],
+  pub readonly ended: Pairs = no_pairs,
 }
 
 pub fn Withdrawals.new() -> Withdrawals { Withdrawals {} }
 
 pub fn Withdrawals.add(edit self, standing: [Request], failed: [Request]) {
-  var kept: Pairs = [0; max_nodes]
-  for request in failed { kept[request.output] |= only(request.source) }
+  var kept = no_pairs
+  for request in failed { add_pair(edit kept, ends_of(request)) }
   for request in standing {
-    @left_out[request.output] |= only(request.source) & ~kept[request.output]
+    if not ends_of(request).is_in(kept) { add_pair(edit @left_out, ends_of(request)) }
   }
 }
 
@@ -35,18 +32,8 @@ pub fn Withdrawals.end_silent(edit self, heard: Routing) {
   for output in 0..max_nodes { @ended[output] |= @left_out[output] & ~heard.flow.up[output] }
 }
 
-pub fn Withdrawals.is_left_out(self, route: Route) -> Bool {
-  has(@left_out[route.output], route.source)
-}
-
-pub fn Withdrawals.ended_routes(self) -> List<Route> {
-  var routes = List<Route>()
-  for output in 0..max_nodes {
-    for source in members(@ended[output]) { routes.push(Route { source, output }) }
-  }
-
-  routes
-}
+pub fn Withdrawals.is_left_out(self, route: Route) -> Bool { route.ends().is_in(@left_out) }
+pub fn Withdrawals.has_ended(self, route: Route) -> Bool { route.ends().is_in(@ended) }
 
 // No route that has ended has an unmuted path.
 pub spec fn Withdrawals.stay_silent(self, layout: Layout, feeds: Feeds) -> Bool {
@@ -60,19 +47,20 @@ pub spec fn Withdrawals.stay_silent(self, layout: Layout, feeds: Feeds) -> Bool 
 pub fn Withdrawals.are_silent_in(self, layout: Layout, feeds: Feeds) -> Bool {
   claim if result { @stay_silent(layout, feeds) }
 
-  safety.is_separated(feeds, @ended)
+  safety.joins_none(feeds, @ended)
 }
 
-pub fn Withdrawals.has_ended(self, route: Route) -> Bool { has(@ended[route.output], route.source) }
-
-// Those of the routes that were left out, and that the next routing would mute and start again.
+// The ends of those routes that were left out, and that the next routing would mute and start
+// again.
 pub fn Withdrawals.restarted_by(
   self,
   next: Routing,
   routes: [Route],
   heard: Routing,
-) -> List<Route> {
-  routes.filter(
-    route => @is_left_out(route) and next.joins(route) and next.path(route) != heard.path(route)
-  )
+) -> List<Pair> {
+  routes
+    .filter(
+      route => @is_left_out(route) and next.joins(route) and next.path(route) != heard.path(route)
+    )
+    .map(route => route.ends())
 }
