@@ -42,7 +42,8 @@ pub spec fn Board.can_resume(self) -> Bool {
 // A call has inspected the board, and has yet to settle it.
 pub spec fn Board.is_inspected(self) -> Bool { @chip.is_in_step and not @backlog.is_settled }
 
-// The chip is settled on the routing, less any fallback that has been replaced.
+// The chip is settled. It joins no pair that the routing doesn't, and no fallback plays beside a
+// plug.
 pub spec fn Board.plays_only(self, routing: Routing, requests: [Request]) -> Bool {
   @is_settled()
     and @chip.is_in_step
@@ -62,7 +63,7 @@ pub fn Board.open(take headsets: List<Headset>) -> Board {
 
   var board = Board { chip: Chip.open(), headsets }, silence = Routing {}
   proof wiring.silence_carries_nothing(board.layout(), silence.flow)
-  board.measure(board.chip.layout.sockets, edit silence)
+  board.measure(board.layout().sockets, edit silence)
   _ = board.settle(edit silence, [])
   board
 }
