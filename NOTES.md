@@ -38,8 +38,6 @@
 - A pair can't be declared separate while its request stands, even if that's waiting or held, or a
   failed list left it out and it's silent. The refusal names the request. The declaration isn't in
   force until a list without that request succeeds, and the declaration is made again.
-- One unmet essential request holds up the others. Each interrupt reports it again, and starts no
-  other route, until there's room or the request is withdrawn.
 - Essential requests are also met if they only fit together with some that have priorities. Their
   search allows for that, so adding one with a priority can change whether a very hard list is met.
 - The request that the search names as unmet is an essential one that is new or has a new volume.
@@ -54,8 +52,6 @@
   called. Next come those of the last routing that a `ChipError` or a reset has kept silent.
 
 ### Plugs and fallbacks
-- The chip can't mute a socket by itself. Between a swap and the call that handles its interrupt,
-  the new plug gets what the old one did, or what a call that's under way was setting up for it.
 - A headset is quieter if its attenuation is more than that of the last known headset in its socket,
   even if a call that failed found the socket empty in between.
 - A change of plug in any socket turns every held request that's still due into a pending one, until

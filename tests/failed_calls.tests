@@ -4,8 +4,8 @@ import soundroute { ChipError, Driver, Hold, Options, Request, SeparationError, 
 import soundroute/protocol { Link }
 import soundroute/simulator { Part }
 import soundroute/station {
-  caller, desk_microphone, earphone_a, earphone_b, microphone_a, microphone_b, office_headset,
-  program, speaker, studio, studio_headphones, to_caller,
+  caller, desk_microphone, earphone_a, earphone_b, line_cable, microphone_a, microphone_b,
+  office_headset, program, speaker, studio, studio_headphones, to_caller,
 }
 import ../fixtures/builders { crossbar, wish }
 import ./support/calls { states_of }
@@ -212,6 +212,19 @@ fn fail_to_handle_interrupt(edit driver: Driver, fault: Fault) {
   Link.suffer(fault)
   expect driver.handle_interrupt() fails ChipError.no_answer
   Link.mend()
+}
+
+test "a swapped plug is muted by the 3rd command, or by the 35th after a link failure" {
+  (has_failed, questions) = each((false, 2), (true, 34))
+  Link.plug(earphone_a, office_headset)
+  var driver = playing([wish(caller, earphone_a)])
+  if has_failed { fail_to_handle_interrupt(edit driver, Fault(:lost_commands)) }
+
+  Link.plug(earphone_a, line_cable)
+  first = Link.exchange.calls.size
+  driver.handle_interrupt()
+  commands = Link.exchange.calls[first..].map(call => call.args.command)
+  expect commands.find(command(:mute, earphone_a, 11)) == questions
 }
 
 test "a refused list finishes an interrupt that failed" {
