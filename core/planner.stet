@@ -113,8 +113,6 @@ fn Planner.end_restarts<E>(
   claim if succeeds { @may_make(result) }
 
   loop {
-    invariant @may_make(change)
-
     ending = @board.backlog.withdrawals.restarted_by(change.routing, change.routes, @current.heard)
     if ending.is_empty() { return change }
     change = replan(self, change, ending, edit steps)

@@ -98,9 +98,7 @@ pub proof fn silence_carries_nothing(layout: Layout, flow: Flow) {
     every output: Node { not carries(layout, flow.feeds, source, output) }
   }
 
-  prove every output: Node { is_subset(upstream(flow.feeds, only(output)), only(output)) } by {
-    prove is_closed(flow.feeds, only(output))
-  }
+  prove every output: Node { is_subset(upstream(flow.feeds, only(output)), only(output)) }
 }
 
 pub proof fn walk_can_start(layout: Layout, demand: Demand, flow: Flow, output: Node) {
